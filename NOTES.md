@@ -1,0 +1,27 @@
+# Notes
+
+## Open questions
+- **Should a change that spans the end of a year be split?** Nobody measures on the fixed year's last
+  day, so most such years end between two readings. The spec puts every change in exactly one year,
+  and lets no year gain a reading from outside its bounds. So a change is never split: all of it goes
+  to the year that holds its later reading. Snow that falls on 25 September and is first measured in
+  April is thus in the next fixed year. If a stake is missed at the end-of-summer visit, its summer
+  melt goes to a later year in the same way.
+- **When does a floating year end if it has no end-of-summer visit?** On the fixed year's last day,
+  until a visit is recorded. The other choice was to merge it with the next year.
+- **What is the glacier-wide balance of a year in which some stakes weren't read?** Filling in a
+  missed stake would count its change twice, since its next reading measures that change. So it
+  adds nothing to that year, and its area still counts. That understates the years before a stake was
+  first set, too, so each year also gives the area that was measured, and the mean over just that area.
+- **Who may read and write?** The spec doesn't say. Anyone may read, and only field teams, who have
+  tokens, may write. Any team may change any glacier.
+
+## Rules that must always hold
+1. Snow that falls after the end-of-summer visit counts toward the following floating year, and is
+   never counted twice.
+2. In each system, every measured change is in exactly one balance year, so the years add up to the
+   total change between the first reading and the last.
+3. A year never gains a reading that's dated outside its own bounds.
+4. Amounts are whole millimetres of water equivalent, and rounding never builds up over the decades.
+5. A reading that the archive has accepted is never lost, or replaced by accident.
+6. Only a field team can change the archive.
