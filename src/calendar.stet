@@ -1,0 +1,84 @@
+// The bounds of a glacier's balance years, in both systems. A year is named for the calendar year
+// in which its fixed-date form ends, and both its first day and its last belong to it.
+import json { Json }
+import time { Date }
+import server/store
+
+pub type System = fixed | floating
+
+// The day of some fieldwork. The range catches a mistyped year, and limits a history's length.
+pub type FieldDate = Date where 1800 <= it.year <= 2999, "must be in the years 1800 to 2999"
+
+// Wide enough for the year of any FieldDate.
+pub type Year = Int where 1799 <= it <= 3001
+
+const common_year = 2001
+
+// The last day of each fixed-date year.
+pub data YearEnd is Json { month: time.Month, day: time.Day }
+  where day <= time.days_in_month(common_year, month), "must be a day that every year has"
+
+// Returns the year whose end is nearest to `date`, in whole months. For a year that ends in
+// September, that's from April to the next March. Keeping each year's end within that stretch is
+// what keeps the years in order.
+fn YearEnd.nearest_year(self, date: Date) -> Int {
+  (date.year * 12 + date.month - @month + 5).floor_div(12)
+}
+
+pub type Calendar { pub readonly year_end: YearEnd, visits: Map<Int, FieldDate> }
+  claim every year, visit in @visits { @year_end.nearest_year(visit) == year }
+
+pub Calendar is store.Row
+
+pub fn Calendar.new(year_end: YearEnd) -> Calendar { Calendar { year_end, visits: Map() } }
+
+// The day of the end-of-summer visit that ends this floating year.
+pub fn Calendar.visit(self, year: Int) -> FieldDate? { @visits.get(year) }
+
+// Returns false, and changes nothing, if the date is nearer to the end of another year.
+pub fn Calendar.set_visit(edit self, year: Int, date: FieldDate) -> Bool {
+  claim if result { @visit(year) == date } else { identical(self, old self) }
+
+  if @year_end.nearest_year(date) != year { return false }
+  @visits[year] = date
+  true
+}
+
+// Returns false if the year had no visit.
+pub fn Calendar.remove_visit(edit self, year: Int) -> Bool { @visits.swap_remove(year) is not none }
+
+pub fn Calendar.last_day(self, system: System, year: time.Year) -> Date {
+  claim if system is :floating and @visit(year) is some(visit) {
+    result == visit
+  } else {
+    result.year == year and result.month == @year_end.month and result.day == @year_end.day
+  }
+
+  if system is :floating and @visit(year) is some(visit) { return visit }
+  Date { year, month: @year_end.month, day: @year_end.day }
+}
+
+pub fn Calendar.first_day(self, system: System, year: Year) -> Date {
+  @last_day(system, year - 1).plus_days(1) else panic("a Year is far from the last date")
+}
+
+// Whether `date` is within the year's bounds.
+pub spec fn Calendar.holds(self, system: System, year: Year, date: Date) -> Bool {
+  @last_day(system, year - 1) < date and date <= @last_day(system, year)
+}
+
+// Returns the one year whose bounds hold `date`.
+pub fn Calendar.year_of(self, system: System, date: FieldDate) -> Year {
+  claim every year: Year { @holds(system, year, date) == (year == result) }
+
+  // What's measured after an end-of-summer visit never counts in the year that it ended, or an
+  // earlier one. What's measured up to that visit never counts in a later one.
+  claim if system is :floating {
+    every year: Year {
+      if @visit(year) is some(visit) { (date > visit) == (result > year) }
+    }
+  }
+
+  year = @year_end.nearest_year(date)
+  if date <= @last_day(system, year) { year } else { year + 1 }
+}
