@@ -1,0 +1,111 @@
+// Turns a stake's readings into changes of water equivalent.
+//
+// A stake is frozen into the ice, so its top is a fixed mark. The ice is below that mark by the
+// stake's height plus the snow's depth, and the water at the stake changes as the ice surface moves
+// and as the snow comes and goes. A millimetre at 1 kg/m³ is a micrometre of water, so amounts are
+// exact until they're rounded to millimetres.
+import json { Json }
+import ./calendar { FieldDate }
+
+// From the surface up to the stake's top. It's negative if the stake is buried.
+pub type Height = Int where -100_000 <= it <= 100_000
+pub type Depth = Int where 0 <= it <= 100_000
+pub type Density = Int where 1 <= it <= 1_000
+
+// A snow pit by itself has no stake height.
+pub data Measurement is Json {
+  stake_height_mm: Height?,
+  snow_depth_mm: Depth,
+  snow_density_kg_m3: Density?,
+} where snow_depth_mm == 0 or snow_density_kg_m3 is not none, "needs a density for its snow"
+
+// If the team redrilled the stake, or began to measure snow from a new surface, `reset` is what
+// they measured afterward. The next change starts from that.
+pub data Reading { date: FieldDate, found: Measurement, reset: Measurement? = none }
+
+pub data Change { from: FieldDate, to: FieldDate, mm: Int }
+
+// The stake as the team left it.
+fn Reading.left(self) -> Measurement { @reset else @found }
+
+fn Measurement.snow_micrometres(self) -> Int {
+  if @snow_density_kg_m3 is some(density) { @snow_depth_mm * density } else { 0 }
+}
+
+// How far the ice is below the stake's top.
+fn Measurement.ice_depth(self) -> Int? { (try @stake_height_mm) + @snow_depth_mm }
+
+// The water above the level of the stake's top, in micrometres. The ice that's missing below that
+// level counts against it.
+spec fn column(measured: Measurement, ice_density: Density) -> Int {
+  snow = measured.snow_depth_mm * (measured.snow_density_kg_m3 else 0)
+  snow - ((measured.stake_height_mm else 0) + measured.snow_depth_mm) * ice_density
+}
+
+// How far a reset moved the column, which is no gain or loss.
+spec fn shift(reading: Reading, ice_density: Density) -> Int {
+  column(reading.left(), ice_density) - column(reading.found, ice_density)
+}
+
+spec fn has_heights(reading: Reading) -> Bool {
+  reading.found.stake_height_mm is not none and reading.left().stake_height_mm is not none
+}
+
+// Returns the change from each reading to the next. The readings are in order of date.
+pub fn changes(readings: [Reading], ice_density: Density) -> List<Change> {
+  claim result.size == max(readings.size - 1, 0)
+  claim every i, change in result {
+    change.from == readings[i].date and change.to == readings[i + 1].date
+  }
+
+  // However many readings lie between the first and the last, the changes add up to the difference
+  // between those two, to the nearest millimetre and apart from resets. So no snow is counted
+  // twice, and rounding doesn't build up.
+  claim if readings.first() is some(first)
+      and readings.last() is some(last)
+      and has_heights(first)
+      and has_heights(last)
+      and readings.all(reading => reading.reset is none or has_heights(reading)) {
+    exact = column(last.left(), ice_density)
+      - column(first.found, ice_density)
+      - readings.sum(reading => shift(reading, ice_density))
+    -500 <= result.sum(change => change.mm) * 1_000 - exact <= 500
+  }
+
+  first = readings.first() else return []
+  var ice_depth = first.left().ice_depth()
+  var changes = List<Change>(), total_micrometres = 0, total_mm = 0
+  for i in 1..readings.size {
+    invariant total_mm == changes.sum(change => change.mm)
+    invariant -500 <= total_mm * 1_000 - total_micrometres <= 500
+    invariant if readings[i - 1].left().ice_depth() is some(depth) { ice_depth == depth }
+    invariant if has_heights(first)
+        and readings.all(reading => reading.reset is none or has_heights(reading)) {
+      ice_depth is some(depth)
+        and total_micrometres
+          == readings[i - 1].left().snow_micrometres()
+            - depth * ice_density
+            - column(first.found, ice_density)
+            - readings[..i].sum(reading => shift(reading, ice_density))
+    }
+
+    previous = readings[i - 1]
+    Reading { date, found, reset } = readings[i]
+    total_micrometres += found.snow_micrometres() - previous.left().snow_micrometres()
+
+    // A pit alone says nothing about the ice, whose change waits for the next stake height.
+    if found.ice_depth() is some(depth) {
+      if ice_depth is some(earlier) { total_micrometres += (earlier - depth) * ice_density }
+      ice_depth = depth
+    }
+
+    // Rounding the running total, and not each change, keeps the errors from adding up.
+    rounded = (total_micrometres + 500).floor_div(1_000)
+    changes.push(Change { from: previous.date, to: date, mm: rounded - total_mm })
+    total_mm = rounded
+
+    if reset is some(fresh) { ice_depth = fresh.ice_depth() }
+  }
+
+  changes
+}

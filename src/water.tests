@@ -1,0 +1,98 @@
+import time { Date }
+
+fn bare(height: Height) -> Measurement { stake(height, 0, none) }
+
+fn stake(height: Height?, depth: Depth, density: Density?) -> Measurement {
+  Measurement { stake_height_mm: height, snow_depth_mm: depth, snow_density_kg_m3: density }
+}
+
+fn pit(depth: Depth, density: Density) -> Measurement { stake(none, depth, density) }
+
+// The changes between these pairs of what was found and what it was reset to, on ice of 900 kg/m³.
+fn amounts(visits: [(Measurement, Measurement?)]) -> List<Int> {
+  var readings = List<Reading>()
+  for i, (found, reset) in visits {
+    date = Date { year: 2000, month: 1, day: 1 }.plus_days(i) else panic("that's a date")
+    readings.push(Reading { date, found, reset })
+  }
+
+  changes(readings, 900).map(change => change.mm)
+}
+
+fn without_resets(found: [Measurement]) -> List<Int> {
+  amounts(found.map(each_one => (each_one, none)))
+}
+
+test "it takes two readings to make a change" {
+  expect without_resets([]).is_empty() and without_resets([bare(500)]).is_empty()
+}
+
+test "melted ice counts at the ice's density" {
+  expect without_resets([bare(500), bare(2_500)]) == [-1_800]
+}
+
+test "snow counts at its own density, and is taken off again as it melts" {
+  expect without_resets([bare(3_000), stake(1_000, 2_000, 400), bare(4_000)]) == [800, -1_700]
+}
+
+test "snow that settles is no loss" {
+  expect without_resets([stake(1_000, 2_000, 300), stake(1_500, 1_500, 400)]) == [0]
+}
+
+test "a buried stake has a negative height" {
+  expect without_resets([bare(1_000), stake(-500, 1_500, 400)]) == [600]
+}
+
+test "a pit alone measures the snow, and the ice waits for the next stake height" {
+  expect without_resets([bare(1_000), pit(3_000, 400), bare(2_000)]) == [1_200, -2_100]
+  expect without_resets([pit(1_000, 400), bare(2_000), bare(3_000)]) == [-400, -900]
+}
+
+test "redrilling a stake is no change" {
+  expect amounts([(bare(500), none), (bare(4_500), bare(200)), (bare(1_200), none)])
+    == [-3_600, -900]
+}
+
+test "snow that's left under a new summer surface stays counted, once" {
+  expect amounts([(pit(0, 500), none), (pit(1_000, 550), pit(0, 550)), (pit(800, 500), none)])
+    == [550, 400]
+}
+
+test "a stake that replaces a lost one isn't compared with it" {
+  expect amounts([(bare(5_000), none), (pit(0, 400), bare(100)), (bare(1_100), none)]) == [0, -900]
+}
+
+test "rounding doesn't build up" {
+  // Each step is 0.9 mm of water, so rounding each would give 1,000.
+  expect without_resets(List.filled_by(1_001, i => bare(i))).sum() == -900
+}
+
+// The exact change over readings with no reset between them, which only depends on their ends.
+fn stretch_micrometres(stretch: [Measurement]) -> Int {
+  snow = stretch.map(found => found.snow_depth_mm * (found.snow_density_kg_m3 else 0))
+  ice = stretch.filter_map(
+    found => found.stake_height_mm.map(height => height + found.snow_depth_mm)
+  )
+  snow[snow.size - 1]
+    - snow[0]
+    + if ice.is_empty() { 0 } else { (ice[0] - ice[ice.size - 1]) * 900 }
+}
+
+test "the total up to each reading is that of the stretches between resets" (
+  first: Measurement,
+  later: List<(Measurement, Measurement?)>,
+) {
+  var visits: List<(Measurement, Measurement?)> = [(first, none)]
+  visits.extend(later)
+  found_amounts = amounts(visits)
+  var stretch: List<Measurement> = [first], finished = 0
+  for i, (found, reset) in later {
+    stretch.push(found)
+    exact = finished + stretch_micrometres(stretch)
+    expect (found_amounts[..i + 1].sum() * 1_000 - exact).abs() <= 500
+    if reset is some(fresh) {
+      finished = exact
+      stretch = [fresh]
+    }
+  }
+}
