@@ -1,10 +1,4 @@
-fn day(text: Str) -> FieldDate { Date.read(text) else panic("that's a date") }
-
-fn alpine() -> Calendar {
-  var calendar = Calendar(YearEnd { month: 9, day: 30 })
-  expect calendar.set_visit(2020, day("2020-09-15")) and calendar.set_visit(2021, day("2021-10-08"))
-  calendar
-}
+import ./helpers { alpine, day }
 
 fn years_of(calendar: Calendar, date: Str) -> (Int, Int) {
   (calendar.year_of(:fixed, day(date)), calendar.year_of(:floating, day(date)))
