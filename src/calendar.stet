@@ -9,6 +9,9 @@ pub type System = fixed | floating
 // The day of some fieldwork. The range catches a mistyped year, and limits a history's length.
 pub type FieldDate = Date where 1800 <= it.year <= 2999, "must be in the years 1800 to 2999"
 
+// Whether that day has yet to begin anywhere. Some time zones are 14 hours ahead of UTC.
+pub fn is_in_future(date: Date, now: Moment) -> Bool { date.start_of_day() > now + 14h }
+
 // Wide enough for the year of any FieldDate.
 pub type Year = Int where 1799 <= it <= 3001
 
@@ -34,6 +37,18 @@ pub fn Calendar.new(year_end: YearEnd) -> Calendar { Calendar { year_end, visits
 
 // The day of the end-of-summer visit that ends this floating year.
 pub fn Calendar.visit(self, year: Int) -> FieldDate? { @visits.get(year) }
+
+// Every visit with its year, in order.
+pub fn Calendar.visit_list(self) -> List<(Int, FieldDate)> {
+  @visits.map((year, visit) => (year, visit)).sorted_by(((year, _)) => year)
+}
+
+// Returns false, and changes nothing, if a visit would then be nearer to the end of another year.
+pub fn Calendar.set_year_end(edit self, year_end: YearEnd) -> Bool {
+  if not @visits.all((year, visit) => year_end.nearest_year(visit) == year) { return false }
+  @year_end = year_end
+  true
+}
 
 // Returns false, and changes nothing, if the date is nearer to the end of another year.
 pub fn Calendar.set_visit(edit self, year: Int, date: FieldDate) -> Bool {

@@ -48,3 +48,9 @@ test "the first and the last dates have years" {
   year = calendar.year_of(:fixed, date)
   expect calendar.first_day(:fixed, year) <= date <= calendar.last_day(:fixed, year)
 }
+
+test "a day has come once it has begun anywhere" {
+  midnight = day("2027-01-07").start_of_day()
+  expect is_in_future(day("2027-01-08"), midnight + 9h)
+  expect not is_in_future(day("2027-01-08"), midnight + 10h)
+}

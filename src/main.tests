@@ -1,5 +1,6 @@
 // These tests run the real server on a simulated network, disk and clock.
-import server/scenarios { TestClient, anonymous, as_user, kill, start }
+import json
+import server/scenarios { Reply, TestClient, anonymous, as_user, kill, start }
 
 with scenarios
 
@@ -36,5 +37,72 @@ test "only a field team can write" {
   with_server(() => {
     expect anonymous().post("/glaciers", aletsch).status() == 401
     expect team("unknown").post("/glaciers", aletsch).status() == 401
+  })
+}
+
+fn add_aletsch() { expect team().post("/glaciers", aletsch).status() == 201 }
+
+fn set_visit(year: Int, date: Str) -> Reply {
+  team().put("/glaciers/aletsch/end-of-summer/{year}", json.object().put("date", date).finish())
+}
+
+test "anyone can see the glaciers, whose years end on 30 September unless they say otherwise" {
+  with_server(() => {
+    add_aletsch()
+    brewster = `{"id":"brewster","name":"Brewster","fixed_year_end":{"month":3,"day":31}}`
+    expect team().post("/glaciers", brewster).json_at("fixed_year_end") == `{"month":3,"day":31}`
+    expect anonymous().get("/glaciers/aletsch").json_at("fixed_year_end") == `{"month":9,"day":30}`
+    expect anonymous().get("/glaciers").json_at("glaciers.1")
+      == `{"id":"brewster","name":"Brewster"}`
+    expect anonymous().get("/glaciers/rhone").status() == 404
+  })
+}
+
+test "a year can't end on a day that some years lack" {
+  with_server(() => {
+    leap = `{"id":"a","name":"A","fixed_year_end":{"month":2,"day":29}}`
+    expect team().post("/glaciers", leap).text_at("field") == "fixed_year_end"
+  })
+}
+
+test "visits are recorded in any order, moved and removed" {
+  with_server(() => {
+    add_aletsch()
+    for (year, date) in [
+      (2021, "2021-10-08"),
+      (2019, "2019-09-01"),
+      (2020, "2020-09-10"),
+      (2020, "2020-09-15"),
+    ] {
+      expect set_visit(year, date).status() == 200
+    }
+
+    expect team().delete("/glaciers/aletsch/end-of-summer/2019").status() == 204
+    expect team().delete("/glaciers/aletsch/end-of-summer/2019").status() == 404
+    kill()
+    start([])
+    expect anonymous().get("/glaciers/aletsch").json_at("end_of_summer_visits")
+      == `[{"year":2020,"date":"2020-09-15"},{"year":2021,"date":"2021-10-08"}]`
+  })
+}
+
+test "a visit can't be in the future, or far from the end of its year" {
+  with_server(() => {
+    add_aletsch()
+    expect set_visit(2020, "2021-09-15").text_at("error") == "visit_out_of_season"
+    expect set_visit(2027, "2027-09-15").text_at("error") == "future_date"
+    expect set_visit(1020, "1020-09-15").text_at("field") == "date"
+  })
+}
+
+test "the fixed year's end can be corrected, as long as the visits still suit it" {
+  with_server(() => {
+    add_aletsch()
+    expect set_visit(2020, "2020-09-15").status() == 200
+    expect team().patch("/glaciers/aletsch", `{"fixed_year_end":{"month":8,"day":31}}`).status()
+      == 200
+    expect team().patch("/glaciers/aletsch", `{"fixed_year_end":{"month":1}}`).status() == 409
+    renamed = team().patch("/glaciers/aletsch", `{"name":"Aletsch"}`)
+    expect renamed.text_at("name") == "Aletsch" and renamed.int_at("fixed_year_end.month") == 8
   })
 }

@@ -1,6 +1,8 @@
 // The stored data, and the rules that every change to it has to pass.
+import error
 import server/saved_state { Tx }
 import server/store
+import ./calendar { Calendar }
 
 const id_characters = ascii_set_where(c => c is 'a'..='z' | 'A'..='Z' | '0'..='9' | '-' | '_')
 
@@ -11,12 +13,16 @@ pub type Id = Text
 
 pub type Name = Text where 1 <= it.size <= 200
 
-pub data Glacier { name: Name }
+pub data Glacier { name: Name, calendar: Calendar }
 
 pub type State { pub glaciers: store.Table<Text, Glacier> = store.Table() }
 pub State is store.Tables
 
 pub const database = saved_state.Database<State>.new()
+
+pub fn State.glacier(self, id: Str) -> Glacier {
+  @glaciers.get(id) else fail error.not_found("There's no such glacier.")
+}
 
 const max_glaciers = 1_000
 

@@ -1,6 +1,9 @@
 // These tests break each rule in `State.rules` on purpose, so that it's noticed if one is weakened.
 
-const glacier = Glacier { name: "Aletsch" }
+const glacier = Glacier {
+  name: "Aletsch",
+  calendar: Calendar(calendar.YearEnd { month: 9, day: 30 }),
+}
 
 // Returns whether the rules allow this edit to an archive that has one glacier.
 fn is_allowed(make_edit: fn(edit State)) -> Bool {
