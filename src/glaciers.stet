@@ -12,6 +12,7 @@ pub fn add_routes(edit router: http.Router<Text>) {
   router.write("POST /glaciers", add)
   router.read("GET /glaciers/:glacier_id", show)
   router.write("PATCH /glaciers/:glacier_id", correct)
+  router.write("DELETE /glaciers/:glacier_id", remove)
   router.write("PUT /glaciers/:glacier_id/end-of-summer/:year", set_visit)
   router.write("DELETE /glaciers/:glacier_id/end-of-summer/:year", remove_visit)
 }
@@ -89,6 +90,15 @@ fn correct(
 
     state.glaciers.put(glacier_id, glacier)
     http.json_of(200, view(glacier_id, glacier))
+  })
+}
+
+// `State.rules` refuses this while the glacier has stakes.
+fn remove(team: SignedIn<Text>, request: Request, glacier_id: Str) -> Response {
+  database.write(request, team, (state, _) => {
+    _ = state.glacier(glacier_id)
+    state.glaciers.remove(glacier_id)
+    http.empty(204)
   })
 }
 

@@ -9,6 +9,7 @@ import server/config
 import server/http
 import server/saved_state
 import ./glaciers
+import ./stakes
 import ./state { database }
 
 fn add_routes(edit router: http.Router<Text>) {
@@ -16,6 +17,7 @@ fn add_routes(edit router: http.Router<Text>) {
   claim before http.Router.adds(_, route, _) { route.entry is :credential or not route.writes }
 
   glaciers.add_routes(edit router)
+  stakes.add_routes(edit router)
   router.health("/healthz", () => true)
 }
 

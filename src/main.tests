@@ -106,3 +106,42 @@ test "the fixed year's end can be corrected, as long as the visits still suit it
     expect renamed.text_at("name") == "Aletsch" and renamed.int_at("fixed_year_end.month") == 8
   })
 }
+
+fn add_stake(id: Str, area_m2: Int = 1_000_000) -> Reply {
+  team()
+    .post("/glaciers/aletsch/stakes", json.object().put("id", id).put("area_m2", area_m2).finish())
+}
+
+test "a stake needs a glacier, an id of its own and an area" {
+  with_server(() => {
+    expect add_stake("P3").status() == 404
+    expect anonymous().get("/glaciers/aletsch/stakes").status() == 404
+    add_aletsch()
+    expect add_stake("P3", 0).text_at("field") == "area_m2"
+    expect add_stake("P3").int_at("ice_density_kg_m3") == 900
+    expect add_stake("P3").text_at("error") == "id_taken"
+  })
+}
+
+test "correcting a stake keeps what isn't sent" {
+  with_server(() => {
+    add_aletsch()
+    expect add_stake("P3").status() == 201
+    expect team().patch("/glaciers/aletsch/stakes/P3", `{"ice_density_kg_m3":600}`).status() == 200
+    expect team().patch("/glaciers/aletsch/stakes/P3", `{"area_m2":5}`).status() == 200
+    expect team().patch("/glaciers/aletsch/stakes/P4", `{"area_m2":5}`).status() == 404
+    expect anonymous().get("/glaciers/aletsch/stakes").json_at("stakes")
+      == `[{"id":"P3","area_m2":5,"ice_density_kg_m3":600}]`
+  })
+}
+
+test "a glacier can only be removed once its stakes are" {
+  with_server(() => {
+    add_aletsch()
+    expect add_stake("P3").status() == 201
+    expect team().delete("/glaciers/aletsch").status() == 409
+    expect team().delete("/glaciers/aletsch/stakes/P3").status() == 204
+    expect team().delete("/glaciers/aletsch").status() == 204
+    expect team().delete("/glaciers/aletsch").status() == 404
+  })
+}

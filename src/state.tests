@@ -5,10 +5,13 @@ const glacier = Glacier {
   calendar: Calendar(calendar.YearEnd { month: 9, day: 30 }),
 }
 
-// Returns whether the rules allow this edit to an archive that has one glacier.
+const stake = Stake { area_m2: 1, ice_density_kg_m3: 900 }
+
+// Returns whether the rules allow this edit to an archive that has one glacier, with one stake.
 fn is_allowed(make_edit: fn(edit State)) -> Bool {
   var before = State {}
   before.glaciers.insert("aletsch", glacier)
+  before.stakes.insert(("aletsch", "P3"), stake)
   var after = copy before, tx = saved_state.fake_tx("alpine", Moment.epoch())
   make_edit(edit after)
   saved_state.run_rules(before, after, edit tx)
@@ -18,4 +21,14 @@ fn is_allowed(make_edit: fn(edit State)) -> Bool {
 test "the archive holds at most 1,000 glaciers" {
   expect is_allowed(state => for i in 1..1_000 { state.glaciers.insert("{i}", glacier) })
   expect not is_allowed(state => for i in 1..1_001 { state.glaciers.insert("{i}", glacier) })
+}
+
+test "a glacier has at most 500 stakes" {
+  expect is_allowed(state => for i in 1..500 { state.stakes.insert(("aletsch", "{i}"), stake) })
+  expect not is_allowed(state => for i in 1..501 { state.stakes.insert(("aletsch", "{i}"), stake) })
+}
+
+test "a stake is never left without its glacier" {
+  expect not is_allowed(state => state.stakes.insert(("rhone", "P3"), stake))
+  expect not is_allowed(state => state.glaciers.remove("aletsch"))
 }
