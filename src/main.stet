@@ -9,6 +9,7 @@ import server/config
 import server/http
 import server/saved_state
 import ./glaciers
+import ./readings
 import ./stakes
 import ./state { database }
 
@@ -18,6 +19,7 @@ fn add_routes(edit router: http.Router<Text>) {
 
   glaciers.add_routes(edit router)
   stakes.add_routes(edit router)
+  readings.add_routes(edit router)
   router.health("/healthz", () => true)
 }
 

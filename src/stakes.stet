@@ -58,6 +58,7 @@ fn correct(
   })
 }
 
+// `State.rules` refuses this while the stake has readings.
 fn remove(team: SignedIn<Text>, request: Request, glacier_id: Str, stake_id: Str) -> Response {
   database.write(request, team, (state, _) => {
     _ = state.stake(glacier_id, stake_id)

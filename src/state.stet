@@ -2,8 +2,8 @@
 import error
 import server/saved_state { Tx }
 import server/store
-import ./calendar { Calendar }
-import ./water { Density }
+import ./calendar { Calendar, FieldDate }
+import ./water { Density, Measurement }
 
 const id_characters = ascii_set_where(c => c is 'a'..='z' | 'A'..='Z' | '0'..='9' | '-' | '_')
 
@@ -21,9 +21,16 @@ pub type Area = Int where 1 <= it <= 1_000_000_000_000
 // `area_m2` is the part of the glacier that the stake stands for.
 pub data Stake { area_m2: Area, ice_density_kg_m3: Density }
 
+// A `water.Reading` without its date, which is in its key.
+pub data Measured { found: Measurement, reset: Measurement? }
+
 pub type State {
   pub glaciers: store.Table<Text, Glacier> = store.Table(),
   pub stakes: store.Table<(Text, Text), Stake> = store.Table(),  // by glacier and id
+
+  // By glacier, stake and date. Balances are worked out from these on each request and never
+  // stored, so a reading or a visit that arrives late can't leave one out of date.
+  pub readings: store.Table<(Text, Text, FieldDate), Measured> = store.Table(),
 }
 
 pub State is store.Tables
@@ -46,11 +53,13 @@ pub fn State.stakes_of(self, glacier_id: Str) -> List<(Text, Stake)> {
 
 const max_glaciers = 1_000
 const max_stakes_per_glacier = 500
+const max_readings_per_stake = 40_000  // over a century of daily readings
+const max_readings_per_glacier = 500_000
 
 pub State is saved_state.Stored {
   fn rules(before: State, after: State, edit tx: Tx) {
     // A new table won't compile until it's listed here.
-    State { glaciers, stakes } = after
+    State { glaciers, stakes, readings } = after
 
     glacier_exists = stakes.all_changes(before.stakes, ((glacier, _), _, stake) => {
       stake is none or glaciers.has(glacier)
@@ -68,6 +77,22 @@ pub State is saved_state.Stored {
       message: "This glacier still has stakes.",
     )
 
+    stake_exists = readings.all_changes(before.readings, ((glacier, stake, _), _, reading) => {
+      reading is none or stakes.has((glacier, stake))
+    })
+
+    tx.guard_rule("a reading is of a stake", stake_exists)
+
+    no_readings_left = stakes.all_changes(before.stakes, (key, _, stake) => {
+      stake is not none or readings.count_under(key) == 0
+    })
+
+    tx.guard_rule(
+      "a stake with readings is never removed",
+      no_readings_left,
+      message: "This stake still has readings.",
+    )
+
     tx.guard_rule(
       "the glaciers are within their quota",
       glaciers.size() <= max_glaciers,
@@ -82,6 +107,17 @@ pub State is saved_state.Stored {
       "the stakes are within their quota",
       few_stakes,
       message: "A glacier has at most 500 stakes.",
+    )
+
+    few_readings = readings.all_changes(before.readings, ((glacier, stake, _), _, _) => {
+      readings.count_under((glacier, stake)) <= max_readings_per_stake
+        and readings.count_under(glacier) <= max_readings_per_glacier
+    })
+
+    tx.guard_rule(
+      "the readings are within their quota",
+      few_readings,
+      message: "A stake has at most 40,000 readings, and a glacier 500,000.",
     )
   }
 }

@@ -1,4 +1,5 @@
 // These tests break each rule in `State.rules` on purpose, so that it's noticed if one is weakened.
+import ./helpers { day }
 
 const glacier = Glacier {
   name: "Aletsch",
@@ -31,4 +32,26 @@ test "a glacier has at most 500 stakes" {
 test "a stake is never left without its glacier" {
   expect not is_allowed(state => state.stakes.insert(("rhone", "P3"), stake))
   expect not is_allowed(state => state.glaciers.remove("aletsch"))
+}
+
+fn add_daily_readings(edit state: State, stake_id: Str, count: Int) {
+  found = Measurement { stake_height_mm: 0, snow_depth_mm: 0, snow_density_kg_m3: none }
+  for i in 0..count {
+    date = day("1900-01-01").plus_days(i) else panic("that's a date")
+    state.readings.insert(("aletsch", stake_id, date), Measured { found, reset: none })
+  }
+}
+
+test "a reading is never left without its stake" {
+  expect not is_allowed(state => add_daily_readings(edit state, "P4", 1))
+  expect not is_allowed(state => {
+    add_daily_readings(edit state, "P3", 1)
+    state.stakes.remove(("aletsch", "P3"))
+  })
+}
+
+test "a stake has at most 40,000 readings" {
+  set_time_limit(120s)
+  expect is_allowed(state => add_daily_readings(edit state, "P3", 40_000))
+  expect not is_allowed(state => add_daily_readings(edit state, "P3", 40_001))
 }
