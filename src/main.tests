@@ -243,3 +243,30 @@ test "whatever fails, an accepted batch is kept whole, and a retry adds nothing 
     expect saved_readings().int_at("readings.size") == 4
   })
 }
+
+const september_reading = "/glaciers/aletsch/stakes/P3/readings/2020-09-15"
+
+test "correcting a reading keeps what isn't sent, and can't leave snow with no density" {
+  with_server(() => {
+    add_p3()
+    expect team().patch(september_reading, `{"stake_height_mm":550}`).status() == 404
+    expect submit([reading("P3", "2020-09-15", 500, 20)]).status() == 200
+    expect team().patch(september_reading, `{"stake_height_mm":550}`).status() == 200
+    expect team().patch(september_reading, `{"snow_density_kg_m3":null}`).status() == 400
+    expect saved_readings().json_at("readings.0")
+      == `{"date":"2020-09-15","stake_height_mm":550,"snow_depth_mm":20,"snow_density_kg_m3":400}`
+  })
+}
+
+test "a reading can only be removed once its reset is cleared" {
+  with_server(() => {
+    add_p3()
+    expect submit([reading("P3", "2020-09-15", 4_000)]).status() == 200
+    reset = `{"reset":{"stake_height_mm":100,"snow_depth_mm":0}}`
+    expect team().patch(september_reading, reset).int_at("reset.stake_height_mm") == 100
+    expect team().delete(september_reading).text_at("error") == "has_reset"
+    expect team().patch(september_reading, `{"reset":null}`).status() == 200
+    expect team().delete(september_reading).status() == 204
+    expect team().delete(september_reading).status() == 404
+  })
+}

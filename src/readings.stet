@@ -6,7 +6,7 @@ import server/http { Anyone, Request, Response, SignedIn }
 import server/verbs { Verbs }
 import ./calendar { FieldDate }
 import ./glaciers
-import ./state { database, Id, Measured }
+import ./state { database, Id, Measured, State }
 import ./water { Measurement }
 
 pub fn add_routes(edit router: http.Router<Text>) {
@@ -14,6 +14,9 @@ pub fn add_routes(edit router: http.Router<Text>) {
   router.with(http.Options { max_body: 4 << 20 }, group => {
     group.write("POST /glaciers/:glacier_id/readings", submit)
   })
+
+  router.write("PATCH /glaciers/:glacier_id/stakes/:stake_id/readings/:date", correct)
+  router.write("DELETE /glaciers/:glacier_id/stakes/:stake_id/readings/:date", remove)
 }
 
 data SentReading is Json {
@@ -78,5 +81,52 @@ fn list(_: Anyone, request: Request, glacier_id: Str, stake_id: Str) -> ReadingL
     _ = state.stake(glacier_id, stake_id)
     rows = state.readings.all().under((glacier_id, stake_id)).to_list()
     ReadingList { readings: rows.map((((_, _, date), measured)) => view(date, measured)) }
+  })
+}
+
+fn saved_reading(state: State, key: (Text, Text, FieldDate)) -> Measured {
+  state.readings.get(key) else fail error.not_found("There's no such reading.")
+}
+
+data Correction is Json { found: Flat<Measurement>, reset: Measurement? }
+
+fn correct(
+  team: SignedIn<Text>,
+  request: Request,
+  glacier_id: Str,
+  stake_id: Str,
+  date: FieldDate,
+  patch: http.Patch<Correction>,
+) -> Response {
+  database.write(request, team, (state, _) => {
+    key = (glacier_id, stake_id, date)
+    saved = saved_reading(state, key)
+    correction = patch.applied_to(Correction { found: Flat(saved.found), reset: saved.reset })
+    measured = Measured { found: correction.found.value, reset: correction.reset }
+    state.readings.put(key, measured)
+    http.json_of(200, view(date, measured))
+  })
+}
+
+fn remove(
+  team: SignedIn<Text>,
+  request: Request,
+  glacier_id: Str,
+  stake_id: Str,
+  date: FieldDate,
+) -> Response {
+  database.write(request, team, (state, _) => {
+    key = (glacier_id, stake_id, date)
+
+    // Without its reset, redrilling a stake would look like metres of new ice.
+    if saved_reading(state, key).reset is not none {
+      fail error.conflict(
+        "Later changes start from this reading's reset. Clear that first.",
+        code: "has_reset",
+      )
+    }
+
+    state.readings.remove(key)
+    http.empty(204)
   })
 }
