@@ -10,6 +10,7 @@ import server/http
 import server/saved_state
 import ./glaciers
 import ./readings
+import ./reports
 import ./stakes
 import ./state { database }
 
@@ -20,6 +21,7 @@ fn add_routes(edit router: http.Router<Text>) {
   glaciers.add_routes(edit router)
   stakes.add_routes(edit router)
   readings.add_routes(edit router)
+  reports.add_routes(edit router)
   router.health("/healthz", () => true)
 }
 

@@ -270,3 +270,73 @@ test "a reading can only be removed once its reset is cleared" {
     expect team().delete(september_reading).status() == 404
   })
 }
+
+// P3 loses 1,800 mm over 2020, and gains 80 mm of snow after that year's visit. The snow is 800 mm
+// by April, and melts in 2021 along with 900 mm of ice. The readings arrive out of order.
+fn add_two_years() {
+  add_p3()
+  expect submit([reading("P3", "2021-04-20", 500, 2_000), reading("P3", "2021-09-20", 3_500)])
+      .status()
+    == 200
+  expect submit([
+    reading("P3", "2019-09-30", 500),
+    reading("P3", "2020-09-15", 2_500),
+    reading("P3", "2020-09-28", 2_300, 200),
+  ]).status() == 200
+
+  expect set_visit(2020, "2020-09-15").status() == 200
+}
+
+fn p3_history() -> Reply { anonymous().get("/glaciers/aletsch/stakes/P3/history") }
+
+fn balances(history: Reply, system: Str) -> List<Text> {
+  List.filled_by(
+    history.int_at("years.size"),
+    i => history.json_at("years.{i}.{system}.balance_mm"),
+  )
+}
+
+test "snow after the visit is in this fixed year and the next floating year, once in each" {
+  with_server(() => {
+    add_two_years()
+    history = p3_history()
+    expect balances(history, "fixed") == ["-1720", "-980"]
+    expect balances(history, "floating") == ["-1800", "-900"]
+    expect history.int_at("total_mm") == -2_700
+    expect history.int_at("years.0.carried_forward_mm") == 80
+    expect history.json_at("changes.1")
+      == `{"from":"2020-09-15","to":"2020-09-28","change_mm":80,"fixed_year":2020,"floating_year":2021}`
+    expect history.json_at("years.1.floating")
+      == `{"first_day":"2020-09-16","last_day":"2021-09-30","measured_from":"2020-09-15",`
+        + `"measured_to":"2021-09-20","balance_mm":-900,"cumulative_mm":-2700}`
+  })
+}
+
+test "a history follows a moved visit, a corrected reading and a removed one" {
+  with_server(() => {
+    add_two_years()
+    expect set_visit(2020, "2020-09-28").status() == 200
+    expect balances(p3_history(), "floating") == ["-1720", "-980"]
+    late_snow = "/glaciers/aletsch/stakes/P3/readings/2020-09-28"
+    expect team().patch(late_snow, `{"snow_density_kg_m3":200}`).status() == 200
+    expect balances(p3_history(), "fixed") == ["-1760", "-940"]
+    expect team().delete(late_snow).status() == 204
+    expect balances(p3_history(), "fixed") == ["-1800", "-900"]
+  })
+}
+
+test "a stake's history is empty until its second reading, whatever its neighbours have" {
+  with_server(() => {
+    add_p3()
+    expect add_stake("P30").status() == 201
+    expect submit([
+      reading("P3", "2020-09-15", 500),
+      reading("P30", "2020-09-16", 700),
+      reading("P30", "2020-09-17", 900),
+    ]).status() == 200
+
+    expect p3_history().body
+      == `{"glacier":"aletsch","stake":"P3","total_mm":0,"years":[],"changes":[]}`
+    expect anonymous().get("/glaciers/aletsch/stakes/P4/history").status() == 404
+  })
+}
