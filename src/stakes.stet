@@ -3,8 +3,9 @@ import error
 import json { Json }
 import server/http { Anyone, Created, Reply, Request, Response, SignedIn }
 import server/verbs { Verbs }
-import ./state { database, Area, Id, Stake }
+import ./state { database, Id, Stake }
 import ./water { Density }
+import ./weighting { Area }
 
 pub fn add_routes(edit router: http.Router<Text>) {
   router.read("GET /glaciers/:glacier_id/stakes", list)

@@ -4,6 +4,7 @@ import server/saved_state { Tx }
 import server/store
 import ./calendar { Calendar, FieldDate }
 import ./water { Density, Measurement }
+import ./weighting { Area }
 
 const id_characters = ascii_set_where(c => c is 'a'..='z' | 'A'..='Z' | '0'..='9' | '-' | '_')
 
@@ -15,8 +16,6 @@ pub type Id = Text
 pub type Name = Text where 1 <= it.size <= 200
 
 pub data Glacier { name: Name, calendar: Calendar }
-
-pub type Area = Int where 1 <= it <= 1_000_000_000_000
 
 // `area_m2` is the part of the glacier that the stake stands for.
 pub data Stake { area_m2: Area, ice_density_kg_m3: Density }

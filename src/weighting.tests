@@ -1,0 +1,47 @@
+import ./helpers { alpine, day, series }
+
+fn stake(id: Str, area_m2: Area, steps: [(Text, Int)]) -> Series {
+  Series { stake_id: id, area_m2, changes: series("2016-09-30", steps) }
+}
+
+fn fixed_balances(stakes: [Series]) -> List<Int?> {
+  glacier_years(alpine(), stakes).balances.map(row => row.fixed.balance_mm)
+}
+
+test "a glacier with no changes has no years" {
+  expect fixed_balances([]).is_empty() and fixed_balances([stake("A", 1, [])]).is_empty()
+}
+
+test "each stake counts by its area" {
+  low = stake("low", 1, [("2017-09-20", -3_000)])
+  high = stake("high", 3, [("2017-09-21", 600)])
+  year = glacier_years(alpine(), [high, low]).balances[0].fixed
+  expect year.balance_mm == -300 and year.measured_to == day("2017-09-21")
+}
+
+test "late snow at one stake moves to the next floating year, at that stake's weight" {
+  low = stake("low", 1, [("2020-09-15", -2_000)])
+  high = stake("high", 1, [("2020-09-15", 400), ("2020-09-28", 100)])
+  rows = glacier_years(alpine(), [low, high]).balances
+  expect rows.map(row => row.fixed.balance_mm) == [-750, none]
+  expect rows.map(row => row.floating.balance_mm) == [-800, 50]
+  expect rows.map(row => row.carried_forward_mm) == [50, 0]
+}
+
+test "a stake that's missed for a year has its change counted once, when it's next read" {
+  read = stake("read", 1, [("2017-09-20", -1_000), ("2018-09-20", -1_000)])
+  missed = stake("missed", 1, [("2018-09-20", -2_000)])
+  expect fixed_balances([read, missed]) == [-500, -1_500]
+  expect glacier_years(alpine(), [read, missed]).measured[0].fixed
+    == Coverage { area_m2: 1, mean_mm: -1_000, stakes: Map.of_pairs([("read", -1_000)]) }
+}
+
+test "rounding doesn't build up" {
+  gaining = stake("A", 1, [("2017-09-20", 1), ("2018-09-20", 1), ("2019-09-20", 1)])
+  expect fixed_balances([gaining, stake("B", 2, [])]) == [0, 1, 0]
+}
+
+test "the largest areas and changes don't overflow" {
+  huge = stake("A", 1_000_000_000_000, [("2017-09-20", -20_000_000_000)])
+  expect fixed_balances(List.filled(500, huge)) == [-20_000_000_000]
+}
