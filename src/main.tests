@@ -340,3 +340,36 @@ test "a stake's history is empty until its second reading, whatever its neighbou
     expect anonymous().get("/glaciers/aletsch/stakes/P4/history").status() == 404
   })
 }
+
+// P7 stands for three times P3's area. It gains 400 mm in 2020, and hasn't been read since.
+fn add_upper_stake() {
+  expect add_stake("P7", 3_000_000).status() == 201
+  expect submit([reading("P7", "2019-09-30", 3_000), reading("P7", "2020-09-15", 2_000, 1_000)])
+      .status()
+    == 200
+}
+
+test "the glacier-wide history weights the stakes by area, and says which were measured" {
+  with_server(() => {
+    add_two_years()
+    add_upper_stake()
+    history = anonymous().get("/glaciers/aletsch/history")
+    expect balances(history, "fixed") == ["-130", "-245"]
+    expect balances(history, "floating") == ["-150", "-225"]
+    expect history.int_at("total_mm") == -375 and history.int_at("area_m2") == 4_000_000
+    expect history.json_at("years.0.measured.floating")
+      == `{"area_m2":4000000,"mean_mm":-150,"stakes":{"P3":-1800,"P7":400}}`
+    expect history.json_at("years.1.measured.floating")
+      == `{"area_m2":1000000,"mean_mm":-900,"stakes":{"P3":-900}}`
+  })
+}
+
+test "a glacier's history has nothing of another's" {
+  with_server(() => {
+    add_two_years()
+    expect anonymous().get("/glaciers/alet/history").status() == 404
+    expect team().post("/glaciers", `{"id":"alet","name":"Alet"}`).status() == 201
+    expect anonymous().get("/glaciers/alet/history").body
+      == `{"glacier":"alet","area_m2":0,"total_mm":0,"years":[]}`
+  })
+}
