@@ -1,4 +1,5 @@
 // These tests run the real server on a simulated network, disk and clock.
+import csv
 import json
 import tasks
 import server/scenarios { Reply, TestClient, anonymous, as_user, kill, start }
@@ -371,5 +372,66 @@ test "a glacier's history has nothing of another's" {
     expect team().post("/glaciers", `{"id":"alet","name":"Alet"}`).status() == 201
     expect anonymous().get("/glaciers/alet/history").body
       == `{"glacier":"alet","area_m2":0,"total_mm":0,"years":[]}`
+  })
+}
+
+fn sheet_rows(path: Str) -> List<Text> {
+  reply = anonymous().get("/glaciers/aletsch/{path}")
+  expect reply.status() == 200 and reply.header("content-type") == "text/csv; charset=utf-8"
+  csv.rows(reply.body, ',').map(cells => cells.join(","))
+}
+
+const year_columns = "year,end_of_summer_visit,"
+  + "fixed_first_day,fixed_last_day,fixed_measured_from,fixed_measured_to,"
+  + "fixed_balance_mm,fixed_cumulative_mm,"
+  + "floating_first_day,floating_last_day,floating_measured_from,floating_measured_to,"
+  + "floating_balance_mm,floating_cumulative_mm,carried_forward_mm"
+
+test "a stake's years download as a spreadsheet, in which what wasn't measured is blank" {
+  with_server(() => {
+    add_two_years()
+    expect submit([reading("P3", "2023-09-01", 4_500)]).status() == 200
+    expect sheet_rows("stakes/P3/history.csv") == [
+      year_columns,
+      "2020,2020-09-15,2019-10-01,2020-09-30,2019-09-30,2020-09-28,-1720,-1720,"
+        + "2019-10-01,2020-09-15,2019-09-30,2020-09-15,-1800,-1800,80",
+      "2021,,2020-10-01,2021-09-30,2020-09-28,2021-09-20,-980,-2700,"
+        + "2020-09-16,2021-09-30,2020-09-15,2021-09-20,-900,-2700,0",
+      "2022,,2021-10-01,2022-09-30,,,,-2700,2021-10-01,2022-09-30,,,,-2700,0",
+      "2023,,2022-10-01,2023-09-30,2021-09-20,2023-09-01,-900,-3600,"
+        + "2022-10-01,2023-09-30,2021-09-20,2023-09-01,-900,-3600,0",
+    ]
+
+    download = anonymous().get("/glaciers/aletsch/stakes/P3/history.csv")
+    expect download.header("content-disposition").contains(`filename="aletsch-P3-history.csv"`)
+  })
+}
+
+test "a stake's changes download as a spreadsheet" {
+  with_server(() => {
+    add_two_years()
+    expect sheet_rows("stakes/P3/changes.csv") == [
+      "from,to,change_mm,fixed_year,floating_year",
+      "2019-09-30,2020-09-15,-1800,2020,2020",
+      "2020-09-15,2020-09-28,80,2020,2021",
+      "2020-09-28,2021-04-20,720,2021,2021",
+      "2021-04-20,2021-09-20,-1700,2021,2021",
+    ]
+  })
+}
+
+test "the glacier-wide years download as a spreadsheet" {
+  with_server(() => {
+    add_two_years()
+    add_upper_stake()
+    expect sheet_rows("history.csv") == [
+      year_columns
+        + ",area_m2,fixed_measured_area_m2,fixed_measured_mean_mm,"
+        + "floating_measured_area_m2,floating_measured_mean_mm",
+      "2020,2020-09-15,2019-10-01,2020-09-30,2019-09-30,2020-09-28,-130,-130,"
+        + "2019-10-01,2020-09-15,2019-09-30,2020-09-15,-150,-150,20,4000000,4000000,-130,4000000,-150",
+      "2021,,2020-10-01,2021-09-30,2020-09-28,2021-09-20,-245,-375,"
+        + "2020-09-16,2021-09-30,2020-09-15,2021-09-20,-225,-375,0,4000000,1000000,-980,1000000,-900",
+    ]
   })
 }

@@ -1,19 +1,45 @@
 // The routes that serve histories. They're built and encoded inside `database.read`, which lets
 // other requests run during a long one.
 import server/http { Anyone, Request, Response }
+import server/sheets
 import server/verbs { Verbs }
 import ./history
+import ./spreadsheets
 import ./state { database }
 
 pub fn add_routes(edit router: http.Router<Text>) {
   router.read("GET /glaciers/:glacier_id/history", glacier_json)
+  router.read("GET /glaciers/:glacier_id/history.csv", glacier_csv)
   router.read("GET /glaciers/:glacier_id/stakes/:stake_id/history", stake_json)
+  router.read("GET /glaciers/:glacier_id/stakes/:stake_id/history.csv", stake_csv)
+  router.read("GET /glaciers/:glacier_id/stakes/:stake_id/changes.csv", changes_csv)
 }
 
 fn glacier_json(_: Anyone, request: Request, glacier_id: Str) -> Response {
   database.read(request, state => http.json_of(200, history.of_glacier(state, glacier_id)))
 }
 
+fn glacier_csv(_: Anyone, request: Request, glacier_id: Str) -> Response {
+  database.read(request, state => {
+    sheet = spreadsheets.glacier_years(history.of_glacier(state, glacier_id))
+    sheets.download("{glacier_id}-history.csv", sheet)
+  })
+}
+
 fn stake_json(_: Anyone, request: Request, glacier_id: Str, stake_id: Str) -> Response {
   database.read(request, state => http.json_of(200, history.of_stake(state, glacier_id, stake_id)))
+}
+
+fn stake_csv(_: Anyone, request: Request, glacier_id: Str, stake_id: Str) -> Response {
+  database.read(request, state => {
+    sheet = spreadsheets.stake_years(history.of_stake(state, glacier_id, stake_id))
+    sheets.download("{glacier_id}-{stake_id}-history.csv", sheet)
+  })
+}
+
+fn changes_csv(_: Anyone, request: Request, glacier_id: Str, stake_id: Str) -> Response {
+  database.read(request, state => {
+    sheet = spreadsheets.stake_changes(history.of_stake(state, glacier_id, stake_id))
+    sheets.download("{glacier_id}-{stake_id}-changes.csv", sheet)
+  })
 }
