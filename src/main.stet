@@ -5,6 +5,7 @@ import cores
 import settings
 import system
 import server/auth
+import server/compression
 import server/config
 import server/http
 import server/saved_state
@@ -45,6 +46,7 @@ fn main() {
         http.coded_errors,
         add_routes,
         store: database.upkeep(),
+        order: compression.Gzipped(),
       )
     })
   }

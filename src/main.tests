@@ -1,5 +1,6 @@
 // These tests run the real server on a simulated network, disk and clock.
 import csv
+import gzip
 import json
 import tasks
 import server/scenarios { Reply, TestClient, anonymous, as_user, kill, start }
@@ -433,5 +434,26 @@ test "the glacier-wide years download as a spreadsheet" {
       "2021,,2020-10-01,2021-09-30,2020-09-28,2021-09-20,-245,-375,"
         + "2020-09-16,2021-09-30,2020-09-15,2021-09-20,-225,-375,0,4000000,1000000,-980,1000000,-900",
     ]
+  })
+}
+
+test "a long history is compressed, but only for a client that accepts that" {
+  with_server(() => {
+    add_p3()
+    expect submit(List.filled_by(50, i => reading("P3", "{1970 + i}-09-15", 700 * i))).status()
+      == 200
+    for name in [
+      "history", "history.csv", "stakes/P3/history", "stakes/P3/history.csv",
+      "stakes/P3/changes.csv",
+    ] {
+      path = "/glaciers/aletsch/{name}"
+      plain = anonymous().get(path)
+      packed = anonymous().with_header("accept-encoding", "gzip").get(path)
+      expect plain.contains("2019-09-15") and not plain.contains("content-encoding")
+      expect packed.header("content-encoding") == "gzip"
+        and packed.header("vary") == "accept-encoding"
+      expect packed.bytes().size * 3 < plain.bytes().size
+      expect gzip.decompress(packed.bytes(), max_output: 1 << 20) == plain.bytes()
+    }
   })
 }
