@@ -3,6 +3,8 @@ import csv
 import gzip
 import json
 import tasks
+import server/access_test { Customer }
+import server/request_search
 import server/scenarios { Reply, TestClient, anonymous, as_user, kill, start }
 
 with scenarios
@@ -456,4 +458,20 @@ test "a long history is compressed, but only for a client that accepts that" {
       expect gzip.decompress(packed.bytes(), max_output: 1 << 20) == plain.bytes()
     }
   })
+}
+
+// Every team shares one archive, so this only gives the search some requests that work.
+fn set_up_archive(name: Str) -> Customer {
+  (writer, glacier) = (team(), "/glaciers/{name}")
+  _ = writer.post("/glaciers", json.object().put("id", name).put("name", name).finish())
+  _ = writer.post("{glacier}/stakes", `{"id":"P3","area_m2":2}`)
+  _ = writer.put("{glacier}/end-of-summer/2020", `{"date":"2020-09-15"}`)
+  readings = [reading("P3", "2020-09-15", 500), reading("P3", "2020-09-28", 300, 200)]
+  _ = writer.post("{glacier}/readings", `{"readings":[` + readings.join(",") + "]}")
+  _ = writer.patch("{glacier}/stakes/P3/readings/2020-09-28", `{"snow_depth_mm":250}`)
+  Customer { people: [writer, team("polar")] }
+}
+
+test "no sequence of requests breaks a rule or gets a 500" (seed: request_search.Seed) {
+  request_search.run(with_server, seed, set_up_archive)
 }
