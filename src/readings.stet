@@ -11,7 +11,7 @@ import ./water { Measurement }
 
 pub fn add_routes(edit router: http.Router<Text>) {
   router.read("GET /glaciers/:glacier_id/stakes/:stake_id/readings", list)
-  router.with(http.Options { max_body: 4 << 20 }, group => {
+  router.with(http.Options { max_body: 4 << 20, cpu: 2s }, group => {
     group.write("POST /glaciers/:glacier_id/readings", submit)
   })
 

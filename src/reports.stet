@@ -8,11 +8,14 @@ import ./spreadsheets
 import ./state { database }
 
 pub fn add_routes(edit router: http.Router<Text>) {
-  router.read("GET /glaciers/:glacier_id/history", glacier_json)
-  router.read("GET /glaciers/:glacier_id/history.csv", glacier_csv)
-  router.read("GET /glaciers/:glacier_id/stakes/:stake_id/history", stake_json)
-  router.read("GET /glaciers/:glacier_id/stakes/:stake_id/history.csv", stake_csv)
-  router.read("GET /glaciers/:glacier_id/stakes/:stake_id/changes.csv", changes_csv)
+  // The largest history is 11 MB, which takes longer than the usual limit to build and compress.
+  router.with(http.Options { cpu: 2s }, group => {
+    group.read("GET /glaciers/:glacier_id/history", glacier_json)
+    group.read("GET /glaciers/:glacier_id/history.csv", glacier_csv)
+    group.read("GET /glaciers/:glacier_id/stakes/:stake_id/history", stake_json)
+    group.read("GET /glaciers/:glacier_id/stakes/:stake_id/history.csv", stake_csv)
+    group.read("GET /glaciers/:glacier_id/stakes/:stake_id/changes.csv", changes_csv)
+  })
 }
 
 fn glacier_json(_: Anyone, request: Request, glacier_id: Str) -> Response {
