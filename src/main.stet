@@ -32,7 +32,10 @@ fn main() {
   host = settings.host("HOST") else "127.0.0.1"
   port = settings.port("PORT") else 8080
   teams = config.tokens_from_env("TEAM_TOKENS")
-  http_config = http.Config { max_body: 65_536 }
+  http_config = http.Config {
+    max_body: 65_536,
+    logged_params: ["glacier_id", "stake_id", "date", "year"],  // so the log says who changed what
+  }
 
   // Check the settings first, since opening the data may upgrade it, and that can't be undone.
   http_config.validate(host)
