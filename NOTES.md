@@ -25,3 +25,26 @@
 4. Amounts are whole millimetres of water equivalent, and rounding never builds up over the decades.
 5. A reading that the archive has accepted is never lost, or replaced by accident.
 6. Only a field team can change the archive.
+
+## Other rules
+- A year is named for the calendar year in which its fixed-date form ends. A reading on a year's last
+  day, or on the day of its visit, belongs to that year.
+- A glacier has one end-of-summer visit a year, for all its stakes. It has to be from five calendar
+  months before the month of the fixed year's end to six after, and may be after that end.
+- A fixed year can't end on 29 February.
+- Dates are from 1800 on, and a date that hasn't begun anywhere on Earth is refused.
+- A stake has one reading a day. Sending the same one again changes nothing, and sending a different one
+  gets 409. Only PATCH replaces a reading.
+- Histories are worked out afresh from the current readings, visits, areas and densities, so a
+  correction changes past years too. Earlier values aren't kept.
+- A history runs from the first year that has a change, in either system, to the last.
+- A snow pit alone measures no change in the ice. That's counted at the next stake height, unless a reset
+  comes first.
+- Running totals are rounded, with halves going up, and each amount is the difference between two of
+  them. So one change or glacier-wide year may be up to a millimetre from its exact value.
+- A glacier can't be removed while it has stakes, a stake while it has readings, or a reading while it
+  has a reset.
+- Heights and depths are at most 100 m, densities are 1 to 1,000 kg/m³, and an area is at most 10¹² m².
+  An id is 1 to 40 ASCII letters, digits, hyphens or underscores, and its case matters.
+- The quotas are 1,000 glaciers, 500 stakes and 500,000 readings on a glacier, 40,000 readings of a stake,
+  and 10,000 readings or 4 MiB in a batch.
