@@ -44,11 +44,12 @@ spec fn column(measured: Measurement, ice_density: Density) -> Int {
 
 // How far a reset moved the column, which is no gain or loss.
 spec fn shift(reading: Reading, ice_density: Density) -> Int {
-  column(reading.left(), ice_density) - column(reading.found, ice_density)
+  column(reading.reset else reading.found, ice_density) - column(reading.found, ice_density)
 }
 
 spec fn has_heights(reading: Reading) -> Bool {
-  reading.found.stake_height_mm is not none and reading.left().stake_height_mm is not none
+  reading.found.stake_height_mm is not none
+    and (reading.reset else reading.found).stake_height_mm is not none
 }
 
 // Returns the change from each reading to the next. The readings are in order of date.
@@ -66,7 +67,7 @@ pub fn changes(readings: [Reading], ice_density: Density) -> List<Change> {
       and has_heights(first)
       and has_heights(last)
       and readings.all(reading => reading.reset is none or has_heights(reading)) {
-    exact = column(last.left(), ice_density)
+    exact = column(last.reset else last.found, ice_density)
       - column(first.found, ice_density)
       - readings.sum(reading => shift(reading, ice_density))
     -500 <= result.sum(change => change.mm) * 1_000 - exact <= 500
