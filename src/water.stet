@@ -52,12 +52,58 @@ spec fn has_heights(reading: Reading) -> Bool {
     and (reading.reset else reading.found).stake_height_mm is not none
 }
 
+spec fn snow_in(measured: Measurement) -> Int {
+  measured.snow_depth_mm * (measured.snow_density_kg_m3 else 0)
+}
+
+spec fn ice_below(measured: Measurement) -> Int? {
+  if measured.stake_height_mm is some(height) { height + measured.snow_depth_mm } else { none }
+}
+
+// How far the ice was last known to be below the stake's top. A reset makes earlier heights
+// useless.
+spec fn last_known_ice(readings: [Reading]) -> Int? {
+  last = readings.last() else return none
+  if last.reset is some(fresh) { return ice_below(fresh) }
+  ice_below(last.found) else last_known_ice(readings[..readings.size - 1])
+}
+
+// The water that was gained from the first of these readings to the last, with nothing rounded.
+spec fn gained_micrometres(readings: [Reading], ice_density: Density) -> Int {
+  if readings.size < 2 { return 0 }
+  earlier = readings[..readings.size - 1]
+  previous = readings[readings.size - 2]
+  found = readings[readings.size - 1].found
+  snow = snow_in(found) - snow_in(previous.reset else previous.found)
+  ice = if last_known_ice(earlier) is some(was) and ice_below(found) is some(now) {
+    (was - now) * ice_density
+  } else {
+    0
+  }
+
+  gained_micrometres(earlier, ice_density) + snow + ice
+}
+
+// The same to the nearest millimetre, with halves going up.
+pub spec fn gained_mm(readings: [Reading], ice_density: Density) -> Int {
+  (gained_micrometres(readings, ice_density) + 500).floor_div(1_000)
+}
+
+// Whether there's one change for each reading after the first, which is just what that reading adds
+// to those before it. So no later reading has any part in it.
+pub spec fn are_changes_of(changes: [Change], readings: [Reading], ice_density: Density) -> Bool {
+  changes.size == max(readings.size - 1, 0) and every i, change in changes {
+    change.from == readings[i].date
+      and change.to == readings[i + 1].date
+      and change.mm
+        == gained_mm(readings[..i + 2], ice_density) - gained_mm(readings[..i + 1], ice_density)
+  }
+}
+
 // Returns the change from each reading to the next. The readings are in order of date.
 pub fn changes(readings: [Reading], ice_density: Density) -> List<Change> {
-  claim result.size == max(readings.size - 1, 0)
-  claim every i, change in result {
-    change.from == readings[i].date and change.to == readings[i + 1].date
-  }
+  claim are_changes_of(result, readings, ice_density)
+  claim result.sum(change => change.mm) == gained_mm(readings, ice_density)
 
   // However many readings lie between the first and the last, the changes add up to the difference
   // between those two, to the nearest millimetre and apart from resets. So no snow is counted
@@ -78,7 +124,10 @@ pub fn changes(readings: [Reading], ice_density: Density) -> List<Change> {
   var changes = List<Change>(), total_micrometres = 0, total_mm = 0
   for i in 1..readings.size {
     invariant total_mm == changes.sum(change => change.mm)
-    invariant -500 <= total_mm * 1_000 - total_micrometres <= 500
+    invariant total_micrometres == gained_micrometres(readings[..i], ice_density)
+    invariant total_mm == gained_mm(readings[..i], ice_density)
+    invariant ice_depth == last_known_ice(readings[..i])
+    invariant are_changes_of(changes, readings[..i], ice_density)
     invariant if readings[i - 1].left().ice_depth() is some(depth) { ice_depth == depth }
     invariant if has_heights(first)
         and readings.all(reading => reading.reset is none or has_heights(reading)) {
