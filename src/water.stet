@@ -100,6 +100,63 @@ pub spec fn are_changes_of(changes: [Change], readings: [Reading], ice_density: 
   }
 }
 
+// The depths of the ice that were measured in a stretch, which starts as its first reading was
+// left.
+spec fn ice_depths(stretch: [Reading]) -> [Int] {
+  last = stretch.last() else return []
+  measured = if stretch.size == 1 { last.reset else last.found } else { last.found }
+  earlier = ice_depths(stretch[..stretch.size - 1])
+  if ice_below(measured) is some(depth) { earlier + [depth] } else { earlier }
+}
+
+// The gain over a stretch with no reset inside it. Only its ends count: the snow at its first and
+// last readings, and the ice at its first and last heights.
+spec fn stretch_micrometres(stretch: [Reading], ice_density: Density) -> Int {
+  if stretch.size < 2 { return 0 }
+  ice = ice_depths(stretch)
+  snow_in(stretch[stretch.size - 1].found)
+    - snow_in(stretch[0].reset else stretch[0].found)
+    + if ice.is_empty() { 0 } else { (ice[0] - ice[ice.size - 1]) * ice_density }
+}
+
+// Where the stretch that ends at `readings[end]` starts: at the reset before it, or the first
+// reading.
+spec fn stretch_start(readings: [Reading], end: Int) -> Int {
+  claim 0 <= result <= max(end - 1, 0)
+
+  if end <= 1 { return 0 }
+  if readings.get(end - 1)?.reset is not none { end - 1 } else { stretch_start(readings, end - 1) }
+}
+
+// The gain up to `readings[end]`, as the sum of the stretches between resets.
+spec fn by_stretches(readings: [Reading], end: Int, ice_density: Density) -> Int {
+  decreases end
+
+  if end <= 0 or end >= readings.size { return 0 }
+  start = stretch_start(readings, end)
+  by_stretches(readings, start, ice_density)
+    + stretch_micrometres(readings[start..end + 1], ice_density)
+}
+
+proof fn stretches_add_up(readings: [Reading], end: Int, ice_density: Density) {
+  require 0 <= end < readings.size
+  claim gained_micrometres(readings[..end + 1], ice_density)
+    == by_stretches(readings, end, ice_density)
+  claim if end > 0 and readings[end].reset is none {
+    last_known_ice(readings[..end + 1])
+      == ice_depths(readings[stretch_start(readings, end)..end + 1]).last()
+  }
+
+  if end > 0 {
+    stretches_add_up(readings, end - 1, ice_density)
+    start = stretch_start(readings, end)
+    prove last_known_ice(readings[..end]) == ice_depths(readings[start..end]).last()
+    prove gained_micrometres(readings[..end], ice_density)
+      == by_stretches(readings, start, ice_density)
+        + stretch_micrometres(readings[start..end], ice_density)
+  }
+}
+
 // Returns the change from each reading to the next. The readings are in order of date.
 pub fn changes(readings: [Reading], ice_density: Density) -> List<Change> {
   claim are_changes_of(result, readings, ice_density)
@@ -119,7 +176,15 @@ pub fn changes(readings: [Reading], ice_density: Density) -> List<Change> {
     -500 <= result.sum(change => change.mm) * 1_000 - exact <= 500
   }
 
+  // With any mix of pits, heights and resets, they add up to the differences between the ends of
+  // each stretch, to the nearest millimetre.
+  claim -500
+    <= result.sum(change => change.mm) * 1_000
+      - by_stretches(readings, readings.size - 1, ice_density)
+    <= 500
+
   first = readings.first() else return []
+  proof stretches_add_up(readings, readings.size - 1, ice_density)
   var ice_depth = first.left().ice_depth()
   var changes = List<Change>(), total_micrometres = 0, total_mm = 0
   for i in 1..readings.size {

@@ -62,6 +62,20 @@ test "a stake that replaces a lost one isn't compared with it" {
   expect amounts([(bare(5_000), none), (pit(0, 400), bare(100)), (bare(1_100), none)]) == [0, -900]
 }
 
+test "after a reset with no height, the ice is measured from the next height" {
+  visits: List<(Measurement, Measurement?)> = [
+    (bare(500), none),
+    (bare(1_500), pit(0, 400)),
+    (bare(3_000), none),
+    (bare(4_000), none),
+  ]
+  expect amounts(visits) == [-900, 0, -900]
+}
+
+test "half a millimetre is rounded up, whether it's gained or lost" {
+  expect without_resets([bare(5), bare(0)]) == [5] and without_resets([bare(0), bare(5)]) == [-4]
+}
+
 test "rounding doesn't build up" {
   // Each step is 0.9 mm of water, so rounding each would give 1,000.
   expect without_resets(List.filled_by(1_001, i => bare(i))).sum() == -900
