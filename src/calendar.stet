@@ -45,14 +45,24 @@ pub fn Calendar.visit_list(self) -> List<(Int, FieldDate)> {
 
 // Returns false, and changes nothing, if a visit would then be nearer to the end of another year.
 pub fn Calendar.set_year_end(edit self, year_end: YearEnd) -> Bool {
+  claim if result { @year_end == year_end } else { identical(self, old self) }
+  claim every year: Int { @visit(year) == (old self).visit(year) }
+
   if not @visits.all((year, visit) => year_end.nearest_year(visit) == year) { return false }
   @year_end = year_end
   true
 }
 
+spec fn Calendar.keeps_other_years(self, was: Calendar, year: Int) -> Bool {
+  @year_end == was.year_end
+    and every other: Int { other == year or @visit(other) == was.visit(other) }
+}
+
 // Returns false, and changes nothing, if the date is nearer to the end of another year.
 pub fn Calendar.set_visit(edit self, year: Int, date: FieldDate) -> Bool {
+  claim result == (-5 <= (date.year - year) * 12 + date.month - @year_end.month <= 6)
   claim if result { @visit(year) == date } else { identical(self, old self) }
+  claim @keeps_other_years(old self, year)
 
   if @year_end.nearest_year(date) != year { return false }
   @visits[year] = date
@@ -60,7 +70,12 @@ pub fn Calendar.set_visit(edit self, year: Int, date: FieldDate) -> Bool {
 }
 
 // Returns false if the year had no visit.
-pub fn Calendar.remove_visit(edit self, year: Int) -> Bool { @visits.swap_remove(year) is not none }
+pub fn Calendar.remove_visit(edit self, year: Int) -> Bool {
+  claim result == ((old self).visit(year) is not none)
+  claim @visit(year) is none and @keeps_other_years(old self, year)
+
+  @visits.swap_remove(year) is not none
+}
 
 pub fn Calendar.last_day(self, system: System, year: time.Year) -> Date {
   claim if system is :floating and @visit(year) is some(visit) {
@@ -74,7 +89,17 @@ pub fn Calendar.last_day(self, system: System, year: time.Year) -> Date {
 }
 
 pub fn Calendar.first_day(self, system: System, year: Year) -> Date {
-  @last_day(system, year - 1).plus_days(1) else panic("a Year is far from the last date")
+  claim every date: Date { (result <= date) == (@last_day(system, year - 1) < date) }
+
+  eve = @last_day(system, year - 1)
+  first = eve.plus_days(1) else panic("a Year is far from the last date")
+  proof time.date_round_trip_from_day(time.epoch_day(eve) + 1)
+  prove every date: Date { (first <= date) == (eve < date) } by {
+    time.epoch_day_is_monotonic(eve, date)
+    time.epoch_day_is_monotonic(date, first)
+  }
+
+  first
 }
 
 // Whether `date` is within the year's bounds.
