@@ -40,6 +40,87 @@ pub spec fn owed(calendar: Calendar, system: System, year: Year, changes: [Chang
   changes.sum(change => if calendar.holds(system, year, change.to) { change.mm } else { 0 })
 }
 
+// All that had been measured by the end of a day.
+pub spec fn measured_by(day: Date, changes: [Change]) -> Int {
+  changes.sum(change => if change.to <= day { change.mm } else { 0 })
+}
+
+pub proof fn year_adds_what_it_is_owed(
+  calendar: Calendar,
+  system: System,
+  year: Year,
+  changes: [Change],
+) {
+  claim measured_by(calendar.last_day(system, year), changes)
+    == measured_by(calendar.last_day(system, year - 1), changes)
+      + owed(calendar, system, year, changes)
+}
+
+pub proof fn nothing_is_before(
+  calendar: Calendar,
+  system: System,
+  years: Years,
+  changes: [Change],
+) {
+  require years.covers(calendar, system, changes)
+  claim measured_by(calendar.last_day(system, years.first - 1), changes) == 0
+
+  prove every change in changes { calendar.last_day(system, years.first - 1) < change.to }
+}
+
+proof fn years_run_up(
+  totals: [YearTotal],
+  count: Int,
+  calendar: Calendar,
+  system: System,
+  years: Years,
+  changes: [Change],
+) {
+  require years.covers(calendar, system, changes),
+    0 <= count <= totals.size,
+    totals.size == years.size()
+  require every i, total in totals {
+    amount(total) == owed(calendar, system, years.first + i, changes)
+  }
+
+  claim totals[..count].sum(total => amount(total))
+    == measured_by(calendar.last_day(system, years.first + count - 1), changes)
+
+  if count == 0 {
+    nothing_is_before(calendar, system, years, changes)
+  } else {
+    years_run_up(totals, count - 1, calendar, system, years, changes)
+    year_adds_what_it_is_owed(calendar, system, years.first + count - 1, changes)
+  }
+}
+
+// Whether these are the first and last dates of the changes that a year holds, or none if it holds
+// no change.
+pub spec fn is_span(
+  from: Date?,
+  to: Date?,
+  calendar: Calendar,
+  system: System,
+  year: Year,
+  changes: [Change],
+) -> Bool {
+  if from is some(first) and to is some(last) {
+    (every change in changes {
+      if calendar.holds(system, year, change.to) { first <= change.from and change.to <= last }
+    })
+      and (any change in changes {
+        calendar.holds(system, year, change.to) and change.from == first
+      })
+      and (any change in changes {
+        calendar.holds(system, year, change.to) and change.to == last
+      })
+  } else {
+    from is none
+      and to is none
+      and every change in changes { not calendar.holds(system, year, change.to) }
+  }
+}
+
 // Returns a total for each of `years`.
 pub fn by_year(
   calendar: Calendar,
@@ -53,10 +134,23 @@ pub fn by_year(
     amount(total) == owed(calendar, system, years.first + i, changes)
   }
 
+  claim every i, total in result {
+    is_span(total?.from, total?.to, calendar, system, years.first + i, changes)
+  }
+
+  claim every i in 0..result.size {
+    result[..i + 1].sum(total => amount(total))
+      == measured_by(calendar.last_day(system, years.first + i), changes)
+  }
+
   claim result.sum(total => amount(total)) == changes.sum(change => change.mm)
 
   var totals = List<YearTotal>.filled(years.size(), none)
-  for change in changes {
+  for done, change in changes {
+    invariant every i, total in totals {
+      is_span(total?.from, total?.to, calendar, system, years.first + i, changes[..done])
+    }
+
     at = calendar.year_of(system, change.to) - years.first
     totals[at] = match totals[at] {
       none => change
@@ -66,6 +160,13 @@ pub fn by_year(
         mm: total.mm + change.mm,
       }
     }
+  }
+
+  prove every i in 0..totals.size {
+    totals[..i + 1].sum(total => amount(total))
+      == measured_by(calendar.last_day(system, years.first + i), changes)
+  } by {
+    years_run_up(totals, i + 1, calendar, system, years, changes)
   }
 
   totals
@@ -96,6 +197,29 @@ pub data BalanceYear {
 
 pub BalanceYear is Json { writes_null = true }
 
+// Whether the days shown are just those by which changes are assigned to the year.
+spec fn Balance.has_bounds(self, calendar: Calendar, system: System, year: Year) -> Bool {
+  opaque
+  @last_day == calendar.last_day(system, year) and every date: Date {
+    (@first_day <= date <= @last_day) == calendar.holds(system, year, date)
+  }
+}
+
+// What's true of every history's years, whether they're a stake's or a glacier's.
+pub spec fn follow_calendar(rows: [BalanceYear], calendar: Calendar) -> Bool {
+  every i, row in rows {
+    row.year == rows[0].year + i
+      and row.end_of_summer_visit == calendar.visit(row.year)
+      and row.fixed.has_bounds(calendar, :fixed, row.year)
+      and row.floating.has_bounds(calendar, :floating, row.year)
+      and row.carried_forward_mm == row.fixed.cumulative_mm - row.floating.cumulative_mm
+  }
+}
+
+spec fn Balance.shows(self, total: YearTotal) -> Bool {
+  @balance_mm == total?.mm and @measured_from == total?.from and @measured_to == total?.to
+}
+
 fn balance(
   calendar: Calendar,
   system: System,
@@ -103,6 +227,8 @@ fn balance(
   total: YearTotal,
   cumulative_mm: Int,
 ) -> Balance {
+  claim result.has_bounds(calendar, system, year)
+
   Balance {
     first_day: calendar.first_day(system, year),
     last_day: calendar.last_day(system, year),
@@ -121,10 +247,14 @@ pub fn reconcile(
 ) -> List<BalanceYear> {
   proved require fixed.size == years.size() and floating.size == years.size()
   claim result.size == years.size()
+  claim follow_calendar(result, calendar)
   claim every i, row in result {
-    row.year == years.first + i
-      and row.fixed.balance_mm == fixed[i]?.mm
-      and row.floating.balance_mm == floating[i]?.mm
+    row.year == years.first + i and row.fixed.shows(fixed[i]) and row.floating.shows(floating[i])
+  }
+
+  claim every i, row in result {
+    row.fixed.cumulative_mm == fixed[..i + 1].sum(total => amount(total))
+      and row.floating.cumulative_mm == floating[..i + 1].sum(total => amount(total))
   }
 
   claim result.sum(row => row.fixed.balance_mm else 0) == fixed.sum(total => amount(total))
@@ -132,6 +262,9 @@ pub fn reconcile(
 
   var rows = List<BalanceYear>(), fixed_mm = 0, floating_mm = 0
   for i in 0..years.size() {
+    invariant rows.size == i and every at, row in rows { row.year == years.first + at }
+    invariant follow_calendar(rows, calendar)
+
     year = years.first + i
     fixed_mm += amount(fixed[i])
     floating_mm += amount(floating[i])
@@ -147,13 +280,41 @@ pub fn reconcile(
   rows
 }
 
+// Whether a balance is that of the changes which were measured within the year, and no others.
+spec fn Balance.is_of(
+  self,
+  calendar: Calendar,
+  system: System,
+  year: Year,
+  changes: [Change],
+) -> Bool {
+  (@balance_mm else 0) == owed(calendar, system, year, changes)
+    and (@balance_mm is none) == (@measured_to is none)
+    and is_span(@measured_from, @measured_to, calendar, system, year, changes)
+    and @cumulative_mm == measured_by(@last_day, changes)
+}
+
+// Whether each change's year is among these, in both systems.
+pub spec fn reach(rows: [BalanceYear], calendar: Calendar, changes: [Change]) -> Bool {
+  every change in changes {
+    not rows.is_empty()
+      and rows[0].year <= calendar.year_of(:fixed, change.to) < rows[0].year + rows.size
+      and rows[0].year <= calendar.year_of(:floating, change.to) < rows[0].year + rows.size
+  }
+}
+
+// Whether every field of these years is right for a stake with these changes.
+pub spec fn are_years_of(rows: [BalanceYear], calendar: Calendar, changes: [Change]) -> Bool {
+  follow_calendar(rows, calendar) and reach(rows, calendar, changes) and every row in rows {
+    row.fixed.is_of(calendar, :fixed, row.year, changes)
+      and row.floating.is_of(calendar, :floating, row.year, changes)
+  }
+}
+
 // Returns a stake's balance years, from the first that has a change to the last.
 pub fn stake_years(calendar: Calendar, changes: [Change]) -> List<BalanceYear> {
   // Each year gets the changes that were measured within its bounds, and no others.
-  claim every row in result {
-    (row.fixed.balance_mm else 0) == owed(calendar, :fixed, row.year, changes)
-      and (row.floating.balance_mm else 0) == owed(calendar, :floating, row.year, changes)
-  }
+  claim are_years_of(result, calendar, changes)
 
   // Nothing is lost or counted twice, in either system.
   claim result.sum(row => row.fixed.balance_mm else 0) == changes.sum(change => change.mm)
