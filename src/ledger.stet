@@ -6,6 +6,8 @@ import time { Date }
 import ./calendar { Calendar, System, Year }
 import ./water { Change }
 
+part proofs/ledger
+
 // A run of years, which is empty if `last` is before `first`.
 pub data Years { first: Year = 3001, last: Year = 1799 }
 
@@ -43,55 +45,6 @@ pub spec fn owed(calendar: Calendar, system: System, year: Year, changes: [Chang
 // All that had been measured by the end of a day.
 pub spec fn measured_by(day: Date, changes: [Change]) -> Int {
   changes.sum(change => if change.to <= day { change.mm } else { 0 })
-}
-
-pub proof fn year_adds_what_it_is_owed(
-  calendar: Calendar,
-  system: System,
-  year: Year,
-  changes: [Change],
-) {
-  claim measured_by(calendar.last_day(system, year), changes)
-    == measured_by(calendar.last_day(system, year - 1), changes)
-      + owed(calendar, system, year, changes)
-}
-
-pub proof fn nothing_is_before(
-  calendar: Calendar,
-  system: System,
-  years: Years,
-  changes: [Change],
-) {
-  require years.covers(calendar, system, changes)
-  claim measured_by(calendar.last_day(system, years.first - 1), changes) == 0
-
-  prove every change in changes { calendar.last_day(system, years.first - 1) < change.to }
-}
-
-proof fn years_run_up(
-  totals: [YearTotal],
-  count: Int,
-  calendar: Calendar,
-  system: System,
-  years: Years,
-  changes: [Change],
-) {
-  require years.covers(calendar, system, changes),
-    0 <= count <= totals.size,
-    totals.size == years.size()
-  require every i, total in totals {
-    amount(total) == owed(calendar, system, years.first + i, changes)
-  }
-
-  claim totals[..count].sum(total => amount(total))
-    == measured_by(calendar.last_day(system, years.first + count - 1), changes)
-
-  if count == 0 {
-    nothing_is_before(calendar, system, years, changes)
-  } else {
-    years_run_up(totals, count - 1, calendar, system, years, changes)
-    year_adds_what_it_is_owed(calendar, system, years.first + count - 1, changes)
-  }
 }
 
 // Whether these are the first and last dates of the changes that a year holds, or none if it holds

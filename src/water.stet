@@ -7,6 +7,8 @@
 import json { Json }
 import ./calendar { FieldDate }
 
+part proofs/water
+
 // From the surface up to the stake's top. It's negative if the stake is buried.
 pub type Height = Int where -100_000 <= it <= 100_000
 pub type Depth = Int where 0 <= it <= 100_000
@@ -136,25 +138,6 @@ spec fn by_stretches(readings: [Reading], end: Int, ice_density: Density) -> Int
   start = stretch_start(readings, end)
   by_stretches(readings, start, ice_density)
     + stretch_micrometres(readings[start..end + 1], ice_density)
-}
-
-proof fn stretches_add_up(readings: [Reading], end: Int, ice_density: Density) {
-  require 0 <= end < readings.size
-  claim gained_micrometres(readings[..end + 1], ice_density)
-    == by_stretches(readings, end, ice_density)
-  claim if end > 0 and readings[end].reset is none {
-    last_known_ice(readings[..end + 1])
-      == ice_depths(readings[stretch_start(readings, end)..end + 1]).last()
-  }
-
-  if end > 0 {
-    stretches_add_up(readings, end - 1, ice_density)
-    start = stretch_start(readings, end)
-    prove last_known_ice(readings[..end]) == ice_depths(readings[start..end]).last()
-    prove gained_micrometres(readings[..end], ice_density)
-      == by_stretches(readings, start, ice_density)
-        + stretch_micrometres(readings[start..end], ice_density)
-  }
 }
 
 // Returns the change from each reading to the next. The readings are in order of date.

@@ -4,9 +4,12 @@
 // from the others, because its next reading measures that year's change, which would count it
 // twice.
 import json { Json }
+import time { Date }
 import ./calendar { Calendar, FieldDate, System, Year }
-import ./ledger { amount, BalanceYear, YearTotal, Years }
+import ./ledger { amount, Balance, BalanceYear, YearTotal, Years }
 import ./water { Change }
+
+part proofs/weighting
 
 pub type Area = Int where 1 <= it <= 1_000_000_000_000
 
@@ -21,6 +24,7 @@ fn litres(tally: Tally?) -> i128 { tally?.litres else 0 }
 
 fn add(edit year: Tally?, stake: Series, total: Change) {
   claim litres(year) == litres(old year) + stake.area_m2 * total.mm
+  claim is_added(year, old year, stake, total)
 
   var tally = year.take()
     else Tally { from: total.from, to: total.to, litres: 0, area_m2: 0, stakes: Map() }
@@ -42,6 +46,43 @@ pub spec fn owed_litres(calendar: Calendar, system: System, year: Year, stakes: 
   stakes.sum(stake => stake.area_m2 * ledger.owed(calendar, system, year, stake.changes))
 }
 
+// The litres that had been measured by the end of a day.
+pub spec fn litres_by(day: Date, stakes: [Series]) -> Int {
+  stakes.sum(stake => stake.area_m2 * ledger.measured_by(day, stake.changes))
+}
+
+spec fn all_changes(stakes: [Series]) -> [Change] { stakes.flat_map(stake => stake.changes) }
+
+spec fn Series.is_measured(self, calendar: Calendar, system: System, year: Year) -> Bool {
+  any change in @changes { calendar.holds(system, year, change.to) }
+}
+
+spec fn measured_area(calendar: Calendar, system: System, year: Year, stakes: [Series]) -> Int {
+  stakes.sum(stake => if stake.is_measured(calendar, system, year) { stake.area_m2 } else { 0 })
+}
+
+// Whether `listed` has just the stakes that were measured in the year, each with its balance.
+spec fn lists_stakes(
+  listed: Map<Text, Int>,
+  calendar: Calendar,
+  system: System,
+  year: Year,
+  stakes: [Series],
+) -> Bool {
+  (every stake in stakes {
+    if stake.is_measured(calendar, system, year) { listed.has(stake.stake_id) }
+  })
+    and every id: Text {
+      if listed.get(id) is some(mm) {
+        any stake in stakes {
+          stake.stake_id == id
+            and stake.is_measured(calendar, system, year)
+            and mm == ledger.owed(calendar, system, year, stake.changes)
+        }
+      }
+    }
+}
+
 fn tallies(calendar: Calendar, system: System, years: Years, stakes: [Series]) -> List<Tally?> {
   proved require every stake in stakes { years.covers(calendar, system, stake.changes) }
   claim result.size == years.size()
@@ -49,20 +90,49 @@ fn tallies(calendar: Calendar, system: System, years: Years, stakes: [Series]) -
     litres(tally) == owed_litres(calendar, system, years.first + i, stakes)
   }
 
+  claim every i, tally in result { is_tally(tally, calendar, system, years.first + i, stakes) }
+  claim every i in 0..result.size {
+    result[..i + 1].sum(tally => litres(tally))
+      == litres_by(calendar.last_day(system, years.first + i), stakes)
+  }
+
   claim result.sum(tally => litres(tally)) == total_litres(stakes)
 
   var tallies = List<Tally?>.filled(years.size(), none)
   for done, stake in stakes {
     invariant tallies.sum(tally => litres(tally)) == total_litres(stakes[..done])
+    invariant every i, tally in tallies {
+      is_tally(tally, calendar, system, years.first + i, stakes[..done])
+    }
 
     totals = ledger.by_year(calendar, system, years, stake.changes)
     for i, total in totals {
       invariant tallies.sum(tally => litres(tally))
         == total_litres(stakes[..done])
           + stake.area_m2 * totals[..i].sum(earlier => amount(earlier))
+      invariant every at in 0..i {
+        is_tally(tallies[at], calendar, system, years.first + at, stakes[..done + 1])
+      }
 
+      invariant every at in i..tallies.size {
+        is_tally(tallies[at], calendar, system, years.first + at, stakes[..done])
+      }
+
+      spec was = tallies[i]
       if total is some(change) { add(edit tallies[i], stake, change) }
+      proof one_more_stake(tallies[i], was, total, calendar, system, years.first + i, stakes, done)
     }
+  }
+
+  prove every i, tally in tallies {
+    litres(tally) == owed_litres(calendar, system, years.first + i, stakes)
+  }
+
+  prove every i in 0..tallies.size {
+    tallies[..i + 1].sum(tally => litres(tally))
+      == litres_by(calendar.last_day(system, years.first + i), stakes)
+  } by {
+    litres_run_up(tallies, i + 1, calendar, system, years, stakes)
   }
 
   tallies
@@ -92,6 +162,14 @@ fn spread(years: [Tally?], area_m2: Int) -> List<YearTotal> {
   claim result.size == years.size
   claim every i, total in result { is_near(amount(total), litres(years[i]), area_m2) }
   claim is_nearest(result.sum(total => amount(total)), years.sum(year => litres(year)), area_m2)
+  claim every i, total in result { total?.from == years[i]?.from and total?.to == years[i]?.to }
+  claim every i in 0..result.size {
+    is_nearest(
+      result[..i + 1].sum(total => amount(total)),
+      years[..i + 1].sum(year => litres(year)),
+      area_m2,
+    )
+  }
 
   var totals = List<YearTotal>(), total_volume = i128(0), total_mm = 0
   for done, year in years {
@@ -117,6 +195,22 @@ fn spread(years: [Tally?], area_m2: Int) -> List<YearTotal> {
 pub data Coverage { area_m2: Int, mean_mm: Int?, stakes: Map<Text, Int> }
 pub Coverage is Json { writes_null = true }
 
+spec fn Coverage.is_of(
+  self,
+  calendar: Calendar,
+  system: System,
+  year: Year,
+  stakes: [Series],
+) -> Bool {
+  @area_m2 == measured_area(calendar, system, year, stakes)
+    and lists_stakes(@stakes, calendar, system, year, stakes)
+    and if @mean_mm is some(mm) {
+      is_nearest(mm, owed_litres(calendar, system, year, stakes), @area_m2)
+    } else {
+      @area_m2 == 0
+    }
+}
+
 fn coverage(year: Tally?) -> Coverage {
   tally = year else return Coverage { area_m2: 0, mean_mm: none, stakes: Map() }
   Coverage {
@@ -131,23 +225,51 @@ pub data Coverages { fixed: Coverage, floating: Coverage }
 // `balances` and `measured` each have an item for every year.
 pub data GlacierYears { area_m2: Int, balances: List<BalanceYear>, measured: List<Coverages> }
 
+// Whether a balance is the stakes' mean over the changes that were measured within the year.
+spec fn is_mean(
+  balance: Balance,
+  calendar: Calendar,
+  system: System,
+  year: Year,
+  stakes: [Series],
+) -> Bool {
+  area_m2 = stakes.sum(stake => stake.area_m2)
+  is_near(balance.balance_mm else 0, owed_litres(calendar, system, year, stakes), area_m2)
+    and (balance.balance_mm is none) == (balance.measured_to is none)
+    and ledger.is_span(
+      balance.measured_from,
+      balance.measured_to,
+      calendar,
+      system,
+      year,
+      all_changes(stakes),
+    )
+    and is_nearest(balance.cumulative_mm, litres_by(balance.last_day, stakes), area_m2)
+}
+
+// Whether every field of these years is right for a glacier with these stakes.
+pub spec fn are_years_of(rows: [BalanceYear], calendar: Calendar, stakes: [Series]) -> Bool {
+  ledger.follow_calendar(rows, calendar)
+    and (every stake in stakes { ledger.reach(rows, calendar, stake.changes) })
+    and every row in rows {
+      is_mean(row.fixed, calendar, :fixed, row.year, stakes)
+        and is_mean(row.floating, calendar, :floating, row.year, stakes)
+    }
+}
+
+pub spec fn Coverages.are_of(self, calendar: Calendar, year: Year, stakes: [Series]) -> Bool {
+  @fixed.is_of(calendar, :fixed, year, stakes)
+    and @floating.is_of(calendar, :floating, year, stakes)
+}
+
 // Returns the glacier's balance years, from the first that has a change to the last.
 pub fn glacier_years(calendar: Calendar, stakes: [Series]) -> GlacierYears {
   claim result.area_m2 == stakes.sum(stake => stake.area_m2)
 
   // Each year is the mean of the changes that were measured within its bounds.
-  claim every row in result.balances {
-    is_near(
-      row.fixed.balance_mm else 0,
-      owed_litres(calendar, :fixed, row.year, stakes),
-      result.area_m2,
-    )
-      and is_near(
-        row.floating.balance_mm else 0,
-        owed_litres(calendar, :floating, row.year, stakes),
-        result.area_m2,
-      )
-  }
+  claim are_years_of(result.balances, calendar, stakes)
+  claim result.measured.size == result.balances.size
+  claim every i, row in result.balances { result.measured[i].are_of(calendar, row.year, stakes) }
 
   // Nothing is lost or counted twice, in either system.
   claim stakes.is_empty()
