@@ -2,20 +2,22 @@
 import format { Flat }
 import json { Json }
 import time { Date }
-import ./calendar { Year }
+import ./calendar { Calendar, Year }
 import ./ledger { BalanceYear }
 import ./state { Stake, State }
-import ./water { Change, Reading }
+import ./water { Change, Density, Reading }
 import ./weighting { Coverages, Series }
 
-fn changes_at(state: State, glacier_id: Str, stake_id: Str, stake: Stake) -> List<Change> {
-  var readings = List<Reading>()
-  for row in state.readings.all().under((glacier_id, stake_id)) {
-    measured = row.value()
-    readings.push(Reading { date: row.key().2, found: measured.found, reset: measured.reset })
-  }
+part proofs/history
 
-  water.changes(readings, stake.ice_density_kg_m3)
+fn changes_at(state: State, glacier_id: Str, stake_id: Str, stake: Stake) -> List<Change> {
+  claim water.are_changes_of(
+    result,
+    state.readings_of(glacier_id, stake_id),
+    stake.ice_density_kg_m3,
+  )
+
+  water.changes(state.readings_of(glacier_id, stake_id), stake.ice_density_kg_m3)
 }
 
 // A change, with the year that it counts toward in each system.
@@ -25,6 +27,28 @@ pub data AssignedChange {
   change_mm: Int,
   fixed_year: Year,
   floating_year: Year,
+}
+
+spec fn AssignedChange.is_of(self, change: Change, calendar: Calendar) -> Bool {
+  @from == change.from
+    and @to == change.to
+    and @change_mm == change.mm
+    and calendar.holds(:fixed, @fixed_year, change.to)
+    and calendar.holds(:floating, @floating_year, change.to)
+}
+
+// What a researcher can check from a history alone. A change is marked with just the year whose
+// days hold its later reading, and if that came after a visit, with a later floating year than the
+// visit's.
+spec fn AssignedChange.suits(self, row: BalanceYear) -> Bool {
+  (row.year == @fixed_year) == (row.fixed.first_day <= @to <= row.fixed.last_day)
+    and (row.year == @floating_year) == (row.floating.first_day <= @to <= row.floating.last_day)
+    and if row.end_of_summer_visit is some(visit) { (@to > visit) == (@floating_year > row.year) }
+}
+
+// What a stake had gained by the end of a day, going by its readings up to then alone.
+spec fn gained_by(day: Date, readings: [Reading], ice_density: Density) -> Int {
+  water.gained_mm(readings.filter(reading => reading.date <= day), ice_density)
 }
 
 pub data StakeHistory {
@@ -38,6 +62,38 @@ pub data StakeHistory {
 pub StakeHistory is Json
 
 pub fn of_stake(state: State, glacier_id: Str, stake_id: Str) -> StakeHistory {
+  claim succeeds
+    == (state.glaciers.row(glacier_id) is not none
+      and state.stakes.row((glacier_id, stake_id)) is not none)
+  claim if succeeds { result.glacier == glacier_id and result.stake == stake_id }
+
+  // It's the history of the saved readings, by the saved visits and density.
+  claim if succeeds
+      and state.glaciers.row(glacier_id) is some(glacier)
+      and state.stakes.row((glacier_id, stake_id)) is some(stake) {
+    measured = changes_at(state, glacier_id, stake_id, stake)
+    ledger.are_years_of(result.years, glacier.calendar, measured)
+      and result.changes.size == measured.size
+      and every i, shown in result.changes { shown.is_of(measured[i], glacier.calendar) }
+  }
+
+  // The running totals at a year's end are what the readings up to its last day give by themselves.
+  // So nothing that's read later is in them, and nothing that's read by then is left out.
+  claim if succeeds and state.stakes.row((glacier_id, stake_id)) is some(stake) {
+    readings = state.readings_of(glacier_id, stake_id)
+    density = stake.ice_density_kg_m3
+    result.total_mm == water.gained_mm(readings, density) and every row in result.years {
+      row.fixed.cumulative_mm == gained_by(row.fixed.last_day, readings, density)
+        and row.floating.cumulative_mm == gained_by(row.floating.last_day, readings, density)
+    }
+  }
+
+  claim if succeeds {
+    every change in result.changes {
+      every row in result.years { change.suits(row) }
+    }
+  }
+
   claim if succeeds {
     result.changes.sum(change => change.change_mm) == result.total_mm
       and result.years.sum(row => row.fixed.balance_mm else 0) == result.total_mm
@@ -45,8 +101,16 @@ pub fn of_stake(state: State, glacier_id: Str, stake_id: Str) -> StakeHistory {
   }
 
   calendar = state.glacier(glacier_id).calendar
-  changes = changes_at(state, glacier_id, stake_id, state.stake(glacier_id, stake_id))
-  StakeHistory {
+  stake = state.stake(glacier_id, stake_id)
+  changes = changes_at(state, glacier_id, stake_id, stake)
+  spec readings = state.readings_of(glacier_id, stake_id)
+  prove every day: Date {
+    ledger.measured_by(day, changes) == gained_by(day, readings, stake.ice_density_kg_m3)
+  } by {
+    later_readings_add_nothing(day, changes, readings, stake.ice_density_kg_m3)
+  }
+
+  history = StakeHistory {
     glacier: glacier_id,
     stake: stake_id,
     total_mm: changes.sum(change => change.mm),
@@ -59,6 +123,14 @@ pub fn of_stake(state: State, glacier_id: Str, stake_id: Str) -> StakeHistory {
       floating_year: calendar.year_of(:floating, change.to),
     }),
   }
+
+  prove every i, shown in history.changes {
+    every row in history.years { shown.suits(row) }
+  } by {
+    marks_suit_years(shown, changes[i], history.years, calendar)
+  }
+
+  history
 }
 
 pub data GlacierYear { balances: Flat<BalanceYear>, measured: Coverages }

@@ -3,7 +3,7 @@ import error
 import server/saved_state { Tx }
 import server/store
 import ./calendar { Calendar, FieldDate }
-import ./water { Density, Measurement }
+import ./water { Density, Measurement, Reading }
 import ./weighting { Area }
 
 const id_characters = ascii_set_where(c => c is 'a'..='z' | 'A'..='Z' | '0'..='9' | '-' | '_')
@@ -46,8 +46,47 @@ pub fn State.stake(self, glacier_id: Str, id: Str) -> Stake {
 
 // A glacier's stakes, with their ids. This fails if there's no such glacier.
 pub fn State.stakes_of(self, glacier_id: Str) -> List<(Text, Stake)> {
+  claim succeeds == (@glaciers.row(glacier_id) is not none)
+  claim if succeeds {
+    every (id, stake) in result { @stakes.row((glacier_id, id)) == stake }
+  }
+
+  claim if succeeds {
+    every id: Text {
+      if @stakes.row((glacier_id, id)) is some(stake) { result.has((id, stake)) }
+    }
+  }
+
+  claim if succeeds {
+    every i in 1..result.size { result[i - 1].0 < result[i].0 }
+  }
+
   _ = @glacier(glacier_id)
   @stakes.all().under(glacier_id).to_list().map((((_, id), stake)) => (id, stake))
+}
+
+// All of a stake's readings and no others, in order of date.
+pub fn State.readings_of(self, glacier_id: Str, stake_id: Str) -> List<Reading> {
+  claim every i in 1..result.size { result[i - 1].date < result[i].date }
+  claim every reading in result {
+    @readings.row((glacier_id, stake_id, reading.date))
+      == Measured { found: reading.found, reset: reading.reset }
+  }
+
+  claim every date: FieldDate {
+    if @readings.row((glacier_id, stake_id, date)) is not none {
+      any reading in result { reading.date == date }
+    }
+  }
+
+  @readings.all()
+    .under((glacier_id, stake_id))
+    .to_list()
+    .map((((_, _, date), measured)) => Reading {
+      date,
+      found: measured.found,
+      reset: measured.reset,
+    })
 }
 
 const max_glaciers = 1_000

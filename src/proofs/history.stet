@@ -1,0 +1,38 @@
+// The lemmas behind the claims in history.stet.
+part of history
+
+proof fn later_readings_add_nothing(
+  day: Date,
+  changes: [Change],
+  readings: [Reading],
+  ice_density: Density,
+) {
+  require water.are_changes_of(changes, readings, ice_density)
+  require every i in 1..readings.size { readings[i - 1].date < readings[i].date }
+  claim ledger.measured_by(day, changes) == gained_by(day, readings, ice_density)
+  claim if readings.last() is some(last) and last.date <= day {
+    readings.filter(reading => reading.date <= day) == readings
+  }
+
+  if readings.size > 1 {
+    later_readings_add_nothing(
+      day,
+      changes[..changes.size - 1],
+      readings[..readings.size - 1],
+      ice_density,
+    )
+  }
+}
+
+proof fn marks_suit_years(
+  shown: AssignedChange,
+  change: Change,
+  rows: [BalanceYear],
+  calendar: Calendar,
+) {
+  require shown.is_of(change, calendar), ledger.follow_calendar(rows, calendar)
+  claim every row in rows { shown.suits(row) }
+
+  prove shown.fixed_year == calendar.year_of(:fixed, change.to)
+  prove shown.floating_year == calendar.year_of(:floating, change.to)
+}
