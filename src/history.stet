@@ -137,25 +137,73 @@ pub data GlacierYear { balances: Flat<BalanceYear>, measured: Coverages }
 pub data GlacierHistory { glacier: Text, area_m2: Int, total_mm: Int, years: List<GlacierYear> }
 pub GlacierHistory is Json
 
+// Each of a glacier's stakes once, with its saved area and the changes between its saved readings.
+fn series_of(state: State, glacier_id: Str) -> List<Series> {
+  claim succeeds == (state.glaciers.row(glacier_id) is not none)
+  claim if succeeds {
+    every i in 1..result.size { result[i - 1].stake_id < result[i].stake_id }
+  }
+
+  claim if succeeds {
+    every id: Text {
+      if state.stakes.row((glacier_id, id)) is not none {
+        any series in result { series.stake_id == id }
+      }
+    }
+  }
+
+  claim if succeeds {
+    every series in result {
+      state.stakes.row((glacier_id, series.stake_id)) is some(stake)
+        and series.area_m2 == stake.area_m2
+        and series.changes == changes_at(state, glacier_id, series.stake_id, stake)
+    }
+  }
+
+  state.stakes_of(glacier_id).map(((stake_id, stake)) => Series {
+    stake_id,
+    area_m2: stake.area_m2,
+    changes: changes_at(state, glacier_id, stake_id, stake),
+  })
+}
+
 pub fn of_glacier(state: State, glacier_id: Str) -> GlacierHistory {
+  claim succeeds == (state.glaciers.row(glacier_id) is not none)
+
+  // It's the history of all the saved stakes, by the saved visits.
+  claim if succeeds and state.glaciers.row(glacier_id) is some(glacier) {
+    all = series_of(state, glacier_id)
+    result.glacier == glacier_id
+      and result.area_m2 == all.sum(stake => stake.area_m2)
+      and (if all.is_empty() {
+        result.total_mm == 0 and result.years.is_empty()
+      } else {
+        weighting.is_nearest(result.total_mm, weighting.total_litres(all), result.area_m2)
+      })
+      and weighting.are_years_of(
+        result.years.map(year => year.balances.value),
+        glacier.calendar,
+        all,
+      )
+      and every year in result.years {
+        year.measured.are_of(glacier.calendar, year.balances.value.year, all)
+      }
+  }
+
   claim if succeeds {
     result.years.sum(year => year.balances.value.fixed.balance_mm else 0) == result.total_mm
       and result.years.sum(year => year.balances.value.floating.balance_mm else 0)
         == result.total_mm
   }
 
-  stakes = state.stakes_of(glacier_id).map(((stake_id, stake)) => Series {
-    stake_id,
-    area_m2: stake.area_m2,
-    changes: changes_at(state, glacier_id, stake_id, stake),
-  })
-
+  stakes = series_of(state, glacier_id)
   combined = weighting.glacier_years(state.glacier(glacier_id).calendar, stakes)
   var years = List<GlacierYear>()
   for i, balances in combined.balances {
     years.push(GlacierYear { balances: Flat(balances), measured: combined.measured[i] })
   }
 
+  prove identical(years.map(year => year.balances.value), combined.balances)
   GlacierHistory {
     glacier: glacier_id,
     area_m2: combined.area_m2,
