@@ -15,6 +15,9 @@ import ./reports
 import ./stakes
 import ./state { database }
 
+// Only the two routes that name a reading may replace or remove one.
+claim never uses state.State.amend_reading except [readings.correct, readings.remove]
+
 fn add_routes(edit router: http.Router<Text>) {
   // Anyone may read the archive, but only a field team may change it.
   claim before http.Router.adds(_, route, _) { route.entry is :credential or not route.writes }

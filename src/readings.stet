@@ -6,7 +6,7 @@ import server/http { Anyone, Request, Response, SignedIn }
 import server/verbs { Verbs }
 import ./calendar { FieldDate }
 import ./glaciers
-import ./state { database, Id, Measured, State }
+import ./state { database, Id, Measured, ReadingKey, State }
 import ./water { Measurement }
 
 pub fn add_routes(edit router: http.Router<Text>) {
@@ -33,38 +33,111 @@ type SentReadings = List<SentReading> where it.size <= max_readings_per_batch
 data Batch is Json { readings: SentReadings }
 data Receipt is Json { added: Int, unchanged: Int }
 
-// Saves all of a batch or none of it. Sending a reading again is harmless, so a team that got no
-// reply can retry, but a reading that differs from the saved one is refused.
-fn submit(team: SignedIn<Text>, request: Request, glacier_id: Str, batch: Batch) -> Response {
-  database.write(request, team, (state, tx) => {
-    _ = state.glacier(glacier_id)
-    var receipt = Receipt { added: 0, unchanged: 0 }
-    for i, sent in batch.readings {
-      glaciers.check_has_come(sent.date, tx.now, "readings[{i}].date")
-      if not state.stakes.has((glacier_id, sent.stake)) {
-        unknown = error.bad_request("There's no such stake.", code: "unknown_stake")
-        fail error.with_field(unknown, "readings[{i}].stake")
-      }
+spec fn SentReading.is_saved_as(self, measured: Measured) -> Bool {
+  measured.found == @found.value and measured.reset == @reset
+}
 
-      key = (glacier_id, sent.stake, sent.date)
-      measured = Measured { found: sent.found.value, reset: sent.reset }
-      match state.readings.get(key) {
-        none => {
-          state.readings.insert(key, measured)
-          receipt.added += 1
-        }
-        some(saved) if saved == measured => receipt.unchanged += 1
-        some(_) => {
-          differs = error.conflict(
-            "This stake has a different reading for that date.",
-            code: "reading_differs",
-          )
-          fail error.with_field(differs, "readings[{i}]")
-        }
+// Whether the archive has no reason to refuse this reading of a batch.
+spec fn SentReading.is_acceptable(
+  self,
+  state: State,
+  glacier_id: Str,
+  batch: [SentReading],
+  now: Moment,
+) -> Bool {
+  not calendar.is_in_future(@date, now)
+    and state.stakes.row((glacier_id, @stake)) is not none
+    and (if state.readings.row((glacier_id, @stake, @date)) is some(saved) { @is_saved_as(saved) })
+    and every other in batch {
+      if other.stake == @stake and other.date == @date {
+        other.found.value == @found.value and other.reset == @reset
+      }
+    }
+}
+
+// Sending a reading again is harmless, so a team that got no reply can retry, but a reading that
+// differs from the saved one is refused.
+fn add_batch(edit state: State, glacier_id: Str, batch: [SentReading], now: Moment) -> Receipt {
+  claim succeeds
+    == (old state.glaciers.row(glacier_id) is not none
+      and every sent in batch { sent.is_acceptable(old state, glacier_id, batch, now) })
+
+  // Each reading is saved as it was sent.
+  claim if succeeds {
+    every sent in batch {
+      state.readings.row((glacier_id, sent.stake, sent.date)) is some(saved)
+        and sent.is_saved_as(saved)
+    }
+  }
+
+  // No reading is replaced, and none is made up.
+  claim every key: ReadingKey {
+    if old state.readings.row(key) is some(saved) {
+      state.readings.row(key) == saved
+    } else {
+      state.readings.row(key) is none
+        or any sent in batch { key == (glacier_id, sent.stake, sent.date) }
+    }
+  }
+
+  claim if succeeds {
+    result.added == state.readings.sum_change(old state.readings, _ => 1)
+      and result.added + result.unchanged == batch.size
+  }
+
+  _ = state.glacier(glacier_id)
+  var receipt = Receipt { added: 0, unchanged: 0 }
+  for i, sent in batch {
+    invariant receipt.added + receipt.unchanged == i
+    invariant receipt.added == state.readings.sum_change(old state.readings, _ => 1)
+    invariant identical(state.stakes, old state.stakes)
+    invariant every earlier in batch[..i] {
+      not calendar.is_in_future(earlier.date, now)
+        and state.stakes.row((glacier_id, earlier.stake)) is not none
+        and state.readings.row((glacier_id, earlier.stake, earlier.date)) is some(saved)
+        and earlier.is_saved_as(saved)
+    }
+
+    invariant every key: ReadingKey {
+      if old state.readings.row(key) is some(saved) {
+        state.readings.row(key) == saved
+      } else {
+        state.readings.row(key) is none
+          or any earlier in batch[..i] { key == (glacier_id, earlier.stake, earlier.date) }
       }
     }
 
-    http.json_of(200, receipt)
+    glaciers.check_has_come(sent.date, now, "readings[{i}].date")
+    if not state.stakes.has((glacier_id, sent.stake)) {
+      unknown = error.bad_request("There's no such stake.", code: "unknown_stake")
+      fail error.with_field(unknown, "readings[{i}].stake")
+    }
+
+    key = (glacier_id, sent.stake, sent.date)
+    measured = Measured { found: sent.found.value, reset: sent.reset }
+    match state.readings.get(key) {
+      none => {
+        state.readings.insert(key, measured)
+        receipt.added += 1
+      }
+      some(saved) if saved == measured => receipt.unchanged += 1
+      some(_) => {
+        differs = error.conflict(
+          "This stake has a different reading for that date.",
+          code: "reading_differs",
+        )
+        fail error.with_field(differs, "readings[{i}]")
+      }
+    }
+  }
+
+  receipt
+}
+
+// Saves all of a batch or none of it, since a change that fails is undone.
+fn submit(team: SignedIn<Text>, request: Request, glacier_id: Str, batch: Batch) -> Response {
+  database.write(request, team, (state, tx) => {
+    http.json_of(200, add_batch(edit state, glacier_id, batch.readings, tx.now))
   })
 }
 
@@ -84,7 +157,7 @@ fn list(_: Anyone, request: Request, glacier_id: Str, stake_id: Str) -> ReadingL
   })
 }
 
-fn saved_reading(state: State, key: (Text, Text, FieldDate)) -> Measured {
+fn saved_reading(state: State, key: ReadingKey) -> Measured {
   state.readings.get(key) else fail error.not_found("There's no such reading.")
 }
 
@@ -98,12 +171,16 @@ fn correct(
   date: FieldDate,
   patch: http.Patch<Correction>,
 ) -> Response {
+  claim before State.amend_reading(_, key, replacement) {
+    key == (glacier_id, stake_id, date) and replacement is not none
+  }
+
   database.write(request, team, (state, _) => {
     key = (glacier_id, stake_id, date)
     saved = saved_reading(state, key)
     correction = patch.applied_to(Correction { found: Flat(saved.found), reset: saved.reset })
     measured = Measured { found: correction.found.value, reset: correction.reset }
-    state.readings.put(key, measured)
+    state.amend_reading(key, measured)
     http.json_of(200, view(date, measured))
   })
 }
@@ -115,6 +192,8 @@ fn remove(
   stake_id: Str,
   date: FieldDate,
 ) -> Response {
+  claim before State.amend_reading(_, key, _) { key == (glacier_id, stake_id, date) }
+
   database.write(request, team, (state, _) => {
     key = (glacier_id, stake_id, date)
 
@@ -126,7 +205,7 @@ fn remove(
       )
     }
 
-    state.readings.remove(key)
+    state.amend_reading(key, none)
     http.empty(204)
   })
 }

@@ -23,16 +23,22 @@ pub data Stake { area_m2: Area, ice_density_kg_m3: Density }
 // A `water.Reading` without its date, which is in its key.
 pub data Measured { found: Measurement, reset: Measurement? }
 
+pub type ReadingKey = (Text, Text, FieldDate)  // the glacier, the stake and the date
+
 pub type State {
   pub glaciers: store.Table<Text, Glacier> = store.Table(),
   pub stakes: store.Table<(Text, Text), Stake> = store.Table(),  // by glacier and id
 
-  // By glacier, stake and date. Balances are worked out from these on each request and never
-  // stored, so a reading or a visit that arrives late can't leave one out of date.
-  pub readings: store.Table<(Text, Text, FieldDate), Measured> = store.Table(),
+  // Balances are worked out from these on each request and never stored, so a reading or a visit
+  // that arrives late can't leave one out of date.
+  pub readings: store.Table<ReadingKey, Measured> = store.Table(),
+
+  // How often each reading has been through `amend_reading` since the server started. That's how
+  // the rules tell a correction from an accident.
+  amendments: store.Table<ReadingKey, Int, store.Unsaved> = store.Table(),
 }
 
-pub State is store.Tables
+pub State is store.Tables { may edit }
 
 pub const database = saved_state.Database<State>.new()
 
@@ -89,6 +95,15 @@ pub fn State.readings_of(self, glacier_id: Str, stake_id: Str) -> List<Reading> 
     })
 }
 
+// Replaces a reading on purpose, or removes it if `replacement` is none. The rules refuse any other
+// way of doing either.
+pub fn State.amend_reading(edit self, key: ReadingKey, replacement: Measured?) {
+  claim @readings.row(key) == replacement and @readings.differs_only_at(old @readings, key)
+
+  @amendments.put(key, (@amendments.get(key) else 0) + 1)
+  if replacement is some(measured) { @readings.put(key, measured) } else { @readings.remove(key) }
+}
+
 const max_glaciers = 1_000
 const max_stakes_per_glacier = 500
 const max_readings_per_stake = 40_000  // over a century of daily readings
@@ -97,7 +112,22 @@ const max_readings_per_glacier = 500_000
 pub State is saved_state.Stored {
   fn rules(before: State, after: State, edit tx: Tx) {
     // A new table won't compile until it's listed here.
-    State { glaciers, stakes, readings } = after
+    State { glaciers, stakes, readings, amendments } = after
+
+    only_amended = readings.all_changes(before.readings, (key, was, _) => {
+      was is none or amendments.get(key) != before.amendments.get(key)
+    })
+
+    kept_only_amended =
+      tx.keeps_rule("a reading is only replaced or removed on purpose", only_amended)
+    proved require kept_only_amended
+
+    resets_stay = readings.all_changes(before.readings, (_, was, now) => {
+      now is not none or was?.reset is none
+    })
+
+    kept_resets_stay = tx.keeps_rule("a reading with a reset is never removed", resets_stay)
+    proved require kept_resets_stay
 
     glacier_exists = stakes.all_changes(before.stakes, ((glacier, _), _, stake) => {
       stake is none or glaciers.has(glacier)

@@ -8,11 +8,18 @@ const glacier = Glacier {
 
 const stake = Stake { area_m2: 1, ice_density_kg_m3: 900 }
 
-// Returns whether the rules allow this edit to an archive that has one glacier, with one stake.
-fn is_allowed(make_edit: fn(edit State)) -> Bool {
-  var before = State {}
-  before.glaciers.insert("aletsch", glacier)
-  before.stakes.insert(("aletsch", "P3"), stake)
+// One glacier, with one stake.
+fn archive() -> State {
+  var made = State {}
+  made.glaciers.insert("aletsch", glacier)
+  made.stakes.insert(("aletsch", "P3"), stake)
+  made
+}
+
+fn is_allowed(make_edit: fn(edit State)) -> Bool { is_allowed_on(archive(), make_edit) }
+
+// Returns whether the rules allow this edit.
+fn is_allowed_on(before: State, make_edit: fn(edit State)) -> Bool {
   var after = copy before, tx = saved_state.fake_tx("alpine", Moment.epoch())
   make_edit(edit after)
   saved_state.run_rules(before, after, edit tx)
@@ -54,4 +61,53 @@ test "a stake has at most 40,000 readings" {
   set_time_limit(120s)
   expect is_allowed(state => add_daily_readings(edit state, "P3", 40_000))
   expect not is_allowed(state => add_daily_readings(edit state, "P3", 40_001))
+}
+
+fn bare(height: water.Height) -> Measured {
+  found = Measurement { stake_height_mm: height, snow_depth_mm: 0, snow_density_kg_m3: none }
+  Measured { found, reset: none }
+}
+
+fn on(date: Str) -> ReadingKey { ("aletsch", "P3", day(date)) }
+
+fn with_two_readings() -> State {
+  var made = archive()
+  made.readings.insert(on("2020-09-15"), bare(500))
+  made.readings.insert(on("2020-09-28"), bare(600))
+  made
+}
+
+test "a reading is only replaced or removed by amending that very reading" {
+  (saved, key) = (with_two_readings(), on("2020-09-15"))
+  expect is_allowed_on(saved, state => state.amend_reading(key, each(none, some(bare(501)))))
+  expect not is_allowed_on(saved, state => state.readings.put(key, bare(501)))
+  expect not is_allowed_on(saved, state => state.readings.remove(key))
+  expect not is_allowed_on(saved, state => state.readings.clear())
+  expect not is_allowed_on(saved, state => {
+    state.amend_reading(on("2020-09-28"), bare(601))
+    state.readings.remove(key)
+  })
+}
+
+test "an earlier correction doesn't excuse a later accident" {
+  var saved = with_two_readings()
+  key = on("2020-09-15")
+  saved.amend_reading(key, bare(501))
+  expect not is_allowed_on(saved, state => state.readings.put(key, bare(502)))
+  expect is_allowed_on(saved, state => state.amend_reading(key, bare(502)))
+}
+
+test "removing a stake can't take its readings with it" {
+  expect not is_allowed_on(with_two_readings(), state => {
+    _ = state.readings.remove_range(:under(("aletsch", "P3")))
+    state.stakes.remove(("aletsch", "P3"))
+  })
+}
+
+test "a reading with a reset isn't removed, even on purpose" {
+  var saved = archive()
+  key = on("2020-09-15")
+  saved.readings.insert(key, Measured { ..bare(4_000), reset: bare(100).found })
+  expect not is_allowed_on(saved, state => state.amend_reading(key, none))
+  expect is_allowed_on(saved, state => state.amend_reading(key, bare(4_000)))
 }
