@@ -38,6 +38,22 @@ test "a glacier's id has to suit a URL" {
   })
 }
 
+test "a token has to match in full, and with no teams nobody can write" {
+  with_server(() => {
+    for token in [
+      "", "alpine", "token-of-the-alpine", "token-of-the-alpine-team2",
+      "alpine:token-of-the-alpine-team",
+    ] {
+      stranger = anonymous().with_header("authorization", "Bearer {token}".trim())
+      expect stranger.post("/glaciers", aletsch).status() == 401
+    }
+
+    kill()
+    start([`TEAM_TOKENS={}`])
+    expect team().post("/glaciers", aletsch).status() == 401
+  })
+}
+
 test "only a field team can write" {
   with_server(() => {
     expect anonymous().post("/glaciers", aletsch).status() == 401
@@ -248,6 +264,47 @@ test "whatever fails, an accepted batch is kept whole, and a retry adds nothing 
   })
 }
 
+test "a batch has at most 10,000 readings" {
+  set_time_limit(120s)
+  with_server(() => {
+    add_p3()
+    same = reading("P3", "2020-09-15", 500)
+    expect submit(List.filled(10_001, same)).text_at("field") == "readings"
+    expect submit(List.filled(10_000, same)).body == `{"added":1,"unchanged":9999}`
+  })
+}
+
+test "a stake that's removed as a reading arrives either keeps it or refuses it" {
+  with_server(() => {
+    add_p3()
+    statuses = simulate(only: [], () => tasks.map_index(2, i => {
+      if i == 0 {
+        return team("polar").delete("/glaciers/aletsch/stakes/P3").status()
+      }
+
+      submit([reading("P3", "2020-09-15", 500)]).status()
+    }))
+
+    if statuses == [409, 200] {
+      expect saved_readings().int_at("readings.size") == 1
+    } else {
+      expect statuses == [204, 400] and saved_readings().status() == 404
+    }
+  })
+}
+
+test "visits that are recorded at once are all kept" {
+  with_server(() => {
+    add_aletsch()
+    statuses = simulate(
+      only: [],
+      () => tasks.map_index(3, i => set_visit(2020 + i, "{2020 + i}-09-15").status()),
+    )
+    expect statuses == [200, 200, 200]
+    expect anonymous().get("/glaciers/aletsch").int_at("end_of_summer_visits.size") == 3
+  })
+}
+
 const september_reading = "/glaciers/aletsch/stakes/P3/readings/2020-09-15"
 
 test "correcting a reading keeps what isn't sent, and can't leave snow with no density" {
@@ -259,6 +316,32 @@ test "correcting a reading keeps what isn't sent, and can't leave snow with no d
     expect team().patch(september_reading, `{"snow_density_kg_m3":null}`).status() == 400
     expect saved_readings().json_at("readings.0")
       == `{"date":"2020-09-15","stake_height_mm":550,"snow_depth_mm":20,"snow_density_kg_m3":400}`
+  })
+}
+
+test "when two teams correct one reading at once, neither correction is lost" {
+  with_server(() => {
+    add_p3()
+    expect submit([reading("P3", "2020-09-15", 500, 20)]).status() == 200
+    patches = [`{"stake_height_mm":550}`, `{"snow_depth_mm":30}`]
+    statuses = simulate(only: [], () => tasks.map_index(2, i => {
+      team(["alpine", "polar"][i]).patch(september_reading, patches[i]).status()
+    }))
+
+    expect statuses == [200, 200]
+    expect saved_readings().json_at("readings.0")
+      == `{"date":"2020-09-15","stake_height_mm":550,"snow_depth_mm":30,"snow_density_kg_m3":400}`
+  })
+}
+
+test "whatever fails, a correction leaves the old reading or the new, and can be sent again" {
+  with_server(() => {
+    add_p3()
+    expect submit([reading("P3", "2020-09-15", 500)]).status() == 200
+    reply = simulate(() => team().patch(september_reading, `{"stake_height_mm":550}`))
+    height = saved_readings().int_at("readings.0.stake_height_mm")
+    expect height == 550 or (height == 500 and reply.end is not :status(200))
+    expect team().patch(september_reading, `{"stake_height_mm":550}`).status() == 200
   })
 }
 
