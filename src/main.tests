@@ -5,7 +5,13 @@ import json
 import tasks
 import server/access_test { Customer }
 import server/request_search
-import server/scenarios { Reply, TestClient, anonymous, as_user, kill, start }
+import server/scenarios { Reply, TestClient, anonymous, as_user, kill, power_loss, start }
+import ./calendar { Calendar, YearEnd }
+import ./helpers { day }
+import ./history
+import ./state { Glacier, Measured, Stake, State }
+import ./water { Density, Measurement }
+import ./weighting { Area }
 
 with scenarios
 
@@ -557,4 +563,181 @@ fn set_up_archive(name: Str) -> Customer {
 
 test "no sequence of requests breaks a rule or gets a 500" (seed: request_search.Seed) {
   request_search.run(with_server, seed, set_up_archive)
+}
+
+// The ids begin alike, so that a walk over too many rows would show.
+table Site  | glacier: Str | stake: Str {
+  low       | "alet"       | "P3"
+  high      | "alet"       | "P30"
+  elsewhere | "aletsch"    | "P3"
+}
+
+// A few days around the end of 2020, so that actions often meet.
+table FieldDay | date: Str {
+  year_before  | "2019-09-30"
+  early        | "2020-09-15"
+  last         | "2020-09-30"
+  late         | "2020-10-01"
+  years_after  | "2022-04-20"
+}
+
+type Action =
+  | submit(Site, FieldDay, Measured)
+  | correct(Site, FieldDay, Measured)
+  | remove(Site, FieldDay)
+  | visit(Site, FieldDay?)
+  | survey(Site, Area, Density)
+  | lose_power
+
+type Actions = List<Action> where it.size <= 12
+
+// The JSON members of a reading. Each is sent even if it's null, so that a PATCH replaces them all.
+fn members(measured: Measured) -> Text {
+  Measurement { stake_height_mm, snow_depth_mm, snow_density_kg_m3 } = measured.found
+  reset = measured.reset.map(fresh => json.encode(fresh)) else "null"
+  `"stake_height_mm":`
+    + json.encode(stake_height_mm)
+    + `,"snow_depth_mm":`
+    + json.encode(snow_depth_mm)
+    + `,"snow_density_kg_m3":`
+    + json.encode(snow_density_kg_m3)
+    + `,"reset":`
+    + reset
+}
+
+fn Site.path(self) -> Text { "/glaciers/{@glacier}/stakes/{@stake}" }
+
+fn Site.key(self, when: FieldDay) -> state.ReadingKey { (@glacier, @stake, day(when.date)) }
+
+// Sends the action to the server, and edits the model as README.md says that it should.
+fn act(edit model: State, action: Action) {
+  match action {
+    :submit(site, when, measured) => {
+      sent = "\{\"stake\":\"{site.stake}\",\"date\":\"{when.date}\",{members(measured)}}"
+      reply = team().post("/glaciers/{site.glacier}/readings", `{"readings":[` + sent + "]}")
+      if not model.readings.has(site.key(when)) { model.readings.insert(site.key(when), measured) }
+      expect reply.status()
+        == if model.readings.get(site.key(when)) == measured { 200 } else { 409 }
+    }
+    :correct(site, when, measured) => {
+      reply = team().patch("{site.path()}/readings/{when.date}", "\{{members(measured)}}")
+      exists = model.readings.has(site.key(when))
+      if exists { model.readings.put(site.key(when), measured) }
+      expect reply.status() == if exists { 200 } else { 404 }
+    }
+    :remove(site, when) => {
+      status = match model.readings.get(site.key(when)) {
+        none => 404
+        some(saved) => if saved.reset is none { 204 } else { 409 }
+      }
+
+      if status == 204 { model.readings.remove(site.key(when)) }
+      expect team().delete("{site.path()}/readings/{when.date}").status() == status
+    }
+    :visit(site, when) => {
+      path = "/glaciers/{site.glacier}/end-of-summer/2020"
+      var glacier = model.glacier(site.glacier)
+      if when is some(chosen) {
+        status = if glacier.calendar.set_visit(2020, day(chosen.date)) { 200 } else { 409 }
+        expect team().put(path, json.object().put("date", chosen.date).finish()).status() == status
+      } else {
+        expect team().delete(path).status()
+          == if glacier.calendar.remove_visit(2020) { 204 } else { 404 }
+      }
+
+      model.glaciers.put(site.glacier, glacier)
+    }
+    :survey(site, area_m2, ice_density_kg_m3) => {
+      body =
+        json.object().put("area_m2", area_m2).put("ice_density_kg_m3", ice_density_kg_m3).finish()
+      expect team().patch(site.path(), body).status() == 200
+      model.stakes.put((site.glacier, site.stake), Stake { area_m2, ice_density_kg_m3 })
+    }
+    :lose_power => {
+      power_loss()
+      start([])
+    }
+  }
+}
+
+// Adds the sites to the server, each with two readings, and returns a model of that.
+fn set_up_sites() -> State {
+  var model = State()
+  for i, site in Site.all {
+    if not model.glaciers.has(site.glacier) {
+      expect team()
+          .post("/glaciers", json.object().put("id", site.glacier).put("name", "A").finish())
+          .status()
+        == 201
+      model.glaciers.insert(site.glacier, Glacier {
+        name: "A",
+        calendar: Calendar(YearEnd { month: 9, day: 30 }),
+      })
+    }
+
+    stake = json.object().put("id", site.stake).put("area_m2", i + 1).finish()
+    expect team().post("/glaciers/{site.glacier}/stakes", stake).status() == 201
+    model.stakes.insert((site.glacier, site.stake), Stake {
+      area_m2: i + 1,
+      ice_density_kg_m3: 900,
+    })
+
+    for (when, height) in [(FieldDay.year_before, 0), (FieldDay.last, 1_000 * (i + 1))] {
+      found = Measurement { stake_height_mm: height, snow_depth_mm: 0, snow_density_kg_m3: none }
+      act(edit model, :submit(site, when, Measured { found, reset: none }))
+    }
+  }
+
+  model
+}
+
+// Where the JSON has what a spreadsheet's column does, within a row.
+fn field_for(column: Str) -> Text {
+  for system in ["fixed", "floating"] {
+    if column == "{system}_year" { return column }
+    if column.strip_prefix("{system}_measured_") is some(name) and name is "area_m2" | "mean_mm" {
+      return "measured.{system}.{name}"
+    }
+
+    if column.strip_prefix("{system}_") is some(name) { return "{system}.{name}" }
+  }
+
+  column
+}
+
+// Expects each cell of a download to be what the same history's JSON says.
+fn expect_same_cells(path: Str, history: Reply, list: Str) {
+  rows = csv.rows(anonymous().get(path).body, ',')
+  expect rows.size == history.int_at("{list}.size") + 1
+  for i, cells in rows[1..] {
+    expected = rows[0].map(column => {
+      value = history.json_at(
+        if column == "area_m2" { "area_m2" } else { "{list}.{i}.{field_for(column)}" }
+      )
+      if value == "null" { "" } else { value.replace("\"", "") }
+    })
+
+    expect cells == expected
+  }
+}
+
+// The histories are proved right for a given State. This tests what's around them: that requests
+// are saved as they were meant, and that the replies say what was worked out.
+test "after any edits, the histories and spreadsheets are those of a model" (actions: Actions) {
+  with_server(() => {
+    var model = set_up_sites()
+    for action in actions { act(edit model, action) }
+    for site in Site.all {
+      stake = anonymous().get("{site.path()}/history")
+      expect stake.body == json.encode(history.of_stake(model, site.glacier, site.stake))
+      expect_same_cells("{site.path()}/history.csv", stake, "years")
+      expect_same_cells("{site.path()}/changes.csv", stake, "changes")
+    }
+
+    for id in model.glaciers.all().keys() {
+      glacier = anonymous().get("/glaciers/{id}/history")
+      expect glacier.body == json.encode(history.of_glacier(model, id))
+      expect_same_cells("/glaciers/{id}/history.csv", glacier, "years")
+    }
+  })
 }

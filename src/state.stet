@@ -40,6 +40,9 @@ pub type State {
 
 pub State is store.Tables { may edit }
 
+// An empty archive.
+pub fn State.new() -> State { State {} }
+
 pub const database = saved_state.Database<State>.new()
 
 pub fn State.glacier(self, id: Str) -> Glacier {
@@ -115,7 +118,7 @@ pub State is saved_state.Stored {
     State { glaciers, stakes, readings, amendments } = after
 
     only_amended = readings.all_changes(before.readings, (key, was, _) => {
-      was is none or amendments.get(key) != before.amendments.get(key)
+      was is none or (amendments.get(key) else 0) > (before.amendments.get(key) else 0)
     })
 
     kept_only_amended =
