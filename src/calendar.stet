@@ -93,10 +93,8 @@ pub fn Calendar.first_day(self, system: System, year: Year) -> Date {
 
   eve = @last_day(system, year - 1)
   first = eve.plus_days(1) else panic("a Year is far from the last date")
-  proof time.date_round_trip_from_day(time.epoch_day(eve) + 1)
   prove every date: Date { (first <= date) == (eve < date) } by {
     time.epoch_day_is_monotonic(eve, date)
-    time.epoch_day_is_monotonic(date, first)
   }
 
   first

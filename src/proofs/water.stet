@@ -10,12 +10,5 @@ proof fn stretches_add_up(readings: [Reading], end: Int, ice_density: Density) {
       == ice_depths(readings[stretch_start(readings, end)..end + 1]).last()
   }
 
-  if end > 0 {
-    stretches_add_up(readings, end - 1, ice_density)
-    start = stretch_start(readings, end)
-    prove last_known_ice(readings[..end]) == ice_depths(readings[start..end]).last()
-    prove gained_micrometres(readings[..end], ice_density)
-      == by_stretches(readings, start, ice_density)
-        + stretch_micrometres(readings[start..end], ice_density)
-  }
+  if end > 0 { stretches_add_up(readings, end - 1, ice_density) }
 }
