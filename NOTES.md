@@ -39,7 +39,8 @@
   correction changes past years too. Earlier values aren't kept.
 - A history runs from the first year that has a change, in either system, to the last.
 - A snow pit alone measures no change in the ice. That's counted at the next stake height, unless a reset
-  comes first.
+  comes first. After a reset with no height, or a first reading with none, the ice is only counted from
+  the next height on.
 - Running totals are rounded, with halves going up, and each amount is the difference between two of
   them. So one change or glacier-wide year may be up to a millimetre from its exact value.
 - A glacier can't be removed while it has stakes, a stake while it has readings, or a reading while it

@@ -65,18 +65,54 @@ of the glacier out, and `mean_mm` is the better estimate of that one year.
 
 ## What's proved
 
+**Years**
 - Every date is in exactly one year of each system. A date after an end-of-summer visit is in a later
   floating year than the one that the visit ended.
-- Each of a stake's years is the sum of just those changes whose later reading is within its bounds,
-  and in both systems the years add up to the sum of all its changes.
-- A stake's changes add up to the difference between its first and last readings, apart from resets, to
-  the nearest millimetre. That's for a stake whose first and last readings and resets all have heights.
-- Each glacier-wide year is within a millimetre of the weighted mean of the stakes' changes in it. In
-  both systems the years add up to the weighted mean of the stakes' totals, to the nearest millimetre.
+
+**A stake's history**
+- There's one for every saved stake. It's worked out from all of that stake's saved readings and no
+  others, in order of date, with its saved density and its glacier's saved visits.
+- Each change is just what its later reading adds to those before it. So snow that's first measured
+  after a visit is in no change up to that visit.
+- With any mix of pits, heights and resets, the changes add up to the differences between the ends of
+  the stretches from one reset to the next, to the nearest millimetre. The ends are the first and last
+  snow depths, and the first and last stake heights.
+- The years follow one another, and leave out no change. Each is the sum of just the changes whose later
+  reading is from its `first_day` to its `last_day`, and each change's `fixed_year` and `floating_year`
+  name those years. A balance is null only if there are none. `measured_from` and `measured_to` are
+  their first and last dates.
+- `cumulative_mm` is what the readings up to the year's last day give by themselves, and
+  `carried_forward_mm` is the fixed one less the floating one. In both systems the years add up to
+  `total_mm`, which is what all the readings give.
+
+**A glacier's history**
+- There's one for every saved glacier. It takes in each of its stakes once, with its saved area and the
+  same changes as in the stake's own history. Its years' days and dates are proved as a stake's are.
+- Each year is within a millimetre of the weighted mean of the stakes' changes in it. Each running total,
+  and `total_mm`, is the weighted mean of the stakes' own to the nearest millimetre, and in both systems
+  the years add up to `total_mm`.
+- `measured` has just the stakes with a change in that year, their balances, their area and their mean.
+
+**Writing**
+- No route replaces or removes a saved reading, but for PATCH and DELETE on that very reading, and none
+  removes a reading that has a reset. Every write is also checked for both as it's made.
+- A batch passes its own checks just when its glacier and stakes exist, its dates have come, and none of
+  its readings differs from a saved one or another in the batch. Each is then stored as it was sent,
+  nothing else is added, and the receipt counts them rightly. The quotas can still refuse it.
 - Every route that writes needs a credential.
 
-These are only tested: the size of each single change, pits with no stake height, finding a stake's
-readings in the store, the dates, running totals and coverage that a history shows, the JSON, CSV and
-gzip, and that accepted readings survive crashes and races. `test/largest.py` fills a glacier to its
-quotas and compares its histories with a separate model. The quotas, and that no reading or stake is
-left without its stake or glacier, are checked on every write.
+**Where the proofs stop.** They cover the calls that return, so not one that runs out of time or memory,
+and they take the store's word for what its tables do. A history is proved from the saved data to the
+record that a route is handed, and a batch from the parsed request to the edit of the tables.
+
+**Checked on every write,** and not proved: the quotas, and that no reading or stake is left without its
+stake or glacier.
+
+**Only tested**
+- Reading requests, and sending the right history as JSON or CSV, with or without gzip. A test makes
+  generated edits, and compares the replies with a model's and each cell with the JSON.
+- That the other writes save what was sent: corrections, glaciers, stakes and visits.
+- Which dates have come, which tokens are a team's, and that a history has no empty years at its ends.
+- That a refused batch saves nothing, and that accepted readings survive crashes and races.
+- The largest archive. `test/largest.py` fills a glacier to its quotas, and compares its histories with a
+  separate model.
