@@ -43,8 +43,14 @@ pub fn Calendar.visit_list(self) -> List<(Int, FieldDate)> {
   @visits.map((year, visit) => (year, visit)).sorted_by(((year, _)) => year)
 }
 
+// Whether a visit is from five calendar months before the month of that year's end to six after.
+spec fn YearEnd.allows_visit(self, year: Int, date: Date) -> Bool {
+  -5 <= (date.year - year) * 12 + date.month - @month <= 6
+}
+
 // Returns false, and changes nothing, if a visit would then be nearer to the end of another year.
 pub fn Calendar.set_year_end(edit self, year_end: YearEnd) -> Bool {
+  claim result == every year, visit in @visits { year_end.allows_visit(year, visit) }
   claim if result { @year_end == year_end } else { identical(self, old self) }
   claim every year: Int { @visit(year) == (old self).visit(year) }
 
@@ -60,7 +66,7 @@ spec fn Calendar.keeps_other_years(self, was: Calendar, year: Int) -> Bool {
 
 // Returns false, and changes nothing, if the date is nearer to the end of another year.
 pub fn Calendar.set_visit(edit self, year: Int, date: FieldDate) -> Bool {
-  claim result == (-5 <= (date.year - year) * 12 + date.month - @year_end.month <= 6)
+  claim result == @year_end.allows_visit(year, date)
   claim if result { @visit(year) == date } else { identical(self, old self) }
   claim @keeps_other_years(old self, year)
 
