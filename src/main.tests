@@ -418,6 +418,27 @@ test "a history follows a moved visit, a corrected reading and a removed one" {
   })
 }
 
+// The team leaves the stake alone in 2020, and only starts to measure snow from that summer's
+// surface. A year later the stake stands 2 m taller.
+test "the melt after a new summer surface is counted, whether or not the stake was read that day" {
+  with_server(() => {
+    add_p3()
+    new_surface = `{"stake":"P3","date":"2020-09-15",`
+      + each(`"stake_height_mm":500,`, "")
+      + `"snow_depth_mm":1000,"snow_density_kg_m3":500,"reset":{"snow_depth_mm":0}}`
+    expect submit([
+      reading("P3", "2019-09-30", 1_500),
+      new_surface,
+      reading("P3", "2021-09-15", 2_500),
+    ]).status() == 200
+
+    for history in [p3_history(), anonymous().get("/glaciers/aletsch/history")] {
+      expect balances(history, "fixed") == ["500", "-1800"]
+      expect balances(history, "floating") == ["500", "-1800"]
+    }
+  })
+}
+
 test "a stake's history is empty until its second reading, whatever its neighbours have" {
   with_server(() => {
     add_p3()
