@@ -44,14 +44,29 @@ spec fn column(measured: Measurement, ice_density: Density) -> Int {
   snow - ((measured.stake_height_mm else 0) + measured.snow_depth_mm) * ice_density
 }
 
-// How far a reset moved the column, which is no gain or loss.
+// How far a reset moved the column, which is no gain or loss. The stake only moved if the team gave
+// it a new height.
 spec fn shift(reading: Reading, ice_density: Density) -> Int {
-  column(reading.reset else reading.found, ice_density) - column(reading.found, ice_density)
+  (found, left) = (reading.found, reading.reset else reading.found)
+  stake_moved = if found.stake_height_mm is some(was) and left.stake_height_mm is some(now) {
+    now - was
+  } else {
+    0
+  }
+
+  snow_in(left)
+    - snow_in(found)
+    - (stake_moved + left.snow_depth_mm - found.snow_depth_mm) * ice_density
 }
 
-spec fn has_heights(reading: Reading) -> Bool {
-  reading.found.stake_height_mm is not none
-    and (reading.reset else reading.found).stake_height_mm is not none
+spec fn has_height(reading: Reading) -> Bool { reading.found.stake_height_mm is not none }
+
+spec fn sets_stake(reading: Reading) -> Bool { reading.reset?.stake_height_mm is not none }
+
+// Whether every stake was read before it was redrilled or replaced, so that nothing went
+// unmeasured.
+spec fn loses_no_stake(readings: [Reading]) -> Bool {
+  every reading in readings { has_height(reading) or not sets_stake(reading) }
 }
 
 spec fn snow_in(measured: Measurement) -> Int {
@@ -147,15 +162,15 @@ pub fn changes(readings: [Reading], ice_density: Density) -> List<Change> {
 
   // However many readings lie between the first and the last, the changes add up to the difference
   // between those two, to the nearest millimetre and apart from resets. So no snow is counted
-  // twice, and rounding doesn't build up.
+  // twice, no melt is lost, and rounding doesn't build up.
   claim if readings.first() is some(first)
       and readings.last() is some(last)
-      and has_heights(first)
-      and has_heights(last)
-      and readings.all(reading => reading.reset is none or has_heights(reading)) {
-    exact = column(last.reset else last.found, ice_density)
+      and has_height(first)
+      and has_height(last)
+      and loses_no_stake(readings) {
+    exact = column(last.found, ice_density)
       - column(first.found, ice_density)
-      - readings.sum(reading => shift(reading, ice_density))
+      - readings[..readings.size - 1].sum(reading => shift(reading, ice_density))
     -500 <= result.sum(change => change.mm) * 1_000 - exact <= 500
   }
 
@@ -176,9 +191,14 @@ pub fn changes(readings: [Reading], ice_density: Density) -> List<Change> {
     invariant total_mm == gained_mm(readings[..i], ice_density)
     invariant ice_depth == last_known_ice(readings[..i])
     invariant are_changes_of(changes, readings[..i], ice_density)
-    invariant if readings[i - 1].left().ice_depth() is some(depth) { ice_depth == depth }
-    invariant if has_heights(first)
-        and readings.all(reading => reading.reset is none or has_heights(reading)) {
+    invariant if has_height(first) and has_height(readings[i - 1]) and loses_no_stake(readings) {
+      total_micrometres
+        == column(readings[i - 1].found, ice_density)
+          - column(first.found, ice_density)
+          - readings[..i - 1].sum(reading => shift(reading, ice_density))
+    }
+
+    invariant if has_height(first) and loses_no_stake(readings) {
       ice_depth is some(depth)
         and total_micrometres
           == readings[i - 1].left().snow_micrometres()

@@ -110,3 +110,50 @@ test "the total up to each reading is that of the stretches between resets" (
     }
   }
 }
+
+// The ranges keep a dozen visits' heights within a Height.
+type Millimetres = Int where 0 <= it <= 1_000
+
+// What happens at a site up to a visit, and what the team does there.
+data Fieldwork {
+  ice_melted: Millimetres,
+  snow_depth: Millimetres,
+  snow_density: Density,
+  reads_stake: Bool,
+  redrills_to: Millimetres?,
+  starts_new_surface: Bool,
+  repeats_height: Bool,  // in the reset, though the stake hasn't moved
+}
+
+type Study = List<Fieldwork> where it.size <= 12
+
+// This follows the site itself, in levels above a fixed mark, and knows how much water is there.
+test "at each stake height, the total is the water that the site really gained" (study: Study) {
+  var stake_top = 0, surface = 0, under_surface_micrometres = 0
+  var visits: List<(Measurement, Measurement?)> = [(bare(0), none)]
+  for work in study {
+    surface -= work.ice_melted
+    under_surface_micrometres -= work.ice_melted * 900
+    snow_micrometres = work.snow_depth * work.snow_density
+    gained = under_surface_micrometres + snow_micrometres
+    snow_top = surface + work.snow_depth
+    is_read = work.reads_stake or work.redrills_to is not none or work.repeats_height
+    found =
+      stake(if is_read { stake_top - snow_top } else { none }, work.snow_depth, work.snow_density)
+
+    if work.redrills_to is some(height) { stake_top = snow_top + height }
+    if work.starts_new_surface {
+      surface = snow_top
+      under_surface_micrometres += snow_micrometres
+    }
+
+    gives_height = work.redrills_to is not none or work.repeats_height
+    left = stake(
+      if gives_height { stake_top - snow_top } else { none },
+      snow_top - surface,
+      work.snow_density,
+    )
+    visits.push((found, if gives_height or work.starts_new_surface { left } else { none }))
+    if is_read { expect (amounts(visits).sum() * 1_000 - gained).abs() <= 500 }
+  }
+}
