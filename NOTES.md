@@ -13,6 +13,10 @@
   missed stake would count its change twice, since its next reading measures that change. So it
   adds nothing to that year, and its area still counts. That understates the years before a stake was
   first set, too, so each year also gives the area that was measured, and the mean over just that area.
+- **Does a reset with no height leave the stake where it was?** It's taken to, so the next height is
+  compared with the last one, and the melt between them counts. A stake that's redrilled with no height
+  in its reset then looks like new ice, as it does with no reset at all. The other choice is to refuse
+  such a reset, which would also refuse a new summer surface over a stake that couldn't be found.
 - **Who may read and write?** The spec doesn't say. Anyone may read, and only field teams, who have
   tokens, may write. Any team may change any glacier.
 
@@ -38,9 +42,10 @@
 - Histories are worked out afresh from the current readings, visits, areas and densities, so a
   correction changes past years too. Earlier values aren't kept.
 - A history runs from the first year that has a change, in either system, to the last.
-- A snow pit alone measures no change in the ice. That's counted at the next stake height, unless a reset
-  comes first. After a reset with no height, or a first reading with none, the ice is only counted from
-  the next height on.
+- A snow pit alone measures no change in the ice. That's counted at the next stake height. If the first
+  reading has no height, the ice is only counted from the first that has.
+- A pit whose reset has a height records a stake that replaces a lost one. The ice's change since the
+  lost stake was last read was never measured, and is in no year.
 - Running totals are rounded, with halves going up, and each amount is the difference between two of
   them. So one change or glacier-wide year may be up to a millimetre from its exact value.
 - A glacier can't be removed while it has stakes, a stake while it has readings, or a reading while it

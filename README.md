@@ -54,7 +54,8 @@ if one is at fault, a `field`. `/healthz` answers while the server is up.
   `snow_density_kg_m3` is needed unless the depth is 0.
 - `reset` holds those three again, as measured after redrilling the stake or **on starting to measure
   from a new summer surface**, as in `"reset": {"stake_height_mm": 100, "snow_depth_mm": 0}`. The next
-  change starts from it.
+  change starts from it. Give it a height whenever the stake was redrilled or replaced. Without one, as
+  in `"reset": {"snow_depth_mm": 0}`, the stake is taken to be where it was.
 
 **A year** has a `fixed` and a `floating` part. Each has its `first_day` and `last_day`, the dates of
 the readings that it was `measured_from` and `measured_to`, its `balance_mm`, which is null if nothing
@@ -74,9 +75,12 @@ of the glacier out, and `mean_mm` is the better estimate of that one year.
   others, in order of date, with its saved density and its glacier's saved visits.
 - Each change is just what its later reading adds to those before it. So snow that's first measured
   after a visit is in no change up to that visit.
-- With any mix of pits, heights and resets, the changes add up to the differences between the ends of
-  the stretches from one reset to the next, to the nearest millimetre. The ends are the first and last
-  snow depths, and the first and last stake heights.
+- If the first and last readings have heights, and no stake was replaced without being read, the changes
+  add up to the difference between those two, to the nearest millimetre. Redrilling and new summer
+  surfaces neither add to that nor take from it.
+- With any mix of pits, heights and resets, they add up to the differences between the ends of the
+  stretches from one setting of the stake to the next, to the nearest millimetre. The ends are the first
+  and last snow depths, with any snow that's under a new surface, and the first and last stake heights.
 - The years follow one another, and leave out no change. Each is the sum of just the changes whose later
   reading is from its `first_day` to its `last_day`, and each change's `fixed_year` and `floating_year`
   name those years. A balance is null only if there are none. `measured_from` and `measured_to` are

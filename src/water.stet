@@ -22,7 +22,8 @@ pub data Measurement is Json {
 } where snow_depth_mm == 0 or snow_density_kg_m3 is not none, "needs a density for its snow"
 
 // If the team redrilled the stake, or began to measure snow from a new surface, `reset` is what
-// they measured afterward. The next change starts from that.
+// they measured afterward. The next change starts from that. A reset with no height leaves the
+// stake where it was.
 pub data Reading { date: FieldDate, found: Measurement, reset: Measurement? = none }
 
 pub data Change { from: FieldDate, to: FieldDate, mm: Int }
@@ -36,6 +37,14 @@ fn Measurement.snow_micrometres(self) -> Int {
 
 // How far the ice is below the stake's top.
 fn Measurement.ice_depth(self) -> Int? { (try @stake_height_mm) + @snow_depth_mm }
+
+// The same as the team left it, given what was known before they came. If they moved the surface
+// and not the stake, the snow under the new surface counts as ice from here on.
+fn Reading.ice_depth_left(self, earlier: Int?) -> Int? {
+  if @left().ice_depth() is some(depth) { return depth }
+  known = @found.ice_depth() else earlier
+  (try known) - @found.snow_depth_mm + @left().snow_depth_mm
+}
 
 // The water above the level of the stake's top, in micrometres. The ice that's missing below that
 // level counts against it.
@@ -77,12 +86,22 @@ spec fn ice_below(measured: Measurement) -> Int? {
   if measured.stake_height_mm is some(height) { height + measured.snow_depth_mm } else { none }
 }
 
-// How far the ice was last known to be below the stake's top. A reset makes earlier heights
-// useless.
+// How far a reset raised the surface that the snow is measured from.
+spec fn buried_depth(reading: Reading) -> Int {
+  reading.found.snow_depth_mm - (reading.reset else reading.found).snow_depth_mm
+}
+
+// The snow that was left under that surface.
+spec fn buried_snow(reading: Reading) -> Int {
+  snow_in(reading.found) - snow_in(reading.reset else reading.found)
+}
+
+// How far the ice was last known to be below the stake's top.
 spec fn last_known_ice(readings: [Reading]) -> Int? {
   last = readings.last() else return none
-  if last.reset is some(fresh) { return ice_below(fresh) }
-  ice_below(last.found) else last_known_ice(readings[..readings.size - 1])
+  if sets_stake(last) { return ice_below(last.reset else last.found) }
+  found = ice_below(last.found) else last_known_ice(readings[..readings.size - 1])
+  if found is some(depth) { depth - buried_depth(last) } else { none }
 }
 
 // The water that was gained from the first of these readings to the last, with nothing rounded.
@@ -118,34 +137,41 @@ pub spec fn are_changes_of(changes: [Change], readings: [Reading], ice_density: 
 }
 
 // The depths of the ice that were measured in a stretch, which starts as its first reading was
-// left.
+// left. They're all down to the surface that it starts with.
 spec fn ice_depths(stretch: [Reading]) -> [Int] {
   last = stretch.last() else return []
-  measured = if stretch.size == 1 { last.reset else last.found } else { last.found }
+  if stretch.size == 1 {
+    return if last_known_ice(stretch) is some(depth) { [depth] } else { [] }
+  }
+
   earlier = ice_depths(stretch[..stretch.size - 1])
-  if ice_below(measured) is some(depth) { earlier + [depth] } else { earlier }
+  buried = stretch[1..stretch.size - 1].sum(reading => buried_depth(reading))
+  if ice_below(last.found) is some(depth) { earlier + [depth + buried] } else { earlier }
 }
 
-// The gain over a stretch with no reset inside it. Only its ends count: the snow at its first and
-// last readings, and the ice at its first and last heights.
+// The gain over a stretch in which the stake isn't moved. Only its ends count: the snow at its
+// first and last readings, with any that's under a new surface, and the ice at its first and last
+// heights.
 spec fn stretch_micrometres(stretch: [Reading], ice_density: Density) -> Int {
   if stretch.size < 2 { return 0 }
   ice = ice_depths(stretch)
   snow_in(stretch[stretch.size - 1].found)
+    + stretch[1..stretch.size - 1].sum(reading => buried_snow(reading))
     - snow_in(stretch[0].reset else stretch[0].found)
     + if ice.is_empty() { 0 } else { (ice[0] - ice[ice.size - 1]) * ice_density }
 }
 
-// Where the stretch that ends at `readings[end]` starts: at the reset before it, or the first
-// reading.
+// Where the stretch that ends at `readings[end]` starts: where the stake was last set before it, or
+// at the first reading.
 spec fn stretch_start(readings: [Reading], end: Int) -> Int {
   claim 0 <= result <= max(end - 1, 0)
 
   if end <= 1 { return 0 }
-  if readings.get(end - 1)?.reset is not none { end - 1 } else { stretch_start(readings, end - 1) }
+  is_set = readings.get(end - 1) is some(previous) and sets_stake(previous)
+  if is_set { end - 1 } else { stretch_start(readings, end - 1) }
 }
 
-// The gain up to `readings[end]`, as the sum of the stretches between resets.
+// The gain up to `readings[end]`, as the sum of the stretches between settings of the stake.
 spec fn by_stretches(readings: [Reading], end: Int, ice_density: Density) -> Int {
   decreases end
 
@@ -183,7 +209,7 @@ pub fn changes(readings: [Reading], ice_density: Density) -> List<Change> {
 
   first = readings.first() else return []
   proof stretches_add_up(readings, readings.size - 1, ice_density)
-  var ice_depth = first.left().ice_depth()
+  var ice_depth = first.ice_depth_left(none)
   var changes = List<Change>(), total_micrometres = 0, total_mm = 0
   for i in 1..readings.size {
     invariant total_mm == changes.sum(change => change.mm)
@@ -208,21 +234,20 @@ pub fn changes(readings: [Reading], ice_density: Density) -> List<Change> {
     }
 
     previous = readings[i - 1]
-    Reading { date, found, reset } = readings[i]
+    Reading { date, found, .. } = readings[i]
     total_micrometres += found.snow_micrometres() - previous.left().snow_micrometres()
 
     // A pit alone says nothing about the ice, whose change waits for the next stake height.
-    if found.ice_depth() is some(depth) {
-      if ice_depth is some(earlier) { total_micrometres += (earlier - depth) * ice_density }
-      ice_depth = depth
+    if found.ice_depth() is some(depth) and ice_depth is some(earlier) {
+      total_micrometres += (earlier - depth) * ice_density
     }
+
+    ice_depth = readings[i].ice_depth_left(ice_depth)
 
     // Rounding the running total, and not each change, keeps the errors from adding up.
     rounded = (total_micrometres + 500).floor_div(1_000)
     changes.push(Change { from: previous.date, to: date, mm: rounded - total_mm })
     total_mm = rounded
-
-    if reset is some(fresh) { ice_depth = fresh.ice_depth() }
   }
 
   changes

@@ -62,14 +62,18 @@ test "a stake that replaces a lost one isn't compared with it" {
   expect amounts([(bare(5_000), none), (pit(0, 400), bare(100)), (bare(1_100), none)]) == [0, -900]
 }
 
-test "after a reset with no height, the ice is measured from the next height" {
+test "a reset with no height leaves the stake where it was" {
   visits: List<(Measurement, Measurement?)> = [
     (bare(500), none),
     (bare(1_500), pit(0, 400)),
     (bare(3_000), none),
     (bare(4_000), none),
   ]
-  expect amounts(visits) == [-900, 0, -900]
+  expect amounts(visits) == [-900, -1_350, -900]
+}
+
+test "a first reading's height counts, though its reset has none" {
+  expect amounts([(stake(500, 1_000, 500), pit(0, 500)), (bare(2_500), none)]) == [-1_800]
 }
 
 test "half a millimetre is rounded up, whether it's gained or lost" {
@@ -81,32 +85,46 @@ test "rounding doesn't build up" {
   expect without_resets(List.filled_by(1_001, i => bare(i))).sum() == -900
 }
 
-// The exact change over readings with no reset between them, which only depends on their ends.
-fn stretch_micrometres(stretch: [Measurement]) -> Int {
-  snow = stretch.map(found => found.snow_depth_mm * (found.snow_density_kg_m3 else 0))
-  ice = stretch.filter_map(
-    found => found.stake_height_mm.map(height => height + found.snow_depth_mm)
-  )
-  snow[snow.size - 1]
-    - snow[0]
+// The snow and the ice's depth, as they'd be if they were still measured from an earlier surface.
+data Layers { snow_micrometres: Int, ice_depth: Int? }
+
+fn layers(found: Measurement, buried_depth: Int = 0, buried_micrometres: Int = 0) -> Layers {
+  Layers {
+    snow_micrometres: found.snow_depth_mm * (found.snow_density_kg_m3 else 0) + buried_micrometres,
+    ice_depth: found.stake_height_mm.map(height => height + found.snow_depth_mm + buried_depth),
+  }
+}
+
+// The exact change while the stake isn't moved, which only depends on the ends.
+fn stretch_micrometres(stretch: [Layers]) -> Int {
+  ice = stretch.filter_map(each_one => each_one.ice_depth)
+  stretch[stretch.size - 1].snow_micrometres
+    - stretch[0].snow_micrometres
     + if ice.is_empty() { 0 } else { (ice[0] - ice[ice.size - 1]) * 900 }
 }
 
-test "the total up to each reading is that of the stretches between resets" (
+test "the total up to each reading is that of the stretches between settings of the stake" (
   first: Measurement,
   later: List<(Measurement, Measurement?)>,
 ) {
   var visits: List<(Measurement, Measurement?)> = [(first, none)]
   visits.extend(later)
   found_amounts = amounts(visits)
-  var stretch: List<Measurement> = [first], finished = 0
+  var stretch: List<Layers> = [layers(first)], finished = 0
+  var buried_depth = 0, buried_micrometres = 0
   for i, (found, reset) in later {
-    stretch.push(found)
+    stretch.push(layers(found, buried_depth, buried_micrometres))
     exact = finished + stretch_micrometres(stretch)
     expect (found_amounts[..i + 1].sum() * 1_000 - exact).abs() <= 500
-    if reset is some(fresh) {
+    fresh = reset else continue
+    if fresh.stake_height_mm is none {
+      buried_depth += found.snow_depth_mm - fresh.snow_depth_mm
+      buried_micrometres += layers(found).snow_micrometres - layers(fresh).snow_micrometres
+    } else {
       finished = exact
-      stretch = [fresh]
+      stretch = [layers(fresh)]
+      buried_depth = 0
+      buried_micrometres = 0
     }
   }
 }
