@@ -136,6 +136,8 @@ fn add_batch(edit state: State, glacier_id: Str, batch: [SentReading], now: Mome
 
 // Saves all of a batch or none of it, since a change that fails is undone.
 fn submit(team: SignedIn<Text>, request: Request, glacier_id: Str, batch: Batch) -> Response {
+  claim before add_batch(_, id, sent, _) { id == glacier_id and sent == batch.readings }
+
   database.write(request, team, (state, tx) => {
     http.json_of(200, add_batch(edit state, glacier_id, batch.readings, tx.now))
   })
