@@ -13,12 +13,17 @@
   missed stake would count its change twice, since its next reading measures that change. So it
   adds nothing to that year, and its area still counts. That understates the years before a stake was
   first set, too, so each year also gives the area that was measured, and the mean over just that area.
+  Adding a stake, even one with no readings, thus shrinks every past year unless the others' areas are
+  cut to match, and cutting them reweights those years. The other choice is an area for each stake and year.
 - **Does a reset with no height leave the stake where it was?** It's taken to, so the next height is
   compared with the last one, and the melt between them counts. A stake that's redrilled with no height
   in its reset then looks like new ice, as it does with no reset at all. The other choice is to refuse
   such a reset, which would also refuse a new summer surface over a stake that couldn't be found.
 - **Who may read and write?** The spec doesn't say. Anyone may read, and only field teams, who have
-  tokens, may write. Any team may change any glacier.
+  tokens, may write. Any team may change any glacier. Readers have no rate limit, so one who asks for a
+  very large history many times at once makes other readers wait, or get 503.
+- **Should a corrected or removed reading be kept?** It isn't, so a mistaken PATCH or DELETE can only be
+  undone from a backup. The other choice is to keep every version.
 
 ## Rules that must always hold
 1. Snow that falls after the end-of-summer visit counts toward the following floating year, and is
@@ -51,6 +56,7 @@
 - A glacier can't be removed while it has stakes, a stake while it has readings, or a reading while it
   has a reset.
 - Heights and depths are at most 100 m, densities are 1 to 1,000 kg/m³, and an area is at most 10¹² m².
-  An id is 1 to 40 ASCII letters, digits, hyphens or underscores, and its case matters.
+  An id is 1 to 40 ASCII letters, digits, hyphens or underscores, and its case matters. A name is 1 to 200
+  bytes.
 - The quotas are 1,000 glaciers, 500 stakes and 500,000 readings on a glacier, 40,000 readings of a stake,
   and 10,000 readings or 4 MiB in a batch.

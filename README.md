@@ -62,7 +62,8 @@ the readings that it was `measured_from` and `measured_to`, its `balance_mm`, wh
 was measured, and a `cumulative_mm`. `carried_forward_mm` reconciles the two: it's what the fixed years
 have counted so far and the floating years haven't. A glacier-wide year also says which stakes were
 `measured`, their area, and their `mean_mm`. If that isn't the whole area, `balance_mm` leaves the rest
-of the glacier out, and `mean_mm` is the better estimate of that one year.
+of the glacier out. A stake that was missed brings all of its change to the year in which it's next read,
+so that year's `balance_mm` and `mean_mm` cover more than a year, and its `measured_from` shows it.
 
 ## What's proved
 
@@ -98,8 +99,9 @@ of the glacier out, and `mean_mm` is the better estimate of that one year.
 - `measured` has just the stakes with a change in that year, their balances, their area and their mean.
 
 **Writing**
-- No route replaces or removes a saved reading, but for PATCH and DELETE on that very reading, and none
-  removes a reading that has a reset. Every write is also checked for both as it's made.
+- No route replaces or removes a saved reading unless src/state.stet marks it as amended. The function
+  that does so is only called by the handlers that correct and remove a reading, for the one that they name.
+  No route removes a reading that has a reset. Every write is also checked for the mark and the reset.
 - A batch passes its own checks just when its glacier and stakes exist, its dates have come, and none of
   its readings differs from a saved one or another in the batch. Each is then stored as it was sent,
   nothing else is added, and the receipt counts them rightly. The quotas can still refuse it.
@@ -107,7 +109,8 @@ of the glacier out, and `mean_mm` is the better estimate of that one year.
 
 **Where the proofs stop.** They cover the calls that return, so not one that runs out of time or memory,
 and they take the store's word for what its tables do. A history is proved from the saved data to the
-record that a route is handed, and a batch from the parsed request to the edit of the tables.
+record that a route is handed, and a batch from the parsed request to the edit of the tables. They don't
+say which method and path lead to a handler, or stop new code in src/state.stet from marking a reading.
 
 **Checked on every write,** and not proved: the quotas, and that no reading or stake is left without its
 stake or glacier.
@@ -115,6 +118,7 @@ stake or glacier.
 **Only tested**
 - Reading requests, and sending the right history as JSON or CSV, with or without gzip. A test makes
   generated edits, and compares the replies with a model's and each cell with the JSON.
+- That the totals are the water that a site really gained. A test follows its ice, snow and stake.
 - That the other writes save what was sent: corrections, glaciers, stakes and visits.
 - Which dates have come, which tokens are a team's, and that a history has no empty years at its ends.
 - That a refused batch saves nothing, and that accepted readings survive crashes and races.
