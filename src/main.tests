@@ -488,6 +488,30 @@ test "a glacier's history has nothing of another's" {
   })
 }
 
+fn glacier_history() -> Reply { anonymous().get("/glaciers/aletsch/history") }
+
+// Expects these glacier-wide balances in both systems.
+fn expect_years(expected: [Int]) {
+  for system in ["fixed", "floating"] {
+    expect balances(glacier_history(), system) == expected.map(mm => "{mm}")
+  }
+}
+
+// A loses 900 mm in each of 2019, 2020 and 2021. B is as large, and has no readings.
+fn add_a_and_b() {
+  add_aletsch()
+  expect add_stake("A").status() == 201
+  expect submit(List.filled_by(4, i => reading("A", "{2018 + i}-09-30", 1_000 * i))).status() == 200
+  expect add_stake("B").status() == 201
+}
+
+test "a new stake with no readings leaves the past years as they were" {
+  with_server(() => {
+    add_a_and_b()
+    expect_years([-900, -900, -900])
+  })
+}
+
 fn sheet_rows(path: Str) -> List<Text> {
   reply = anonymous().get("/glaciers/aletsch/{path}")
   expect reply.status() == 200 and reply.header("content-type") == "text/csv; charset=utf-8"
