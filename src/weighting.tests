@@ -45,3 +45,38 @@ test "the largest areas and changes don't overflow" {
   huge = stake("A", 1_000_000_000_000, [("2017-09-20", -20_000_000_000)])
   expect fixed_balances(List.filled(500, huge)) == [-20_000_000_000]
 }
+
+// Days on each side of the ends of alpine()'s years, in order.
+const field_days: List<Text> = [
+  "2018-09-30", "2019-04-20", "2019-09-30", "2020-09-15", "2020-09-16", "2020-09-30", "2020-10-01",
+  "2021-09-30", "2021-10-08", "2021-10-09", "2023-04-20",
+]
+
+type Millimetres = Int where -5_000 <= it <= 5_000
+type FieldDay = Int where 0 <= it < field_days.size
+
+// A generated stake, whose changes are listed by day.
+data Site { area_m2: Area, changes: Map<FieldDay, Millimetres> }
+
+type Sites = List<Site> where it.size <= 5
+
+fn Site.series(self, id: Str) -> Series {
+  stake(id, @area_m2, @changes.map((at, mm) => (field_days[at], Int(mm))).sorted())
+}
+
+fn network(sites: [Site]) -> List<Series> {
+  List.filled_by(sites.size, i => sites[i].series("{i}"))
+}
+
+// What was published for the years that ended before this floating year began.
+fn published_before(year: Year, stakes: [Series]) -> List<Balance> {
+  glacier_years(alpine(), stakes).balances
+    .flat_map(row => [row.fixed, row.floating])
+    .filter(it => it.balance_mm is not none and it.last_day < alpine().first_day(:floating, year))
+}
+
+test "a new stake alters no year that ended before it began" (sites: Sites, site: Site) {
+  (stakes, added) = (network(sites), site.series("new"))
+  began = added.changes.first().map(change => alpine().year_of(:floating, change.to)) else 3001
+  expect published_before(began, stakes + [added]) == published_before(began, stakes)
+}
