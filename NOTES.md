@@ -11,10 +11,8 @@
   until a visit is recorded. The other choice was to merge it with the next year.
 - **What is the glacier-wide balance of a year in which some stakes weren't read?** Filling in a
   missed stake would count its change twice, since its next reading measures that change. So it
-  adds nothing to that year, and its area still counts. That understates the years before a stake was
-  first set, too, so each year also gives the area that was measured, and the mean over just that area.
-  Adding a stake, even one with no readings, thus shrinks every past year unless the others' areas are
-  cut to match, and cutting them reweights those years. The other choice is an area for each stake and year.
+  adds nothing to that year, and its area still counts. So each year also gives the area that was
+  measured, and the mean over just that area.
 - **Does a reset with no height leave the stake where it was?** It's taken to, so the next height is
   compared with the last one, and the melt between them counts. A stake that's redrilled with no height
   in its reset then looks like new ice, as it does with no reset at all. The other choice is to refuse
@@ -34,6 +32,9 @@
 4. Amounts are whole millimetres of water equivalent, and rounding never builds up over the decades.
 5. A reading that the archive has accepted is never lost, or replaced by accident.
 6. Only a field team can change the archive.
+7. Adding a stake never alters the balance of a year that ended before the floating year of its first
+   change.
+8. The glacier-wide years add up to the same total in both systems, however the areas change.
 
 ## Other rules
 - A year is named for the calendar year in which its fixed-date form ends. A reading on a year's last
@@ -46,6 +47,11 @@
   gets 409. Only PATCH replaces a reading.
 - Histories are worked out afresh from the current readings, visits, areas and densities, so a
   correction changes past years too. Earlier values aren't kept.
+- A stake stands for no area before the floating year of its first change, or while it has no change.
+  A year's whole area is the sum of the stakes' areas in that floating year. In both systems, a change
+  weighs its stake's share of the whole area in the change's floating year.
+- In `measured`, a stake's area is the one that weighed its last change in that year, and `mean_mm`
+  weighs the stake's whole balance by that area.
 - A history runs from the first year that has a change, in either system, to the last.
 - A snow pit alone measures no change in the ice. That's counted at the next stake height. If the first
   reading has no height, the ice is only counted from the first that has.

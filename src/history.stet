@@ -133,7 +133,7 @@ pub fn of_stake(state: State, glacier_id: Str, stake_id: Str) -> StakeHistory {
   history
 }
 
-pub data GlacierYear { balances: Flat<BalanceYear>, measured: Coverages }
+pub data GlacierYear { balances: Flat<BalanceYear>, area_m2: Int, measured: Coverages }
 pub data GlacierHistory { glacier: Text, area_m2: Int, total_mm: Int, years: List<GlacierYear> }
 pub GlacierHistory is Json
 
@@ -174,19 +174,16 @@ pub fn of_glacier(state: State, glacier_id: Str) -> GlacierHistory {
   claim if succeeds and state.glaciers.row(glacier_id) is some(glacier) {
     all = series_of(state, glacier_id)
     result.glacier == glacier_id
-      and result.area_m2 == all.sum(stake => stake.area_m2)
-      and (if all.is_empty() {
-        result.total_mm == 0 and result.years.is_empty()
-      } else {
-        weighting.is_nearest(result.total_mm, weighting.total_litres(all), result.area_m2)
-      })
+      and result.area_m2 == (result.years.last()?.area_m2 else 0)
+      and weighting.is_total(result.total_mm, glacier.calendar, all)
       and weighting.are_years_of(
         result.years.map(year => year.balances.value),
         glacier.calendar,
         all,
       )
       and every year in result.years {
-        year.measured.are_of(glacier.calendar, year.balances.value.year, all)
+        year.area_m2 == weighting.whole_area(glacier.calendar, year.balances.value.year, all)
+          and year.measured.are_of(glacier.calendar, year.balances.value.year, all)
       }
   }
 
@@ -200,13 +197,17 @@ pub fn of_glacier(state: State, glacier_id: Str) -> GlacierHistory {
   combined = weighting.glacier_years(state.glacier(glacier_id).calendar, stakes)
   var years = List<GlacierYear>()
   for i, balances in combined.balances {
-    years.push(GlacierYear { balances: Flat(balances), measured: combined.measured[i] })
+    years.push(GlacierYear {
+      balances: Flat(balances),
+      area_m2: combined.areas_m2[i],
+      measured: combined.measured[i],
+    })
   }
 
   prove identical(years.map(year => year.balances.value), combined.balances)
   GlacierHistory {
     glacier: glacier_id,
-    area_m2: combined.area_m2,
+    area_m2: combined.areas_m2.last() else 0,
     total_mm: combined.balances.sum(row => row.fixed.balance_mm else 0),
     years,
   }

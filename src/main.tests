@@ -497,6 +497,15 @@ fn expect_years(expected: [Int]) {
   }
 }
 
+// Expects these whole areas, in the JSON and the spreadsheet.
+fn expect_areas(expected: [Int]) {
+  history = glacier_history()
+  expect List.filled_by(history.int_at("years.size"), i => history.int_at("years.{i}.area_m2"))
+    == expected
+  expect history.int_at("area_m2") == (expected.last() else 0)
+  expect_same_cells("/glaciers/aletsch/history.csv", history, "years")
+}
+
 // A loses 900 mm in each of 2019, 2020 and 2021. B is as large, and has no readings.
 fn add_a_and_b() {
   add_aletsch()
@@ -509,6 +518,45 @@ test "a new stake with no readings leaves the past years as they were" {
   with_server(() => {
     add_a_and_b()
     expect_years([-900, -900, -900])
+    expect_areas([1_000_000, 1_000_000, 1_000_000])
+  })
+}
+
+// B then loses 1,800 mm in 2021.
+fn add_a_and_read_b() {
+  add_a_and_b()
+  expect submit([reading("B", "2020-09-30", 0), reading("B", "2021-09-30", 2_000)]).status() == 200
+}
+
+test "a new stake counts from the year of its first change" {
+  with_server(() => {
+    add_a_and_read_b()
+    expect_years([-900, -900, -1_350])
+    expect_areas([1_000_000, 1_000_000, 2_000_000])
+    expect glacier_history().int_at("total_mm") == -3_150
+  })
+}
+
+test "snow after the visit weighs by the next floating year's areas, in both systems" {
+  with_server(() => {
+    add_aletsch()
+    expect set_visit(2020, "2020-09-15").status() == 200
+    expect add_stake("A").status() == 201 and add_stake("B", 3_000_000).status() == 201
+    expect submit([
+      reading("A", "2019-09-30", 0),
+      reading("A", "2020-09-15", 2_000),
+      reading("A", "2020-09-28", 1_800, 200),
+      reading("B", "2020-09-14", 0),
+      reading("B", "2020-09-28", -400, 400),
+    ]).status() == 200
+
+    history = glacier_history()
+    expect balances(history, "floating") == ["-1800", "140"]
+    expect balances(history, "fixed") == ["-1660", "null"]
+    expect history.int_at("total_mm") == -1_660
+    expect_areas([1_000_000, 4_000_000])
+    expect history.json_at("years.0.measured.fixed")
+      == `{"area_m2":4000000,"mean_mm":-310,"stakes":{"A":-1720,"B":160}}`
   })
 }
 
@@ -756,9 +804,7 @@ fn expect_same_cells(path: Str, history: Reply, list: Str) {
   expect rows.size == history.int_at("{list}.size") + 1
   for i, cells in rows[1..] {
     expected = rows[0].map(column => {
-      value = history.json_at(
-        if column == "area_m2" { "area_m2" } else { "{list}.{i}.{field_for(column)}" }
-      )
+      value = history.json_at("{list}.{i}.{field_for(column)}")
       if value == "null" { "" } else { value.replace("\"", "") }
     })
 

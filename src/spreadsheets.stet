@@ -76,7 +76,7 @@ pub fn glacier_years(glacier: GlacierHistory) -> csv.Writer {
   )
   for year in glacier.years {
     measured = coverage_cells(year.measured.fixed) + coverage_cells(year.measured.floating)
-    sheet.write_row(year_cells(year.balances.value) + ["{glacier.area_m2}"] + measured)
+    sheet.write_row(year_cells(year.balances.value) + ["{year.area_m2}"] + measured)
   }
 
   sheet

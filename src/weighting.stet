@@ -1,11 +1,13 @@
-// Combines a glacier's stakes into its glacier-wide balance, which is their mean weighted by area.
+// Combines a glacier's stakes into its glacier-wide balance. In both systems, a change weighs its
+// stake's share of the whole area in the change's floating year. So the systems agree on what each
+// change is worth, and what happens to the stakes later can't alter it.
 //
-// The mean is always over the whole glacier. A stake that wasn't read in some year isn't filled in
-// from the others, because its next reading measures that year's change, which would count it
-// twice.
+// A stake that wasn't read in some year isn't filled in from the others, because its next reading
+// measures that year's change, which would count it twice.
 import json { Json }
 import time { Date }
 import ./calendar { Calendar, FieldDate, System, Year }
+import ./fraction { Fraction, Ratio }
 import ./ledger { amount, Balance, BalanceYear, YearTotal, Years }
 import ./water { Change }
 
@@ -16,39 +18,103 @@ pub type Area = Int where 1 <= it <= 1_000_000_000_000
 // A stake's changes, and the part of the glacier that it stands for.
 pub data Series { stake_id: Text, area_m2: Area, changes: List<Change> }
 
-// What the stakes measured in one year. A millimetre of water over a square metre is a litre, so
-// nothing here is rounded.
+// The area that a stake stands for in a floating year, which is none before its first change.
+spec fn Series.stands_for(self, calendar: Calendar, year: Year) -> Int {
+  has_begun = @changes.first() is some(first) and calendar.year_of(:floating, first.to) <= year
+  if has_begun { @area_m2 } else { 0 }
+}
+
+fn Series.area_in(self, calendar: Calendar, year: Year) -> Int {
+  claim result == @stands_for(calendar, year)
+
+  first = @changes.first() else return 0
+  if calendar.last_day(:floating, year) < first.to { 0 } else { @area_m2 }
+}
+
+pub spec fn whole_area(calendar: Calendar, year: Year, stakes: [Series]) -> Int {
+  stakes.sum(stake => stake.stands_for(calendar, year))
+}
+
+// The litres that a stake had measured in a floating year by the end of a day. A millimetre of
+// water over a square metre is a litre, so nothing here is rounded.
+spec fn Series.litres_in(self, calendar: Calendar, year: Year, day: Date) -> Int {
+  @changes.sum(change => {
+    is_in = calendar.holds(:floating, year, change.to) and change.to <= day
+    if is_in { @stands_for(calendar, year) * change.mm } else { 0 }
+  })
+}
+
+spec fn litres_in(calendar: Calendar, year: Year, day: Date, stakes: [Series]) -> Int {
+  stakes.sum(stake => stake.litres_in(calendar, year, day))
+}
+
+// Adds up each floating year's litres over its whole area, for the years before `end`.
+spec fn sum_of_years(calendar: Calendar, end: Int, day: Date, stakes: [Series]) -> Ratio {
+  opaque
+
+  decreases end
+
+  year = Year.of(end - 1) else return fraction.no_ratio()
+  sum_of_years(calendar, year, day, stakes)
+    .plus(litres_in(calendar, year, day, stakes), whole_area(calendar, year, stakes))
+}
+
+// The glacier's exact running total at the end of a day, in millimetres.
+pub spec fn exact_by(calendar: Calendar, day: Date, stakes: [Series]) -> Ratio {
+  sum_of_years(calendar, 3002, day, stakes)
+}
+
+// A change, over the area that its stake stood for.
+data Gain { date: FieldDate, litres: i128 }
+
+// Returns the gains in each of these floating years.
+fn gains_by_year(calendar: Calendar, years: Years, stakes: [Series]) -> List<List<Gain>> {
+  var gains = List<List<Gain>>.filled(years.size(), [])
+  for stake in stakes {
+    for change in stake.changes {
+      year = calendar.year_of(:floating, change.to)
+      gain = Gain { date: change.to, litres: i128(stake.area_in(calendar, year)) * change.mm }
+      gains[year - years.first].push(gain)
+    }
+  }
+
+  gains
+}
+
+// A floating year's whole area, its gains, and the glacier's running total as it begins.
+data FloatingYear { area_m2: Int, gains: List<Gain>, opening_mm: Fraction }
+
+// The running total at the end of one of this year's days.
+fn FloatingYear.total_by(self, day: Date) -> Fraction {
+  @opening_mm.plus(@gains.sum(gain => if gain.date <= day { gain.litres } else { 0 }), @area_m2)
+}
+
+fn floating_years(calendar: Calendar, years: Years, stakes: [Series]) -> List<FloatingYear> {
+  var weighed = List<FloatingYear>(), total_mm = Fraction.zero()
+  for i, gains in take gains_by_year(calendar, years, stakes) {
+    area_m2 = stakes.sum(stake => stake.area_in(calendar, years.first + i))
+    year = FloatingYear { area_m2, gains, opening_mm: total_mm }
+    total_mm = year.total_by(calendar.last_day(:floating, years.first + i))
+    weighed.push(year)
+  }
+
+  weighed
+}
+
+// What the stakes measured in one year, each over the area that weighed its last change in it.
 data Tally { from: FieldDate, to: FieldDate, litres: i128, area_m2: Int, stakes: Map<Text, Int> }
 
-fn litres(tally: Tally?) -> i128 { tally?.litres else 0 }
-
-fn add(edit year: Tally?, stake: Series, total: Change) {
-  claim litres(year) == litres(old year) + stake.area_m2 * total.mm
-  claim is_added(year, old year, stake, total)
+fn add(edit year: Tally?, stake_id: Str, area_m2: Int, total: Change) {
+  claim is_added(year, old year, stake_id, area_m2, total)
 
   var tally = year.take()
     else Tally { from: total.from, to: total.to, litres: 0, area_m2: 0, stakes: Map() }
   tally.from = min(tally.from, total.from)
   tally.to = max(tally.to, total.to)
-  tally.litres += i128(stake.area_m2) * total.mm
-  tally.area_m2 += stake.area_m2
-  tally.stakes[stake.stake_id] = total.mm
+  tally.litres += i128(area_m2) * total.mm
+  tally.area_m2 += area_m2
+  tally.stakes[stake_id] = total.mm
   year = tally
-}
-
-// The litres that the whole glacier gained, from each stake's first reading to its last.
-pub spec fn total_litres(stakes: [Series]) -> Int {
-  stakes.sum(stake => stake.area_m2 * stake.changes.sum(change => change.mm))
-}
-
-// The litres that were measured within a year's bounds.
-pub spec fn owed_litres(calendar: Calendar, system: System, year: Year, stakes: [Series]) -> Int {
-  stakes.sum(stake => stake.area_m2 * ledger.owed(calendar, system, year, stake.changes))
-}
-
-// The litres that had been measured by the end of a day.
-pub spec fn litres_by(day: Date, stakes: [Series]) -> Int {
-  stakes.sum(stake => stake.area_m2 * ledger.measured_by(day, stake.changes))
 }
 
 spec fn all_changes(stakes: [Series]) -> [Change] { stakes.flat_map(stake => stake.changes) }
@@ -57,8 +123,22 @@ spec fn Series.is_measured(self, calendar: Calendar, system: System, year: Year)
   any change in @changes { calendar.holds(system, year, change.to) }
 }
 
+// The area that weighed a stake's last change in a year, or 0 if it has none there.
+spec fn Series.measured_area(self, calendar: Calendar, system: System, year: Year) -> Int {
+  dates = @changes.map(change => change.to).filter(date => calendar.holds(system, year, date))
+  last = dates.max() else return 0
+  @stands_for(calendar, calendar.year_of(:floating, last))
+}
+
 spec fn measured_area(calendar: Calendar, system: System, year: Year, stakes: [Series]) -> Int {
-  stakes.sum(stake => if stake.is_measured(calendar, system, year) { stake.area_m2 } else { 0 })
+  stakes.sum(stake => stake.measured_area(calendar, system, year))
+}
+
+// The stakes' balances in a year, each over that area.
+spec fn measured_litres(calendar: Calendar, system: System, year: Year, stakes: [Series]) -> Int {
+  stakes.sum(stake => {
+    stake.measured_area(calendar, system, year) * ledger.owed(calendar, system, year, stake.changes)
+  })
 }
 
 // Whether `listed` has just the stakes that were measured in the year, each with its balance.
@@ -86,30 +166,16 @@ spec fn lists_stakes(
 fn tallies(calendar: Calendar, system: System, years: Years, stakes: [Series]) -> List<Tally?> {
   proved require every stake in stakes { years.covers(calendar, system, stake.changes) }
   claim result.size == years.size()
-  claim every i, tally in result {
-    litres(tally) == owed_litres(calendar, system, years.first + i, stakes)
-  }
-
   claim every i, tally in result { is_tally(tally, calendar, system, years.first + i, stakes) }
-  claim every i in 0..result.size {
-    result[..i + 1].sum(tally => litres(tally))
-      == litres_by(calendar.last_day(system, years.first + i), stakes)
-  }
-
-  claim result.sum(tally => litres(tally)) == total_litres(stakes)
 
   var tallies = List<Tally?>.filled(years.size(), none)
   for done, stake in stakes {
-    invariant tallies.sum(tally => litres(tally)) == total_litres(stakes[..done])
     invariant every i, tally in tallies {
       is_tally(tally, calendar, system, years.first + i, stakes[..done])
     }
 
     totals = ledger.by_year(calendar, system, years, stake.changes)
     for i, total in totals {
-      invariant tallies.sum(tally => litres(tally))
-        == total_litres(stakes[..done])
-          + stake.area_m2 * totals[..i].sum(earlier => amount(earlier))
       invariant every at in 0..i {
         is_tally(tallies[at], calendar, system, years.first + at, stakes[..done + 1])
       }
@@ -119,33 +185,21 @@ fn tallies(calendar: Calendar, system: System, years: Years, stakes: [Series]) -
       }
 
       spec was = tallies[i]
-      if total is some(change) { add(edit tallies[i], stake, change) }
+      if total is some(change) {
+        area_m2 = stake.area_in(calendar, calendar.year_of(:floating, change.to))
+        add(edit tallies[i], stake.stake_id, area_m2, change)
+      }
+
       proof one_more_stake(tallies[i], was, total, calendar, system, years.first + i, stakes, done)
     }
-  }
-
-  prove every i, tally in tallies {
-    litres(tally) == owed_litres(calendar, system, years.first + i, stakes)
-  }
-
-  prove every i in 0..tallies.size {
-    tallies[..i + 1].sum(tally => litres(tally))
-      == litres_by(calendar.last_day(system, years.first + i), stakes)
-  } by {
-    litres_run_up(tallies, i + 1, calendar, system, years, stakes)
   }
 
   tallies
 }
 
 // Whether `mm` is this many litres over this area, to the nearest millimetre.
-pub spec fn is_nearest(mm: Int, volume: Int, area_m2: Int) -> Bool {
+spec fn is_nearest(mm: Int, volume: Int, area_m2: Int) -> Bool {
   -area_m2 < 2 * (mm * area_m2 - volume) <= area_m2
-}
-
-// Whether it's off by less than a millimetre.
-pub spec fn is_near(mm: Int, volume: Int, area_m2: Int) -> Bool {
-  -area_m2 < mm * area_m2 - volume < area_m2
 }
 
 fn mean_mm(volume: i128, area_m2: Int) -> Int {
@@ -155,31 +209,19 @@ fn mean_mm(volume: i128, area_m2: Int) -> Int {
   Int((2 * volume + area_m2).floor_div(2 * i128(area_m2)))
 }
 
-// Spreads each year's litres over the glacier. Rounding the running total, and not each year, keeps
-// the errors from adding up.
-fn spread(years: [Tally?], area_m2: Int) -> List<YearTotal> {
-  require area_m2 > 0
-  claim result.size == years.size
-  claim every i, total in result { is_near(amount(total), litres(years[i]), area_m2) }
-  claim is_nearest(result.sum(total => amount(total)), years.sum(year => litres(year)), area_m2)
-  claim every i, total in result { total?.from == years[i]?.from and total?.to == years[i]?.to }
-  claim every i in 0..result.size {
-    is_nearest(
-      result[..i + 1].sum(total => amount(total)),
-      years[..i + 1].sum(year => litres(year)),
-      area_m2,
-    )
-  }
-
-  var totals = List<YearTotal>(), total_volume = i128(0), total_mm = 0
-  for done, year in years {
-    invariant total_volume == years[..done].sum(earlier => litres(earlier))
-    invariant total_mm == totals.sum(total => amount(total))
-    invariant is_nearest(total_mm, total_volume, area_m2)
-
+// Returns the glacier's balance in each of one system's years. Rounding the running total, and not
+// each year, keeps the errors from adding up.
+fn spread(
+  calendar: Calendar,
+  years: Years,
+  weighed: [FloatingYear],
+  tallies: [Tally?],
+) -> List<YearTotal> {
+  var totals = List<YearTotal>(), total_mm = 0
+  for year in tallies {
     if year is some(tally) {
-      total_volume += tally.litres
-      rounded = mean_mm(total_volume, area_m2)
+      at = calendar.year_of(:floating, tally.to) - years.first
+      rounded = weighed[at].total_by(tally.to).rounded()
       totals.push(Change { from: tally.from, to: tally.to, mm: rounded - total_mm })
       total_mm = rounded
     } else {
@@ -205,7 +247,7 @@ spec fn Coverage.is_of(
   @area_m2 == measured_area(calendar, system, year, stakes)
     and lists_stakes(@stakes, calendar, system, year, stakes)
     and if @mean_mm is some(mm) {
-      is_nearest(mm, owed_litres(calendar, system, year, stakes), @area_m2)
+      is_nearest(mm, measured_litres(calendar, system, year, stakes), @area_m2)
     } else {
       @area_m2 == 0
     }
@@ -222,10 +264,15 @@ fn coverage(year: Tally?) -> Coverage {
 
 pub data Coverages { fixed: Coverage, floating: Coverage }
 
-// `balances` and `measured` each have an item for every year.
-pub data GlacierYears { area_m2: Int, balances: List<BalanceYear>, measured: List<Coverages> }
+// Each of these has an item for every year. A year's area is the whole area in that floating year.
+pub data GlacierYears {
+  areas_m2: List<Int>,
+  balances: List<BalanceYear>,
+  measured: List<Coverages>,
+}
 
-// Whether a balance is the stakes' mean over the changes that were measured within the year.
+// Whether the running total is the exact one to the nearest millimetre, both as the year ends and
+// without its balance, as the year before ends.
 spec fn is_mean(
   balance: Balance,
   calendar: Calendar,
@@ -233,8 +280,9 @@ spec fn is_mean(
   year: Year,
   stakes: [Series],
 ) -> Bool {
-  area_m2 = stakes.sum(stake => stake.area_m2)
-  is_near(balance.balance_mm else 0, owed_litres(calendar, system, year, stakes), area_m2)
+  exact_by(calendar, balance.last_day, stakes).rounds_to(balance.cumulative_mm)
+    and exact_by(calendar, calendar.last_day(system, year - 1), stakes)
+      .rounds_to(balance.cumulative_mm - (balance.balance_mm else 0))
     and (balance.balance_mm is none) == (balance.measured_to is none)
     and ledger.is_span(
       balance.measured_from,
@@ -244,7 +292,6 @@ spec fn is_mean(
       year,
       all_changes(stakes),
     )
-    and is_nearest(balance.cumulative_mm, litres_by(balance.last_day, stakes), area_m2)
 }
 
 // Whether every field of these years is right for a glacier with these stakes.
@@ -262,9 +309,17 @@ pub spec fn Coverages.are_of(self, calendar: Calendar, year: Year, stakes: [Seri
     and @floating.is_of(calendar, :floating, year, stakes)
 }
 
+// Whether this is the glacier's exact total to the nearest millimetre, once every change is in.
+pub spec fn is_total(mm: Int, calendar: Calendar, stakes: [Series]) -> Bool {
+  exact_by(calendar, Date { year: 2999, month: 12, day: 31 }, stakes).rounds_to(mm)
+}
+
 // Returns the glacier's balance years, from the first that has a change to the last.
 pub fn glacier_years(calendar: Calendar, stakes: [Series]) -> GlacierYears {
-  claim result.area_m2 == stakes.sum(stake => stake.area_m2)
+  claim result.areas_m2.size == result.balances.size
+  claim every i, row in result.balances {
+    result.areas_m2[i] == whole_area(calendar, row.year, stakes)
+  }
 
   // Each year is the mean of the changes that were measured within its bounds.
   claim are_years_of(result.balances, calendar, stakes)
@@ -272,31 +327,23 @@ pub fn glacier_years(calendar: Calendar, stakes: [Series]) -> GlacierYears {
   claim every i, row in result.balances { result.measured[i].are_of(calendar, row.year, stakes) }
 
   // Nothing is lost or counted twice, in either system.
-  claim stakes.is_empty()
-    or is_nearest(
-      result.balances.sum(row => row.fixed.balance_mm else 0),
-      total_litres(stakes),
-      result.area_m2,
-    )
-  claim stakes.is_empty()
-    or is_nearest(
-      result.balances.sum(row => row.floating.balance_mm else 0),
-      total_litres(stakes),
-      result.area_m2,
-    )
-
-  if stakes.is_empty() {
-    return GlacierYears { area_m2: 0, balances: [], measured: [] }
-  }
+  claim is_total(result.balances.sum(row => row.fixed.balance_mm else 0), calendar, stakes)
+  claim result.balances.sum(row => row.floating.balance_mm else 0)
+    == result.balances.sum(row => row.fixed.balance_mm else 0)
 
   var years = Years {}
   for stake in stakes { years.include(calendar, stake.changes) }
   fixed = tallies(calendar, :fixed, years, stakes)
   floating = tallies(calendar, :floating, years, stakes)
-  area_m2 = stakes.sum(stake => stake.area_m2)
+  weighed = floating_years(calendar, years, stakes)
   GlacierYears {
-    area_m2,
-    balances: ledger.reconcile(calendar, years, spread(fixed, area_m2), spread(floating, area_m2)),
+    areas_m2: weighed.map(year => year.area_m2),
+    balances: ledger.reconcile(
+      calendar,
+      years,
+      spread(calendar, years, weighed, fixed),
+      spread(calendar, years, weighed, floating),
+    ),
     measured: List.filled_by(years.size(), i => Coverages {
       fixed: coverage(fixed[i]),
       floating: coverage(floating[i]),

@@ -29,16 +29,25 @@ test "late snow at one stake moves to the next floating year, at that stake's we
 }
 
 test "a stake that's missed for a year has its change counted once, when it's next read" {
-  read = stake("read", 1, [("2017-09-20", -1_000), ("2018-09-20", -1_000)])
-  missed = stake("missed", 1, [("2018-09-20", -2_000)])
-  expect fixed_balances([read, missed]) == [-500, -1_500]
-  expect glacier_years(alpine(), [read, missed]).measured[0].fixed
+  read = stake("read", 1, [("2017-09-20", 0), ("2018-09-20", -1_000), ("2019-09-20", -1_000)])
+  missed = stake("missed", 1, [("2017-09-20", 0), ("2019-09-20", -2_000)])
+  expect fixed_balances([read, missed]) == [0, -500, -1_500]
+  expect glacier_years(alpine(), [read, missed]).measured[1].fixed
     == Coverage { area_m2: 1, mean_mm: -1_000, stakes: Map.of_pairs([("read", -1_000)]) }
 }
 
 test "rounding doesn't build up" {
   gaining = stake("A", 1, [("2017-09-20", 1), ("2018-09-20", 1), ("2019-09-20", 1)])
-  expect fixed_balances([gaining, stake("B", 2, [])]) == [0, 1, 0]
+  expect fixed_balances([gaining, stake("B", 2, [("2017-09-20", 0)])]) == [0, 1, 0]
+}
+
+test "a running total is exact across a change of area, and its halves go up" {
+  // That's a third of a millimetre, and then a sixth.
+  gaining = stake("A", 1, [("2017-09-20", 1), ("2018-09-20", 1)])
+  losing = stake("A", 1, [("2017-09-20", -1), ("2018-09-20", -1)])
+  others = [stake("B", 2, [("2017-09-20", 0)]), stake("C", 3, [("2018-09-20", 0)])]
+  expect fixed_balances([gaining] + others) == [0, 1]
+  expect fixed_balances([losing] + others) == [0, 0]
 }
 
 test "the largest areas and changes don't overflow" {

@@ -100,18 +100,21 @@ def year_of(system, day):
     return day.year if day <= (visit or date(day.year, 9, 30)) else day.year + 1
 
 
-def micrometres_by_year(system, readings):
-    years = Counter()
+def changes(readings):
+    """Yields each change's date and micrometres."""
     for earlier, now in zip(readings, readings[1:]):
         was = earlier["reset"]
         surface_rise = was["stake_height_mm"] - now["stake_height_mm"]
         ice_rise = surface_rise - (now["snow_depth_mm"] - was["snow_depth_mm"])
-        years[year_of(system, now["date"])] += (
+        yield now["date"], (
             ice_rise * 900
             + now["snow_depth_mm"] * now["snow_density_kg_m3"]
             - was["snow_depth_mm"] * was["snow_density_kg_m3"]
         )
-    return years
+
+
+def areas_by_year(area, readings):
+    return {year: area for year in range(year_of("floating", readings[1]["date"]), 2027)}
 
 
 def check_history(path, areas, readings, roundings):
@@ -119,22 +122,34 @@ def check_history(path, areas, readings, roundings):
     history = json.loads(download(f"{path}/history"))
     sheet = download_sheet(f"{path}/history.csv")
     assert len(sheet) == len(history["years"])
+    stood_for = {stake: areas_by_year(area, readings[stake]) for stake, area in areas.items()}
+    whole = Counter()
+    for by_year in stood_for.values():
+        whole.update(by_year)
+
     for system in ["fixed", "floating"]:
+        volumes = Counter()
+        for stake, by_year in stood_for.items():
+            for day, amount in changes(readings[stake]):
+                floating = year_of("floating", day)
+                volumes[year_of(system, day), floating] += by_year[floating] * amount
+
         weighted = Counter()
-        for stake, area in areas.items():
-            for year, amount in micrometres_by_year(system, readings[stake]).items():
-                weighted[year] += area * amount
+        for (year, floating), volume in volumes.items():
+            weighted[year] += Fraction(volume, 1_000 * whole[floating])
 
         exact, reported = Fraction(0), 0
         for row, cells in zip(history["years"], sheet):
             balance = row[system]["balance_mm"]
             assert (balance is None) == (row["year"] not in weighted)
             assert cells[f"{system}_balance_mm"] == ("" if balance is None else str(balance))
-            exact += Fraction(weighted.pop(row["year"], 0), 1_000 * sum(areas.values()))
+            exact += weighted.pop(row["year"], 0)
             reported += balance or 0
             assert abs(reported - exact) <= Fraction(roundings, 2), (path, system, row["year"])
 
         assert not weighted and reported == history["total_mm"]
+
+    return history, whole
 
 
 server = start()
@@ -149,7 +164,8 @@ try:
     server.wait()
     server = start()
 
-    check_history("/glaciers/wide", wide_areas, wide, roundings=2)
+    history, whole = check_history("/glaciers/wide", wide_areas, wide, roundings=2)
+    assert all(row["area_m2"] == whole[row["year"]] for row in history["years"])
     check_history("/glaciers/long/stakes/P3", {"P3": 1}, long, roundings=1)
     assert len(download_sheet("/glaciers/long/stakes/P3/changes.csv")) == 39_999
     assert len(json.loads(download("/glaciers/long/stakes/P3/readings"))["readings"]) == 40_000

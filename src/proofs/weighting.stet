@@ -2,15 +2,14 @@
 part of weighting
 
 // Whether `now` is the tally `was` with one more stake in it.
-spec fn is_added(now: Tally?, was: Tally?, stake: Series, total: Change) -> Bool {
+spec fn is_added(now: Tally?, was: Tally?, stake_id: Str, area_m2: Int, total: Change) -> Bool {
   now is some(tally)
-    and tally.litres == litres(was) + stake.area_m2 * total.mm
-    and tally.area_m2 == (was?.area_m2 else 0) + stake.area_m2
+    and tally.litres == (was?.litres else 0) + area_m2 * total.mm
+    and tally.area_m2 == (was?.area_m2 else 0) + area_m2
     and tally.from == min(was?.from else total.from, total.from)
     and tally.to == max(was?.to else total.to, total.to)
     and every id: Text {
-      tally.stakes.get(id)
-        == if id == stake.stake_id { some(total.mm) } else { was?.stakes.get(id) }
+      tally.stakes.get(id) == if id == stake_id { some(total.mm) } else { was?.stakes.get(id) }
     }
 }
 
@@ -23,7 +22,7 @@ spec fn is_tally(
   stakes: [Series],
 ) -> Bool {
   opaque
-  litres(tally) == owed_litres(calendar, system, year, stakes)
+  (tally?.litres else 0) == measured_litres(calendar, system, year, stakes)
     and ledger.is_span(tally?.from, tally?.to, calendar, system, year, all_changes(stakes))
     and (tally?.area_m2 else 0) == measured_area(calendar, system, year, stakes)
     and if tally is some(found) {
@@ -47,7 +46,13 @@ proof fn one_more_stake(
   require amount(total) == ledger.owed(calendar, system, year, stakes[at].changes)
   require ledger.is_span(total?.from, total?.to, calendar, system, year, stakes[at].changes)
   require if total is some(change) {
-    is_added(now, was, stakes[at], change)
+    is_added(
+      now,
+      was,
+      stakes[at].stake_id,
+      stakes[at].measured_area(calendar, system, year),
+      change,
+    )
   } else {
     identical(now, was)
   }
@@ -67,45 +72,5 @@ proof fn one_more_stake(
   prove (now?.area_m2 else 0) == measured_area(calendar, system, year, stakes[..at + 1])
   prove if now is some(found) {
     lists_stakes(found.stakes, calendar, system, year, stakes[..at + 1])
-  }
-}
-
-proof fn year_adds_its_litres(calendar: Calendar, system: System, year: Year, stakes: [Series]) {
-  claim litres_by(calendar.last_day(system, year), stakes)
-    == litres_by(calendar.last_day(system, year - 1), stakes)
-      + owed_litres(calendar, system, year, stakes)
-
-  if stakes.last() is some(last) {
-    year_adds_its_litres(calendar, system, year, stakes[..stakes.size - 1])
-    ledger.year_adds_what_it_is_owed(calendar, system, year, last.changes)
-  }
-}
-
-proof fn litres_run_up(
-  tallies: [Tally?],
-  count: Int,
-  calendar: Calendar,
-  system: System,
-  years: Years,
-  stakes: [Series],
-) {
-  require every stake in stakes { years.covers(calendar, system, stake.changes) }
-  require 0 <= count <= tallies.size, tallies.size == years.size()
-  require every i, tally in tallies {
-    litres(tally) == owed_litres(calendar, system, years.first + i, stakes)
-  }
-
-  claim tallies[..count].sum(tally => litres(tally))
-    == litres_by(calendar.last_day(system, years.first + count - 1), stakes)
-
-  if count == 0 {
-    prove every stake in stakes {
-      ledger.measured_by(calendar.last_day(system, years.first - 1), stake.changes) == 0
-    } by {
-      ledger.nothing_is_before(calendar, system, years, stake.changes)
-    }
-  } else {
-    litres_run_up(tallies, count - 1, calendar, system, years, stakes)
-    year_adds_its_litres(calendar, system, years.first + count - 1, stakes)
   }
 }
