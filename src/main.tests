@@ -158,7 +158,7 @@ test "correcting a stake keeps what isn't sent" {
     expect team().patch("/glaciers/aletsch/stakes/P3", `{"area_m2":5}`).status() == 200
     expect team().patch("/glaciers/aletsch/stakes/P4", `{"area_m2":5}`).status() == 404
     expect anonymous().get("/glaciers/aletsch/stakes").json_at("stakes")
-      == `[{"id":"P3","area_m2":5,"ice_density_kg_m3":600}]`
+      == `[{"id":"P3","area_m2":5,"ice_density_kg_m3":600,"areas":[]}]`
   })
 }
 
@@ -191,6 +191,87 @@ fn submit(readings: [Text], by: Str = "alpine") -> Reply {
 fn add_p3() {
   add_aletsch()
   expect add_stake("P3").status() == 201
+}
+
+fn area_path(stake: Str, year: Int) -> Text { "/glaciers/aletsch/stakes/{stake}/areas/{year}" }
+
+fn set_area(stake: Str, year: Int, area_m2: Int) -> Reply {
+  team().put(area_path(stake, year), json.object().put("area_m2", area_m2).finish())
+}
+
+fn first_stakes_entries() -> Text {
+  anonymous().get("/glaciers/aletsch/stakes").json_at("stakes.0.areas")
+}
+
+test "a stake's entries are made in any order, replaced and removed" {
+  with_server(() => {
+    add_p3()
+    for (year, area_m2) in [(2999, 0), (2020, 5), (1800, 1_000_000_000_000), (2010, 6)] {
+      expect set_area("P3", year, area_m2).status() == 200
+    }
+
+    expect team().delete(area_path("P3", 2010)).status() == 204
+    expect team().delete(area_path("P3", 2010)).status() == 404
+    entries = `[{"year":1800,"area_m2":1000000000000},{"year":2020,"area_m2":7},`
+      + `{"year":2999,"area_m2":0}]`
+    expect set_area("P3", 2020, 7).body
+      == `{"id":"P3","area_m2":1000000,"ice_density_kg_m3":900,"areas":` + entries + "}"
+    power_loss()
+    start([])
+    expect first_stakes_entries() == entries
+  })
+}
+
+test "correcting a stake keeps its entries, and removing it removes them" {
+  with_server(() => {
+    add_p3()
+    expect set_area("P3", 2020, 5).status() == 200
+    expect team().patch("/glaciers/aletsch/stakes/P3", `{"areas":[]}`).status() == 400
+    expect team().patch("/glaciers/aletsch/stakes/P3", `{"area_m2":9}`).json_at("areas")
+      == `[{"year":2020,"area_m2":5}]`
+    expect team().delete("/glaciers/aletsch/stakes/P3").status() == 204
+    expect add_stake("P3").json_at("areas") == "[]" and first_stakes_entries() == "[]"
+  })
+}
+
+test "an entry needs a year and an area in range, a stake and a token" {
+  with_server(() => {
+    add_p3()
+    expect set_area("P3", 2020, 5).status() == 200
+    for (refusal, field) in [
+      (set_area("P3", 2020, -1), "area_m2"),
+      (set_area("P3", 2020, 1_000_000_000_001), "area_m2"),
+      (team().put(area_path("P3", 2020), `{}`), "area_m2"),
+      (set_area("P3", 1799, 6), "year"),
+      (set_area("P3", 3000, 6), "year"),
+    ] {
+      expect (refusal.status(), refusal.text_at("field")) == (400, field)
+    }
+
+    expect set_area("P4", 2020, 6).status() == 404
+    expect team().delete(area_path("P4", 2020)).status() == 404
+    expect anonymous().put(area_path("P3", 2020), `{"area_m2":6}`).status() == 401
+    expect anonymous().delete(area_path("P3", 2020)).status() == 401
+    expect anonymous().get("/glaciers/aletsch/stakes").json_at("stakes")
+      == `[{"id":"P3","area_m2":1000000,"ice_density_kg_m3":900,"areas":[{"year":2020,"area_m2":5}]}]`
+  })
+}
+
+test "entries and a correction that are sent at once are all kept" {
+  with_server(() => {
+    add_p3()
+    statuses = simulate(only: [], () => tasks.map_index(3, i => {
+      if i == 0 {
+        return team("polar").patch("/glaciers/aletsch/stakes/P3", `{"area_m2":9}`).status()
+      }
+
+      set_area("P3", 2020 + i, i).status()
+    }))
+
+    expect statuses == [200, 200, 200]
+    expect anonymous().get("/glaciers/aletsch/stakes").int_at("stakes.0.area_m2") == 9
+    expect first_stakes_entries() == `[{"year":2021,"area_m2":1},{"year":2022,"area_m2":2}]`
+  })
 }
 
 fn saved_readings() -> Reply { anonymous().get("/glaciers/aletsch/stakes/P3/readings") }
@@ -648,6 +729,7 @@ fn set_up_archive(name: Str) -> Customer {
   _ = writer.post("/glaciers", json.object().put("id", name).put("name", name).finish())
   _ = writer.post("{glacier}/stakes", `{"id":"P3","area_m2":2}`)
   _ = writer.put("{glacier}/end-of-summer/2020", `{"date":"2020-09-15"}`)
+  _ = writer.put("{glacier}/stakes/P3/areas/2021", `{"area_m2":3}`)
   readings = [reading("P3", "2020-09-15", 500), reading("P3", "2020-09-28", 300, 200)]
   _ = writer.post("{glacier}/readings", `{"readings":[` + readings.join(",") + "]}")
   _ = writer.patch("{glacier}/stakes/P3/readings/2020-09-28", `{"snow_depth_mm":250}`)
@@ -744,7 +826,8 @@ fn act(edit model: State, action: Action) {
       body =
         json.object().put("area_m2", area_m2).put("ice_density_kg_m3", ice_density_kg_m3).finish()
       expect team().patch(site.path(), body).status() == 200
-      model.stakes.put((site.glacier, site.stake), Stake { area_m2, ice_density_kg_m3 })
+      stake = Stake { ..model.stake(site.glacier, site.stake), area_m2, ice_density_kg_m3 }
+      model.stakes.put((site.glacier, site.stake), stake)
     }
     :lose_power => {
       power_loss()

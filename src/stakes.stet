@@ -3,6 +3,7 @@ import error
 import json { Json }
 import server/http { Anyone, Created, Reply, Request, Response, SignedIn }
 import server/verbs { Verbs }
+import ./areas { Entry, EntryArea, EntryYear }
 import ./state { database, Id, Stake }
 import ./water { Density }
 import ./weighting { Area }
@@ -12,15 +13,22 @@ pub fn add_routes(edit router: http.Router<Text>) {
   router.write("POST /glaciers/:glacier_id/stakes", add)
   router.write("PATCH /glaciers/:glacier_id/stakes/:stake_id", correct)
   router.write("DELETE /glaciers/:glacier_id/stakes/:stake_id", remove)
+  router.write("PUT /glaciers/:glacier_id/stakes/:stake_id/areas/:year", set_area)
+  router.write("DELETE /glaciers/:glacier_id/stakes/:stake_id/areas/:year", remove_area)
 }
 
-data StakeWithId is Json { id: Id, area_m2: Area, ice_density_kg_m3: Density = 900 }
+data StakeView is Json { id: Id, area_m2: Area, ice_density_kg_m3: Density, areas: List<Entry> }
 
-fn view(id: Id, stake: Stake) -> StakeWithId {
-  StakeWithId { id, area_m2: stake.area_m2, ice_density_kg_m3: stake.ice_density_kg_m3 }
+fn view(id: Id, stake: Stake) -> StakeView {
+  StakeView {
+    id,
+    area_m2: stake.area_m2,
+    ice_density_kg_m3: stake.ice_density_kg_m3,
+    areas: stake.areas.entries,
+  }
 }
 
-data StakeList is Json { stakes: List<StakeWithId> }
+data StakeList is Json { stakes: List<StakeView> }
 
 fn list(_: Anyone, request: Request, glacier_id: Str) -> StakeList {
   database.read(request, state => {
@@ -28,7 +36,9 @@ fn list(_: Anyone, request: Request, glacier_id: Str) -> StakeList {
   })
 }
 
-fn add(team: SignedIn<Text>, request: Request, glacier_id: Str, new: StakeWithId) -> Response {
+data NewStake is Json { id: Id, area_m2: Area, ice_density_kg_m3: Density = 900 }
+
+fn add(team: SignedIn<Text>, request: Request, glacier_id: Str, new: NewStake) -> Response {
   database.write(request, team, (state, _) => {
     _ = state.glacier(glacier_id)
     if state.stakes.has((glacier_id, new.id)) {
@@ -37,7 +47,7 @@ fn add(team: SignedIn<Text>, request: Request, glacier_id: Str, new: StakeWithId
 
     stake = Stake { area_m2: new.area_m2, ice_density_kg_m3: new.ice_density_kg_m3 }
     state.stakes.insert((glacier_id, new.id), stake)
-    Created(new).respond()
+    Created(view(new.id, stake)).respond()
   })
 }
 
@@ -51,9 +61,9 @@ fn correct(
   patch: http.Patch<Details>,
 ) -> Response {
   database.write(request, team, (state, _) => {
-    Stake { area_m2, ice_density_kg_m3 } = state.stake(glacier_id, stake_id)
+    Stake { area_m2, ice_density_kg_m3, areas } = state.stake(glacier_id, stake_id)
     details = patch.applied_to(Details { area_m2, ice_density_kg_m3 })
-    stake = Stake { area_m2: details.area_m2, ice_density_kg_m3: details.ice_density_kg_m3 }
+    stake = Stake { area_m2: details.area_m2, ice_density_kg_m3: details.ice_density_kg_m3, areas }
     state.stakes.put((glacier_id, stake_id), stake)
     http.json_of(200, view(stake_id, stake))
   })
@@ -64,6 +74,41 @@ fn remove(team: SignedIn<Text>, request: Request, glacier_id: Str, stake_id: Str
   database.write(request, team, (state, _) => {
     _ = state.stake(glacier_id, stake_id)
     state.stakes.remove((glacier_id, stake_id))
+    http.empty(204)
+  })
+}
+
+data NewArea is Json { area_m2: EntryArea }
+
+fn set_area(
+  team: SignedIn<Text>,
+  request: Request,
+  glacier_id: Str,
+  stake_id: Id,
+  year: Int,
+  new: NewArea,
+) -> Response {
+  database.write(request, team, (state, _) => {
+    var stake = state.stake(glacier_id, stake_id)
+    from = EntryYear.of(year)
+      else fail error.with_field(error.bad_request("The year must be 1800 to 2999."), "year")
+    stake.areas.set(Entry { year: from, area_m2: new.area_m2 })
+    state.stakes.put((glacier_id, stake_id), stake)
+    http.json_of(200, view(stake_id, stake))
+  })
+}
+
+fn remove_area(
+  team: SignedIn<Text>,
+  request: Request,
+  glacier_id: Str,
+  stake_id: Str,
+  year: Int,
+) -> Response {
+  database.write(request, team, (state, _) => {
+    var stake = state.stake(glacier_id, stake_id)
+    if not stake.areas.remove(year) { fail error.not_found("That year has no entry.") }
+    state.stakes.put((glacier_id, stake_id), stake)
     http.empty(204)
   })
 }

@@ -2,6 +2,7 @@
 import error
 import server/saved_state { Tx }
 import server/store
+import ./areas { Areas }
 import ./calendar { Calendar, FieldDate }
 import ./water { Density, Measurement, Reading }
 import ./weighting { Area }
@@ -17,8 +18,9 @@ pub type Name = Text where 1 <= it.size <= 200
 
 pub data Glacier { name: Name, calendar: Calendar }
 
-// `area_m2` is the part of the glacier that the stake stands for.
-pub data Stake { area_m2: Area, ice_density_kg_m3: Density }
+// `area_m2` is the part of the glacier that the stake stands for, until an entry in `areas` says
+// otherwise.
+pub data Stake { area_m2: Area, ice_density_kg_m3: Density, areas: Areas = Areas() }
 
 // A `water.Reading` without its date, which is in its key.
 pub data Measured { found: Measurement, reset: Measurement? }
