@@ -27,13 +27,14 @@
 1. Snow that falls after the end-of-summer visit counts toward the following floating year, and is
    never counted twice.
 2. In each system, every measured change is in exactly one balance year, so the years add up to the
-   total change between the first reading and the last.
+   total change between the first reading and the last. Only the glacier-wide history leaves any out:
+   those of a stake that's retired.
 3. A year never gains a reading that's dated outside its own bounds.
 4. Amounts are whole millimetres of water equivalent, and rounding never builds up over the decades.
 5. A reading that the archive has accepted is never lost, or replaced by accident.
 6. Only a field team can change the archive.
-7. Adding a stake never alters the balance of a year that ended before the floating year of its first
-   change.
+7. Adding a stake, or making or removing an entry of area, never alters the balance of a year that ended
+   before the first floating year to which that applies.
 8. The glacier-wide years add up to the same total in both systems, however the areas change.
 
 ## Other rules
@@ -48,11 +49,13 @@
 - Histories are worked out afresh from the current readings, visits, areas and densities, so a
   correction changes past years too. Earlier values aren't kept.
 - A stake stands for no area before the floating year of its first change, or while it has no change.
-  A year's whole area is the sum of the stakes' areas in that floating year. In both systems, a change
+  An entry for an earlier year takes effect then, and a change that's left out as retired is still its first.
+- A year's whole area is the sum of the stakes' areas in that floating year. In both systems, a change
   weighs its stake's share of the whole area in the change's floating year.
 - In `measured`, a stake's area is the one that weighed its last change in that year, and `mean_mm`
   weighs the stake's whole balance by that area.
-- A history runs from the first year that has a change, in either system, to the last.
+- A history runs from the first year that has a change, in either system, to the last. A change that's left
+  out as retired adds no year to the glacier's, and no date or stake to a year. A year's whole area may be 0.
 - A snow pit alone measures no change in the ice. That's counted at the next stake height. If the first
   reading has no height, the ice is only counted from the first that has.
 - A pit whose reset has a height records a stake that replaces a lost one. The ice's change since the

@@ -17,6 +17,19 @@ pub Areas is store.Row
 
 pub fn Areas.new() -> Areas { Areas { entries: [] } }
 
+// The area of the latest entry that's for this year or an earlier one.
+pub spec fn Areas.latest(self, year: Int) -> EntryArea? {
+  at = @entries.find_last_where(entry => entry.year <= year) else return none
+  @entries[at].area_m2
+}
+
+pub fn Areas.in_force(self, year: Int) -> EntryArea? {
+  claim result == @latest(year)
+
+  begun = @entries.partition_point(entry => entry.year <= year)
+  @entries[..begun].last()?.area_m2
+}
+
 // Makes or replaces the entry for its year.
 pub fn Areas.set(edit self, entry: Entry) {
   claim every other: Entry {

@@ -137,7 +137,7 @@ pub data GlacierYear { balances: Flat<BalanceYear>, area_m2: Int, measured: Cove
 pub data GlacierHistory { glacier: Text, area_m2: Int, total_mm: Int, years: List<GlacierYear> }
 pub GlacierHistory is Json
 
-// Each of a glacier's stakes once, with its saved area and the changes between its saved readings.
+// Each of a glacier's stakes once, with its saved areas and the changes between its saved readings.
 fn series_of(state: State, glacier_id: Str) -> List<Series> {
   claim succeeds == (state.glaciers.row(glacier_id) is not none)
   claim if succeeds {
@@ -156,6 +156,7 @@ fn series_of(state: State, glacier_id: Str) -> List<Series> {
     every series in result {
       state.stakes.row((glacier_id, series.stake_id)) is some(stake)
         and series.area_m2 == stake.area_m2
+        and series.areas == stake.areas
         and series.changes == changes_at(state, glacier_id, series.stake_id, stake)
     }
   }
@@ -163,6 +164,7 @@ fn series_of(state: State, glacier_id: Str) -> List<Series> {
   state.stakes_of(glacier_id).map(((stake_id, stake)) => Series {
     stake_id,
     area_m2: stake.area_m2,
+    areas: stake.areas,
     changes: changes_at(state, glacier_id, stake_id, stake),
   })
 }

@@ -6,6 +6,7 @@ import tasks
 import server/access_test { Customer }
 import server/request_search
 import server/scenarios { Reply, TestClient, anonymous, as_user, kill, power_loss, start }
+import ./areas { Entry, EntryArea }
 import ./calendar { Calendar, YearEnd }
 import ./helpers { day }
 import ./history
@@ -461,7 +462,9 @@ fn add_two_years() {
   expect set_visit(2020, "2020-09-15").status() == 200
 }
 
-fn p3_history() -> Reply { anonymous().get("/glaciers/aletsch/stakes/P3/history") }
+fn history_of(stake: Str) -> Reply { anonymous().get("/glaciers/aletsch/stakes/{stake}/history") }
+
+fn p3_history() -> Reply { history_of("P3") }
 
 fn balances(history: Reply, system: Str) -> List<Text> {
   List.filled_by(
@@ -600,6 +603,7 @@ test "a new stake with no readings leaves the past years as they were" {
     add_a_and_b()
     expect_years([-900, -900, -900])
     expect_areas([1_000_000, 1_000_000, 1_000_000])
+    expect anonymous().get("/glaciers/aletsch/stakes").json_at("stakes.1.areas") == "[]"
   })
 }
 
@@ -615,6 +619,48 @@ test "a new stake counts from the year of its first change" {
     expect_years([-900, -900, -1_350])
     expect_areas([1_000_000, 1_000_000, 2_000_000])
     expect glacier_history().int_at("total_mm") == -3_150
+  })
+}
+
+test "an entry reweighs the years from its own on, until it's removed" {
+  with_server(() => {
+    add_a_and_read_b()
+    (before, own) = (glacier_history().body, history_of("A").body)
+    entries = `[{"year":2021,"area_m2":500000}]`
+    expect set_area("A", 2021, 500_000).json_at("areas") == entries
+    expect_years([-900, -900, -1_500])
+    expect_areas([1_000_000, 1_000_000, 1_500_000])
+    expect history_of("A").body == own
+
+    expect team().patch("/glaciers/aletsch/stakes/A", `{"area_m2":700000}`).status() == 200
+    kill()
+    start([])
+    expect first_stakes_entries() == entries
+    expect_years([-900, -900, -1_500])
+    expect_areas([700_000, 700_000, 1_500_000])
+
+    expect team().patch("/glaciers/aletsch/stakes/A", `{"area_m2":1000000}`).status() == 200
+    expect team().delete(area_path("A", 2021)).status() == 204
+    expect glacier_history().body == before
+    expect team().delete(area_path("A", 2021)).status() == 404
+  })
+}
+
+test "a missed stake counts until it's retired, and its changes are then its own alone" {
+  with_server(() => {
+    add_a_and_read_b()
+    expect submit([reading("A", "2022-09-30", 4_000)]).status() == 200
+    expect_years([-900, -900, -1_350, -450])
+    expect_areas([1_000_000, 1_000_000, 2_000_000, 2_000_000])
+
+    expect set_area("B", 2022, 0).status() == 200
+    expect_years([-900, -900, -1_350, -900])
+    expect_areas([1_000_000, 1_000_000, 2_000_000, 1_000_000])
+
+    before = glacier_history().body
+    expect submit([reading("B", "2022-09-30", 5_000)]).status() == 200
+    expect balances(history_of("B"), each("fixed", "floating")) == ["-1800", "-2700"]
+    expect glacier_history().body == before
   })
 }
 
@@ -756,12 +802,15 @@ table FieldDay | date: Str {
   years_after  | "2022-04-20"
 }
 
+type NearYear = Int where 2019 <= it <= 2022
+
 type Action =
   | submit(Site, FieldDay, Measured)
   | correct(Site, FieldDay, Measured)
   | remove(Site, FieldDay)
   | visit(Site, FieldDay?)
   | survey(Site, Area, Density)
+  | enter(Site, NearYear, EntryArea?)
   | lose_power
 
 type Actions = List<Action> where it.size <= 12
@@ -827,6 +876,18 @@ fn act(edit model: State, action: Action) {
         json.object().put("area_m2", area_m2).put("ice_density_kg_m3", ice_density_kg_m3).finish()
       expect team().patch(site.path(), body).status() == 200
       stake = Stake { ..model.stake(site.glacier, site.stake), area_m2, ice_density_kg_m3 }
+      model.stakes.put((site.glacier, site.stake), stake)
+    }
+    :enter(site, year, entry) => {
+      path = "{site.path()}/areas/{year}"
+      var stake = model.stake(site.glacier, site.stake)
+      if entry is some(area_m2) {
+        stake.areas.set(Entry { year, area_m2 })
+        expect team().put(path, json.object().put("area_m2", area_m2).finish()).status() == 200
+      } else {
+        expect team().delete(path).status() == if stake.areas.remove(year) { 204 } else { 404 }
+      }
+
       model.stakes.put((site.glacier, site.stake), stake)
     }
     :lose_power => {

@@ -6,6 +6,7 @@
 // measures that year's change, which would count it twice.
 import json { Json }
 import time { Date }
+import ./areas { Areas }
 import ./calendar { Calendar, FieldDate, System, Year }
 import ./fraction { Fraction, Ratio }
 import ./ledger { amount, Balance, BalanceYear, YearTotal, Years }
@@ -16,19 +17,34 @@ part proofs/weighting
 pub type Area = Int where 1 <= it <= 1_000_000_000_000
 
 // A stake's changes, and the part of the glacier that it stands for.
-pub data Series { stake_id: Text, area_m2: Area, changes: List<Change> }
+pub data Series { stake_id: Text, area_m2: Area, areas: Areas, changes: List<Change> }
 
 // The area that a stake stands for in a floating year, which is none before its first change.
 spec fn Series.stands_for(self, calendar: Calendar, year: Year) -> Int {
   has_begun = @changes.first() is some(first) and calendar.year_of(:floating, first.to) <= year
-  if has_begun { @area_m2 } else { 0 }
+  if has_begun { @areas.latest(year) else @area_m2 } else { 0 }
 }
 
 fn Series.area_in(self, calendar: Calendar, year: Year) -> Int {
   claim result == @stands_for(calendar, year)
 
   first = @changes.first() else return 0
-  if calendar.last_day(:floating, year) < first.to { 0 } else { @area_m2 }
+  if calendar.last_day(:floating, year) < first.to {
+    0
+  } else {
+    @areas.in_force(year) else @area_m2
+  }
+}
+
+// The changes that the glacier's history takes in, which leaves out those of a retired stake.
+spec fn Series.counted(self, calendar: Calendar) -> [Change] {
+  @changes.filter(change => @stands_for(calendar, calendar.year_of(:floating, change.to)) > 0)
+}
+
+fn Series.changes_to_count(self, calendar: Calendar) -> List<Change> {
+  claim result == @counted(calendar)
+
+  @changes.filter(change => @area_in(calendar, calendar.year_of(:floating, change.to)) > 0)
 }
 
 pub spec fn whole_area(calendar: Calendar, year: Year, stakes: [Series]) -> Int {
@@ -71,7 +87,7 @@ data Gain { date: FieldDate, litres: i128 }
 fn gains_by_year(calendar: Calendar, years: Years, stakes: [Series]) -> List<List<Gain>> {
   var gains = List<List<Gain>>.filled(years.size(), [])
   for stake in stakes {
-    for change in stake.changes {
+    for change in stake.changes_to_count(calendar) {
       year = calendar.year_of(:floating, change.to)
       gain = Gain { date: change.to, litres: i128(stake.area_in(calendar, year)) * change.mm }
       gains[year - years.first].push(gain)
@@ -117,15 +133,18 @@ fn add(edit year: Tally?, stake_id: Str, area_m2: Int, total: Change) {
   year = tally
 }
 
-spec fn all_changes(stakes: [Series]) -> [Change] { stakes.flat_map(stake => stake.changes) }
+spec fn all_changes(calendar: Calendar, stakes: [Series]) -> [Change] {
+  stakes.flat_map(stake => stake.counted(calendar))
+}
 
 spec fn Series.is_measured(self, calendar: Calendar, system: System, year: Year) -> Bool {
-  any change in @changes { calendar.holds(system, year, change.to) }
+  any change in @counted(calendar) { calendar.holds(system, year, change.to) }
 }
 
 // The area that weighed a stake's last change in a year, or 0 if it has none there.
 spec fn Series.measured_area(self, calendar: Calendar, system: System, year: Year) -> Int {
-  dates = @changes.map(change => change.to).filter(date => calendar.holds(system, year, date))
+  dates =
+    @counted(calendar).map(change => change.to).filter(date => calendar.holds(system, year, date))
   last = dates.max() else return 0
   @stands_for(calendar, calendar.year_of(:floating, last))
 }
@@ -137,7 +156,8 @@ spec fn measured_area(calendar: Calendar, system: System, year: Year, stakes: [S
 // The stakes' balances in a year, each over that area.
 spec fn measured_litres(calendar: Calendar, system: System, year: Year, stakes: [Series]) -> Int {
   stakes.sum(stake => {
-    stake.measured_area(calendar, system, year) * ledger.owed(calendar, system, year, stake.changes)
+    stake.measured_area(calendar, system, year)
+      * ledger.owed(calendar, system, year, stake.counted(calendar))
   })
 }
 
@@ -157,14 +177,14 @@ spec fn lists_stakes(
         any stake in stakes {
           stake.stake_id == id
             and stake.is_measured(calendar, system, year)
-            and mm == ledger.owed(calendar, system, year, stake.changes)
+            and mm == ledger.owed(calendar, system, year, stake.counted(calendar))
         }
       }
     }
 }
 
 fn tallies(calendar: Calendar, system: System, years: Years, stakes: [Series]) -> List<Tally?> {
-  proved require every stake in stakes { years.covers(calendar, system, stake.changes) }
+  proved require every stake in stakes { years.covers(calendar, system, stake.counted(calendar)) }
   claim result.size == years.size()
   claim every i, tally in result { is_tally(tally, calendar, system, years.first + i, stakes) }
 
@@ -174,7 +194,7 @@ fn tallies(calendar: Calendar, system: System, years: Years, stakes: [Series]) -
       is_tally(tally, calendar, system, years.first + i, stakes[..done])
     }
 
-    totals = ledger.by_year(calendar, system, years, stake.changes)
+    totals = ledger.by_year(calendar, system, years, stake.changes_to_count(calendar))
     for i, total in totals {
       invariant every at in 0..i {
         is_tally(tallies[at], calendar, system, years.first + at, stakes[..done + 1])
@@ -290,14 +310,14 @@ spec fn is_mean(
       calendar,
       system,
       year,
-      all_changes(stakes),
+      all_changes(calendar, stakes),
     )
 }
 
 // Whether every field of these years is right for a glacier with these stakes.
 pub spec fn are_years_of(rows: [BalanceYear], calendar: Calendar, stakes: [Series]) -> Bool {
   ledger.follow_calendar(rows, calendar)
-    and (every stake in stakes { ledger.reach(rows, calendar, stake.changes) })
+    and (every stake in stakes { ledger.reach(rows, calendar, stake.counted(calendar)) })
     and every row in rows {
       is_mean(row.fixed, calendar, :fixed, row.year, stakes)
         and is_mean(row.floating, calendar, :floating, row.year, stakes)
@@ -314,7 +334,7 @@ pub spec fn is_total(mm: Int, calendar: Calendar, stakes: [Series]) -> Bool {
   exact_by(calendar, Date { year: 2999, month: 12, day: 31 }, stakes).rounds_to(mm)
 }
 
-// Returns the glacier's balance years, from the first that has a change to the last.
+// Returns the glacier's balance years, from the first that has a counted change to the last.
 pub fn glacier_years(calendar: Calendar, stakes: [Series]) -> GlacierYears {
   claim result.areas_m2.size == result.balances.size
   claim every i, row in result.balances {
@@ -332,7 +352,7 @@ pub fn glacier_years(calendar: Calendar, stakes: [Series]) -> GlacierYears {
     == result.balances.sum(row => row.fixed.balance_mm else 0)
 
   var years = Years {}
-  for stake in stakes { years.include(calendar, stake.changes) }
+  for stake in stakes { years.include(calendar, stake.changes_to_count(calendar)) }
   fixed = tallies(calendar, :fixed, years, stakes)
   floating = tallies(calendar, :floating, years, stakes)
   weighed = floating_years(calendar, years, stakes)

@@ -1,7 +1,9 @@
+import big { Integer }
+import ./areas { Entry }
 import ./helpers { alpine, day, series }
 
 fn stake(id: Str, area_m2: Area, steps: [(Text, Int)]) -> Series {
-  Series { stake_id: id, area_m2, changes: series("2016-09-30", steps) }
+  Series { stake_id: id, area_m2, areas: Areas(), changes: series("2016-09-30", steps) }
 }
 
 fn fixed_balances(stakes: [Series]) -> List<Int?> {
@@ -55,6 +57,41 @@ test "the largest areas and changes don't overflow" {
   expect fixed_balances(List.filled(500, huge)) == [-20_000_000_000]
 }
 
+fn Series.with_entry(self, year: Int, area_m2: Int) -> Series {
+  var changed = self
+  changed.areas.set(Entry { year, area_m2 })
+  changed
+}
+
+test "an entry holds until the next, but not before the stake's first change" {
+  steps: List<(Text, Int)> = [("2018-09-20", 0), ("2022-09-20", 0)]
+  late = stake("late", 1, steps).with_entry(1900, 20).with_entry(2019, 0).with_entry(2021, 30)
+  expect glacier_years(alpine(), [stake("early", 100, [("2017-09-20", 0)]), late]).areas_m2
+    == [100, 120, 100, 100, 130, 130]
+}
+
+test "a retired stake's changes add no years, and a year may have no area" {
+  steps: List<(Text, Int)> = List.filled_by(5, i => ("{2017 + i}-09-01", i))
+  only = stake("A", 1, steps)
+    .with_entry(2017, 0)
+    .with_entry(2018, 5)
+    .with_entry(2019, 0)
+    .with_entry(2020, 7)
+    .with_entry(2021, 0)
+  expect fixed_balances([only]) == [1, none, 3]
+  expect glacier_years(alpine(), [only]).areas_m2 == [5, 0, 7]
+  expect fixed_balances([stake("A", 1, steps).with_entry(1800, 0)]).is_empty()
+}
+
+test "a fixed year that spans two areas is measured by that of the last change counted in it" {
+  low = stake("low", 1, [("2020-09-15", -900), ("2020-09-28", 100)])
+  high = stake("high", 1, [("2020-09-15", 400), ("2020-09-28", 200)])
+  years = glacier_years(alpine(), [low.with_entry(2021, 0), high.with_entry(2021, 4)])
+  expect years.balances[0].fixed.balance_mm == -250 + 200
+  expect years.measured[0].fixed
+    == Coverage { area_m2: 5, mean_mm: 300, stakes: Map.of_pairs([("low", -900), ("high", 600)]) }
+}
+
 // Days on each side of the ends of alpine()'s years, in order.
 const field_days: List<Text> = [
   "2018-09-30", "2019-04-20", "2019-09-30", "2020-09-15", "2020-09-16", "2020-09-30", "2020-10-01",
@@ -64,13 +101,17 @@ const field_days: List<Text> = [
 type Millimetres = Int where -5_000 <= it <= 5_000
 type FieldDay = Int where 0 <= it < field_days.size
 
-// A generated stake, whose changes are listed by day.
-data Site { area_m2: Area, changes: Map<FieldDay, Millimetres> }
+type NearYear = Int where 2017 <= it <= 2024
+
+// A generated stake. An entry that's none retires it, which a drawn area would seldom do.
+data Site { area_m2: Area, entries: Map<NearYear, Area?>, changes: Map<FieldDay, Millimetres> }
 
 type Sites = List<Site> where it.size <= 5
 
 fn Site.series(self, id: Str) -> Series {
-  stake(id, @area_m2, @changes.map((at, mm) => (field_days[at], Int(mm))).sorted())
+  var made = stake(id, @area_m2, @changes.map((at, mm) => (field_days[at], Int(mm))).sorted())
+  for year, area_m2 in @entries { made = made.with_entry(year, area_m2 else 0) }
+  made
 }
 
 fn network(sites: [Site]) -> List<Series> {
@@ -88,4 +129,58 @@ test "a new stake alters no year that ended before it began" (sites: Sites, site
   (stakes, added) = (network(sites), site.series("new"))
   began = added.changes.first().map(change => alpine().year_of(:floating, change.to)) else 3001
   expect published_before(began, stakes + [added]) == published_before(began, stakes)
+}
+
+// Read from right to left, this also removes an entry.
+test "an entry alters no year that ended before its own" (
+  sites: Sites,
+  site: Site,
+  year: NearYear,
+  area_m2: Area?,
+) {
+  (others, was) = (network(sites), site.series("edited"))
+  expect published_before(year, others + [was.with_entry(year, area_m2 else 0)])
+    == published_before(year, others + [was])
+}
+
+// The rest is a plain model, which weighs one change at a time.
+fn floating_year(at: FieldDay) -> Year { alpine().year_of(:floating, day(field_days[at])) }
+
+fn Site.model_area(self, year: Int) -> Int {
+  if not @changes.any((at, _) => floating_year(at) <= year) { return 0 }
+  for from in reverse 2017..=min(year, 2024) {
+    if @entries.get(from) is some(entry) { return entry else 0 }
+  }
+
+  @area_m2
+}
+
+fn model_total_by(last_day: Date, sites: [Site]) -> Int {
+  var top = Integer.from_int(0), bottom = Integer.from_int(1)
+  for site in sites {
+    for at, mm in site.changes {
+      area_m2 = site.model_area(floating_year(at))
+      if day(field_days[at]) > last_day or area_m2 == 0 { continue }
+      whole = sites.sum(other => other.model_area(floating_year(at)))
+      top = top.mul_int(whole).add(bottom.mul_int(area_m2 * mm))
+      bottom = bottom.mul_int(whole)
+    }
+  }
+
+  halves = top.mul_int(2).div_rem_floor(bottom)?.quotient.to_int() else panic("that's small")
+  (halves + 1).floor_div(2)
+}
+
+test "however the areas change, the running totals are a plain model's" (sites: Sites) {
+  years = glacier_years(alpine(), network(sites))
+  for i, row in years.balances {
+    expect years.areas_m2[i] == sites.sum(site => site.model_area(row.year))
+    for balance in [row.fixed, row.floating] {
+      expect balance.cumulative_mm == model_total_by(balance.last_day, sites)
+    }
+  }
+
+  total_mm = model_total_by(day("2999-12-31"), sites)
+  expect years.balances.sum(row => row.fixed.balance_mm else 0) == total_mm
+  expect years.balances.sum(row => row.floating.balance_mm else 0) == total_mm
 }

@@ -23,7 +23,14 @@ spec fn is_tally(
 ) -> Bool {
   opaque
   (tally?.litres else 0) == measured_litres(calendar, system, year, stakes)
-    and ledger.is_span(tally?.from, tally?.to, calendar, system, year, all_changes(stakes))
+    and ledger.is_span(
+      tally?.from,
+      tally?.to,
+      calendar,
+      system,
+      year,
+      all_changes(calendar, stakes),
+    )
     and (tally?.area_m2 else 0) == measured_area(calendar, system, year, stakes)
     and if tally is some(found) {
       found.area_m2 > 0 and lists_stakes(found.stakes, calendar, system, year, stakes)
@@ -43,8 +50,15 @@ proof fn one_more_stake(
   at: Int,
 ) {
   require 0 <= at < stakes.size, is_tally(was, calendar, system, year, stakes[..at])
-  require amount(total) == ledger.owed(calendar, system, year, stakes[at].changes)
-  require ledger.is_span(total?.from, total?.to, calendar, system, year, stakes[at].changes)
+  require amount(total) == ledger.owed(calendar, system, year, stakes[at].counted(calendar))
+  require ledger.is_span(
+    total?.from,
+    total?.to,
+    calendar,
+    system,
+    year,
+    stakes[at].counted(calendar),
+  )
   require if total is some(change) {
     is_added(
       now,
@@ -59,7 +73,8 @@ proof fn one_more_stake(
 
   claim is_tally(now, calendar, system, year, stakes[..at + 1])
 
-  prove all_changes(stakes[..at + 1]) == all_changes(stakes[..at]) + stakes[at].changes
+  prove all_changes(calendar, stakes[..at + 1])
+    == all_changes(calendar, stakes[..at]) + stakes[at].counted(calendar)
   prove stakes[at].is_measured(calendar, system, year) == (total is not none)
   prove ledger.is_span(
     now?.from,
@@ -67,7 +82,7 @@ proof fn one_more_stake(
     calendar,
     system,
     year,
-    all_changes(stakes[..at]) + stakes[at].changes,
+    all_changes(calendar, stakes[..at]) + stakes[at].counted(calendar),
   )
   prove (now?.area_m2 else 0) == measured_area(calendar, system, year, stakes[..at + 1])
   prove if now is some(found) {
