@@ -622,6 +622,21 @@ test "a new stake counts from the year of its first change" {
   })
 }
 
+test "a correction by the wrong method is refused, and the reading stays" {
+  with_server(() => {
+    add_a_and_b()
+    for method in ["PUT", "POST"] {
+      for body in [`{"stake_height_mm":1100,"snow_depth_mm":0}`, ""] {
+        expect team().call(method, "/glaciers/aletsch/stakes/A/readings/2019-09-30", body).status()
+          == 405
+      }
+    }
+
+    expect anonymous().get("/glaciers/aletsch/stakes/A/readings").json_at("readings.1")
+      == `{"date":"2019-09-30","stake_height_mm":1000,"snow_depth_mm":0,"snow_density_kg_m3":400}`
+  })
+}
+
 test "an entry reweighs the years from its own on, until it's removed" {
   with_server(() => {
     add_a_and_read_b()
