@@ -31,7 +31,8 @@
    those of a stake that's retired.
 3. A year never gains a reading that's dated outside its own bounds.
 4. Amounts are whole millimetres of water equivalent, and rounding never builds up over the decades.
-5. A reading that the archive has accepted is never lost, or replaced by accident.
+5. A reading that the archive has accepted is never lost, or replaced by accident. Only DELETE on
+   its own path removes it.
 6. Only a field team can change the archive.
 7. Adding a stake, or making or removing an entry of area, never alters the balance of a year that ended
    before the first floating year to which that applies.

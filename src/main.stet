@@ -18,6 +18,9 @@ import ./state { database }
 // Only the two routes that name a reading may replace or remove one.
 claim never uses state.State.amend_reading except [readings.correct, readings.remove]
 
+// And only DELETE on a reading's own path leads to the one that removes it.
+claim never uses readings.remove except [readings.add_removal_route]
+
 fn add_routes(edit router: http.Router<Text>) {
   // Anyone may read the archive, but only a field team may change it.
   claim before http.Router.adds(_, route, _) { route.entry is :credential or not route.writes }

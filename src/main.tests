@@ -637,6 +637,35 @@ test "a correction by the wrong method is refused, and the reading stays" {
   })
 }
 
+test "nothing but DELETE on a reading's own path removes it" {
+  with_server(() => {
+    add_a_and_b()
+    stake = "/glaciers/aletsch/stakes/A"
+    own_path = "{stake}/readings/2019-09-30"
+    for method in ["GET", "HEAD", "POST", "PUT", "PATCH", "DELETE", "OPTIONS", "QUERY"] {
+      for path in [
+        "/glaciers",
+        "/glaciers/aletsch",
+        "/glaciers/aletsch/readings",
+        "/glaciers/aletsch/stakes",
+        stake,
+        "{stake}/areas/2019",
+        "{stake}/readings",
+        own_path,
+      ] {
+        if method == "DELETE" and path == own_path { continue }
+        for body in [`{"stake_height_mm":1100,"snow_depth_mm":0}`, `{}`, ""] {
+          _ = team().call(method, path, body)
+          expect anonymous().get("{stake}/readings").int_at("readings.size") == 4
+        }
+      }
+    }
+
+    expect team().delete(own_path).status() == 204
+    expect anonymous().get("{stake}/readings").int_at("readings.size") == 3
+  })
+}
+
 test "an entry reweighs the years from its own on, until it's removed" {
   with_server(() => {
     add_a_and_read_b()

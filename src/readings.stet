@@ -16,6 +16,15 @@ pub fn add_routes(edit router: http.Router<Text>) {
   })
 
   router.write("PATCH /glaciers/:glacier_id/stakes/:stake_id/readings/:date", correct)
+  add_removal_route(edit router)
+}
+
+// main.stet lets no other function reach `remove`.
+fn add_removal_route(edit router: http.Router<Text>) {
+  claim before http.Router.adds(_, route, _) {
+    route.text == "DELETE /glaciers/:glacier_id/stakes/:stake_id/readings/:date"
+  }
+
   router.write("DELETE /glaciers/:glacier_id/stakes/:stake_id/readings/:date", remove)
 }
 
