@@ -85,6 +85,17 @@ def add_glacier(glacier, areas, readings_per_stake):
     return readings
 
 
+def add_entries(glacier, stakes, years, count):
+    """Returns each stake's areas by the year of their entry. One in four retires it."""
+    entries = {stake: {} for stake in stakes}
+    for stake in stakes:
+        for year in rng.sample(years, count):
+            area = entries[stake][year] = rng.randint(1, 10**12) if rng.randrange(4) else 0
+            write("PUT", f"/glaciers/{glacier}/stakes/{stake}/areas/{year}", {"area_m2": area})
+
+    return entries
+
+
 def expect_full(glacier, stake):
     reading = {"stake": stake, "date": "2026-01-02", **measurement()}
     try:
@@ -101,28 +112,39 @@ def year_of(system, day):
 
 
 def changes(readings):
-    """Yields each change's date and micrometres."""
+    """Yields each change's date and whole millimetres, by rounding the stake's running total."""
+    micrometres, total_mm = 0, 0
     for earlier, now in zip(readings, readings[1:]):
         was = earlier["reset"]
         surface_rise = was["stake_height_mm"] - now["stake_height_mm"]
         ice_rise = surface_rise - (now["snow_depth_mm"] - was["snow_depth_mm"])
-        yield now["date"], (
+        micrometres += (
             ice_rise * 900
             + now["snow_depth_mm"] * now["snow_density_kg_m3"]
             - was["snow_depth_mm"] * was["snow_density_kg_m3"]
         )
+        rounded = (micrometres + 500) // 1_000
+        yield now["date"], rounded - total_mm
+        total_mm = rounded
 
 
-def areas_by_year(area, readings):
-    return {year: area for year in range(year_of("floating", readings[1]["date"]), 2027)}
+def areas_by_year(area, entries, readings):
+    began, by_year = year_of("floating", readings[1]["date"]), {}
+    for year in range(1800, 2027):
+        area = entries.get(year, area)
+        by_year[year] = area if year >= began else 0
+    return by_year
 
 
-def check_history(path, areas, readings, roundings):
-    """Each running total has to be within half a millimetre of the exact one for each rounding."""
+def check_history(path, areas, entries, readings):
+    """Each running total has to be the exact one to the nearest millimetre, with halves going up."""
     history = json.loads(download(f"{path}/history"))
     sheet = download_sheet(f"{path}/history.csv")
     assert len(sheet) == len(history["years"])
-    stood_for = {stake: areas_by_year(area, readings[stake]) for stake, area in areas.items()}
+    stood_for = {
+        stake: areas_by_year(area, entries.get(stake, {}), readings[stake])
+        for stake, area in areas.items()
+    }
     whole = Counter()
     for by_year in stood_for.values():
         whole.update(by_year)
@@ -132,11 +154,12 @@ def check_history(path, areas, readings, roundings):
         for stake, by_year in stood_for.items():
             for day, amount in changes(readings[stake]):
                 floating = year_of("floating", day)
-                volumes[year_of(system, day), floating] += by_year[floating] * amount
+                if by_year[floating]:
+                    volumes[year_of(system, day), floating] += by_year[floating] * amount
 
         weighted = Counter()
         for (year, floating), volume in volumes.items():
-            weighted[year] += Fraction(volume, 1_000 * whole[floating])
+            weighted[year] += Fraction(volume, whole[floating])
 
         exact, reported = Fraction(0), 0
         for row, cells in zip(history["years"], sheet):
@@ -145,7 +168,7 @@ def check_history(path, areas, readings, roundings):
             assert cells[f"{system}_balance_mm"] == ("" if balance is None else str(balance))
             exact += weighted.pop(row["year"], 0)
             reported += balance or 0
-            assert abs(reported - exact) <= Fraction(roundings, 2), (path, system, row["year"])
+            assert reported == (2 * exact + 1) // 2, (path, system, row["year"])
 
         assert not weighted and reported == history["total_mm"]
 
@@ -157,6 +180,8 @@ try:
     wide_areas = {f"{n:040}": rng.randint(1, 10**12) for n in range(500)}
     wide = add_glacier("wide", wide_areas, 1_000)
     long = add_glacier("long", {"P3": 1}, 40_000)
+    wide_entries = add_entries("wide", wide_areas, range(1800, 2027), 3)
+    long_entries = add_entries("long", ["P3"], range(1800, 3000), 1_200)
     expect_full("wide", f"{0:040}")
     expect_full("long", "P3")
 
@@ -164,9 +189,12 @@ try:
     server.wait()
     server = start()
 
-    history, whole = check_history("/glaciers/wide", wide_areas, wide, roundings=2)
+    history, whole = check_history("/glaciers/wide", wide_areas, wide_entries, wide)
     assert all(row["area_m2"] == whole[row["year"]] for row in history["years"])
-    check_history("/glaciers/long/stakes/P3", {"P3": 1}, long, roundings=1)
+    check_history("/glaciers/long", {"P3": 1}, long_entries, long)
+    check_history("/glaciers/long/stakes/P3", {"P3": 1}, {}, long)
+    shown = json.loads(download("/glaciers/long/stakes"))["stakes"][0]["areas"]
+    assert [(entry["year"], entry["area_m2"]) for entry in shown] == sorted(long_entries["P3"].items())
     assert len(download_sheet("/glaciers/long/stakes/P3/changes.csv")) == 39_999
     assert len(json.loads(download("/glaciers/long/stakes/P3/readings"))["readings"]) == 40_000
 
