@@ -9,7 +9,12 @@ import ./water { Density }
 import ./weighting { Area }
 
 pub fn add_routes(edit router: http.Router<Text>) {
-  router.read("GET /glaciers/:glacier_id/stakes", list)
+  // With every entry, this is 22 MB, which takes about the usual limit to build and compress.
+  router.with(
+    http.Options { cpu: 2s },
+    group => group.read("GET /glaciers/:glacier_id/stakes", list),
+  )
+
   router.write("POST /glaciers/:glacier_id/stakes", add)
   router.write("PATCH /glaciers/:glacier_id/stakes/:stake_id", correct)
   router.write("DELETE /glaciers/:glacier_id/stakes/:stake_id", remove)

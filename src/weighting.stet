@@ -87,10 +87,12 @@ data Gain { date: FieldDate, litres: i128 }
 fn gains_by_year(calendar: Calendar, years: Years, stakes: [Series]) -> List<List<Gain>> {
   var gains = List<List<Gain>>.filled(years.size(), [])
   for stake in stakes {
-    for change in stake.changes_to_count(calendar) {
+    for change in stake.changes {
       year = calendar.year_of(:floating, change.to)
-      gain = Gain { date: change.to, litres: i128(stake.area_in(calendar, year)) * change.mm }
-      gains[year - years.first].push(gain)
+      area_m2 = stake.area_in(calendar, year)
+      if area_m2 > 0 {
+        gains[year - years.first].push(Gain { date: change.to, litres: i128(area_m2) * change.mm })
+      }
     }
   }
 
@@ -183,7 +185,14 @@ spec fn lists_stakes(
     }
 }
 
-fn tallies(calendar: Calendar, system: System, years: Years, stakes: [Series]) -> List<Tally?> {
+fn tallies(
+  calendar: Calendar,
+  system: System,
+  years: Years,
+  stakes: [Series],
+  counted: [List<Change>],
+) -> List<Tally?> {
+  proved require counted == stakes.map(stake => stake.counted(calendar))
   proved require every stake in stakes { years.covers(calendar, system, stake.counted(calendar)) }
   claim result.size == years.size()
   claim every i, tally in result { is_tally(tally, calendar, system, years.first + i, stakes) }
@@ -194,7 +203,7 @@ fn tallies(calendar: Calendar, system: System, years: Years, stakes: [Series]) -
       is_tally(tally, calendar, system, years.first + i, stakes[..done])
     }
 
-    totals = ledger.by_year(calendar, system, years, stake.changes_to_count(calendar))
+    totals = ledger.by_year(calendar, system, years, counted[done])
     for i, total in totals {
       invariant every at in 0..i {
         is_tally(tallies[at], calendar, system, years.first + at, stakes[..done + 1])
@@ -351,10 +360,11 @@ pub fn glacier_years(calendar: Calendar, stakes: [Series]) -> GlacierYears {
   claim result.balances.sum(row => row.floating.balance_mm else 0)
     == result.balances.sum(row => row.fixed.balance_mm else 0)
 
+  counted = stakes.map(stake => stake.changes_to_count(calendar))
   var years = Years {}
-  for stake in stakes { years.include(calendar, stake.changes_to_count(calendar)) }
-  fixed = tallies(calendar, :fixed, years, stakes)
-  floating = tallies(calendar, :floating, years, stakes)
+  for changes in counted { years.include(calendar, changes) }
+  fixed = tallies(calendar, :fixed, years, stakes, counted)
+  floating = tallies(calendar, :floating, years, stakes, counted)
   weighed = floating_years(calendar, years, stakes)
   GlacierYears {
     areas_m2: weighed.map(year => year.area_m2),
