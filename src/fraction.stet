@@ -20,6 +20,10 @@ pub spec fn Ratio.rounds_to(self, whole: Int) -> Bool {
   -@denominator < 2 * (whole * @denominator - @numerator) <= @denominator
 }
 
+pub proof fn rounds_one_way(ratio: Ratio, a: Int, b: Int) {
+  claim if ratio.rounds_to(a) and ratio.rounds_to(b) { a == b }
+}
+
 pub type Fraction { numerator: Integer, denominator: Integer }
   claim @denominator.value() > 0
 

@@ -177,6 +177,7 @@ pub fn of_glacier(state: State, glacier_id: Str) -> GlacierHistory {
     all = series_of(state, glacier_id)
     result.glacier == glacier_id
       and result.area_m2 == (result.years.last()?.area_m2 else 0)
+      and (if all.is_empty() { result.total_mm == 0 and result.years.is_empty() })
       and weighting.is_total(result.total_mm, glacier.calendar, all)
       and weighting.are_years_of(
         result.years.map(year => year.balances.value),

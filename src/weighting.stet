@@ -51,13 +51,15 @@ pub spec fn whole_area(calendar: Calendar, year: Year, stakes: [Series]) -> Int 
   stakes.sum(stake => stake.stands_for(calendar, year))
 }
 
-// The litres that a stake had measured in a floating year by the end of a day. A millimetre of
-// water over a square metre is a litre, so nothing here is rounded.
+// What a change adds to a floating year by the end of a day. A millimetre of water over a square
+// metre is a litre, so nothing here is rounded.
+spec fn Series.litres_of(self, change: Change, calendar: Calendar, year: Year, day: Date) -> Int {
+  is_in = calendar.holds(:floating, year, change.to) and change.to <= day
+  if is_in { @stands_for(calendar, year) * change.mm } else { 0 }
+}
+
 spec fn Series.litres_in(self, calendar: Calendar, year: Year, day: Date) -> Int {
-  @changes.sum(change => {
-    is_in = calendar.holds(:floating, year, change.to) and change.to <= day
-    if is_in { @stands_for(calendar, year) * change.mm } else { 0 }
-  })
+  @changes.sum(change => @litres_of(change, calendar, year, day))
 }
 
 spec fn litres_in(calendar: Calendar, year: Year, day: Date, stakes: [Series]) -> Int {
@@ -83,35 +85,97 @@ pub spec fn exact_by(calendar: Calendar, day: Date, stakes: [Series]) -> Ratio {
 // A change, over the area that its stake stood for.
 data Gain { date: FieldDate, litres: i128 }
 
+spec fn litres_by(day: Date, gains: [Gain]) -> Int {
+  gains.sum(gain => if gain.date <= day { gain.litres } else { 0 })
+}
+
 // Returns the gains in each of these floating years.
 fn gains_by_year(calendar: Calendar, years: Years, stakes: [Series]) -> List<List<Gain>> {
+  claim result.size == years.size()
+  claim every i, gains in result {
+    every day: Date {
+      litres_by(day, gains) == litres_in(calendar, years.first + i, day, stakes)
+    }
+  }
+
   var gains = List<List<Gain>>.filled(years.size(), [])
-  for stake in stakes {
-    for change in stake.changes {
-      year = calendar.year_of(:floating, change.to)
-      area_m2 = stake.area_in(calendar, year)
-      if area_m2 > 0 {
-        gains[year - years.first].push(Gain { date: change.to, litres: i128(area_m2) * change.mm })
+  for done, stake in stakes {
+    invariant gains.size == years.size()
+    invariant every i, listed in gains {
+      every day: Date {
+        litres_by(day, listed) == litres_in(calendar, years.first + i, day, stakes[..done])
       }
     }
+
+    add_gains(edit gains, calendar, years, stake)
   }
 
   gains
 }
 
+fn add_gains(edit gains: List<List<Gain>>, calendar: Calendar, years: Years, stake: Series) {
+  proved require gains.size == years.size()
+  claim gains.size == years.size()
+  claim every i, listed in gains {
+    every day: Date {
+      litres_by(day, listed)
+        == litres_by(day, (old gains)[i]) + stake.litres_in(calendar, years.first + i, day)
+    }
+  }
+
+  for done, change in stake.changes {
+    invariant gains.size == years.size()
+    invariant every i, listed in gains {
+      every day: Date {
+        litres_by(day, listed)
+          == litres_by(day, (old gains)[i]) + stake.changes[..done].sum(
+            earlier => stake.litres_of(earlier, calendar, years.first + i, day)
+          )
+      }
+    }
+
+    year = calendar.year_of(:floating, change.to)
+    area_m2 = stake.area_in(calendar, year)
+    if area_m2 > 0 {
+      gains[year - years.first].push(Gain { date: change.to, litres: i128(area_m2) * change.mm })
+    }
+  }
+}
+
 // A floating year's whole area, its gains, and the glacier's running total as it begins.
 data FloatingYear { area_m2: Int, gains: List<Gain>, opening_mm: Fraction }
 
+spec fn FloatingYear.exact_by(self, day: Date) -> Ratio {
+  @opening_mm.value().plus(litres_by(day, @gains), @area_m2)
+}
+
 // The running total at the end of one of this year's days.
 fn FloatingYear.total_by(self, day: Date) -> Fraction {
+  claim result.value() == @exact_by(day)
+
   @opening_mm.plus(@gains.sum(gain => if gain.date <= day { gain.litres } else { 0 }), @area_m2)
 }
 
 fn floating_years(calendar: Calendar, years: Years, stakes: [Series]) -> List<FloatingYear> {
+  proved require every stake in stakes {
+    years.covers(calendar, :floating, stake.counted(calendar))
+  }
+
+  claim result.size == years.size()
+  claim every i, year in result { year.is_of(calendar, years.first + i, stakes) }
+
+  proof nothing_is_before(calendar, :floating, years, stakes)
   var weighed = List<FloatingYear>(), total_mm = Fraction.zero()
   for i, gains in take gains_by_year(calendar, years, stakes) {
+    invariant weighed.size == i
+    invariant every at, year in weighed { year.is_of(calendar, years.first + at, stakes) }
+    invariant total_mm.value()
+      == exact_by(calendar, calendar.last_day(:floating, years.first + i - 1), stakes)
+
     area_m2 = stakes.sum(stake => stake.area_in(calendar, years.first + i))
+    prove area_m2 == whole_area(calendar, years.first + i, stakes)
     year = FloatingYear { area_m2, gains, opening_mm: total_mm }
+    proof year_is_right(year, calendar, years.first + i, stakes)
     total_mm = year.total_by(calendar.last_day(:floating, years.first + i))
     weighed.push(year)
   }
@@ -143,11 +207,26 @@ spec fn Series.is_measured(self, calendar: Calendar, system: System, year: Year)
   any change in @counted(calendar) { calendar.holds(system, year, change.to) }
 }
 
+// The date of the last of these changes that a year holds.
+spec fn last_date(calendar: Calendar, system: System, year: Year, changes: [Change]) -> FieldDate? {
+  claim every change in changes {
+    if calendar.holds(system, year, change.to) { result is some(date) and change.to <= date }
+  }
+
+  claim if result is some(date) {
+    any change in changes {
+      calendar.holds(system, year, change.to) and change.to == date
+    }
+  }
+
+  last = changes.last() else return none
+  earlier = last_date(calendar, system, year, changes[..changes.size - 1])
+  if calendar.holds(system, year, last.to) { max(earlier else last.to, last.to) } else { earlier }
+}
+
 // The area that weighed a stake's last change in a year, or 0 if it has none there.
 spec fn Series.measured_area(self, calendar: Calendar, system: System, year: Year) -> Int {
-  dates =
-    @counted(calendar).map(change => change.to).filter(date => calendar.holds(system, year, date))
-  last = dates.max() else return 0
+  last = last_date(calendar, system, year, @counted(calendar)) else return 0
   @stands_for(calendar, calendar.year_of(:floating, last))
 }
 
@@ -246,8 +325,13 @@ fn spread(
   weighed: [FloatingYear],
   tallies: [Tally?],
 ) -> List<YearTotal> {
+  claim are_spread(result, calendar, years, weighed, tallies)
+
   var totals = List<YearTotal>(), total_mm = 0
-  for year in tallies {
+  for done, year in tallies {
+    invariant total_mm == totals.sum(total => amount(total))
+    invariant are_spread(totals, calendar, years, weighed, tallies[..done])
+
     if year is some(tally) {
       at = calendar.year_of(:floating, tally.to) - years.first
       rounded = weighed[at].total_by(tally.to).rounded()
@@ -345,6 +429,7 @@ pub spec fn is_total(mm: Int, calendar: Calendar, stakes: [Series]) -> Bool {
 
 // Returns the glacier's balance years, from the first that has a counted change to the last.
 pub fn glacier_years(calendar: Calendar, stakes: [Series]) -> GlacierYears {
+  claim if stakes.is_empty() { result.balances.is_empty() }
   claim result.areas_m2.size == result.balances.size
   claim every i, row in result.balances {
     result.areas_m2[i] == whole_area(calendar, row.year, stakes)
@@ -362,18 +447,38 @@ pub fn glacier_years(calendar: Calendar, stakes: [Series]) -> GlacierYears {
 
   counted = stakes.map(stake => stake.changes_to_count(calendar))
   var years = Years {}
-  for changes in counted { years.include(calendar, changes) }
+  for done, changes in counted {
+    invariant if done == 0 { years.size() == 0 }
+
+    years.include(calendar, changes)
+  }
+
   fixed = tallies(calendar, :fixed, years, stakes, counted)
   floating = tallies(calendar, :floating, years, stakes, counted)
   weighed = floating_years(calendar, years, stakes)
+  fixed_mm = spread(calendar, years, weighed, fixed)
+  floating_mm = spread(calendar, years, weighed, floating)
+  balances = ledger.reconcile(calendar, years, fixed_mm, floating_mm)
+  proof totals_are_right(fixed_mm, calendar, :fixed, years, weighed, fixed, stakes)
+  proof totals_are_right(floating_mm, calendar, :floating, years, weighed, floating, stakes)
+  proof fraction.rounds_one_way(
+    exact_by(calendar, Date { year: 2999, month: 12, day: 31 }, stakes),
+    fixed_mm.sum(total => amount(total)),
+    floating_mm.sum(total => amount(total)),
+  )
+  prove every i, row in balances { is_mean(row.fixed, calendar, :fixed, row.year, stakes) } by {
+    row_is_mean(row.fixed, fixed_mm, i, calendar, :fixed, years, stakes)
+  }
+
+  prove every i, row in balances {
+    is_mean(row.floating, calendar, :floating, row.year, stakes)
+  } by {
+    row_is_mean(row.floating, floating_mm, i, calendar, :floating, years, stakes)
+  }
+
   GlacierYears {
     areas_m2: weighed.map(year => year.area_m2),
-    balances: ledger.reconcile(
-      calendar,
-      years,
-      spread(calendar, years, weighed, fixed),
-      spread(calendar, years, weighed, floating),
-    ),
+    balances,
     measured: List.filled_by(years.size(), i => Coverages {
       fixed: coverage(fixed[i]),
       floating: coverage(floating[i]),
