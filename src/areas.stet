@@ -23,6 +23,14 @@ pub spec fn Areas.latest(self, year: Int) -> EntryArea? {
   @entries[at].area_m2
 }
 
+pub proof fn later_entries_are_ignored(a: Areas, b: Areas, year: Int) {
+  require every entry: Entry {
+    entry.year > year or a.entries.has(entry) == b.entries.has(entry)
+  }
+
+  claim a.latest(year) == b.latest(year)
+}
+
 pub fn Areas.in_force(self, year: Int) -> EntryArea? {
   claim result == @latest(year)
 

@@ -24,6 +24,12 @@ pub proof fn rounds_one_way(ratio: Ratio, a: Int, b: Int) {
   claim if ratio.rounds_to(a) and ratio.rounds_to(b) { a == b }
 }
 
+pub proof fn equal_ratios_round_alike(ratio: Ratio, numerator: Int, denominator: Int, whole: Int) {
+  require ratio.rounds_to(whole), denominator > 0
+  require ratio.numerator * denominator == numerator * ratio.denominator
+  claim Ratio { numerator, denominator }.rounds_to(whole)
+}
+
 pub type Fraction { numerator: Integer, denominator: Integer }
   claim @denominator.value() > 0
 

@@ -12,7 +12,7 @@ import ./fraction { Fraction, Ratio }
 import ./ledger { amount, Balance, BalanceYear, YearTotal, Years }
 import ./water { Change }
 
-part proofs/weighting
+part proofs/past_years, proofs/weighting
 
 pub type Area = Int where 1 <= it <= 1_000_000_000_000
 
