@@ -100,7 +100,6 @@ fn gains_by_year(calendar: Calendar, years: Years, stakes: [Series]) -> List<Lis
 
   var gains = List<List<Gain>>.filled(years.size(), [])
   for done, stake in stakes {
-    invariant gains.size == years.size()
     invariant every i, listed in gains {
       every day: Date {
         litres_by(day, listed) == litres_in(calendar, years.first + i, day, stakes[..done])

@@ -1,5 +1,5 @@
-// What those who publish a glacier's years rely on. Each of these compares two histories, so it
-// can't be a claim on `glacier_years`.
+// The public lemmas here say that published years stay as they were when the stakes change. That
+// compares two histories, so it can't be a claim on `glacier_years`.
 part of weighting
 
 spec fn is_kept(was: Balance, now: Balance, eve: Date) -> Bool {
@@ -42,7 +42,6 @@ pub proof fn a_new_stake_keeps_the_past(
   prove every earlier: Year {
     if earlier < year { weigh_alike(earlier, calendar, stakes.without(at), stakes) }
   } by {
-    prove stakes[at].stands_for(calendar, earlier) == 0
     prove every day: Date { stakes[at].litres_in(calendar, earlier, day) == 0 }
   }
 
@@ -76,15 +75,8 @@ pub proof fn an_entry_keeps_the_past(
     }
   } by {
     areas.later_entries_are_ignored(edited.areas, stakes[at].areas, earlier)
-    prove edited.stands_for(calendar, earlier) == stakes[at].stands_for(calendar, earlier)
     prove every day: Date {
       edited.litres_in(calendar, earlier, day) == stakes[at].litres_in(calendar, earlier, day)
-    } by {
-      sum_same(
-        edited.changes,
-        change => edited.litres_of(change, calendar, earlier, day),
-        change => stakes[at].litres_of(change, calendar, earlier, day),
-      )
     }
   }
 
@@ -105,6 +97,7 @@ proof fn total_is_kept(year: Year, calendar: Calendar, day: Date, a: [Series], b
   require day <= calendar.last_day(:floating, year - 1)
   claim exact_by(calendar, day, a) == exact_by(calendar, day, b)
 
+  // Neither total has anything from `year` on.
   stop_at(calendar, year, day, a)
   stop_at(calendar, year, day, b)
   same_years(calendar, year, day, a, day, b)

@@ -68,9 +68,6 @@ proof fn one_more_stake(
 
   claim is_tally(now, calendar, system, year, stakes[..at + 1])
 
-  prove all_changes(calendar, stakes[..at + 1])
-    == all_changes(calendar, stakes[..at]) + stakes[at].counted(calendar)
-  prove stakes[at].is_measured(calendar, system, year) == (total is not none)
   prove ledger.is_span(
     now?.from,
     now?.to,
@@ -79,10 +76,6 @@ proof fn one_more_stake(
     year,
     all_changes(calendar, stakes[..at]) + stakes[at].counted(calendar),
   )
-  prove last_date(calendar, system, year, stakes[at].counted(calendar)) == total?.to
-  prove (stakes[at].measured_area(calendar, system, year) > 0) == (total is not none)
-  prove (now?.litres else 0) == measured_litres(calendar, system, year, stakes[..at + 1])
-  prove (now?.area_m2 else 0) == measured_area(calendar, system, year, stakes[..at + 1])
   prove if now is some(found) {
     lists_stakes(found.stakes, calendar, system, year, stakes[..at + 1])
   }
@@ -123,7 +116,7 @@ proof fn same_years(
   if end > 1799 { same_years(calendar, end - 1, a_day, a, b_day, b) }
 }
 
-// Whether a change is in a floating year by one of two days and not by the other.
+// Whether one of a floating year's counted changes was measured between two days.
 spec fn Series.differs_between(self, calendar: Calendar, year: Year, a: Date, b: Date) -> Bool {
   @stands_for(calendar, year) > 0 and any change in @changes {
     calendar.holds(:floating, year, change.to) and (change.to <= a) != (change.to <= b)
@@ -136,12 +129,6 @@ proof fn same_litres(calendar: Calendar, year: Year, a: Date, b: Date, stakes: [
 
   prove every stake in stakes {
     stake.litres_in(calendar, year, a) == stake.litres_in(calendar, year, b)
-  } by {
-    sum_same(
-      stake.changes,
-      change => stake.litres_of(change, calendar, year, a),
-      change => stake.litres_of(change, calendar, year, b),
-    )
   }
 }
 
@@ -213,7 +200,7 @@ proof fn year_is_right(weighed: FloatingYear, calendar: Calendar, year: Year, st
   }
 }
 
-// So where the two systems have counted the same changes, their running totals are equal.
+// Where the two systems have counted the same changes, their running totals are equal.
 pub proof fn same_changes_give_same_total(calendar: Calendar, a: Date, b: Date, stakes: [Series]) {
   require every stake in stakes {
     every change in stake.counted(calendar) { (change.to <= a) == (change.to <= b) }
@@ -224,17 +211,10 @@ pub proof fn same_changes_give_same_total(calendar: Calendar, a: Date, b: Date, 
   prove every year: Year {
     litres_in(calendar, year, a, stakes) == litres_in(calendar, year, b, stakes)
   } by {
-    prove every stake in stakes { not stake.differs_between(calendar, year, a, b) } by {
-      prove every change in stake.changes {
-        if calendar.holds(:floating, year, change.to) and stake.stands_for(calendar, year) > 0 {
-          stake.counted(calendar).has(change)
-        }
-      }
-    }
-
     same_litres(calendar, year, a, b, stakes)
   }
 
+  // The same litres over the same areas make the very same fraction.
   same_years(calendar, 3002, a, stakes, b, stakes)
 }
 
@@ -286,7 +266,6 @@ proof fn total_at_end(
 
   end = calendar.last_day(system, year)
   last = to else calendar.last_day(system, year - 1)
-  prove calendar.last_day(system, year - 1) <= last <= end
   prove every change in all_changes(calendar, stakes) { (change.to <= end) == (change.to <= last) }
   same_changes_give_same_total(calendar, end, last, stakes)
 }
@@ -388,15 +367,6 @@ proof fn totals_are_right(
       years.first + i,
       all_changes(calendar, stakes),
     )
-  } by {
-    prove is_tally(tallies[i], calendar, system, years.first + i, stakes)
-  }
-
-  prove every i, total in totals {
-    if total is some(change) {
-      exact_by(calendar, change.to, stakes)
-        .rounds_to(totals[..i + 1].sum(earlier => amount(earlier)))
-    }
   }
 
   prove every count in 0..=totals.size {
@@ -430,7 +400,4 @@ proof fn row_is_mean(
     balance.measured_to == totals[at]?.to
   require balance.cumulative_mm == totals[..at + 1].sum(total => amount(total))
   claim is_mean(balance, calendar, system, years.first + at, stakes)
-
-  prove balance.cumulative_mm - (balance.balance_mm else 0)
-    == totals[..at].sum(total => amount(total))
 }
