@@ -1,13 +1,12 @@
 # Notes
 
 ## Open questions
-- **Is a glacier's exact total that of the stakes' whole-millimetre changes?** It's taken to be, since
-  those are the changes that a stake's history shows, and a glacier whose area never changes has to be
-  rounded that way. A stake's own rounding, of at most half a millimetre, is made good by its later changes,
-  which may weigh differently. So each time the shares change, up to a millimetre of it can stay in the
-  glacier's total. The other choice is to weigh unrounded changes, which would move published years.
+None.
 
 ## Rules that must always hold
+Rules 1 to 3, 7 and 8 are about the histories. They don't bind an estimate, which moves when a change that
+covers its days is added, corrected or reweighed.
+
 1. Snow that falls after the end-of-summer visit counts toward the following floating year, and is
    never counted twice.
 2. In each system, every measured change is in exactly one balance year, so the years add up to the
@@ -22,12 +21,19 @@
    before the first floating year to which that applies.
 8. The glacier-wide years add up to the same total in both systems, however the areas change, and rule 4
    holds for them too.
+9. An estimate neither makes nor loses water. Its years add up to the history's `total_mm`, and where a
+   year has both seasons they add up to it.
+10. Where no change covers both a year's last day and the next, that year's `cumulative_mm` in the estimate
+    is the history's fixed one.
+11. No history depends on the `winter_end`.
+12. Nothing is ever estimated for a floating year.
+13. A `winter_end` is a day that every year has, and differs from the `fixed_year_end`.
 
 ## Other rules
 - A year is named for the calendar year in which its fixed-date form ends. A reading on a year's last
   day, or on the day of its visit, belongs to that year.
-- A measured change is never split between years. All of it goes to the year that holds its later reading,
-  so snow that falls on 25 September and is first measured in April is in the next fixed year.
+- A history never splits a measured change between years. All of it goes to the year that holds its later
+  reading, so snow that falls on 25 September and is first measured in April is in the next fixed year.
 - A floating year with no visit ends on the fixed year's last day.
 - A glacier has one end-of-summer visit a year, for all its stakes. It has to be from five calendar
   months before the month of the fixed year's end to six after, and may be after that end.
@@ -35,7 +41,7 @@
 - Dates are from 1800 on, and a date that hasn't begun anywhere on Earth is refused.
 - A stake has one reading a day. Sending the same one again changes nothing, and sending a different one
   gets 409. Only PATCH replaces a reading.
-- Histories are worked out afresh from the current readings, visits, areas and densities, so a
+- Histories and estimates are worked out afresh from the current readings, visits, areas and densities, so a
   correction changes past years too. Earlier values aren't kept.
 - An entry for a year before a stake's first change takes effect with that change. A change that's left out
   as retired is still the stake's first.
@@ -53,6 +59,17 @@
   lost stake was last read was never measured, and is in no year.
 - Running totals are rounded, with halves going up, and each amount is the difference between two of
   them. So one change or glacier-wide year may be up to a millimetre from its exact value.
+- A glacier's exact total is that of its stakes' whole-millimetre changes. So each time the shares change,
+  up to a millimetre of a stake's own rounding can stay in the glacier's total.
+- In an estimate, a change of C mm over N days has given C × k / N after k of them, rounded before it's
+  weighed. It weighs what it does in the history, in every year that it covers.
+- An estimated year has no seasons if a change has one reading more than 45 days before its
+  `winter_last_day`, and the other more than 45 days after.
+- A change that's left out as retired covers no day of the glacier's estimate, and takes away no seasons.
+- A stake has no area before the floating year of its first change, even if that change covers earlier days.
+  So it doesn't count toward the glacier's `missing_days` in those years, though it adds to their amounts.
+- A correction that makes the winter and the year end on the same day gets 400, even if a visit would also
+  be out of season, which alone gets 409.
 - A glacier can't be removed while it has stakes, a stake while it has readings, or a reading while it
   has a reset.
 - Anyone reads, with no rate limit, and any team writes, to any glacier.
