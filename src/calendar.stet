@@ -17,7 +17,7 @@ pub type Year = Int where 1799 <= it <= 3001
 
 const common_year = 2001
 
-// The last day of each fixed-date year.
+// The last day of each fixed-date year, or of its winter.
 pub data YearEnd is Json { month: time.Month, day: time.Day }
   where day <= time.days_in_month(common_year, month), "must be a day that every year has"
 

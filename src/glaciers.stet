@@ -30,18 +30,22 @@ fn list(_: Anyone, request: Request) -> GlacierList {
 
 data Visit is Json { year: Int, date: Date }
 
-data GlacierView is Json {
+data GlacierView {
   id: Text,
   name: Text,
   fixed_year_end: YearEnd,
+  winter_end: YearEnd?,
   end_of_summer_visits: List<Visit>,
 }
+
+GlacierView is Json { writes_null = true }
 
 fn view(id: Str, glacier: Glacier) -> GlacierView {
   GlacierView {
     id,
     name: glacier.name,
     fixed_year_end: glacier.calendar.year_end,
+    winter_end: glacier.winter_end,
     end_of_summer_visits: glacier.calendar.visit_list().map(((year, date)) => Visit { year, date }),
   }
 }
@@ -54,21 +58,37 @@ data NewGlacier is Json {
   id: Id,
   name: Name,
   fixed_year_end: YearEnd = YearEnd { month: 9, day: 30 },
+  winter_end: YearEnd?,
+}
+
+fn check_ends_differ(fixed_year_end: YearEnd, winter_end: YearEnd?) {
+  if winter_end == fixed_year_end {
+    fail error.with_field(
+      error.bad_request("The winter can't end on the same day as the fixed year."),
+      "winter_end",
+    )
+  }
 }
 
 fn add(team: SignedIn<Text>, request: Request, new: NewGlacier) -> Response {
+  check_ends_differ(new.fixed_year_end, new.winter_end)
   database.write(request, team, (state, _) => {
     if state.glaciers.has(new.id) {
       fail error.conflict("There's already a glacier with this id.", code: "id_taken")
     }
 
-    glacier = Glacier { name: new.name, calendar: Calendar(new.fixed_year_end) }
+    glacier = Glacier {
+      name: new.name,
+      calendar: Calendar(new.fixed_year_end),
+      winter_end: new.winter_end,
+    }
+
     state.glaciers.insert(new.id, glacier)
     Created(view(new.id, glacier)).respond()
   })
 }
 
-data Details is Json { name: Name, fixed_year_end: YearEnd }
+data Details is Json { name: Name, fixed_year_end: YearEnd, winter_end: YearEnd? }
 
 fn correct(
   team: SignedIn<Text>,
@@ -77,17 +97,23 @@ fn correct(
   patch: http.Patch<Details>,
 ) -> Response {
   database.write(request, team, (state, _) => {
-    var glacier = state.glacier(glacier_id)
-    details =
-      patch.applied_to(Details { name: glacier.name, fixed_year_end: glacier.calendar.year_end })
-    glacier.name = details.name
-    if not glacier.calendar.set_year_end(details.fixed_year_end) {
+    was = state.glacier(glacier_id)
+    details = patch.applied_to(Details {
+      name: was.name,
+      fixed_year_end: was.calendar.year_end,
+      winter_end: was.winter_end,
+    })
+
+    check_ends_differ(details.fixed_year_end, details.winter_end)
+    var corrected = was.calendar
+    if not corrected.set_year_end(details.fixed_year_end) {
       fail error.conflict(
         "A visit would be too far from the end of its year.",
         code: "visit_out_of_season",
       )
     }
 
+    glacier = Glacier { name: details.name, calendar: corrected, winter_end: details.winter_end }
     state.glaciers.put(glacier_id, glacier)
     http.json_of(200, view(glacier_id, glacier))
   })

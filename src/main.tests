@@ -135,6 +135,86 @@ test "the fixed year's end can be corrected, as long as the visits still suit it
   })
 }
 
+fn correct_glacier(patch: Str) -> Reply { team().patch("/glaciers/aletsch", patch) }
+
+fn set_winter_end(month: Int, day_of_month: Int) -> Reply {
+  end = json.object().put("month", month).put("day", day_of_month)
+  correct_glacier(json.object().object("winter_end", end).finish())
+}
+
+fn shown_glacier() -> Reply { anonymous().get("/glaciers/aletsch") }
+
+test "a winter's end is null until it's set, and is kept until it's cleared" {
+  with_server(() => {
+    add_aletsch()
+    expect shown_glacier().json_at("winter_end") == "null"
+    expect set_winter_end(4, 30).json_at("winter_end") == `{"month":4,"day":30}`
+    expect correct_glacier(`{"name":"Aletsch"}`).status() == 200
+    expect set_visit(2020, "2020-09-15").status() == 200
+    power_loss()
+    start([])
+    expect shown_glacier().json_at("winter_end") == `{"month":4,"day":30}`
+    expect correct_glacier(`{"winter_end":null}`).status() == 200
+    expect shown_glacier().json_at("winter_end") == "null"
+  })
+}
+
+// Its years end on 31 March, and its winters on 30 September.
+const southern = `{"id":"aletsch","name":"A","fixed_year_end":{"month":3,"day":31},`
+  + `"winter_end":{"month":9,"day":30}}`
+
+test "a winter ends on a day that every year has, and not with the year" {
+  with_server(() => {
+    for end in [`"month":2,"day":29`, `"month":4,"day":31`, `"month":3,"day":31`] {
+      refusal = team().post("/glaciers", southern.replace(`"month":9,"day":30`, end))
+      expect (refusal.status(), refusal.text_at("field")) == (400, "winter_end")
+    }
+
+    by_default = `{"id":"aletsch","name":"A","winter_end":{"month":9,"day":30}}`
+    expect team().post("/glaciers", by_default).status() == 400
+    expect team().post("/glaciers", southern).json_at("winter_end") == `{"month":9,"day":30}`
+    before = shown_glacier().body
+    for refusal in [
+      set_winter_end(2, 29),
+      set_winter_end(4, 31),
+      set_winter_end(3, 31),
+      correct_glacier(`{"name":"B","fixed_year_end":{"month":9,"day":30}}`),
+    ] {
+      expect (refusal.status(), refusal.text_at("field")) == (400, "winter_end")
+    }
+
+    expect shown_glacier().body == before
+    swapped = `"fixed_year_end":{"month":9,"day":30},"winter_end":{"month":3,"day":31}`
+    expect correct_glacier("\{{swapped}}").status() == 200
+    expect shown_glacier().contains(swapped)
+  })
+}
+
+test "the two ends are compared before the visits, and a refusal keeps both" {
+  with_server(() => {
+    add_aletsch()
+    expect set_visit(2020, "2020-09-15").status() == 200 and set_winter_end(1, 31).status() == 200
+    before = shown_glacier().body
+    expect correct_glacier(`{"fixed_year_end":{"month":1,"day":31}}`).status() == 400
+    expect correct_glacier(`{"fixed_year_end":{"month":1,"day":31},"winter_end":null}`).status()
+      == 409
+    expect shown_glacier().body == before
+  })
+}
+
+test "two corrections at once can't put the winter's end on the year's" {
+  with_server(() => {
+    add_aletsch()
+    patches = [`{"fixed_year_end":{"month":5,"day":1}}`, `{"winter_end":{"month":5,"day":1}}`]
+    statuses = simulate(only: [], () => tasks.map_index(2, i => {
+      team(["alpine", "polar"][i]).patch("/glaciers/aletsch", patches[i]).status()
+    }))
+
+    expect statuses.sorted() == [200, 400]
+    expect shown_glacier().json_at("winter_end") != shown_glacier().json_at("fixed_year_end")
+  })
+}
+
 fn add_stake(id: Str, area_m2: Int = 1_000_000) -> Reply {
   team()
     .post("/glaciers/aletsch/stakes", json.object().put("id", id).put("area_m2", area_m2).finish())

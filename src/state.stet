@@ -3,7 +3,7 @@ import error
 import server/saved_state { Tx }
 import server/store
 import ./areas { Areas }
-import ./calendar { Calendar, FieldDate }
+import ./calendar { Calendar, FieldDate, YearEnd }
 import ./water { Density, Measurement, Reading }
 import ./weighting { Area }
 
@@ -16,7 +16,9 @@ pub type Id = Text
 
 pub type Name = Text where 1 <= it.size <= 200
 
-pub data Glacier { name: Name, calendar: Calendar }
+// `winter_end` is kept out of the calendar, so that it can't reach a history.
+pub data Glacier { name: Name, calendar: Calendar, winter_end: YearEnd? = none }
+  where winter_end != calendar.year_end
 
 // `area_m2` is the part of the glacier that the stake stands for, until an entry in `areas` says
 // otherwise.
