@@ -10,7 +10,7 @@ import ./weighting { Coverages, Series }
 
 part proofs/history
 
-fn changes_at(state: State, glacier_id: Str, stake_id: Str, stake: Stake) -> List<Change> {
+pub fn changes_at(state: State, glacier_id: Str, stake_id: Str, stake: Stake) -> List<Change> {
   claim water.are_changes_of(
     result,
     state.readings_of(glacier_id, stake_id),

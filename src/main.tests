@@ -893,6 +893,59 @@ test "a long history is compressed, but only for a client that accepts that" {
   })
 }
 
+fn estimate_of(stake: Str) -> Reply { anonymous().get("/glaciers/aletsch/stakes/{stake}/estimate") }
+
+// One field of each of an estimate's years.
+fn column(estimate: Reply, field: Str) -> List<Text> {
+  List.filled_by(estimate.int_at("years.size"), i => estimate.json_at("years.{i}.{field}"))
+}
+
+// P3 gains 1,000 mm by the end of April 2020, and loses 2,800 mm by a visit on 7 October.
+fn add_late_visit() {
+  add_p3()
+  expect set_visit(2020, "2020-10-07").status() == 200
+  expect submit([
+    reading("P3", "2019-09-30", 0),
+    reading("P3", "2020-04-30", -2_500, 2_500),
+    reading("P3", "2020-10-07", 2_000),
+  ]).status() == 200
+}
+
+test "an estimate shares the summer before a late visit between two fixed years" {
+  with_server(() => {
+    add_late_visit()
+    expect balances(p3_history(), "fixed") == ["1000", "-2800"]
+    years = `"total_mm":-1800,"years":[`
+      + `{"year":2020,"first_day":"2019-10-01","last_day":"2020-09-30",`
+      + `"estimate_mm":-1677,"cumulative_mm":-1677,"missing_days":0},`
+      + `{"year":2021,"first_day":"2020-10-01","last_day":"2021-09-30",`
+      + `"estimate_mm":-123,"cumulative_mm":-1800,"missing_days":358}]}`
+    expect estimate_of("P3").body == `{"glacier":"aletsch","stake":"P3",` + years
+  })
+}
+
+test "an estimate begins with the first covered day, even if the history has no such year" {
+  with_server(() => {
+    add_p3()
+    expect submit([reading("P3", "2019-09-29", 0), reading("P3", "2020-09-30", 3_670)]).status()
+      == 200
+    expect column(p3_history(), "year") == ["2020"]
+    expect column(estimate_of("P3"), "year") == ["2019", "2020"]
+    expect column(estimate_of("P3"), "estimate_mm") == ["-9", "-3294"]
+    expect column(estimate_of("P3"), "missing_days") == ["364", "0"]
+  })
+}
+
+test "with no changes an estimate has no years, and with no glacier or stake there's none" {
+  with_server(() => {
+    expect estimate_of("P3").status() == 404
+    add_p3()
+    expect submit([reading("P3", "2020-09-15", 500)]).status() == 200
+    expect estimate_of("P3").body == `{"glacier":"aletsch","stake":"P3","total_mm":0,"years":[]}`
+    expect estimate_of("P4").status() == 404
+  })
+}
+
 // Every team shares one archive, so this only gives the search some requests that work.
 fn set_up_archive(name: Str) -> Customer {
   (writer, glacier) = (team(), "/glaciers/{name}")

@@ -1,8 +1,9 @@
-// The routes that serve histories. They're built and encoded inside `database.read`, which lets
-// other requests run during a long one.
+// The routes that serve histories and estimates. They're built and encoded inside `database.read`,
+// which lets other requests run during a long one.
 import server/http { Anyone, Request, Response }
 import server/sheets
 import server/verbs { Verbs }
+import ./estimate
 import ./history
 import ./spreadsheets
 import ./state { database }
@@ -15,6 +16,7 @@ pub fn add_routes(edit router: http.Router<Text>) {
     group.read("GET /glaciers/:glacier_id/stakes/:stake_id/history", stake_json)
     group.read("GET /glaciers/:glacier_id/stakes/:stake_id/history.csv", stake_csv)
     group.read("GET /glaciers/:glacier_id/stakes/:stake_id/changes.csv", changes_csv)
+    group.read("GET /glaciers/:glacier_id/stakes/:stake_id/estimate", stake_estimate_json)
   })
 }
 
@@ -45,4 +47,8 @@ fn changes_csv(_: Anyone, request: Request, glacier_id: Str, stake_id: Str) -> R
     sheet = spreadsheets.stake_changes(history.of_stake(state, glacier_id, stake_id))
     sheets.download("{glacier_id}-{stake_id}-changes.csv", sheet)
   })
+}
+
+fn stake_estimate_json(_: Anyone, request: Request, glacier_id: Str, stake_id: Str) -> Response {
+  database.read(request, state => http.json_of(200, estimate.of_stake(state, glacier_id, stake_id)))
 }
