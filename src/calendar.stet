@@ -106,6 +106,12 @@ pub fn Calendar.first_day(self, system: System, year: Year) -> Date {
   first
 }
 
+// The one date within a fixed year that has this month and day.
+pub fn Calendar.day_in(self, year: Year, end: YearEnd) -> Date {
+  is_year_before = (end.month, end.day) > (@year_end.month, @year_end.day)
+  Date { year: if is_year_before { year - 1 } else { year }, month: end.month, day: end.day }
+}
+
 // Whether `date` is within the year's bounds.
 pub spec fn Calendar.holds(self, system: System, year: Year, date: Date) -> Bool {
   @last_day(system, year - 1) < date and date <= @last_day(system, year)

@@ -49,6 +49,17 @@ test "the first and the last dates have years" {
   expect calendar.first_day(:fixed, year) <= date <= calendar.last_day(:fixed, year)
 }
 
+test "a winter ends within its fixed year" {
+  for (month, of_month, date) in [
+    (4, 30, "2020-04-30"),
+    (9, 29, "2020-09-29"),
+    (10, 1, "2019-10-01"),
+    (12, 31, "2019-12-31"),
+  ] {
+    expect alpine().day_in(2020, YearEnd { month, day: of_month }) == day(date)
+  }
+}
+
 test "a day has come once it has begun anywhere" {
   midnight = day("2027-01-07").start_of_day()
   expect is_in_future(day("2027-01-08"), midnight + 9h)

@@ -10,7 +10,7 @@ pub StakeEstimate is Json
 pub fn of_stake(state: State, glacier_id: Str, stake_id: Str) -> StakeEstimate {
   glacier = state.glacier(glacier_id)
   changes = history.changes_at(state, glacier_id, stake_id, state.stake(glacier_id, stake_id))
-  years = seasons.estimate(glacier.calendar, changes)
+  years = seasons.estimate(glacier.calendar, glacier.winter_end, changes)
   StakeEstimate {
     glacier: glacier_id,
     stake: stake_id,

@@ -916,11 +916,68 @@ test "an estimate shares the summer before a late visit between two fixed years"
     add_late_visit()
     expect balances(p3_history(), "fixed") == ["1000", "-2800"]
     years = `"total_mm":-1800,"years":[`
-      + `{"year":2020,"first_day":"2019-10-01","last_day":"2020-09-30",`
+      + `{"year":2020,"first_day":"2019-10-01","winter_last_day":null,"last_day":"2020-09-30",`
+      + `"winter_mm":null,"summer_mm":null,`
       + `"estimate_mm":-1677,"cumulative_mm":-1677,"missing_days":0},`
-      + `{"year":2021,"first_day":"2020-10-01","last_day":"2021-09-30",`
+      + `{"year":2021,"first_day":"2020-10-01","winter_last_day":null,"last_day":"2021-09-30",`
+      + `"winter_mm":null,"summer_mm":null,`
       + `"estimate_mm":-123,"cumulative_mm":-1800,"missing_days":358}]}`
     expect estimate_of("P3").body == `{"glacier":"aletsch","stake":"P3",` + years
+  })
+}
+
+// The winter, the summer and the whole of one of an estimate's years.
+fn amounts(estimate: Reply, at: Int = 0) -> Text {
+  ["winter_mm", "summer_mm", "estimate_mm"].map(field => column(estimate, field)[at]).join(" ")
+}
+
+fn histories() -> List<Text> {
+  [p3_history().body, glacier_history().body] + sheet_rows("history.csv")
+}
+
+test "the seasons meet at the winter's end, which alters no history" {
+  with_server(() => {
+    add_late_visit()
+    (before, without_seasons) = (histories(), estimate_of("P3").body)
+    expect set_winter_end(4, 30).status() == 200
+    kill()
+    start([])
+    expect column(estimate_of("P3"), "winter_last_day") == [`"2020-04-30"`, `"2021-04-30"`]
+    expect amounts(estimate_of("P3"), 1) == "-123 null -123"
+    for (month, day_of_month, expected) in [
+      (4, 30, "1000 -2677 -1677"),
+      (5, 10, "825 -2502 -1677"),
+      (6, 14, "213 -1890 -1677"),
+      (6, 15, "null null -1677"),
+      (3, 16, "789 -2466 -1677"),
+      (3, 15, "null null -1677"),
+    ] {
+      expect set_winter_end(month, day_of_month).status() == 200
+      expect amounts(estimate_of("P3")) == expected
+      expect histories() == before
+    }
+
+    expect correct_glacier(`{"winter_end":null}`).status() == 200
+    expect estimate_of("P3").body == without_seasons
+  })
+}
+
+// A gains 400 mm by the end of September 2020, and loses 1,300 mm by the end of March.
+fn add_southern_year() {
+  expect team().post("/glaciers", southern).status() == 201 and add_stake("A").status() == 201
+  expect submit([
+    reading("A", "2020-03-31", 0),
+    reading("A", "2020-09-30", -1_000, 1_000),
+    reading("A", "2021-03-31", 1_000),
+  ]).status() == 200
+}
+
+test "a winter may end in the calendar year before its year's" {
+  with_server(() => {
+    add_southern_year()
+    expect column(estimate_of("A"), "year") == ["2021"]
+    expect column(estimate_of("A"), "winter_last_day") == [`"2020-09-30"`]
+    expect amounts(estimate_of("A")) == "400 -1300 -900"
   })
 }
 

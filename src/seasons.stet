@@ -1,7 +1,7 @@
-// Estimates each fixed-date year from the running totals at its ends.
+// Estimates each fixed-date year, and its winter and summer, from the running totals at their ends.
 import json { Json }
 import time { Date }
-import ./calendar { Calendar, FieldDate, Year }
+import ./calendar { Calendar, Year, YearEnd }
 import ./ledger { Years }
 import ./sharing
 import ./water { Change }
@@ -9,7 +9,10 @@ import ./water { Change }
 pub data EstimatedYear {
   year: Year,
   first_day: Date,
+  winter_last_day: Date?,
   last_day: Date,
+  winter_mm: Int?,
+  summer_mm: Int?,
   estimate_mm: Int?,
   cumulative_mm: Int,
   missing_days: Int,
@@ -33,24 +36,65 @@ fn total_by(changes: [Change], day: Date) -> Int {
   changes.sum(change => sharing.given(change, day))
 }
 
-pub fn estimate(calendar: Calendar, changes: [Change]) -> List<EstimatedYear> {
-  years = covered_years(calendar, changes)
-  var rows = List<EstimatedYear>(), opening_mm = 0
-  for i in 0..years.size() {
-    year = years.first + i
-    (eve, last_day) = (calendar.last_day(:fixed, year - 1), calendar.last_day(:fixed, year))
-    cumulative_mm = total_by(changes, last_day)
-    is_covered = not sharing.covering(changes, eve, last_day).is_empty()
-    rows.push(EstimatedYear {
-      year,
-      first_day: calendar.first_day(:fixed, year),
-      last_day,
-      estimate_mm: if is_covered { cumulative_mm - opening_mm } else { none },
-      cumulative_mm,
-      missing_days: sharing.missing_days(changes, eve, last_day),
-    })
+const max_days_to_spring_reading = 45
 
-    opening_mm = cumulative_mm
+// Whether a change runs through the winter's end with neither of its readings near it.
+fn lacks_spring_reading(changes: [Change], day: Date) -> Bool {
+  sharing.under_way(changes, day) is some(change)
+    and time.days_between(change.from, day) > max_days_to_spring_reading
+    and time.days_between(day, change.to) > max_days_to_spring_reading
+}
+
+// The running total at the end of a day.
+data Total { day: Date, mm: Int }
+
+// The amount for the days between two running totals, or none if no change covers any of them.
+fn amount(changes: [Change], opening: Total, closing: Total) -> Int? {
+  is_covered = not sharing.covering(changes, opening.day, closing.day).is_empty()
+  if is_covered { closing.mm - opening.mm } else { none }
+}
+
+fn estimate_year(
+  calendar: Calendar,
+  winter_end: YearEnd?,
+  changes: [Change],
+  year: Year,
+  opening_mm: Int,
+) -> EstimatedYear {
+  opening = Total { day: calendar.last_day(:fixed, year - 1), mm: opening_mm }
+  last_day = calendar.last_day(:fixed, year)
+  closing = Total { day: last_day, mm: total_by(changes, last_day) }
+  winter_last_day = winter_end.map(end => calendar.day_in(year, end))
+  var winter_mm: Int? = none, summer_mm: Int? = none
+  if winter_last_day is some(day) and not lacks_spring_reading(changes, day) {
+    spring = Total { day, mm: total_by(changes, day) }
+    winter_mm = amount(changes, opening, spring)
+    summer_mm = amount(changes, spring, closing)
+  }
+
+  EstimatedYear {
+    year,
+    first_day: calendar.first_day(:fixed, year),
+    winter_last_day,
+    last_day,
+    winter_mm,
+    summer_mm,
+    estimate_mm: amount(changes, opening, closing),
+    cumulative_mm: closing.mm,
+    missing_days: sharing.missing_days(changes, opening.day, last_day),
+  }
+}
+
+pub fn estimate(
+  calendar: Calendar,
+  winter_end: YearEnd?,
+  changes: [Change],
+) -> List<EstimatedYear> {
+  years = covered_years(calendar, changes)
+  var rows = List<EstimatedYear>()
+  for i in 0..years.size() {
+    opening_mm = rows.last()?.cumulative_mm else 0
+    rows.push(estimate_year(calendar, winter_end, changes, years.first + i, opening_mm))
   }
 
   rows

@@ -23,7 +23,13 @@ pub fn covering(changes: [Change], eve: Date, last_day: Date) -> [Change] {
   begun[begun.partition_point(change => change.to <= eve)..]
 }
 
-// How many of those days no change covers.
+// The change that covers both this day and the next, if there is one.
+pub fn under_way(changes: [Change], day: Date) -> Change? {
+  change = try changes.get(changes.partition_point(change => change.to <= day))
+  if change.from < day { change } else { none }
+}
+
+// How many of the days after `eve`, up to and including `last_day`, no change covers.
 pub fn missing_days(changes: [Change], eve: Date, last_day: Date) -> Int {
   covered = covering(changes, eve, last_day)
     .sum(change => days_passed(change, last_day) - days_passed(change, eve))
