@@ -138,7 +138,7 @@ pub data GlacierHistory { glacier: Text, area_m2: Int, total_mm: Int, years: Lis
 pub GlacierHistory is Json
 
 // Each of a glacier's stakes once, with its saved areas and the changes between its saved readings.
-fn series_of(state: State, glacier_id: Str) -> List<Series> {
+pub fn series_of(state: State, glacier_id: Str) -> List<Series> {
   claim succeeds == (state.glaciers.row(glacier_id) is not none)
   claim if succeeds {
     every i in 1..result.size { result[i - 1].stake_id < result[i].stake_id }

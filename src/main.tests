@@ -895,6 +895,8 @@ test "a long history is compressed, but only for a client that accepts that" {
 
 fn estimate_of(stake: Str) -> Reply { anonymous().get("/glaciers/aletsch/stakes/{stake}/estimate") }
 
+fn glacier_estimate() -> Reply { anonymous().get("/glaciers/aletsch/estimate") }
+
 // One field of each of an estimate's years.
 fn column(estimate: Reply, field: Str) -> List<Text> {
   List.filled_by(estimate.int_at("years.size"), i => estimate.json_at("years.{i}.{field}"))
@@ -923,6 +925,7 @@ test "an estimate shares the summer before a late visit between two fixed years"
       + `"winter_mm":null,"summer_mm":null,`
       + `"estimate_mm":-123,"cumulative_mm":-1800,"missing_days":358}]}`
     expect estimate_of("P3").body == `{"glacier":"aletsch","stake":"P3",` + years
+    expect glacier_estimate().body == `{"glacier":"aletsch",` + years
   })
 }
 
@@ -953,7 +956,7 @@ test "the seasons meet at the winter's end, which alters no history" {
       (3, 15, "null null -1677"),
     ] {
       expect set_winter_end(month, day_of_month).status() == 200
-      expect amounts(estimate_of("P3")) == expected
+      expect amounts(estimate_of("P3")) == expected and amounts(glacier_estimate()) == expected
       expect histories() == before
     }
 
@@ -981,6 +984,63 @@ test "a winter may end in the calendar year before its year's" {
   })
 }
 
+test "a stake with no spring reading takes away the glacier's seasons, unless it's retired" {
+  with_server(() => {
+    add_southern_year()
+    own = estimate_of("A").body
+    expect amounts(glacier_estimate()) == "400 -1300 -900"
+    expect add_stake("B").status() == 201
+    expect submit([reading("B", "2020-03-31", 0), reading("B", "2021-03-31", 2_000)]).status()
+      == 200
+    expect amounts(glacier_estimate()) == "null null -1350"
+    expect estimate_of("A").body == own
+    expect set_area("B", 2021, 0).status() == 200
+    expect amounts(glacier_estimate()) == "400 -1300 -900"
+  })
+}
+
+test "a missed year gets its share of a change, at that change's weight in the history" {
+  with_server(() => {
+    add_aletsch()
+    expect add_stake("A").status() == 201 and add_stake("B", 3_000_000).status() == 201
+    expect submit(List.filled_by(4, i => reading("A", "{2019 + i}-09-30", 1_000 * i))).status()
+      == 200
+    expect submit([
+      reading("B", "2019-09-30", 0),
+      reading("B", "2020-09-30", 1_000),
+      reading("B", "2022-09-30", 5_000),
+    ]).status() == 200
+
+    expect_years([-900, -225, -2_925])
+    for (entry, years, missing, total_mm) in [
+      (none, "-900 -1575 -1575", "0 0 0", -4_050),
+      (some(1_000_000), "-900 -1125 -1350", "0 0 0", -3_375),
+      (some(0), "-900 -225 -900", "0 365 0", -2_025),
+    ] {
+      if entry is some(area_m2) { expect set_area("B", 2022, area_m2).status() == 200 }
+      expect column(glacier_estimate(), "estimate_mm").join(" ") == years
+      expect column(glacier_estimate(), "missing_days").join(" ") == missing
+      expect glacier_estimate().int_at("total_mm") == total_mm
+      expect glacier_history().int_at("total_mm") == total_mm
+      expect column(estimate_of("B"), "estimate_mm") == ["-900", "-1800", "-1800"]
+    }
+  })
+}
+
+test "all of a year's days are missing if no stake has an area, and it's null if none is covered" {
+  with_server(() => {
+    add_p3()
+    expect submit(List.filled_by(3, i => reading("P3", "{[2018, 2020, 2021][i]}-09-30", 0)))
+        .status()
+      == 200
+    expect submit([reading("P3", "2022-09-30", 1_000)]).status() == 200
+    expect set_area("P3", 2021, 0).status() == 200 and set_area("P3", 2022, 5).status() == 200
+    expect column(glacier_estimate(), "estimate_mm") == ["0", "0", "null", "-900"]
+    expect column(glacier_estimate(), "missing_days") == ["365", "0", "365", "0"]
+    expect column(estimate_of("P3"), "missing_days") == ["0", "0", "0", "0"]
+  })
+}
+
 test "an estimate begins with the first covered day, even if the history has no such year" {
   with_server(() => {
     add_p3()
@@ -995,8 +1055,10 @@ test "an estimate begins with the first covered day, even if the history has no 
 
 test "with no changes an estimate has no years, and with no glacier or stake there's none" {
   with_server(() => {
-    expect estimate_of("P3").status() == 404
-    add_p3()
+    expect estimate_of("P3").status() == 404 and glacier_estimate().status() == 404
+    add_aletsch()
+    expect glacier_estimate().body == `{"glacier":"aletsch","total_mm":0,"years":[]}`
+    expect add_stake("P3").status() == 201
     expect submit([reading("P3", "2020-09-15", 500)]).status() == 200
     expect estimate_of("P3").body == `{"glacier":"aletsch","stake":"P3","total_mm":0,"years":[]}`
     expect estimate_of("P4").status() == 404

@@ -16,6 +16,7 @@ pub fn add_routes(edit router: http.Router<Text>) {
     group.read("GET /glaciers/:glacier_id/stakes/:stake_id/history", stake_json)
     group.read("GET /glaciers/:glacier_id/stakes/:stake_id/history.csv", stake_csv)
     group.read("GET /glaciers/:glacier_id/stakes/:stake_id/changes.csv", changes_csv)
+    group.read("GET /glaciers/:glacier_id/estimate", glacier_estimate_json)
     group.read("GET /glaciers/:glacier_id/stakes/:stake_id/estimate", stake_estimate_json)
   })
 }
@@ -47,6 +48,10 @@ fn changes_csv(_: Anyone, request: Request, glacier_id: Str, stake_id: Str) -> R
     sheet = spreadsheets.stake_changes(history.of_stake(state, glacier_id, stake_id))
     sheets.download("{glacier_id}-{stake_id}-changes.csv", sheet)
   })
+}
+
+fn glacier_estimate_json(_: Anyone, request: Request, glacier_id: Str) -> Response {
+  database.read(request, state => http.json_of(200, estimate.of_glacier(state, glacier_id)))
 }
 
 fn stake_estimate_json(_: Anyone, request: Request, glacier_id: Str, stake_id: Str) -> Response {

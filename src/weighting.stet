@@ -10,9 +10,10 @@ import ./areas { Areas }
 import ./calendar { Calendar, FieldDate, System, Year }
 import ./fraction { Fraction, Ratio }
 import ./ledger { amount, Balance, BalanceYear, YearTotal, Years }
+import ./sharing
 import ./water { Change }
 
-part proofs/past_years, proofs/weighting
+part network, proofs/past_years, proofs/weighting
 
 pub type Area = Int where 1 <= it <= 1_000_000_000_000
 
