@@ -8,6 +8,7 @@ import server/request_search
 import server/scenarios { Reply, TestClient, anonymous, as_user, kill, power_loss, start }
 import ./areas { Entry, EntryArea }
 import ./calendar { Calendar, YearEnd }
+import ./estimate
 import ./helpers { day }
 import ./history
 import ./state { Glacier, Measured, Stake, State }
@@ -872,19 +873,21 @@ test "the glacier-wide years download as a spreadsheet" {
   })
 }
 
-test "a long history is compressed, but only for a client that accepts that" {
+test "a long history or estimate is compressed, but only for a client that accepts that" {
   with_server(() => {
     add_p3()
     expect submit(List.filled_by(50, i => reading("P3", "{1970 + i}-09-15", 700 * i))).status()
       == 200
     for name in [
       "history", "history.csv", "stakes/P3/history", "stakes/P3/history.csv",
-      "stakes/P3/changes.csv",
+      "stakes/P3/changes.csv", "estimate", "estimate.csv", "stakes/P3/estimate",
+      "stakes/P3/estimate.csv",
     ] {
       path = "/glaciers/aletsch/{name}"
       plain = anonymous().get(path)
       packed = anonymous().with_header("accept-encoding", "gzip").get(path)
-      expect plain.contains("2019-09-15") and not plain.contains("content-encoding")
+      last_date = if name.contains("estimate") { "2019-09-30" } else { "2019-09-15" }
+      expect plain.contains(last_date) and not plain.contains("content-encoding")
       expect packed.header("content-encoding") == "gzip"
         and packed.header("vary") == "accept-encoding"
       expect packed.bytes().size * 3 < plain.bytes().size
@@ -898,8 +901,8 @@ fn estimate_of(stake: Str) -> Reply { anonymous().get("/glaciers/aletsch/stakes/
 fn glacier_estimate() -> Reply { anonymous().get("/glaciers/aletsch/estimate") }
 
 // One field of each of an estimate's years.
-fn column(estimate: Reply, field: Str) -> List<Text> {
-  List.filled_by(estimate.int_at("years.size"), i => estimate.json_at("years.{i}.{field}"))
+fn column(reply: Reply, field: Str) -> List<Text> {
+  List.filled_by(reply.int_at("years.size"), i => reply.json_at("years.{i}.{field}"))
 }
 
 // P3 gains 1,000 mm by the end of April 2020, and loses 2,800 mm by a visit on 7 October.
@@ -930,8 +933,8 @@ test "an estimate shares the summer before a late visit between two fixed years"
 }
 
 // The winter, the summer and the whole of one of an estimate's years.
-fn amounts(estimate: Reply, at: Int = 0) -> Text {
-  ["winter_mm", "summer_mm", "estimate_mm"].map(field => column(estimate, field)[at]).join(" ")
+fn amounts(reply: Reply, at: Int = 0) -> Text {
+  ["winter_mm", "summer_mm", "estimate_mm"].map(field => column(reply, field)[at]).join(" ")
 }
 
 fn histories() -> List<Text> {
@@ -1065,6 +1068,38 @@ test "with no changes an estimate has no years, and with no glacier or stake the
   })
 }
 
+const estimate_columns = "year,first_day,winter_last_day,last_day,"
+  + "winter_mm,summer_mm,estimate_mm,cumulative_mm,missing_days"
+
+test "an estimate downloads as a spreadsheet, in which a null is blank" {
+  with_server(() => {
+    add_late_visit()
+    (path, name) = each(("estimate.csv", "aletsch"), ("stakes/P3/estimate.csv", "aletsch-P3"))
+    expect sheet_rows(path)[1] == "2020,2019-10-01,,2020-09-30,,,-1677,-1677,0"
+    expect set_winter_end(4, 30).status() == 200
+    expect sheet_rows(path) == [
+      estimate_columns,
+      "2020,2019-10-01,2020-04-30,2020-09-30,1000,-2677,-1677,-1677,0",
+      "2021,2020-10-01,2021-04-30,2021-09-30,-123,,-123,-1800,358",
+    ]
+
+    download = anonymous().get("/glaciers/aletsch/{path}")
+    expect download.header("content-disposition").contains("filename=\"{name}-estimate.csv\"")
+  })
+}
+
+test "an estimate with no years downloads as a header alone" {
+  with_server(() => {
+    expect anonymous().get("/glaciers/aletsch/estimate.csv").status() == 404
+    add_aletsch()
+    expect sheet_rows("estimate.csv") == [estimate_columns]
+    expect anonymous().get("/glaciers/aletsch/stakes/P3/estimate.csv").status() == 404
+    expect add_stake("P3").status() == 201
+    expect submit([reading("P3", "2020-09-15", 500)]).status() == 200
+    expect sheet_rows("stakes/P3/estimate.csv") == [estimate_columns]
+  })
+}
+
 // Every team shares one archive, so this only gives the search some requests that work.
 fn set_up_archive(name: Str) -> Customer {
   (writer, glacier) = (team(), "/glaciers/{name}")
@@ -1107,6 +1142,7 @@ type Action =
   | visit(Site, FieldDay?)
   | survey(Site, Area, Density)
   | enter(Site, NearYear, EntryArea?)
+  | end_winter(Site, YearEnd?)
   | lose_power
 
 type Actions = List<Action> where it.size <= 12
@@ -1186,6 +1222,17 @@ fn act(edit model: State, action: Action) {
 
       model.stakes.put((site.glacier, site.stake), stake)
     }
+    :end_winter(site, winter_end) => {
+      glacier = model.glacier(site.glacier)
+      is_allowed = winter_end != glacier.calendar.year_end
+      if is_allowed {
+        model.glaciers.put(site.glacier, Glacier { ..glacier, winter_end })
+      }
+
+      body = `{"winter_end":` + (winter_end.map(end => json.encode(end)) else "null") + "}"
+      expect team().patch("/glaciers/{site.glacier}", body).status()
+        == if is_allowed { 200 } else { 400 }
+    }
     :lose_power => {
       power_loss()
       start([])
@@ -1254,7 +1301,9 @@ fn expect_same_cells(path: Str, history: Reply, list: Str) {
 
 // The histories are proved right for a given State. This tests what's around them: that requests
 // are saved as they were meant, and that the replies say what was worked out.
-test "after any edits, the histories and spreadsheets are those of a model" (actions: Actions) {
+test "after any edits, the histories, estimates and spreadsheets are those of a model" (
+  actions: Actions,
+) {
   with_server(() => {
     var model = set_up_sites()
     for action in actions { act(edit model, action) }
@@ -1263,12 +1312,18 @@ test "after any edits, the histories and spreadsheets are those of a model" (act
       expect stake.body == json.encode(history.of_stake(model, site.glacier, site.stake))
       expect_same_cells("{site.path()}/history.csv", stake, "years")
       expect_same_cells("{site.path()}/changes.csv", stake, "changes")
+      estimated = anonymous().get("{site.path()}/estimate")
+      expect estimated.body == json.encode(estimate.of_stake(model, site.glacier, site.stake))
+      expect_same_cells("{site.path()}/estimate.csv", estimated, "years")
     }
 
     for id in model.glaciers.all().keys() {
       glacier = anonymous().get("/glaciers/{id}/history")
       expect glacier.body == json.encode(history.of_glacier(model, id))
       expect_same_cells("/glaciers/{id}/history.csv", glacier, "years")
+      estimated = anonymous().get("/glaciers/{id}/estimate")
+      expect estimated.body == json.encode(estimate.of_glacier(model, id))
+      expect_same_cells("/glaciers/{id}/estimate.csv", estimated, "years")
     }
   })
 }

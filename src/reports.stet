@@ -17,7 +17,9 @@ pub fn add_routes(edit router: http.Router<Text>) {
     group.read("GET /glaciers/:glacier_id/stakes/:stake_id/history.csv", stake_csv)
     group.read("GET /glaciers/:glacier_id/stakes/:stake_id/changes.csv", changes_csv)
     group.read("GET /glaciers/:glacier_id/estimate", glacier_estimate_json)
+    group.read("GET /glaciers/:glacier_id/estimate.csv", glacier_estimate_csv)
     group.read("GET /glaciers/:glacier_id/stakes/:stake_id/estimate", stake_estimate_json)
+    group.read("GET /glaciers/:glacier_id/stakes/:stake_id/estimate.csv", stake_estimate_csv)
   })
 }
 
@@ -54,6 +56,20 @@ fn glacier_estimate_json(_: Anyone, request: Request, glacier_id: Str) -> Respon
   database.read(request, state => http.json_of(200, estimate.of_glacier(state, glacier_id)))
 }
 
+fn glacier_estimate_csv(_: Anyone, request: Request, glacier_id: Str) -> Response {
+  database.read(request, state => {
+    sheet = spreadsheets.estimated_years(estimate.of_glacier(state, glacier_id).years)
+    sheets.download("{glacier_id}-estimate.csv", sheet)
+  })
+}
+
 fn stake_estimate_json(_: Anyone, request: Request, glacier_id: Str, stake_id: Str) -> Response {
   database.read(request, state => http.json_of(200, estimate.of_stake(state, glacier_id, stake_id)))
+}
+
+fn stake_estimate_csv(_: Anyone, request: Request, glacier_id: Str, stake_id: Str) -> Response {
+  database.read(request, state => {
+    sheet = spreadsheets.estimated_years(estimate.of_stake(state, glacier_id, stake_id).years)
+    sheets.download("{glacier_id}-{stake_id}-estimate.csv", sheet)
+  })
 }

@@ -1,8 +1,9 @@
-// Lays histories out as CSV. What wasn't measured is an empty cell, so it can't be taken for a
-// zero.
+// Lays histories and estimates out as CSV. What wasn't measured is an empty cell, so it can't be
+// taken for a zero.
 import csv
 import ./history { GlacierHistory, StakeHistory }
 import ./ledger { Balance, BalanceYear }
+import ./seasons { EstimatedYear }
 import ./weighting { Coverage }
 
 fn sheet_with(header: [Text]) -> csv.Writer {
@@ -77,6 +78,29 @@ pub fn glacier_years(glacier: GlacierHistory) -> csv.Writer {
   for year in glacier.years {
     measured = coverage_cells(year.measured.fixed) + coverage_cells(year.measured.floating)
     sheet.write_row(year_cells(year.balances.value) + ["{year.area_m2}"] + measured)
+  }
+
+  sheet
+}
+
+pub fn estimated_years(years: [EstimatedYear]) -> csv.Writer {
+  var sheet = sheet_with([
+    "year", "first_day", "winter_last_day", "last_day", "winter_mm", "summer_mm", "estimate_mm",
+    "cumulative_mm", "missing_days",
+  ])
+
+  for row in years {
+    sheet.write_row([
+      "{row.year}",
+      "{row.first_day}",
+      cell(row.winter_last_day),
+      "{row.last_day}",
+      cell(row.winter_mm),
+      cell(row.summer_mm),
+      cell(row.estimate_mm),
+      "{row.cumulative_mm}",
+      "{row.missing_days}",
+    ])
   }
 
   sheet
