@@ -1,0 +1,187 @@
+// These tests compare estimates with the histories, and with a plain model that goes day by day.
+import big { Integer }
+import ./areas { Areas, Entry }
+import ./helpers { alpine, day, series }
+import ./ledger { BalanceYear }
+import ./weighting { Area, Series }
+
+// Days around the ends of alpine()'s years, and 45 and 46 days on each side of 30 April, in order.
+const field_days: List<Text> = [
+  "2018-09-29", "2018-09-30", "2019-04-30", "2019-10-01", "2020-03-15", "2020-03-16", "2020-05-01",
+  "2020-06-14", "2020-06-15", "2020-09-15", "2020-09-16", "2020-09-30", "2021-10-08", "2021-10-09",
+  "2022-04-29",
+]
+
+type FieldDay = Int where 0 <= it < field_days.size
+type Millimetres = Int where -5_000 <= it <= 5_000
+type NearYear = Int where 2018 <= it <= 2023
+
+// A generated stake, with the water at each reading. An entry that's none retires it.
+data Drawn { area_m2: Area, entries: Map<NearYear, Area?>, levels: Map<FieldDay, Millimetres> }
+
+type DrawnStakes = List<Drawn> where it.size <= 4
+
+table Winter | end: YearEnd? {
+  unset      | none
+  usual      | YearEnd { month: 4, day: 30 }
+  shortest   | YearEnd { month: 10, day: 1 }
+  longest    | YearEnd { month: 9, day: 29 }
+}
+
+fn Drawn.changes(self) -> List<Change> {
+  read = @levels.map((at, mm) => (day(field_days[at]), Int(mm))).sorted()
+  List.filled_by(max(read.size - 1, 0), i => {
+    Change { from: read[i].0, to: read[i + 1].0, mm: read[i + 1].1 - read[i].1 }
+  })
+}
+
+fn Drawn.series(self) -> Series {
+  var entered = Areas()
+  for year, area_m2 in @entries { entered.set(Entry { year, area_m2: area_m2 else 0 }) }
+  Series { stake_id: "", area_m2: @area_m2, areas: entered, changes: @changes() }
+}
+
+fn Drawn.area_in(self, year: Int) -> Int {
+  if @changes().all(change => alpine().year_of(:floating, change.to) > year) { return 0 }
+  for from in reverse 2018..=min(year, 2023) {
+    if @entries.get(from) is some(entry) { return entry else 0 }
+  }
+
+  @area_m2
+}
+
+// A change that weighs `part` over `whole`.
+data Weighed { change: Change, part: Int, whole: Int }
+
+fn Drawn.weighed(self, stakes: [Drawn]) -> List<Weighed> {
+  @changes()
+    .map(change => {
+      year = alpine().year_of(:floating, change.to)
+      Weighed { change, part: @area_in(year), whole: stakes.sum(stake => stake.area_in(year)) }
+    })
+    .filter(it => it.part > 0)
+}
+
+fn is_covered(date: Date, all: [Weighed]) -> Bool {
+  all.any(it => it.change.from < date <= it.change.to)
+}
+
+fn nearest(top: Integer, bottom: Integer) -> Int {
+  halves = top.mul_int(2).div_rem_floor(bottom)?.quotient.to_int() else panic("that's small")
+  (halves + 1).floor_div(2)
+}
+
+fn model_total(last_day: Date, all: [Weighed]) -> Int {
+  var top = Integer.from_int(0), bottom = Integer.from_int(1)
+  for it in all {
+    length = time.days_between(it.change.from, it.change.to)
+    passed = time.days_between(it.change.from, last_day).clamp(0, length)
+    given = nearest(Integer.from_int(it.change.mm * passed), Integer.from_int(length))
+    top = top.mul_int(it.whole).add(bottom.mul_int(it.part * given))
+    bottom = bottom.mul_int(it.whole)
+  }
+
+  nearest(top, bottom)
+}
+
+fn model_amount(days: [Date], all: [Weighed]) -> Int? {
+  if not days.any(date => is_covered(date, all)) { return none }
+  model_total(days[days.size - 1], all) - model_total(try days[0].plus_days(-1), all)
+}
+
+fn model_year(
+  year: Year,
+  winter: Winter,
+  all: [Weighed],
+  missing_days: fn([Date]) -> Int,
+) -> EstimatedYear {
+  days = day("{year - 1}-10-01").through(day("{year}-09-30"))
+  at = days.find_where(date => date.month == winter.end?.month and date.day == winter.end?.day)
+  var winter_mm: Int? = none, summer_mm: Int? = none
+  if at is some(last) and not all.any(it => {
+    time.days_between(it.change.from, days[last]) > 45
+      and time.days_between(days[last], it.change.to) > 45
+  }) {
+    winter_mm = model_amount(days[..last + 1], all)
+    summer_mm = model_amount(days[last + 1..], all)
+  }
+
+  EstimatedYear {
+    year,
+    first_day: days[0],
+    winter_last_day: at.map(last => days[last]),
+    last_day: days[days.size - 1],
+    winter_mm,
+    summer_mm,
+    estimate_mm: model_amount(days, all),
+    cumulative_mm: model_total(days[days.size - 1], all),
+    missing_days: missing_days(days),
+  }
+}
+
+fn model_years(
+  winter: Winter,
+  all: [Weighed],
+  missing_days: fn(Int, [Date]) -> Int,
+) -> List<EstimatedYear> {
+  rows =
+    List.filled_by(6, i => model_year(2018 + i, winter, all, days => missing_days(2018 + i, days)))
+  first = rows.find_where(row => row.estimate_mm is not none) else return []
+  last = rows.find_last_where(row => row.estimate_mm is not none) else return []
+  copy rows[first..last + 1]
+}
+
+fn uncovered(days: [Date], all: [Weighed]) -> Int { days.count(date => not is_covered(date, all)) }
+
+// The rules that NOTES.md lists, which don't depend on the model.
+fn expect_agreement(rows: [EstimatedYear], history: [BalanceYear], all: [Weighed]) {
+  expect rows.sum(row => row.estimate_mm else 0) == history.sum(row => row.fixed.balance_mm else 0)
+  for row in rows {
+    if row.winter_mm is some(winter) and row.summer_mm is some(summer) {
+      expect row.estimate_mm == winter + summer
+    }
+
+    if not all.any(it => it.change.from < row.last_day < it.change.to) {
+      expect history.first_where(it => it.year == row.year)?.fixed.cumulative_mm
+        == row.cumulative_mm
+    }
+  }
+}
+
+test "a stake's estimate is the model's, and agrees with its history" (
+  stake: Drawn,
+  winter: Winter,
+) {
+  all = stake.changes().map(change => Weighed { change, part: 1, whole: 1 })
+  rows = estimate(alpine(), winter.end, :stake(stake.changes()))
+  expect rows == model_years(winter, all, (_, days) => uncovered(days, all))
+  expect_agreement(rows, ledger.stake_years(alpine(), stake.changes()), all)
+}
+
+test "a glacier's estimate is the model's, and agrees with its history" (
+  stakes: DrawnStakes,
+  winter: Winter,
+) {
+  all = stakes.flat_map(stake => stake.weighed(stakes))
+  network = stakes.map(stake => stake.series())
+  rows = estimate(alpine(), winter.end, :glacier(Network(alpine(), network)))
+  expect rows == model_years(winter, all, (year, days) => {
+    with_area = stakes.filter(stake => stake.area_in(year) > 0)
+    with_area.map(stake => uncovered(days, stake.weighed(stakes))).max() else days.size
+  })
+
+  expect_agreement(rows, weighting.glacier_years(alpine(), network).balances, all)
+}
+
+test "a large change from the first date to the last is shared out, whenever the years end" {
+  month = each(1, 6, 12)
+  ends = Calendar(YearEnd { month, day: 28 })
+  changes = series("1800-01-01", [("2999-12-31", -20_000_000_000)])
+  stake = Series { stake_id: "A", area_m2: 1_000_000_000_000, areas: Areas(), changes }
+  winter_end = YearEnd { month, day: each(27, 29) }
+  for site in [Site.stake(changes), Site.glacier(Network(ends, [stake]))] {
+    rows = estimate(ends, winter_end, site)
+    expect rows.map(row => Int(row.year)) == List.filled_by(1_201, i => 1800 + i)
+    expect rows.sum(row => row.estimate_mm else 0) == -20_000_000_000
+  }
+}
