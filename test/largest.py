@@ -1,5 +1,5 @@
 #!/usr/bin/env python3
-"""Fills the built server to its quotas, kills it, and checks its histories against a plain model.
+"""Fills the built server to its quotas, kills it, and checks its reports against a plain model.
 
 PROGRAM is the server, PORT a free port and URL that port's address.
 """
@@ -13,9 +13,11 @@ import subprocess
 import time
 import urllib.error
 import urllib.request
-from collections import Counter
+from collections import Counter, defaultdict
+from concurrent.futures import ThreadPoolExecutor
 from datetime import date, timedelta
 from fractions import Fraction
+from functools import cache
 
 TOKEN = "token-of-the-alpine-team"
 FIRST_DAY = date(1800, 1, 1)
@@ -41,6 +43,12 @@ def write(method, path, body):
     urllib.request.urlopen(request, timeout=60).read()
 
 
+def write_all(requests):
+    """Sends a few at a time, which keeps this script within a minute."""
+    with ThreadPoolExecutor(3) as pool:
+        list(pool.map(lambda request: write(*request), requests))
+
+
 def download(path):
     began = time.monotonic()
     request = urllib.request.Request(os.environ["URL"] + path, headers={"accept-encoding": "gzip"})
@@ -56,16 +64,21 @@ def download_sheet(path):
 
 
 def measurement():
+    # randint would take seconds longer.
     return {
-        "stake_height_mm": rng.randint(-100_000, 100_000),
-        "snow_depth_mm": rng.randint(0, 100_000),
-        "snow_density_kg_m3": rng.randint(1, 1_000),
+        "stake_height_mm": int(rng.random() * 200_001) - 100_000,
+        "snow_depth_mm": int(rng.random() * 100_001),
+        "snow_density_kg_m3": int(rng.random() * 1_000) + 1,
     }
 
 
-def add_glacier(glacier, areas, readings_per_stake):
+def any_days(count):
+    return sorted(rng.sample(range(DAYS), count))
+
+
+def add_glacier(glacier, areas, draw_days):
     """Returns each stake's readings in order of date. They're submitted in no order."""
-    write("POST", "/glaciers", {"id": glacier, "name": glacier})
+    write("POST", "/glaciers", {"id": glacier, "name": glacier, "winter_end": {"month": 4, "day": 30}})
     for year, visit in VISITS.items():
         write("PUT", f"/glaciers/{glacier}/end-of-summer/{year}", {"date": visit})
 
@@ -74,14 +87,15 @@ def add_glacier(glacier, areas, readings_per_stake):
         write("POST", f"/glaciers/{glacier}/stakes", {"id": stake, "area_m2": area})
         readings[stake] = [
             {"stake": stake, "date": FIRST_DAY + timedelta(day), **measurement(), "reset": measurement()}
-            for day in sorted(rng.sample(range(DAYS), readings_per_stake))
+            for day in draw_days()
         ]
 
     unsent = [reading for of_stake in readings.values() for reading in of_stake]
     rng.shuffle(unsent)
-    for at in range(0, len(unsent), 10_000):
-        write("POST", f"/glaciers/{glacier}/readings", {"readings": unsent[at : at + 10_000]})
-
+    write_all(
+        ("POST", f"/glaciers/{glacier}/readings", {"readings": unsent[at : at + 10_000]})
+        for at in range(0, len(unsent), 10_000)
+    )
     return readings
 
 
@@ -90,9 +104,13 @@ def add_entries(glacier, stakes, years, count):
     entries = {stake: {} for stake in stakes}
     for stake in stakes:
         for year in rng.sample(years, count):
-            area = entries[stake][year] = rng.randint(1, 10**12) if rng.randrange(4) else 0
-            write("PUT", f"/glaciers/{glacier}/stakes/{stake}/areas/{year}", {"area_m2": area})
+            entries[stake][year] = rng.randint(1, 10**12) if rng.randrange(4) else 0
 
+    write_all(
+        ("PUT", f"/glaciers/{glacier}/stakes/{stake}/areas/{year}", {"area_m2": area})
+        for stake, by_year in entries.items()
+        for year, area in by_year.items()
+    )
     return entries
 
 
@@ -106,6 +124,7 @@ def expect_full(glacier, stake):
         raise AssertionError("a reading was accepted past the quota")
 
 
+@cache
 def year_of(system, day):
     visit = VISITS.get(day.year) if system == "floating" else None
     return day.year if day <= (visit or date(day.year, 9, 30)) else day.year + 1
@@ -136,11 +155,8 @@ def areas_by_year(area, entries, readings):
     return by_year
 
 
-def check_history(path, areas, entries, readings):
-    """Each running total has to be the exact one to the nearest millimetre, with halves going up."""
-    history = json.loads(download(f"{path}/history"))
-    sheet = download_sheet(f"{path}/history.csv")
-    assert len(sheet) == len(history["years"])
+def areas_of(areas, entries, readings):
+    """Returns each stake's area in each floating year, and the whole area in each."""
     stood_for = {
         stake: areas_by_year(area, entries.get(stake, {}), readings[stake])
         for stake, area in areas.items()
@@ -148,7 +164,15 @@ def check_history(path, areas, entries, readings):
     whole = Counter()
     for by_year in stood_for.values():
         whole.update(by_year)
+    return stood_for, whole
 
+
+def check_history(path, areas, entries, readings):
+    """Each running total has to be the exact one to the nearest millimetre, with halves going up."""
+    history = json.loads(download(f"{path}/history"))
+    sheet = download_sheet(f"{path}/history.csv")
+    assert len(sheet) == len(history["years"])
+    stood_for, whole = areas_of(areas, entries, readings)
     for system in ["fixed", "floating"]:
         volumes = Counter()
         for stake, by_year in stood_for.items():
@@ -175,11 +199,77 @@ def check_history(path, areas, entries, readings):
     return history, whole
 
 
+def given(amount, start, end, day):
+    length = (end - start).days
+    passed = min(max((day - start).days, 0), length)
+    return (2 * amount * passed + length) // (2 * length)
+
+
+def check_estimate(path, areas, entries, readings, history):
+    """Every field has to be the model's, and the years have to add up to the history's total."""
+    estimate = json.loads(download(f"{path}/estimate"))
+    cells = [{k: "" if v is None else str(v) for k, v in row.items()} for row in estimate["years"]]
+    assert download_sheet(f"{path}/estimate.csv") == cells
+    stood_for, whole = areas_of(areas, entries, readings)
+    covering = defaultdict(list)  # the counted changes that cover any day of each fixed year
+    for stake, by_year in stood_for.items():
+        for earlier, (end, amount) in zip(readings[stake], changes(readings[stake])):
+            start, floating = earlier["date"], year_of("floating", end)
+            if by_year[floating]:
+                for year in range(year_of("fixed", start + timedelta(1)), year_of("fixed", end) + 1):
+                    covering[year].append((stake, start, end, amount, floating))
+
+    assert [row["year"] for row in estimate["years"]] == list(range(min(covering), max(covering) + 1))
+    exact = Fraction(0)
+    for row in estimate["years"]:
+        year = row["year"]
+        eve, spring, last = date(year - 1, 9, 30), date(year, 4, 30), date(year, 9, 30)
+        seasons, covered = [], Counter()
+        for after, through in [(eve, spring), (spring, last)]:
+            volumes = Counter()
+            for stake, start, end, amount, floating in covering[year]:
+                if start < through and after < end:
+                    share = given(amount, start, end, through) - given(amount, start, end, after)
+                    volumes[floating] += stood_for[stake][floating] * share
+                    covered[stake] += (min(end, through) - max(start, after)).days
+
+            opening = (2 * exact + 1) // 2
+            exact += sum(Fraction(volume, whole[floating]) for floating, volume in volumes.items())
+            seasons.append((2 * exact + 1) // 2 - opening if volumes else None)
+
+        near = timedelta(45)
+        is_split = not any(c[1] < spring - near and c[2] > spring + near for c in covering[year])
+        counting = [stake for stake in areas if stood_for[stake][year] or "/stakes/" in path]
+        assert row == {
+            "year": year,
+            "first_day": str(eve + timedelta(1)),
+            "winter_last_day": str(spring),
+            "last_day": str(last),
+            "winter_mm": seasons[0] if is_split else None,
+            "summer_mm": seasons[1] if is_split else None,
+            "estimate_mm": sum(mm or 0 for mm in seasons) if covering[year] else None,
+            "cumulative_mm": (2 * exact + 1) // 2,
+            "missing_days": (last - eve).days - min((covered[stake] for stake in counting), default=0),
+        }, (path, row)
+
+    assert sum(row["estimate_mm"] or 0 for row in estimate["years"]) == history["total_mm"]
+    assert estimate["total_mm"] == history["total_mm"]
+
+
+def check_reports(path, areas, entries, readings):
+    history, whole = check_history(path, areas, entries, readings)
+    check_estimate(path, areas, entries, readings, history)
+    return history, whole
+
+
 server = start()
 try:
     wide_areas = {f"{n:040}": rng.randint(1, 10**12) for n in range(500)}
-    wide = add_glacier("wide", wide_areas, 1_000)
-    long = add_glacier("long", {"P3": 1}, 40_000)
+    wide = add_glacier("wide", wide_areas, lambda: any_days(1_000))
+    long = add_glacier("long", {"P3": 1}, lambda: any_days(40_000))
+
+    # Its changes all begin in 1800 and end in many years, so an estimate adds up the most fractions.
+    sparse = add_glacier("sparse", wide_areas, lambda: [0, rng.randrange(1, DAYS)])
     wide_entries = add_entries("wide", wide_areas, range(1800, 2027), 3)
     long_entries = add_entries("long", ["P3"], range(1800, 3000), 1_200)
     expect_full("wide", f"{0:040}")
@@ -189,10 +279,11 @@ try:
     server.wait()
     server = start()
 
-    history, whole = check_history("/glaciers/wide", wide_areas, wide_entries, wide)
+    history, whole = check_reports("/glaciers/wide", wide_areas, wide_entries, wide)
     assert all(row["area_m2"] == whole[row["year"]] for row in history["years"])
-    check_history("/glaciers/long", {"P3": 1}, long_entries, long)
-    check_history("/glaciers/long/stakes/P3", {"P3": 1}, {}, long)
+    check_reports("/glaciers/long", {"P3": 1}, long_entries, long)
+    check_reports("/glaciers/long/stakes/P3", {"P3": 1}, {}, long)
+    check_reports("/glaciers/sparse", wide_areas, {}, sparse)
     shown = json.loads(download("/glaciers/long/stakes"))["stakes"][0]["areas"]
     assert [(entry["year"], entry["area_m2"]) for entry in shown] == sorted(long_entries["P3"].items())
     assert len(download_sheet("/glaciers/long/stakes/P3/changes.csv")) == 39_999
