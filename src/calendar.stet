@@ -108,6 +108,8 @@ pub fn Calendar.first_day(self, system: System, year: Year) -> Date {
 
 // The one date within a fixed year that has this month and day.
 pub fn Calendar.day_in(self, year: Year, end: YearEnd) -> Date {
+  claim @holds(:fixed, year, result) and result.month == end.month and result.day == end.day
+
   is_year_before = (end.month, end.day) > (@year_end.month, @year_end.day)
   Date { year: if is_year_before { year - 1 } else { year }, month: end.month, day: end.day }
 }

@@ -20,6 +20,16 @@ pub spec fn Ratio.rounds_to(self, whole: Int) -> Bool {
   -@denominator < 2 * (whole * @denominator - @numerator) <= @denominator
 }
 
+pub spec fn Ratio.nearest(self) -> Int {
+  opaque
+  if @denominator > 0 { (2 * @numerator + @denominator).floor_div(2 * @denominator) } else { 0 }
+}
+
+pub proof fn rounds_to_nearest(ratio: Ratio, whole: Int) {
+  about ratio.nearest(), ratio.rounds_to(whole)
+  claim if ratio.rounds_to(whole) { ratio.nearest() == whole }
+}
+
 pub proof fn rounds_one_way(ratio: Ratio, a: Int, b: Int) {
   claim if ratio.rounds_to(a) and ratio.rounds_to(b) { a == b }
 }

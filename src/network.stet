@@ -5,15 +5,59 @@ part of weighting
 // A change weighs by a floating year that may be long after its first day, so every one is weighed.
 const all_years = Years { first: 1799, last: 3001 }
 
+// What a change that's under way has given by the end of a day, if this floating year weighs it.
+spec fn Series.litres_given(
+  self,
+  change: Change,
+  calendar: Calendar,
+  year: Year,
+  day: Date,
+) -> Int {
+  is_in = calendar.holds(:floating, year, change.to) and sharing.is_under_way(change, day)
+  if is_in { @stands_for(calendar, year) * sharing.share(change, day) } else { 0 }
+}
+
+spec fn Series.litres_under_way(self, calendar: Calendar, year: Year, day: Date) -> Int {
+  @counted(calendar).sum(change => @litres_given(change, calendar, year, day))
+}
+
+spec fn litres_under_way(calendar: Calendar, year: Year, day: Date, stakes: [Series]) -> Int {
+  stakes.sum(stake => stake.litres_under_way(calendar, year, day))
+}
+
+// Adds those litres over each floating year's whole area to the history's exact total, for the
+// years before `end`.
+spec fn sum_of_shares(calendar: Calendar, end: Int, day: Date, stakes: [Series]) -> Ratio {
+  opaque
+
+  decreases end
+
+  year = Year.of(end - 1) else return exact_by(calendar, day, stakes)
+  sum_of_shares(calendar, year, day, stakes)
+    .plus(litres_under_way(calendar, year, day, stakes), whole_area(calendar, year, stakes))
+}
+
+// All that has been given by the end of a day, to the nearest millimetre.
+pub spec fn given_by(calendar: Calendar, day: Date, stakes: [Series]) -> Int {
+  sum_of_shares(calendar, 3002, day, stakes).nearest()
+}
+
 // `counted` has each stake's changes, less those that are left out as retired.
 pub type Network {
-  calendar: Calendar,
-  stakes: List<Series>,
+  pub readonly calendar: Calendar,
+  pub readonly stakes: List<Series>,
   pub readonly counted: List<List<Change>>,
   weighed: List<FloatingYear>,
 }
+  claim @counted == @stakes.map(stake => stake.counted(@calendar))
+  claim every changes in @counted { sharing.are_in_order(changes) }
+  claim @weighed.size == all_years.size()
+  claim every i, year in @weighed { year.is_of(@calendar, all_years.first + i, @stakes) }
 
 pub fn Network.new(take calendar: Calendar, take stakes: List<Series>) -> Network {
+  proved require every stake in stakes { sharing.are_in_order(stake.changes) }
+  claim identical(result.calendar, old calendar) and identical(result.stakes, old stakes)
+
   counted = stakes.map(stake => stake.changes_to_count(calendar))
   weighed = floating_years(calendar, all_years, stakes)
   Network { calendar, stakes, counted, weighed }
@@ -21,15 +65,30 @@ pub fn Network.new(take calendar: Calendar, take stakes: List<Series>) -> Networ
 
 // The exact total of the changes that have ended by the end of a day.
 fn Network.measured_by(self, day: Date) -> Fraction {
+  require @calendar.last_day(:floating, all_years.first - 1) < day
+  claim result.value() == exact_by(@calendar, day, @stakes)
+
   at = all_years.size()
     .partition_point(i => @calendar.last_day(:floating, all_years.first + i) < day)
+  prove if at < @weighed.size { @calendar.holds(:floating, all_years.first + at, day) }
   @weighed[at].total_by(day)
 }
 
 // What the changes under way have given by the end of a day, by the floating year that weighs them.
-fn Network.litres_under_way(self, day: Date) -> List<i128> {
+fn Network.litres_by_year(self, day: Date) -> List<i128> {
+  claim result.size == all_years.size()
+  claim every at, sum in result {
+    sum == litres_under_way(@calendar, all_years.first + at, day, @stakes)
+  }
+
   var litres = List<i128>.filled(all_years.size(), 0)
   for i, stake in @stakes {
+    invariant litres.size == all_years.size()
+    invariant every at, sum in litres {
+      sum == litres_under_way(@calendar, all_years.first + at, day, @stakes[..i])
+    }
+
+    proof one_change_is_under_way(stake, @calendar, day, sharing.under_way(@counted[i], day))
     if sharing.under_way(@counted[i], day) is some(change) {
       year = @calendar.year_of(:floating, change.to)
       litres[year - all_years.first] += i128(stake.area_in(@calendar, year))
@@ -40,14 +99,19 @@ fn Network.litres_under_way(self, day: Date) -> List<i128> {
   litres
 }
 
-// All that has been given by the end of a day, to the nearest millimetre.
 pub fn Network.total_by(self, day: Date) -> Int {
+  claim result == given_by(@calendar, day, @stakes)
+
   var total = @measured_by(day)
-  for i, litres in @litres_under_way(day) {
+  for i, litres in @litres_by_year(day) {
+    invariant total.value() == sum_of_shares(@calendar, all_years.first + i, day, @stakes)
+
     if litres != 0 { total = total.plus(litres, @weighed[i].area_m2) }
   }
 
-  total.rounded()
+  mm = total.rounded()
+  proof fraction.rounds_to_nearest(total.value(), mm)
+  mm
 }
 
 // The most days of a fixed year that are missing at any stake with an area in that floating year,

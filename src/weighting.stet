@@ -13,7 +13,7 @@ import ./ledger { amount, Balance, BalanceYear, YearTotal, Years }
 import ./sharing
 import ./water { Change }
 
-part network, proofs/past_years, proofs/weighting
+part network, proofs/network, proofs/past_years, proofs/weighting
 
 pub type Area = Int where 1 <= it <= 1_000_000_000_000
 
@@ -199,7 +199,7 @@ fn add(edit year: Tally?, stake_id: Str, area_m2: Int, total: Change) {
   year = tally
 }
 
-spec fn all_changes(calendar: Calendar, stakes: [Series]) -> [Change] {
+pub spec fn all_changes(calendar: Calendar, stakes: [Series]) -> [Change] {
   stakes.flat_map(stake => stake.counted(calendar))
 }
 
