@@ -70,7 +70,6 @@ fn Network.measured_by(self, day: Date) -> Fraction {
 
   at = all_years.size()
     .partition_point(i => @calendar.last_day(:floating, all_years.first + i) < day)
-  prove if at < @weighed.size { @calendar.holds(:floating, all_years.first + at, day) }
   @weighed[at].total_by(day)
 }
 
@@ -83,7 +82,6 @@ fn Network.litres_by_year(self, day: Date) -> List<i128> {
 
   var litres = List<i128>.filled(all_years.size(), 0)
   for i, stake in @stakes {
-    invariant litres.size == all_years.size()
     invariant every at, sum in litres {
       sum == litres_under_way(@calendar, all_years.first + at, day, @stakes[..i])
     }
@@ -109,9 +107,7 @@ pub fn Network.total_by(self, day: Date) -> Int {
     if litres != 0 { total = total.plus(litres, @weighed[i].area_m2) }
   }
 
-  mm = total.rounded()
-  proof fraction.rounds_to_nearest(total.value(), mm)
-  mm
+  total.rounded()
 }
 
 // The most days of a fixed year that are missing at any stake with an area in that floating year,

@@ -45,8 +45,6 @@ pub proof fn nothing_is_measured_yet(calendar: Calendar, day: Date, stakes: [Ser
   claim exact_by(calendar, day, stakes).nearest() == 0
 
   dawn = calendar.last_day(:floating, 1798)
-  prove every change in all_changes(calendar, stakes) { dawn < change.to }
   same_changes_give_same_total(calendar, day, dawn, stakes)
   stop_at(calendar, 1799, dawn, stakes)
-  fraction.rounds_to_nearest(fraction.no_ratio(), 0)
 }

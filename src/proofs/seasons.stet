@@ -40,7 +40,6 @@ proof fn nothing_is_given_yet(site: Site, day: Date) {
   require site.is_in_order(), every change in site.changes() { day <= change.from }
   claim site.given_by(day) == 0
 
-  changes_run_forward(site)
   given_is_measured(site, day)
   if site is :glacier(network) {
     weighting.nothing_is_measured_yet(network.calendar, day, network.stakes)
@@ -62,6 +61,8 @@ proof fn uncovered_days_give_nothing(site: Site, eve: Date, last_day: Date) {
 
   if site.given_between(eve, last_day) is none {
     changes_run_forward(site)
+
+    // No change is under way at either end, and none ends in between.
     given_is_measured(site, eve)
     given_is_measured(site, last_day)
     same_changes_give_same_total(site, eve, last_day)
