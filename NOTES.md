@@ -1,11 +1,16 @@
 # Notes
 
 ## Open questions
-None.
+- **Should an estimate show when a year's weights don't add up to 1?** A change weighs what it does in the
+  history, by the areas of the floating year in which it ends, and that's how it's built. Say that stake A
+  loses 900 mm a year, and that stake B, as large and losing as much, is set in 2019 and first read in 2021.
+  Then 2020 has all of A's loss and half of B's, so it's -1,350 with no missing days, though both lost 900.
+  Weighing each day by its own year's areas would mend that, but would break rule 9.
 
 ## Rules that must always hold
-Rules 1 to 3, 7 and 8 are about the histories. They don't bind an estimate, which moves when a change that
-covers its days is added, corrected or reweighed.
+Which year gets a change (rules 1 to 3), and past years staying as they were (rule 7), are about the
+histories. They don't bind an estimate, which moves when a change that covers its days is added, corrected
+or reweighed.
 
 1. Snow that falls after the end-of-summer visit counts toward the following floating year, and is
    never counted twice.
@@ -61,10 +66,6 @@ covers its days is added, corrected or reweighed.
   them. So one change or glacier-wide year may be up to a millimetre from its exact value.
 - A glacier's exact total is that of its stakes' whole-millimetre changes. So each time the shares change,
   up to a millimetre of a stake's own rounding can stay in the glacier's total.
-- In an estimate, a change of C mm over N days has given C × k / N after k of them, rounded before it's
-  weighed. It weighs what it does in the history, in every year that it covers.
-- An estimated year has no seasons if a change has one reading more than 45 days before its
-  `winter_last_day`, and the other more than 45 days after.
 - A change that's left out as retired covers no day of the glacier's estimate, and takes away no seasons.
 - A stake has no area before the floating year of its first change, even if that change covers earlier days.
   So it doesn't count toward the glacier's `missing_days` in those years, though it adds to their amounts.

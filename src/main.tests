@@ -1030,6 +1030,17 @@ test "a missed year gets its share of a change, at that change's weight in the h
   })
 }
 
+test "a new stake's first change gives to the years before it has an area" {
+  with_server(() => {
+    add_a_and_b()
+    expect submit([reading("B", "2019-09-30", 0), reading("B", "2021-09-30", 2_000)]).status()
+      == 200
+    expect_years([-900, -900, -1_350])
+    expect column(glacier_estimate(), "estimate_mm") == ["-900", "-1350", "-900"]
+    expect column(glacier_estimate(), "missing_days") == ["0", "0", "0"]
+  })
+}
+
 test "all of a year's days are missing if no stake has an area, and it's null if none is covered" {
   with_server(() => {
     add_p3()
