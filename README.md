@@ -1,8 +1,9 @@
 # Balance Year Archive
 
 An HTTP service that keeps a glacier's stake and snow-pit readings, and reports each year's mass
-balance two ways: between fixed dates, and between end-of-summer visits. Amounts are whole millimetres
-of water equivalent. [NOTES.md](NOTES.md) has the open questions and the finer rules.
+balance two ways: between fixed dates, and between end-of-summer visits. It also estimates each fixed-date
+year, with its winter and summer. Amounts are whole millimetres of water equivalent. [NOTES.md](NOTES.md)
+has the open questions and the finer rules.
 
 ## Running it
 
@@ -51,11 +52,38 @@ ended after the floating year 2021 began, and its late snow weighs by that year'
 retired, its changes stay in its own history, and are left out of the glacier's. Use PATCH on `area_m2` only
 to mend a mistake, since that reweighs every year before the stake's first entry.
 
+## Estimating the fixed-date year
+
+A history gives all of a change to the year of its later reading. An estimate shares it evenly over the days
+after its earlier reading, up to and including its later one. With a `winter_end`, it has seasons too.
+
+    curl -H "$TEAM" $G --json '{"id": "rhone", "name": "Rhonegletscher", "winter_end": {"month": 4, "day": 30}}'
+    curl -H "$TEAM" $G/rhone/stakes --json '{"id": "R1", "area_m2": 1000000}'
+    curl -H "$TEAM" -X PUT $G/rhone/end-of-summer/2020 --json '{"date": "2020-10-07"}'
+    curl -H "$TEAM" $G/rhone/readings --json '{"readings": [
+      {"stake": "R1", "date": "2019-09-30", "stake_height_mm": 0, "snow_depth_mm": 0},
+      {"stake": "R1", "date": "2020-04-30", "stake_height_mm": -2500, "snow_depth_mm": 2500,
+       "snow_density_kg_m3": 400},
+      {"stake": "R1", "date": "2020-10-07", "stake_height_mm": 2000, "snow_depth_mm": 0}]}'
+    curl --compressed $G/rhone/estimate.csv
+
+The history's fixed years are 1,000 and -2,800 mm, since the summer's melt was read on 7 October. The
+estimate gives 153 of that change's 160 days to 2020:
+
+| year | first_day | winter_last_day | last_day | winter_mm | summer_mm | estimate_mm | cumulative_mm | missing_days |
+|-|-|-|-|-|-|-|-|-|
+| 2020 | 2019-10-01 | 2020-04-30 | 2020-09-30 | 1000 | -2677 | -1677 | -1677 | 0 |
+| 2021 | 2020-10-01 | 2021-04-30 | 2021-09-30 | -123 | | -123 | -1800 | 358 |
+
+**Sharing evenly by days ignores the weather, so an estimate is only as good as the readings are near the
+dates.** It also moves whenever a change that covers its days is added, corrected or reweighed, even in a year
+that's long past. Nothing is estimated for a floating year.
+
 ## Routes
 
 | Path, under `/glaciers` | Methods | What it is |
 |-|-|-|
-| | GET, POST | Glaciers: `id`, `name` and `fixed_year_end`, by default `{"month": 9, "day": 30}` |
+| | GET, POST | Glaciers: `id`, `name`, `fixed_year_end`, by default `{"month": 9, "day": 30}`, and `winter_end`, which is another such day or, by default, null |
 | `/G` | GET, PATCH, DELETE | One glacier, with its visits |
 | `/G/end-of-summer/YEAR` | PUT, DELETE | The `date` of the visit that ends a floating year. If it took several days, give the last |
 | `/G/stakes` | GET, POST | Stakes: `id`, the `area_m2` that it stands for, and `ice_density_kg_m3`, by default 900. Replies list its entries as `areas` |
@@ -67,6 +95,8 @@ to mend a mistake, since that reweighs every year before the stake's first entry
 | `/G/stakes/S/history`, `history.csv` | GET | A stake's years. The JSON also has each change |
 | `/G/stakes/S/changes.csv` | GET | Each change, with its year in both systems |
 | `/G/history`, `history.csv` | GET | The glacier-wide years: the stakes' mean, weighted by area |
+| `/G/estimate`, `estimate.csv` | GET | The glacier's estimated fixed years, with their seasons |
+| `/G/stakes/S/estimate`, `estimate.csv` | GET | The same for one stake |
 
 Long replies are gzipped for clients that accept it. A refusal has an `error` code, a `message` and,
 if one is at fault, a `field`. `/healthz` answers while the server is up.
@@ -92,6 +122,19 @@ share of the whole area in the change's floating year. A year also says which st
 area, and their `mean_mm`. If a stake was missed, `balance_mm` leaves its part of the glacier out. It brings
 all of its change to the year in which it's next read, so that year's `balance_mm` and `mean_mm` cover more
 than a year, and its `measured_from` shows it.
+
+**An estimate** has a `total_mm`, and `years` from the first with a day that a change covers to the last.
+- A change of C mm over N days has given C × k / N after k of them, to the nearest millimetre. For the glacier,
+  that weighs what the whole change weighs in the history, and one that's left out there as retired is left out
+  here. So if a change spans the addition of a stake or a new sharing of areas, the weights of its earlier days
+  needn't add up to 1.
+- `cumulative_mm` is all that has been given by the `last_day`. Each amount is the difference between two such
+  running totals, or null if no change covers any of its days.
+- `winter_mm` runs from the `first_day` through the `winter_last_day`, `summer_mm` is the rest, and
+  `estimate_mm` is the whole year. Both seasons are null if there's no `winter_end`, or if a change has one
+  reading more than 45 days before the `winter_last_day` and the other more than 45 days after it.
+- `missing_days` counts the year's days that no change covers. For the glacier, it's the most for any stake
+  with an area in that floating year, or all the year's days if no stake has one.
 
 ## What's proved
 
@@ -133,6 +176,15 @@ than a year, and its `measured_from` shows it.
 - `measured` has just the stakes with a counted change in that year, their balances, the area that weighed
   each one's last change, and their mean by those areas.
 
+**An estimate**
+- There's one for every saved stake and glacier, from the same changes and weights as its history, and the
+  saved `winter_end`. Its years follow one another, and leave out no day that a change covers.
+- Each year's dates, amounts and `cumulative_mm` are as described above, and are null just when that says.
+- It neither makes nor loses water. Its years add up to its `total_mm`, which is the history's, and where a
+  year has seasons they add up to it.
+- Where no change covers both a year's last day and the next, and the history has that year, the two have
+  the same fixed `cumulative_mm`.
+
 **Writing**
 - No route replaces or removes a saved reading unless src/state.stet marks it as amended. The function
   that does so is only called by the handlers that correct and remove a reading, for the one that they name.
@@ -144,21 +196,24 @@ than a year, and its `measured_from` shows it.
 - Every route that writes needs a credential.
 
 **Where the proofs stop.** They cover the calls that return, so not one that runs out of time or memory,
-and they take the store's word for what its tables do. A history is proved from the saved data to the
-record that a route is handed, and a batch from the parsed request to the edit of the tables. Apart from
-the removal of a reading, they don't say which method and path lead to a handler. They don't stop new code in
-src/state.stet from marking a reading.
+and they take the store's word for what its tables do. A history or an estimate is proved from the saved
+data to the record that a route is handed, and a batch from the parsed request to the edit of the tables.
+Apart from the removal of a reading, they don't say which method and path lead to a handler. They don't stop new
+code in src/state.stet from marking a reading.
 
-**Checked on every write,** and not proved: the quotas, and that no reading or stake is left without its
-stake or glacier.
+**Checked on every write,** and not proved: the quotas, that no reading or stake is left without its
+stake or glacier, and that a `winter_end` is a day that every year has and isn't the `fixed_year_end`.
 
 **Only tested**
-- Reading requests, and sending the right history as JSON or CSV, with or without gzip. A test makes
+- Reading requests, and sending the right history or estimate as JSON or CSV, with or without gzip. A test makes
   generated edits, and compares the replies with a model's and each cell with the JSON.
 - That the totals are the water that a site really gained. A test follows its ice, snow and stake.
+- An estimate's `missing_days`, and that it has no empty years at its ends. A test compares generated stakes
+  with a model that goes day by day.
+- That the `winter_end` alters no history. The calculations of a history aren't given it.
 - That the other writes save what was sent: corrections, glaciers, stakes, entries and visits.
 - That a new stake or an entry neither drops an earlier year that has a balance, nor turns its 0 into null.
 - Which dates have come, which tokens are a team's, and that a history has no empty years at its ends.
 - That a refused batch saves nothing, and that accepted readings survive crashes and races.
 - The largest archive. `test/largest.py` fills a glacier to its quotas, gives one stake an entry for every
-  year, and compares the histories with a separate model.
+  year, and compares the histories and estimates with a separate model.
