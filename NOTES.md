@@ -1,11 +1,9 @@
 # Notes
 
 ## Open questions
-- **Should an estimate show when a year's weights don't add up to 1?** A change weighs what it does in the
-  history, by the areas of the floating year in which it ends, and that's how it's built. Say that stake A
-  loses 900 mm a year, and that stake B, as large and losing as much, is set in 2019 and first read in 2021.
-  Then 2020 has all of A's loss and half of B's, so it's -1,350 with no missing days, though both lost 900.
-  Weighing each day by its own year's areas would mend that, but would break rule 9.
+- **Is 409 right when a correction's new date already has a reading of that stake?** The ticket doesn't say.
+  Saving it would lose the reading that's there, against rule 5, so it gets 409 `date_taken` and changes nothing.
+  That goes for two readings that are alike too. The team has to move or remove one of them first.
 
 ## Rules that must always hold
 Which year gets a change (rules 1 to 3), and past years staying as they were (rule 7), are about the
@@ -20,7 +18,7 @@ or reweighed.
 3. A year never gains a reading that's dated outside its own bounds.
 4. Amounts are whole millimetres of water equivalent, and rounding never builds up over the decades.
 5. A reading that the archive has accepted is never lost, or replaced by accident. Only DELETE on
-   its own path removes it.
+   its own path removes it. A correction of its date moves it, within its stake, and never onto another.
 6. Only a field team can change the archive.
 7. Adding a stake, or making or removing an entry of area, never alters the balance of a year that ended
    before the first floating year to which that applies.
@@ -33,6 +31,8 @@ or reweighed.
 11. No history depends on the `winter_end`.
 12. Nothing is ever estimated for a floating year.
 13. A `winter_end` is a day that every year has, and differs from the `fixed_year_end`.
+14. The histories and estimates follow a reading's corrected date at once, and after a restart.
+15. A correction is saved whole or not at all.
 
 ## Other rules
 - A year is named for the calendar year in which its fixed-date form ends. A reading on a year's last
@@ -46,6 +46,10 @@ or reweighed.
 - Dates are from 1800 on, and a date that hasn't begun anywhere on Earth is refused.
 - A stake has one reading a day. Sending the same one again changes nothing, and sending a different one
   gets 409. Only PATCH replaces a reading.
+- A reading whose date is corrected keeps all that the correction leaves unnamed, including its reset. It may
+  pass the stake's other readings, and needs no room in a quota. An end-of-summer visit doesn't move with it.
+- Nothing is left at a reading's old date. So sending the same correction again gets 404, and sending the
+  mistyped reading again adds it as a new one.
 - Histories and estimates are worked out afresh from the current readings, visits, areas and densities, so a
   correction changes past years too. Earlier values aren't kept.
 - An entry for a year before a stake's first change takes effect with that change. A change that's left out
@@ -66,6 +70,8 @@ or reweighed.
   them. So one change or glacier-wide year may be up to a millimetre from its exact value.
 - A glacier's exact total is that of its stakes' whole-millimetre changes. So each time the shares change,
   up to a millimetre of a stake's own rounding can stay in the glacier's total.
+- In an estimate, a change weighs what it does in the history on all of its days. So a year's weights needn't
+  add up to 1, and nothing marks a year whose weights don't.
 - A change that's left out as retired covers no day of the glacier's estimate, and takes away no seasons.
 - A stake has no area before the floating year of its first change, even if that change covers earlier days.
   So it doesn't count toward the glacier's `missing_days` in those years, though it adds to their amounts.
