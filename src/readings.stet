@@ -191,7 +191,7 @@ fn correct(
     saved = saved_reading(state, key)
     correction = patch.applied_to(Correction { found: Flat(saved.found), reset: saved.reset })
     measured = Measured { found: correction.found.value, reset: correction.reset }
-    state.amend_reading(key, measured)
+    state.amend_reading(key, (date, measured))
     http.json_of(200, view(date, measured))
   })
 }

@@ -102,13 +102,40 @@ pub fn State.readings_of(self, glacier_id: Str, stake_id: Str) -> List<Reading> 
     })
 }
 
-// Replaces a reading on purpose, or removes it if `replacement` is none. The rules refuse any other
-// way of doing either.
-pub fn State.amend_reading(edit self, key: ReadingKey, replacement: Measured?) {
-  claim @readings.row(key) == replacement and @readings.differs_only_at(old @readings, key)
+// Replaces a reading on purpose, under its own date or another, or removes it if `replacement` is
+// none. The rules refuse any other way of doing either. This fails if another of the stake's
+// readings has the new date.
+pub fn State.amend_reading(edit self, key: ReadingKey, replacement: (FieldDate, Measured)?) {
+  claim fails
+    == (replacement is some((date, _))
+      and date != key.2
+      and old @readings.row((key.0, key.1, date)) is not none)
+  claim if fails { identical(self, old self) }
+  claim if succeeds {
+    every other: ReadingKey {
+      if replacement is some((date, measured)) and other == (key.0, key.1, date) {
+        @readings.row(other) == measured
+      } else if other == key {
+        @readings.row(other) is none
+      } else {
+        @readings.row(other) == old @readings.row(other)
+      }
+    }
+  }
+
+  (glacier_id, stake_id, old_date) = key
+  if replacement is some((date, _))
+      and date != old_date
+      and @readings.has((glacier_id, stake_id, date)) {
+    taken = error.conflict("This stake already has a reading for that date.", code: "date_taken")
+    fail error.with_field(taken, "date")
+  }
 
   @amendments.put(key, (@amendments.get(key) else 0) + 1)
-  if replacement is some(measured) { @readings.put(key, measured) } else { @readings.remove(key) }
+  @readings.remove(key)
+  if replacement is some((date, measured)) {
+    @readings.insert((glacier_id, stake_id, date), measured)
+  }
 }
 
 const max_glaciers = 1_000
@@ -129,8 +156,11 @@ pub State is saved_state.Stored {
       tx.keeps_rule("a reading is only replaced or removed on purpose", only_amended)
     proved require kept_only_amended
 
-    resets_stay = readings.all_changes(before.readings, (_, was, now) => {
-      now is not none or was?.reset is none
+    // It may leave its date for another, and then its stake has as many readings as before.
+    resets_stay = readings.all_changes(before.readings, ((glacier, stake, _), was, now) => {
+      now is not none
+        or was?.reset is none
+        or readings.count_under((glacier, stake)) == before.readings.count_under((glacier, stake))
     })
 
     kept_resets_stay = tx.keeps_rule("a reading with a reset is never removed", resets_stay)

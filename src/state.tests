@@ -79,12 +79,13 @@ fn with_two_readings() -> State {
 
 test "a reading is only replaced or removed by amending that very reading" {
   (saved, key) = (with_two_readings(), on("2020-09-15"))
-  expect is_allowed_on(saved, state => state.amend_reading(key, each(none, some(bare(501)))))
+  replacement = each(none, some((key.2, bare(501))), some((day("2020-10-15"), bare(500))))
+  expect is_allowed_on(saved, state => state.amend_reading(key, replacement))
   expect not is_allowed_on(saved, state => state.readings.put(key, bare(501)))
   expect not is_allowed_on(saved, state => state.readings.remove(key))
   expect not is_allowed_on(saved, state => state.readings.clear())
   expect not is_allowed_on(saved, state => {
-    state.amend_reading(on("2020-09-28"), bare(601))
+    state.amend_reading(on("2020-09-28"), (day("2020-09-28"), bare(601)))
     state.readings.remove(key)
   })
 }
@@ -92,9 +93,9 @@ test "a reading is only replaced or removed by amending that very reading" {
 test "an earlier correction doesn't excuse a later accident" {
   var saved = with_two_readings()
   key = on("2020-09-15")
-  saved.amend_reading(key, bare(501))
+  saved.amend_reading(key, (key.2, bare(501)))
   expect not is_allowed_on(saved, state => state.readings.put(key, bare(502)))
-  expect is_allowed_on(saved, state => state.amend_reading(key, bare(502)))
+  expect is_allowed_on(saved, state => state.amend_reading(key, (key.2, bare(502))))
 }
 
 test "removing a stake can't take its readings with it" {
@@ -109,5 +110,39 @@ test "a reading with a reset isn't removed, even on purpose" {
   key = on("2020-09-15")
   saved.readings.insert(key, Measured { ..bare(4_000), reset: bare(100).found })
   expect not is_allowed_on(saved, state => state.amend_reading(key, none))
-  expect is_allowed_on(saved, state => state.amend_reading(key, bare(4_000)))
+  expect is_allowed_on(saved, state => state.amend_reading(key, (key.2, bare(4_000))))
+}
+
+test "a reading with a reset may move to another date, but not to another stake" {
+  var saved = archive()
+  (key, redrilled) = (on("2020-09-15"), Measured { ..bare(4_000), reset: bare(100).found })
+  saved.readings.insert(key, redrilled)
+  saved.stakes.insert(("aletsch", "P30"), stake)
+  expect is_allowed_on(saved, state => state.amend_reading(key, (day("2020-10-15"), redrilled)))
+  expect not is_allowed_on(saved, state => {
+    state.amend_reading(key, none)
+    state.readings.insert(("aletsch", "P30", key.2), redrilled)
+  })
+}
+
+test "moving one reading doesn't excuse removing another that has a reset" {
+  var saved = with_two_readings()
+  saved.readings.put(on("2020-09-15"), Measured { ..bare(4_000), reset: bare(100).found })
+  expect not is_allowed_on(saved, state => {
+    state.amend_reading(on("2020-09-15"), none)
+    state.amend_reading(on("2020-09-28"), (day("2020-10-15"), bare(600)))
+  })
+}
+
+test "a reading never moves onto another" {
+  var saved = with_two_readings()
+  expect saved.amend_reading(on("2020-09-15"), (day("2020-09-28"), bare(500))) fails error.Error {
+    status: 409,
+    ..,
+  }
+
+  expect not is_allowed_on(saved, state => {
+    state.amend_reading(on("2020-09-15"), none)
+    state.readings.put(on("2020-09-28"), bare(500))
+  })
 }
