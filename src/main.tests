@@ -5,7 +5,9 @@ import json
 import tasks
 import server/access_test { Customer }
 import server/request_search
-import server/scenarios { Reply, TestClient, anonymous, as_user, kill, power_loss, start }
+import server/scenarios {
+  Reply, TestClient, anonymous, as_user, kill, move_clock, power_loss, start, wait,
+}
 import ./areas { Entry, EntryArea }
 import ./calendar { Calendar, YearEnd }
 import ./estimate
@@ -1108,6 +1110,201 @@ test "an estimate with no years downloads as a header alone" {
     expect add_stake("P3").status() == 201
     expect submit([reading("P3", "2020-09-15", 500)]).status() == 200
     expect sheet_rows("stakes/P3/estimate.csv") == [estimate_columns]
+  })
+}
+
+fn reading_path(date: Str) -> Text { "/glaciers/aletsch/stakes/P3/readings/{date}" }
+
+fn redate(from: Str, to: Str, by: Str = "alpine") -> Reply {
+  team(by).patch(reading_path(from), json.object().put("date", to).finish())
+}
+
+fn saved_dates() -> List<Text> {
+  saved = saved_readings()
+  List.filled_by(saved.int_at("readings.size"), i => saved.text_at("readings.{i}.date"))
+}
+
+// Expects these balances of P3, and of the glacier whose only stake it is.
+fn expect_balances(fixed: Str, floating: Str) {
+  for history in [p3_history(), glacier_history()] {
+    expect balances(history, "fixed").join(" ") == fixed
+    expect balances(history, "floating").join(" ") == floating
+  }
+}
+
+// The snow that was measured on 28 September 2020 is typed in as October's, and then corrected.
+fn correct_mistyped_month() {
+  add_p3()
+  expect set_visit(2020, "2020-09-15").status() == 200
+  expect submit([
+    reading("P3", "2019-09-30", 500),
+    reading("P3", "2020-09-15", 2_500),
+    reading("P3", "2020-10-28", 2_300, 200),
+  ]).status() == 200
+
+  expect_balances("-1800 80", "-1800 80")
+  reply = redate("2020-10-28", "2020-09-28")
+  expect reply.status() == 200
+  expect reply.body
+    == `{"date":"2020-09-28","stake_height_mm":2300,"snow_depth_mm":200,"snow_density_kg_m3":400}`
+}
+
+test "a history follows a corrected date at once and after a restart, and the old date is empty" {
+  with_server(() => {
+    correct_mistyped_month()
+    expect_balances("-1720 null", "-1800 80")
+    power_loss()
+    start([])
+    expect saved_dates() == ["2019-09-30", "2020-09-15", "2020-09-28"]
+    expect_balances("-1720 null", "-1800 80")
+    expect redate("2020-10-28", "2020-09-28").status() == 404
+    expect team().patch(reading_path("2020-10-28"), `{"stake_height_mm":0}`).status() == 404
+    expect team().delete(reading_path("2020-10-28")).status() == 404
+  })
+}
+
+test "a correction with a bad date, another bad field or no token changes nothing" {
+  with_server(() => {
+    correct_mistyped_month()
+    expect add_stake("P7").status() == 201
+    (path, before) = (reading_path("2020-09-28"), saved_readings().body)
+    for (patch, field) in [
+      (`{"date":"2999-01-01"}`, "date"),
+      (`{"date":"3000-01-01"}`, "date"),
+      (`{"date":"1799-12-31"}`, "date"),
+      (`{"date":"2020-02-30"}`, "date"),
+      (`{"date":null}`, "date"),
+      (`{"date":""}`, "date"),
+      (`{"date":20200927}`, "date"),
+      (`{"date":{}}`, "date"),
+      (`{"date":"2020-09-27T00:00:00Z"}`, "date"),
+      (`{"date":"2999-01-01","stake_height_mm":0}`, "date"),
+      (`{"date":"2020-09-27","snow_depth_mm":-1}`, "snow_depth_mm"),
+      (`{"date":"2020-09-27","stake":"P7"}`, "stake"),
+    ] {
+      refusal = team().patch(path, patch)
+      expect (refusal.status(), refusal.text_at("field")) == (400, field)
+    }
+
+    expect anonymous().patch(path, `{"date":"2020-09-27"}`).status() == 401
+    expect saved_readings().body == before
+  })
+}
+
+// The scene begins at 09:00 UTC on 1 March 2027, and the next day begins somewhere at 10:00.
+test "a corrected date may be from 1800 to the latest that has begun anywhere" {
+  with_server(() => {
+    correct_mistyped_month()
+    expect redate("2020-09-28", "1800-01-01").status() == 200
+    expect redate("1800-01-01", "2027-03-02").text_at("error") == "future_date"
+    wait(1h)
+    expect redate("1800-01-01", "2027-03-02").status() == 200
+  })
+}
+
+test "a reading keeps its date through a correction, even if the clock is set back before it" {
+  with_server(() => {
+    add_p3()
+    expect submit([reading("P3", "2027-03-01", 500)]).status() == 200
+    move_clock(-48h)
+    expect submit([reading("P3", "2027-03-01", 500)]).text_at("error") == "future_date"
+    expect team().patch(reading_path("2027-03-01"), `{"stake_height_mm":550}`).status() == 200
+    expect redate("2027-03-01", "2027-03-01").status() == 200
+  })
+}
+
+test "a reading's own date is an ordinary correction, and a visit doesn't move with a reading" {
+  with_server(() => {
+    correct_mistyped_month()
+    expect team().patch(september_reading, `{"date":"2020-09-15","stake_height_mm":2400}`).status()
+      == 200
+    expect_balances("-1720 null", "-1710 -10")
+    expect redate("2020-09-15", "2020-09-16").status() == 200
+    expect shown_glacier().json_at("end_of_summer_visits") == `[{"year":2020,"date":"2020-09-15"}]`
+    expect_balances("-1720 null", "null -1720")
+  })
+}
+
+test "a corrected date may pass other readings, and the estimates follow it" {
+  with_server(() => {
+    add_p3()
+    expect submit([
+      reading("P3", "2019-09-30", 0),
+      reading("P3", "2021-09-30", 2_000),
+      reading("P3", "2022-09-20", 1_000),
+    ]).status() == 200
+
+    expect_balances("-1800 900", "-1800 900")
+    expect redate("2022-09-20", "2020-09-20").status() == 200
+    if each(false, true) {
+      power_loss()
+      start([])
+    }
+
+    expect saved_dates() == ["2019-09-30", "2020-09-20", "2021-09-30"]
+    expect column(p3_history(), "year") == ["2020", "2021"]
+    expect_balances("-900 -900", "-900 -900")
+    expect p3_history().int_at("total_mm") == -1_800
+    for estimated in [estimate_of("P3"), glacier_estimate()] {
+      expect column(estimated, "estimate_mm") == ["-924", "-876"]
+    }
+  })
+}
+
+// P3 is redrilled in September 2020, which is typed in as October.
+fn add_mistyped_redrilling() {
+  add_p3()
+  redrilled = `{"stake":"P3","date":"2020-10-20","stake_height_mm":3000,"snow_depth_mm":0,`
+    + `"reset":{"stake_height_mm":500,"snow_depth_mm":0}}`
+  expect submit([reading("P3", "2019-09-30", 0), redrilled, reading("P3", "2021-09-30", 1_500)])
+      .status()
+    == 200
+}
+
+test "a reading takes its reset to its corrected date" {
+  with_server(() => {
+    add_mistyped_redrilling()
+    expect column(p3_history(), "year") == ["2021"]
+    expect_balances("-3600", "-3600")
+    expect team()
+        .patch(reading_path("2020-10-20"), `{"date":"2020-09-20","stake_height_mm":2900}`).body
+      == `{"date":"2020-09-20","stake_height_mm":2900,"snow_depth_mm":0,`
+        + `"reset":{"stake_height_mm":500,"snow_depth_mm":0}}`
+    expect column(p3_history(), "year") == ["2020", "2021"]
+    expect_balances("-2610 -900", "-2610 -900")
+    expect team().delete(reading_path("2020-09-20")).status() == 409
+  })
+}
+
+test "one correction can change a date and clear a reset" {
+  with_server(() => {
+    add_mistyped_redrilling()
+    expect team().patch(reading_path("2020-10-20"), `{"date":"2020-09-20","reset":null}`).status()
+      == 200
+    expect saved_readings().json_at("readings.1")
+      == `{"date":"2020-09-20","stake_height_mm":3000,"snow_depth_mm":0}`
+  })
+}
+
+test "a date that another of the stake's readings has is refused, even if the two are alike" {
+  with_server(() => {
+    add_p3()
+    expect add_stake("P30").status() == 201
+    expect submit([
+      reading("P3", "2020-09-15", each(500, 600)),
+      reading("P3", "2020-10-15", 500),
+      reading("P30", "2020-09-16", 700),
+    ]).status() == 200
+
+    before = saved_readings().body
+    for patch in [`{"date":"2020-09-15"}`, `{"date":"2020-09-15","snow_depth_mm":5}`] {
+      refusal = team().patch(reading_path("2020-10-15"), patch)
+      expect (refusal.status(), refusal.text_at("error"), refusal.text_at("field"))
+        == (409, "date_taken", "date")
+    }
+
+    expect saved_readings().body == before
+    expect redate("2020-10-15", "2020-09-16").status() == 200
   })
 }
 

@@ -172,7 +172,7 @@ fn saved_reading(state: State, key: ReadingKey) -> Measured {
   state.readings.get(key) else fail error.not_found("There's no such reading.")
 }
 
-data Correction is Json { found: Flat<Measurement>, reset: Measurement? }
+data Correction is Json { date: FieldDate, found: Flat<Measurement>, reset: Measurement? }
 
 fn correct(
   team: SignedIn<Text>,
@@ -186,13 +186,14 @@ fn correct(
     key == (glacier_id, stake_id, date) and replacement is not none
   }
 
-  database.write(request, team, (state, _) => {
+  database.write(request, team, (state, tx) => {
     key = (glacier_id, stake_id, date)
     saved = saved_reading(state, key)
-    correction = patch.applied_to(Correction { found: Flat(saved.found), reset: saved.reset })
+    correction = patch.applied_to(Correction { date, found: Flat(saved.found), reset: saved.reset })
+    if correction.date != date { glaciers.check_has_come(correction.date, tx.now, "date") }
     measured = Measured { found: correction.found.value, reset: correction.reset }
-    state.amend_reading(key, (date, measured))
-    http.json_of(200, view(date, measured))
+    state.amend_reading(key, (correction.date, measured))
+    http.json_of(200, view(correction.date, measured))
   })
 }
 
