@@ -1308,6 +1308,67 @@ test "a date that another of the stake's readings has is refused, even if the tw
   })
 }
 
+test "whatever fails, a reading is at its old date as it was, or at its new one as corrected" {
+  with_server(() => {
+    add_mistyped_redrilling()
+    before = saved_readings().body
+    corrected = before.replace("2020-10-20", "2020-09-20").replace("3000", "2900")
+    patch = `{"date":"2020-09-20","stake_height_mm":2900}`
+    reply = simulate(() => team().patch(reading_path("2020-10-20"), patch))
+    after = saved_readings().body
+    expect after == corrected or (after == before and reply.end is not :status(200))
+    expect team().patch(reading_path("2020-10-20"), patch).status()
+      == if after == before { 200 } else { 404 }
+    expect saved_readings().body == corrected
+  })
+}
+
+// Each of P3's readings, as its date and height.
+fn dated_heights() -> List<Text> {
+  saved = saved_readings()
+  List.filled_by(saved.int_at("readings.size"), i => {
+    saved.text_at("readings.{i}.date") + " " + saved.json_at("readings.{i}.stake_height_mm")
+  })
+}
+
+test "when two corrections and a new reading want one date at once, just one gets it" {
+  with_server(() => {
+    add_p3()
+    dates = ["2020-10-15", "2020-11-15"]
+    expect submit(List.filled_by(2, i => reading("P3", dates[i], i))).status() == 200
+    statuses = simulate(only: [], () => tasks.map_index(3, i => {
+      if i == 2 { return submit([reading("P3", "2020-09-15", 2)]).status() }
+      redate(dates[i], "2020-09-15", ["alpine", "polar"][i]).status()
+    }))
+
+    expect statuses.sorted() == [200, 409, 409]
+    expect dated_heights() == match statuses.find(200) {
+      some(0) => ["2020-09-15 0", "2020-11-15 1"]
+      some(1) => ["2020-09-15 1", "2020-10-15 0"]
+      else => ["2020-09-15 2", "2020-10-15 0", "2020-11-15 1"]
+    }
+  })
+}
+
+test "a reading that's given two dates and a height at once moves once, with any accepted height" {
+  with_server(() => {
+    add_p3()
+    expect submit([reading("P3", "2020-09-15", 500)]).status() == 200
+    dates = ["2020-10-15", "2020-11-15"]
+    statuses = simulate(only: [], () => tasks.map_index(3, i => {
+      if i == 2 {
+        return team().patch(september_reading, `{"stake_height_mm":550}`).status()
+      }
+
+      redate("2020-09-15", dates[i], ["alpine", "polar"][i]).status()
+    }))
+
+    expect statuses[..2].sorted() == [200, 404] and statuses[2] is 200 | 404
+    date = if statuses[0] == 200 { dates[0] } else { dates[1] }
+    expect dated_heights() == ["{date} {if statuses[2] == 200 { 550 } else { 500 }}"]
+  })
+}
+
 // Every team shares one archive, so this only gives the search some requests that work.
 fn set_up_archive(name: Str) -> Customer {
   (writer, glacier) = (team(), "/glaciers/{name}")
@@ -1318,6 +1379,7 @@ fn set_up_archive(name: Str) -> Customer {
   readings = [reading("P3", "2020-09-15", 500), reading("P3", "2020-09-28", 300, 200)]
   _ = writer.post("{glacier}/readings", `{"readings":[` + readings.join(",") + "]}")
   _ = writer.patch("{glacier}/stakes/P3/readings/2020-09-28", `{"snow_depth_mm":250}`)
+  _ = writer.patch("{glacier}/stakes/P3/readings/2020-09-28", `{"date":"2020-09-27"}`)
   Customer { people: [writer, team("polar")] }
 }
 
@@ -1346,6 +1408,7 @@ type NearYear = Int where 2019 <= it <= 2022
 type Action =
   | submit(Site, FieldDay, Measured)
   | correct(Site, FieldDay, Measured)
+  | redate(Site, FieldDay, FieldDay, Measured?)
   | remove(Site, FieldDay)
   | visit(Site, FieldDay?)
   | survey(Site, Area, Density)
@@ -1388,6 +1451,19 @@ fn act(edit model: State, action: Action) {
       exists = model.readings.has(site.key(when))
       if exists { model.readings.put(site.key(when), measured) }
       expect reply.status() == if exists { 200 } else { 404 }
+    }
+    :redate(site, from, to, measured) => {
+      saved = model.readings.get(site.key(from))
+      is_taken = to != from and model.readings.has(site.key(to))
+      if saved is some(was) and not is_taken {
+        model.readings.remove(site.key(from))
+        model.readings.insert(site.key(to), measured else was)
+      }
+
+      others = measured.map(sent => ",{members(sent)}") else ""
+      reply =
+        team().patch("{site.path()}/readings/{from.date}", "\{\"date\":\"{to.date}\"{others}}")
+      expect reply.status() == if saved is none { 404 } else if is_taken { 409 } else { 200 }
     }
     :remove(site, when) => {
       status = match model.readings.get(site.key(when)) {
