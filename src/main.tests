@@ -1308,6 +1308,24 @@ test "a date that another of the stake's readings has is refused, even if the tw
   })
 }
 
+test "a date can be corrected on a stake that's at its quota" {
+  set_time_limit(120s)
+  with_server(() => {
+    add_p3()
+    readings = List.filled_by(40_001, i => {
+      date = day("1900-01-01").plus_days(i) else panic("that's a date")
+      reading("P3", "{date}", 0)
+    })
+
+    for batch in readings[..40_000].chunks(10_000) { expect submit(batch).status() == 200 }
+    expect redate("1900-01-01", "1899-12-31").status() == 200
+    saved = saved_readings()
+    expect saved.int_at("readings.size") == 40_000
+    expect saved.text_at("readings.0.date") == "1899-12-31"
+    expect submit(readings[40_000..]).status() == 409
+  })
+}
+
 test "whatever fails, a reading is at its old date as it was, or at its new one as corrected" {
   with_server(() => {
     add_mistyped_redrilling()

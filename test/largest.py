@@ -114,6 +114,15 @@ def add_entries(glacier, stakes, years, count):
     return entries
 
 
+def move_first_to_last(glacier, stake, readings):
+    """Corrects the date of a stake's first reading, which takes its reset past all the others."""
+    first, day = readings[stake].pop(0), FIRST_DAY + timedelta(DAYS)
+    began = time.monotonic()
+    write("PATCH", f"/glaciers/{glacier}/stakes/{stake}/readings/{first['date']}", {"date": day})
+    print(f"{glacier}: a date corrected in {time.monotonic() - began:.3f} s")
+    readings[stake].append({**first, "date": day})
+
+
 def expect_full(glacier, stake):
     reading = {"stake": stake, "date": "2026-01-02", **measurement()}
     try:
@@ -272,6 +281,8 @@ try:
     sparse = add_glacier("sparse", wide_areas, lambda: [0, rng.randrange(1, DAYS)])
     wide_entries = add_entries("wide", wide_areas, range(1800, 2027), 3)
     long_entries = add_entries("long", ["P3"], range(1800, 3000), 1_200)
+    move_first_to_last("wide", f"{0:040}", wide)
+    move_first_to_last("long", "P3", long)
     expect_full("wide", f"{0:040}")
     expect_full("long", "P3")
 
