@@ -123,6 +123,15 @@ pub fn State.amend_reading(edit self, key: ReadingKey, replacement: (FieldDate, 
     }
   }
 
+  // No other reading is ever lost or altered, and a correction neither loses nor doubles its own.
+  claim every other: ReadingKey {
+    if other != key and old @readings.row(other) is some(saved) { @readings.row(other) == saved }
+  }
+
+  claim if replacement is not none and old @readings.row(key) is not none {
+    @readings.sum_change(old @readings, _ => 1) == 0
+  }
+
   (glacier_id, stake_id, old_date) = key
   if replacement is some((date, _))
       and date != old_date
