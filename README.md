@@ -79,6 +79,19 @@ estimate gives 153 of that change's 160 days to 2020:
 dates.** It also moves whenever a change that covers its days is added, corrected or reweighed, even in a year
 that's long past. Nothing is estimated for a floating year.
 
+## Correcting a reading
+
+PATCH changes the fields that it names, and keeps the rest, including any reset. The `date` is one of them.
+
+    # A reading of 20 September is typed in as October's, which puts its 900 mm of melt in 2022.
+    curl -H "$TEAM" $G/rhone/readings --json '{"readings": [
+      {"stake": "R1", "date": "2021-10-20", "stake_height_mm": 3000, "snow_depth_mm": 0}]}'
+    curl -H "$TEAM" -X PATCH $G/rhone/stakes/R1/readings/2021-10-20 --json '{"date": "2021-09-20"}'
+
+The reading is now at `readings/2021-09-20`, and its melt is in 2021. If the stake already has a reading for
+the new date, the correction gets 409 and changes nothing. An end-of-summer visit stays where it is, so if
+its date was mistyped too, PUT it again. A reading can't be given to another stake.
+
 ## Routes
 
 | Path, under `/glaciers` | Methods | What it is |
@@ -91,7 +104,7 @@ that's long past. Nothing is estimated for a floating year.
 | `/G/stakes/S/areas/YEAR` | PUT, DELETE | An entry: the stake's `area_m2` from that floating year on. 0 retires it |
 | `/G/readings` | POST | A batch of `readings`, in any order. All are saved or none |
 | `/G/stakes/S/readings` | GET | A stake's readings |
-| `/G/stakes/S/readings/DATE` | PATCH, DELETE | One reading |
+| `/G/stakes/S/readings/DATE` | PATCH, DELETE | One reading. PATCH takes any of its fields but `stake` |
 | `/G/stakes/S/history`, `history.csv` | GET | A stake's years. The JSON also has each change |
 | `/G/stakes/S/changes.csv` | GET | Each change, with its year in both systems |
 | `/G/history`, `history.csv` | GET | The glacier-wide years: the stakes' mean, weighted by area |
@@ -186,9 +199,12 @@ than a year, and its `measured_from` shows it.
   the same fixed `cumulative_mm`.
 
 **Writing**
-- No route replaces or removes a saved reading unless src/state.stet marks it as amended. The function
+- No route replaces, moves or removes a saved reading unless src/state.stet marks it as amended. The function
   that does so is only called by the handlers that correct and remove a reading, for the one that they name.
-  No route removes a reading that has a reset. Every write is also checked for the mark and the reset.
+  A reading that has a reset only leaves its date in a write that leaves its stake with as many readings.
+  Every write is also checked for the mark and the reset.
+- That function saves a corrected reading under one date of its own stake, and leaves none at a date that it
+  moved from. It loses or alters no other reading, and refuses just when another of the stake's has that date.
 - The only route that leads to the handler which removes a reading is DELETE on that reading's path.
 - A batch passes its own checks just when its glacier and stakes exist, its dates have come, and none of
   its readings differs from a saved one or another in the batch. Each is then stored as it was sent,
@@ -211,9 +227,11 @@ stake or glacier, and that a `winter_end` is a day that every year has and isn't
 - An estimate's `missing_days`, and that it has no empty years at its ends. A test compares generated stakes
   with a model that goes day by day.
 - That the `winter_end` alters no history. The calculations of a history aren't given it.
-- That the other writes save what was sent: corrections, glaciers, stakes, entries and visits.
+- That the other writes save what was sent: corrections, glaciers, stakes, entries and visits. That includes a
+  correction's new date, and its keeping what it leaves unnamed.
 - That a new stake or an entry neither drops an earlier year that has a balance, nor turns its 0 into null.
 - Which dates have come, which tokens are a team's, and that a history has no empty years at its ends.
-- That a refused batch saves nothing, and that accepted readings survive crashes and races.
+- That a refused batch saves nothing, that a correction is saved whole or not at all, and that accepted
+  readings and corrections survive crashes and races.
 - The largest archive. `test/largest.py` fills a glacier to its quotas, gives one stake an entry for every
-  year, and compares the histories and estimates with a separate model.
+  year, corrects two dates, and compares the histories and estimates with a separate model.
