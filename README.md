@@ -161,11 +161,11 @@ than a year, and its `measured_from` shows it.
 - Each change is just what its later reading adds to those before it. So snow that's first measured
   after a visit is in no change up to that visit.
 - If the first and last readings have heights, and no stake was replaced without being read, the changes
-  add up to the difference between those two, to the nearest millimetre. Redrilling and new summer
-  surfaces neither add to that nor take from it.
-- With any mix of pits, heights and resets, they add up to the differences between the ends of the
-  stretches from one setting of the stake to the next, to the nearest millimetre. The ends are the first
-  and last snow depths, with any snow that's under a new surface, and the first and last stake heights.
+  add up to the water gained between those two, to the nearest millimetre. A new summer surface doesn't
+  alter that sum if a `reset` records it, and nor does redrilling if the `reset` has the new height.
+- With any mix of pits, heights and resets, the changes add up to what was measured while each stake stood,
+  to the nearest millimetre. That's the change in the snow, including any that's left under a new surface,
+  and the change in the ice from the stake's first height to its last.
 - The years follow one another, and leave out no change. Each is the sum of just the changes whose later
   reading is from its `first_day` to its `last_day`, and each change's `fixed_year` and `floating_year`
   name those years. A balance is null only if there are none. `measured_from` and `measured_to` are
@@ -183,9 +183,9 @@ than a year, and its `measured_from` shows it.
   Each year is the difference between two running totals, and in both systems the years add up to `total_mm`.
 - Where the two systems have counted the same changes, their running totals are equal. Where the whole area
   never changes, a running total is all the water so far over that area, to the nearest millimetre.
-- Adding a stake alters no balance or running total of a year that ended before the floating year of its
-  first change. Nor does making or removing an entry, of a year that ended before its floating year. That
-  takes a null balance as 0, and compares the years that both histories have.
+- A new stake counts from the floating year of its first change, and an entry from the one that it names. Adding
+  either, or removing an entry, alters no balance or running total of a year that ended before then. It's only
+  tested that such a balance stays listed, and doesn't go between 0 and null.
 - `measured` has just the stakes with a counted change in that year, their balances, the area that weighed
   each one's last change, and their mean by those areas.
 
@@ -199,23 +199,23 @@ than a year, and its `measured_from` shows it.
   the same fixed `cumulative_mm`.
 
 **Writing**
-- No route replaces, moves or removes a saved reading unless src/state.stet marks it as amended. The function
-  that does so is only called by the handlers that correct and remove a reading, for the one that they name.
-  A reading that has a reset only leaves its date in a write that leaves its stake with as many readings.
-  Every write is also checked for the mark and the reset.
-- That function saves a corrected reading under one date of its own stake, and leaves none at a date that it
-  moved from. It loses or alters no other reading, and refuses just when another of the stake's has that date.
-- The only route that leads to the handler which removes a reading is DELETE on that reading's path.
+- A saved reading is only replaced, moved or removed by a correction or a removal that names it. Only DELETE on
+  its own path removes it.
+- A reading that has a reset is never simply removed. If it leaves its date, its stake still has as many readings.
+- Saving a correction puts the reading under one date of its own stake, and leaves none at a date that it moved
+  from. No other reading is lost or altered. Saving it is refused just when another of the stake's readings
+  has the new date.
 - A batch passes its own checks just when its glacier and stakes exist, its dates have come, and none of
-  its readings differs from a saved one or another in the batch. Each is then stored as it was sent,
-  nothing else is added, and the receipt counts them rightly. The quotas can still refuse it.
+  its readings differs from a saved one or another in the batch. Saving it stores each reading as it was sent,
+  adds nothing else, and counts them rightly. The quotas can still refuse it.
 - Every route that writes needs a credential.
 
-**Where the proofs stop.** They cover the calls that return, so not one that runs out of time or memory,
-and they take the store's word for what its tables do. A history or an estimate is proved from the saved
-data to the record that a route is handed, and a batch from the parsed request to the edit of the tables.
-Apart from the removal of a reading, they don't say which method and path lead to a handler. They don't stop new
-code in src/state.stet from marking a reading.
+**Where the proofs stop**
+- They cover working out a history or an estimate, and what saving a batch or a correction does. They don't show
+  that a route takes those steps and replies with the result. So it's only tested that a 200 means "saved".
+- They don't cover a request that crashes, or runs out of time or memory, and they trust the store's tables.
+- Only the removal of a reading is tied to a method and a path.
+- New code in src/state.stet could mark a reading as amended, and so get past the first rule under Writing.
 
 **Checked on every write,** and not proved: the quotas, that no reading or stake is left without its
 stake or glacier, and that a `winter_end` is a day that every year has and isn't the `fixed_year_end`.
@@ -228,8 +228,7 @@ stake or glacier, and that a `winter_end` is a day that every year has and isn't
   with a model that goes day by day.
 - That the `winter_end` alters no history. The calculations of a history aren't given it.
 - That the other writes save what was sent: corrections, glaciers, stakes, entries and visits. That includes a
-  correction's new date, and its keeping what it leaves unnamed.
-- That a new stake or an entry neither drops an earlier year that has a balance, nor turns its 0 into null.
+  correction's new date, and its keeping what it leaves unnamed, such as a reset.
 - Which dates have come, which tokens are a team's, and that a history has no empty years at its ends.
 - That a refused batch saves nothing, that a correction is saved whole or not at all, and that accepted
   readings and corrections survive crashes and races.
