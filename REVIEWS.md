@@ -1,5 +1,53 @@
 # Reviews
 
+## 2027-01-07, a second look, where the review below didn't go
+
+**One bug found.** Numbers are in mm, with one stake, ice at 900 kg/m³ and years that end on 30 September.
+
+### Bug: snow that melts after a new summer surface takes away more water than it brought
+Send these readings, which record a new summer surface as README.md says to:
+
+    {"readings": [
+      {"stake": "A", "date": "2019-09-30", "stake_height_mm": 2000, "snow_depth_mm": 0},
+      {"stake": "A", "date": "2020-09-30", "stake_height_mm": 1000, "snow_depth_mm": 1000,
+       "snow_density_kg_m3": 500, "reset": {"stake_height_mm": 1000, "snow_depth_mm": 0}},
+      {"stake": "A", "date": "2021-09-30", "stake_height_mm": 2000, "snow_depth_mm": 0}]}
+
+- **The right answer** is 500 for 2020, -500 for 2021, and a `total_mm` of 0. A metre of snow lasted one summer and
+  melted in the next. The stake never moved, and its first and last readings are the same bare ice at the same
+  height. SPEC.md and rule 2 of NOTES.md say that the years add up to the change between those two readings.
+  README.md says, as proved, that "a new summer surface doesn't alter that sum if a `reset` records it".
+- **The program gives** 500, **-900** and a `total_mm` of **-400**, with no warning. That's in both systems, and in
+  the stake's and the glacier's histories and estimates. It's the same if the reset has no height. With no reset,
+  the same readings give the right answer.
+- If the last height is 3,000, so that a metre of ice melted too, the total is -1,300 and should be -900.
+- It builds up. Ten such pairs of years, which end on the ice that they began on, give -4,000 and should give 0.
+
+A stake near the snow line meets this whenever a bad year follows a good one. A comment in src/water.stet says that
+the buried snow "counts as ice from here on", but neither README.md nor NOTES.md has such a rule.
+
+### For the owner to decide
+These follow README.md and NOTES.md, but could mislead a researcher.
+
+1. **Correcting a height leaves the same typo in its reset, which then looks like redrilling.** Send 2,000 on
+   2019-09-30, and then 1,500 with 1,000 of snow at 500 kg/m³ and a reset to 1,500 with no snow on 2020-09-30, and
+   then 0 with 1,000 of such snow on 2021-09-30. Both 1,500s are typos for 1,000, but the total of 1,000 is
+   right. Correct the middle height with `{"stake_height_mm": 1000}`, and the total is 1,450. Should a correction
+   that changes just one of two equal heights be refused?
+2. **A site with only pits never shows the loss of an earlier year's snow.** Pits with no snow in 2019, with 1,000
+   at 500 kg/m³ and a new surface in 2020, and with no snow in 2021 give 500 and 0, however much melted in 2021.
+   That 0 is shown as measured, and a depth can't be negative. Should such a year be marked?
+
+### What else was tried, on the built server, and was right
+- Storage: writes that begin to fail and then recover, a flipped bit in 40 places, a data folder reached through a
+  link or replaced while in use, and copies taken during writes. Nothing that got a 200 was lost or altered unnoticed.
+- Load: 64 callers at once on a stake with 40,000 readings and a glacier with 500,000, while a team made corrections.
+  Five other large shapes of glacier, one with 249,831 entries, took at most 0.6 s a report. With `STET_MEMORY` at
+  128M, the full glacier's reports get 507, and at 256M they're served.
+- Histories read while the year's end was being changed, 1,020 glaciers added by eight callers, and ids used again.
+- The first and last allowed dates, with the year ending on the first and the last day of every month.
+- Ten forms of `Accept-Encoding`, HEAD, ranges, odd ids and names, and over 30 nested or malformed corrections.
+
 ## 2027-01-07, after "Let a correction change a reading's date"
 
 **No bug found.** All of this was tried on the built server:
