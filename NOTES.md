@@ -1,9 +1,7 @@
 # Notes
 
 ## Open questions
-- **Is 409 right when a correction's new date already has a reading of that stake?** The ticket doesn't say.
-  Saving it would lose the reading that's there, against rule 5, so it gets 409 `date_taken` and changes nothing.
-  That goes for two readings that are alike too. The team has to move or remove one of them first.
+None.
 
 ## Rules that must always hold
 Which year gets a change (rules 1 to 3), and past years staying as they were (rule 7), are about the
@@ -48,6 +46,8 @@ or reweighed.
   gets 409. Only PATCH replaces a reading.
 - A reading whose date is corrected keeps all that the correction leaves unnamed, including its reset. It may
   pass the stake's other readings, and needs no room in a quota. An end-of-summer visit doesn't move with it.
+- A correction to a date that another of the stake's readings has gets 409 `date_taken`, even if the two are alike.
+- Correcting a height leaves its reset's height alone.
 - Nothing is left at a reading's old date. So sending the same correction again gets 404, and sending the
   mistyped reading again adds it as a new one.
 - Histories and estimates are worked out afresh from the current readings, visits, areas and densities, so a

@@ -92,6 +92,10 @@ The reading is now at `readings/2021-09-20`, and its melt is in 2021. If the sta
 the new date, the correction gets 409 and changes nothing. An end-of-summer visit stays where it is, so if
 its date was mistyped too, PUT it again. A reading can't be given to another stake.
 
+**Correcting a height leaves its reset's height alone.** If the same typo is in both, correct both, as in
+`{"stake_height_mm": 1000, "reset": {"stake_height_mm": 1000}}`. Otherwise the difference looks like redrilling,
+and the total is wrong from then on.
+
 ## Routes
 
 | Path, under `/glaciers` | Methods | What it is |

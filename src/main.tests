@@ -1387,6 +1387,38 @@ test "a reading that's given two dates and a height at once moves once, with any
   })
 }
 
+fn snow(depth: Int, density: Int, height: Int? = none) -> Measurement {
+  Measurement { stake_height_mm: height, snow_depth_mm: depth, snow_density_kg_m3: density }
+}
+
+fn bare(height: Int?) -> Measurement {
+  Measurement { stake_height_mm: height, snow_depth_mm: 0, snow_density_kg_m3: none }
+}
+
+// A reading as JSON. A year by itself stands for its 30 September.
+fn taken(when: Str, found: Measurement, reset: Measurement? = none, stake: Str = "P3") -> Text {
+  date = if when.size == 4 { "{when}-09-30" } else { "{when}" }
+  "\{\"stake\":\"{stake}\",\"date\":\"{date}\",{members(Measured { found, reset })}}"
+}
+
+test "correcting a height leaves its reset's height alone, unless that's named too" {
+  with_server(() => {
+    add_p3()
+    expect submit([
+      taken("2019", bare(2_000)),
+      taken("2020", snow(1_000, 500, height: 1_500), reset: bare(1_500)),
+      taken("2021", snow(1_000, 500, height: 0)),
+    ]).status() == 200
+
+    path = reading_path("2020-09-30")
+    expect team().patch(path, `{"stake_height_mm":1000}`).int_at("reset.stake_height_mm") == 1_500
+    expect p3_history().int_at("total_mm") == 1_450
+    expect team().patch(path, `{"stake_height_mm":1000,"reset":{"stake_height_mm":1000}}`).status()
+      == 200
+    expect p3_history().int_at("total_mm") == 1_000
+  })
+}
+
 // Every team shares one archive, so this only gives the search some requests that work.
 fn set_up_archive(name: Str) -> Customer {
   (writer, glacier) = (team(), "/glaciers/{name}")
