@@ -1419,6 +1419,33 @@ test "correcting a height leaves its reset's height alone, unless that's named t
   })
 }
 
+// Expects these years and this total in both systems, and in both estimates.
+fn expect_everywhere(years: Str, total_mm: Int) {
+  expect_balances(years, years)
+  for estimated in [estimate_of("P3"), glacier_estimate()] {
+    expect column(estimated, "estimate_mm").join(" ") == years
+  }
+
+  for report in [p3_history(), glacier_history(), estimate_of("P3"), glacier_estimate()] {
+    expect report.int_at("total_mm") == total_mm
+  }
+}
+
+test "snow that melts after a new summer surface takes away just the water that it brought" {
+  with_server(() => {
+    add_p3()
+    (height, years, total_mm) =
+      each((2_000, "500 -500", 0), (1_500, "500 -250", 250), (3_000, "500 -1400", -900))
+    expect submit([
+      taken("2019", bare(2_000)),
+      taken("2020", snow(1_000, 500, height: 1_000), reset: each(bare(1_000), bare(none))),
+      taken("2021", bare(height)),
+    ]).status() == 200
+
+    expect_everywhere(years, total_mm)
+  })
+}
+
 // Every team shares one archive, so this only gives the search some requests that work.
 fn set_up_archive(name: Str) -> Customer {
   (writer, glacier) = (team(), "/glaciers/{name}")
