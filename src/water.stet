@@ -104,6 +104,35 @@ spec fn last_known_ice(readings: [Reading]) -> Int? {
   if found is some(depth) { depth - buried_depth(last) } else { none }
 }
 
+// How far the last reading found the surface to have risen since it was last known.
+spec fn measured_rise(readings: [Reading]) -> Int {
+  last = readings.last() else return 0
+  was = last_known_ice(readings[..readings.size - 1]) else return 0
+  if ice_below(last.found) is some(now) { was - now } else { 0 }
+}
+
+// Where the last reading found that surface, or last knew it to be, above where the first did.
+spec fn level_found(readings: [Reading]) -> Int {
+  if readings.size < 2 { return 0 }
+  level_found(readings[..readings.size - 1])
+    + buried_depth(readings[readings.size - 2])
+    + measured_rise(readings)
+}
+
+// Whether the surface ends where `readings[start]` found it, and all the snow that was buried since
+// has melted. A reset that buries none has to leave the snow as it was.
+spec fn melts_back_to(readings: [Reading], start: Int) -> Bool {
+  0 <= start < readings.size
+    and level_found(readings) == level_found(readings[..start + 1])
+    and every i in start..readings.size - 1 {
+      if buried_depth(readings[i]) > 0 {
+        level_found(readings[..i + 1]) >= level_found(readings)
+      } else {
+        buried_depth(readings[i]) == 0 and buried_snow(readings[i]) == 0
+      }
+    }
+}
+
 // The water that was gained from the first of these readings to the last, with nothing rounded.
 spec fn gained_micrometres(readings: [Reading], ice_density: Density) -> Int {
   if readings.size < 2 { return 0 }
@@ -206,6 +235,15 @@ pub fn changes(readings: [Reading], ice_density: Density) -> List<Change> {
     <= result.sum(change => change.mm) * 1_000
       - by_stretches(readings, readings.size - 1, ice_density)
     <= 500
+
+  // Buried snow that has all melted has taken away just the water that it brought. So once the
+  // surface is back where it was, only the snow on it has changed, apart from rounding.
+  claim every start in 0..readings.size {
+    if melts_back_to(readings, start) {
+      snow = snow_in(readings[readings.size - 1].found) - snow_in(readings[start].found)
+      -1_000 < result[start..].sum(change => change.mm) * 1_000 - snow < 1_000
+    }
+  }
 
   first = readings.first() else return []
   proof stretches_add_up(readings, readings.size - 1, ice_density)

@@ -134,7 +134,7 @@ type Millimetres = Int where 0 <= it <= 1_000
 
 // What happens at a site up to a visit, and what the team does there.
 data Fieldwork {
-  ice_melted: Millimetres,
+  melted: Millimetres,  // from under the surface
   snow_depth: Millimetres,
   snow_density: Density,
   reads_stake: Bool,
@@ -145,17 +145,25 @@ data Fieldwork {
 
 type Study = List<Fieldwork> where it.size <= 12
 
-// This follows the site itself, in levels above a fixed mark, and knows how much water is there.
+// This follows the site itself, in levels above a fixed mark, and knows how much water is there. It
+// keeps the density of each millimetre of buried snow, and under that is ice. What melts is put off
+// until the stake is read, since a layer is taken to lie where the surface was last known.
 test "at each stake height, the total is the water that the site really gained" (study: Study) {
   var stake_top = 0, surface = 0, under_surface_micrometres = 0
+  var buried = List<Density>(), to_melt = 0
   var visits: List<(Measurement, Measurement?)> = [(bare(0), none)]
   for work in study {
-    surface -= work.ice_melted
-    under_surface_micrometres -= work.ice_melted * 900
+    is_read = work.reads_stake or work.redrills_to is not none or work.repeats_height
+    to_melt += work.melted
+    if is_read {
+      for _ in 0..to_melt { under_surface_micrometres -= buried.pop() else 900 }
+      surface -= to_melt
+      to_melt = 0
+    }
+
     snow_micrometres = work.snow_depth * work.snow_density
     gained = under_surface_micrometres + snow_micrometres
     snow_top = surface + work.snow_depth
-    is_read = work.reads_stake or work.redrills_to is not none or work.repeats_height
     found =
       stake(if is_read { stake_top - snow_top } else { none }, work.snow_depth, work.snow_density)
 
@@ -163,6 +171,7 @@ test "at each stake height, the total is the water that the site really gained" 
     if work.starts_new_surface {
       surface = snow_top
       under_surface_micrometres += snow_micrometres
+      buried.grow_by(work.snow_depth, work.snow_density)
     }
 
     gives_height = work.redrills_to is not none or work.repeats_height
