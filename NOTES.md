@@ -1,7 +1,9 @@
 # Notes
 
 ## Open questions
-None.
+- **Should a reset that deepens the snow keep the water of the layer that it digs up?** The ticket doesn't say. Its
+  surface goes down by the extra depth, which gains and loses nothing, and that snow then melts at the density
+  that the reset gave. So a layer of 1,000 mm at 500 kg/m³ that's measured again at 600 takes away 600 mm.
 
 ## Rules that must always hold
 Which year gets a change (rules 1 to 3), and past years staying as they were (rule 7), are about the
@@ -31,6 +33,8 @@ or reweighed.
 13. A `winter_end` is a day that every year has, and differs from the `fixed_year_end`.
 14. The histories and estimates follow a reading's corrected date at once, and after a restart.
 15. A correction is saved whole or not at all.
+16. A layer of buried snow that has all melted has taken away just the water that it brought.
+17. At a stake that has never had a layer, every move of the surface counts as ice.
 
 ## Other rules
 - A year is named for the calendar year in which its fixed-date form ends. A reading on a year's last
@@ -66,6 +70,12 @@ or reweighed.
   reset looks like new ice.
 - A pit whose reset has a height records a stake that replaces a lost one. The ice's change since the
   lost stake was last read was never measured, and is in no year.
+- A layer's density is what its reset implies, even if that's negative or above the ice's. A layer that has melted
+  still gives its density to a rise through its levels, until a later one replaces it.
+- A layer that's buried before the stake's first height, or before a lost stake is replaced, is taken to be whole
+  until the next height.
+- Part of a layer is rounded up to 10⁻¹⁵ mm of water. So a running total that's within 10⁻¹⁰ mm of a half may go
+  either way.
 - Running totals are rounded, with halves going up, and each amount is the difference between two of
   them. So one change or glacier-wide year may be up to a millimetre from its exact value.
 - A glacier's exact total is that of its stakes' whole-millimetre changes. So each time the shares change,

@@ -29,6 +29,21 @@ takes a token from `TEAM_TOKENS`, which is a comma-separated list of `name:token
 The stake lost 1,800 mm by the visit, and then gained 80 mm of snow. So the fixed year 2020 is
 -1,720 mm, the floating year 2020 is -1,800 mm, and the floating year 2021 begins with the 80 mm.
 
+## Buried snow
+
+A reset that lessens the snow's depth buries a layer. It's as thick as the difference in depth, and holds the
+difference in water, spread evenly. The reset itself gains and loses nothing.
+
+- The layer lies on the surface that the snow was measured from, where that was last known, and replaces any parts
+  of earlier layers above that level.
+- When that surface is later measured lower or higher, the part of the move that's at a layer's level counts at that
+  layer's density. The rest counts as ice.
+- Layers outlast pits, redrilling and lost stakes.
+
+So a metre of snow at 500 kg/m³ brings 500 mm, and takes away 500 mm if it melts after a new summer surface.
+**A layer's settling isn't measured.** It keeps the thickness and density that it was buried with, so if it settles,
+the surface's fall counts as melt.
+
 ## When the stakes change
 
 A stake stands for no area before the floating year of its first change. From then on it stands for its

@@ -600,8 +600,8 @@ test "the melt after a new summer surface is counted, whether or not the stake w
     ]).status() == 200
 
     for history in [p3_history(), anonymous().get("/glaciers/aletsch/history")] {
-      expect balances(history, "fixed") == ["500", "-1800"]
-      expect balances(history, "floating") == ["500", "-1800"]
+      expect balances(history, "fixed") == ["500", "-1400"]
+      expect balances(history, "floating") == ["500", "-1400"]
     }
   })
 }
@@ -1443,6 +1443,30 @@ test "snow that melts after a new summer surface takes away just the water that 
     ]).status() == 200
 
     expect_everywhere(years, total_mm)
+  })
+}
+
+test "a stake whose surface goes up and down through 20,000 layers has all its reports" {
+  set_time_limit(120s)
+  with_server(() => {
+    add_p3()
+    readings = List.filled_by(40_000, i => {
+      date = day("1900-01-01").plus_days(i) else panic("that's a date")
+      if 1 <= i <= 20_000 {
+        taken("{date}", snow(1, 500, height: 20_000 - i), reset: bare(none))
+      } else {
+        taken("{date}", bare(if i == 0 or i % 2 == 1 { 20_000 } else { 0 }))
+      }
+    })
+
+    for batch in readings.chunks(10_000) { expect submit(batch).status() == 200 }
+    for report in [p3_history(), glacier_history(), estimate_of("P3"), glacier_estimate()] {
+      expect report.int_at("total_mm") == 0
+    }
+
+    rows = csv.rows(anonymous().get("/glaciers/aletsch/stakes/P3/changes.csv").body, ',')
+    expect rows[20_001..].map(cells => cells[2])
+      == List<Text>.filled_by(19_999, i => if i % 2 == 0 { "-10000" } else { "10000" })
   })
 }
 

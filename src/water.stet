@@ -2,10 +2,11 @@
 //
 // A stake is frozen into the ice, so its top is a fixed mark. The ice is below that mark by the
 // stake's height plus the snow's depth, and the water at the stake changes as the ice surface moves
-// and as the snow comes and goes. A millimetre at 1 kg/m³ is a micrometre of water, so amounts are
-// exact until they're rounded to millimetres.
+// and as the snow comes and goes. A millimetre at 1 kg/m³ is a micrometre of water. Here "the ice"
+// is whatever the snow is measured down to, and layers.stet knows which of that is buried snow.
 import json { Json }
 import ./calendar { FieldDate }
+import ./layers { attometres_per_micrometre, Ground }
 
 part proofs/water
 
@@ -38,34 +39,23 @@ fn Measurement.snow_micrometres(self) -> Int {
 // How far the ice is below the stake's top.
 fn Measurement.ice_depth(self) -> Int? { (try @stake_height_mm) + @snow_depth_mm }
 
-// The same as the team left it, given what was known before they came. If they moved the surface
-// and not the stake, the snow under the new surface counts as ice from here on.
+// The same as the team left it, given what was known before they came. They may have moved the
+// surface and not the stake.
 fn Reading.ice_depth_left(self, earlier: Int?) -> Int? {
   if @left().ice_depth() is some(depth) { return depth }
   known = @found.ice_depth() else earlier
   (try known) - @found.snow_depth_mm + @left().snow_depth_mm
 }
 
-// The water above the level of the stake's top, in micrometres. The ice that's missing below that
-// level counts against it.
-spec fn column(measured: Measurement, ice_density: Density) -> Int {
-  snow = measured.snow_depth_mm * (measured.snow_density_kg_m3 else 0)
-  snow - ((measured.stake_height_mm else 0) + measured.snow_depth_mm) * ice_density
-}
+const attometres_per_mm = 1_000 * attometres_per_micrometre
 
-// How far a reset moved the column, which is no gain or loss. The stake only moved if the team gave
-// it a new height.
-spec fn shift(reading: Reading, ice_density: Density) -> Int {
-  (found, left) = (reading.found, reading.reset else reading.found)
-  stake_moved = if found.stake_height_mm is some(was) and left.stake_height_mm is some(now) {
+// How far a reset moved the stake's top, which it only did if the team gave it a new height.
+spec fn stake_moved(reading: Reading) -> Int {
+  if reading.found.stake_height_mm is some(was) and reading.reset?.stake_height_mm is some(now) {
     now - was
   } else {
     0
   }
-
-  snow_in(left)
-    - snow_in(found)
-    - (stake_moved + left.snow_depth_mm - found.snow_depth_mm) * ice_density
 }
 
 spec fn has_height(reading: Reading) -> Bool { reading.found.stake_height_mm is not none }
@@ -133,25 +123,73 @@ spec fn melts_back_to(readings: [Reading], start: Int) -> Bool {
     }
 }
 
-// The water that was gained from the first of these readings to the last, with nothing rounded.
-spec fn gained_micrometres(readings: [Reading], ice_density: Density) -> Int {
+// The water from level 0 up to this one, once these readings' resets have buried their layers. Each
+// lies on the surface that its reading found, and replaces whatever was above that.
+spec fn water_below(readings: [Reading], level: Int, ice_density: Density) -> Int {
+  last = readings.last() else return layers.in_ice(level, ice_density)
+  (earlier, bottom) = (readings[..readings.size - 1], level_found(readings))
+  if buried_depth(last) > 0 and level > bottom {
+    water_below(earlier, bottom, ice_density)
+      + layers.in_layer(level - bottom, buried_depth(last), buried_snow(last), ice_density)
+  } else {
+    water_below(earlier, level, ice_density)
+  }
+}
+
+// The water that was gained from the first of these readings to the last.
+spec fn gained_attometres(readings: [Reading], ice_density: Density) -> Int {
   if readings.size < 2 { return 0 }
   earlier = readings[..readings.size - 1]
   previous = readings[readings.size - 2]
-  found = readings[readings.size - 1].found
-  snow = snow_in(found) - snow_in(previous.reset else previous.found)
-  ice = if last_known_ice(earlier) is some(was) and ice_below(found) is some(now) {
-    (was - now) * ice_density
-  } else {
-    0
-  }
-
-  gained_micrometres(earlier, ice_density) + snow + ice
+  snow = snow_in(readings[readings.size - 1].found) - snow_in(previous.reset else previous.found)
+  gained_attometres(earlier, ice_density)
+    + snow * attometres_per_micrometre
+    + water_below(earlier, level_found(readings), ice_density)
+    - water_below(earlier, level_found(earlier) + buried_depth(previous), ice_density)
 }
 
 // The same to the nearest millimetre, with halves going up.
 pub spec fn gained_mm(readings: [Reading], ice_density: Density) -> Int {
-  (gained_micrometres(readings, ice_density) + 500).floor_div(1_000)
+  (gained_attometres(readings, ice_density) + attometres_per_mm / 2).floor_div(attometres_per_mm)
+}
+
+// What the gain is if there's only ice under the surface.
+spec fn micrometres_on_ice(readings: [Reading], ice_density: Density) -> Int {
+  if readings.size < 2 { return 0 }
+  previous = readings[readings.size - 2]
+  micrometres_on_ice(readings[..readings.size - 1], ice_density)
+    + snow_in(readings[readings.size - 1].found)
+    - snow_in(previous.reset else previous.found)
+    + measured_rise(readings) * ice_density
+}
+
+// How much water these resets only measured anew, which is no gain or loss. That's none for one
+// that buries a layer, or that leaves the snow as it was.
+spec fn remeasured(readings: [Reading], ice_density: Density) -> Int {
+  last = readings.last() else return 0
+  (earlier, level) = (readings[..readings.size - 1], level_found(readings))
+  remeasured(earlier, ice_density)
+    + if buried_depth(last) > 0 {
+      0
+    } else {
+      water_below(earlier, level + buried_depth(last), ice_density)
+        - water_below(earlier, level, ice_density)
+        - buried_snow(last) * attometres_per_micrometre
+    }
+}
+
+// The difference between the water at the first reading and at the last, if that found the surface
+// at this level.
+spec fn between_ends(readings: [Reading], level: Int, ice_density: Density) -> Int {
+  last = readings.last() else return 0
+  earlier = readings[..readings.size - 1]
+  (snow_in(last.found) - snow_in(readings[0].found)) * attometres_per_micrometre
+    + water_below(earlier, level, ice_density)
+    - remeasured(earlier, ice_density)
+}
+
+spec fn is_nearest(mm: Int, attometres: Int) -> Bool {
+  -attometres_per_mm <= 2 * (mm * attometres_per_mm - attometres) <= attometres_per_mm
 }
 
 // Whether there's one change for each reading after the first, which is just what that reading adds
@@ -178,16 +216,11 @@ spec fn ice_depths(stretch: [Reading]) -> [Int] {
   if ice_below(last.found) is some(depth) { earlier + [depth + buried] } else { earlier }
 }
 
-// The gain over a stretch in which the stake isn't moved. Only its ends count: the snow at its
-// first and last readings, with any that's under a new surface, and the ice at its first and last
-// heights.
-spec fn stretch_micrometres(stretch: [Reading], ice_density: Density) -> Int {
-  if stretch.size < 2 { return 0 }
+// How far the surface was measured to rise over a stretch in which the stake isn't moved. Only its
+// first and last heights count.
+spec fn stretch_rise(stretch: [Reading]) -> Int {
   ice = ice_depths(stretch)
-  snow_in(stretch[stretch.size - 1].found)
-    + stretch[1..stretch.size - 1].sum(reading => buried_snow(reading))
-    - snow_in(stretch[0].reset else stretch[0].found)
-    + if ice.is_empty() { 0 } else { (ice[0] - ice[ice.size - 1]) * ice_density }
+  if ice.is_empty() { 0 } else { ice[0] - ice[ice.size - 1] }
 }
 
 // Where the stretch that ends at `readings[end]` starts: where the stake was last set before it, or
@@ -200,14 +233,13 @@ spec fn stretch_start(readings: [Reading], end: Int) -> Int {
   if is_set { end - 1 } else { stretch_start(readings, end - 1) }
 }
 
-// The gain up to `readings[end]`, as the sum of the stretches between settings of the stake.
-spec fn by_stretches(readings: [Reading], end: Int, ice_density: Density) -> Int {
+// The rise up to `readings[end]`, as the sum of the stretches between settings of the stake.
+spec fn by_stretches(readings: [Reading], end: Int) -> Int {
   decreases end
 
   if end <= 0 or end >= readings.size { return 0 }
   start = stretch_start(readings, end)
-  by_stretches(readings, start, ice_density)
-    + stretch_micrometres(readings[start..end + 1], ice_density)
+  by_stretches(readings, start) + stretch_rise(readings[start..end + 1])
 }
 
 // Returns the change from each reading to the next. The readings are in order of date.
@@ -220,21 +252,25 @@ pub fn changes(readings: [Reading], ice_density: Density) -> List<Change> {
   // twice, no melt is lost, and rounding doesn't build up.
   claim if readings.first() is some(first)
       and readings.last() is some(last)
-      and has_height(first)
-      and has_height(last)
+      and ice_below(first.found) is some(was)
+      and ice_below(last.found) is some(now)
       and loses_no_stake(readings) {
-    exact = column(last.found, ice_density)
-      - column(first.found, ice_density)
-      - readings[..readings.size - 1].sum(reading => shift(reading, ice_density))
-    -500 <= result.sum(change => change.mm) * 1_000 - exact <= 500
+    level = was - now + readings[..readings.size - 1].sum(reading => stake_moved(reading))
+    is_nearest(result.sum(change => change.mm), between_ends(readings, level, ice_density))
   }
 
-  // With any mix of pits, heights and resets, they add up to the differences between the ends of
-  // each stretch, to the nearest millimetre.
-  claim -500
-    <= result.sum(change => change.mm) * 1_000
-      - by_stretches(readings, readings.size - 1, ice_density)
-    <= 500
+  // With any mix of pits, heights and resets that's so too, going by the ends of each stretch.
+  claim if not readings.is_empty() {
+    level = by_stretches(readings, readings.size - 1)
+      + readings[..readings.size - 1].sum(reading => buried_depth(reading))
+    is_nearest(result.sum(change => change.mm), between_ends(readings, level, ice_density))
+  }
+
+  // Where no reset has buried any snow, every move of the surface counts as ice.
+  claim if every reading in readings { buried_depth(reading) <= 0 } {
+    result.sum(change => change.mm)
+      == (micrometres_on_ice(readings, ice_density) + 500).floor_div(1_000)
+  }
 
   // Buried snow that has all melted has taken away just the water that it brought. So once the
   // surface is back where it was, only the snow on it has changed, apart from rounding.
@@ -246,44 +282,41 @@ pub fn changes(readings: [Reading], ice_density: Density) -> List<Change> {
   }
 
   first = readings.first() else return []
-  proof stretches_add_up(readings, readings.size - 1, ice_density)
-  var ice_depth = first.ice_depth_left(none)
-  var changes = List<Change>(), total_micrometres = 0, total_mm = 0
+  proof stretches_add_up(readings, readings.size - 1)
+  var ice_depth = first.ice_depth_left(none), ground = Ground(ice_density)
+  var changes = List<Change>(), total_attometres = i128(0), total_mm = 0
   for i in 1..readings.size {
     invariant total_mm == changes.sum(change => change.mm)
-    invariant total_micrometres == gained_micrometres(readings[..i], ice_density)
+    invariant total_attometres == gained_attometres(readings[..i], ice_density)
     invariant total_mm == gained_mm(readings[..i], ice_density)
     invariant ice_depth == last_known_ice(readings[..i])
-    invariant are_changes_of(changes, readings[..i], ice_density)
-    invariant if has_height(first) and has_height(readings[i - 1]) and loses_no_stake(readings) {
-      total_micrometres
-        == column(readings[i - 1].found, ice_density)
-          - column(first.found, ice_density)
-          - readings[..i - 1].sum(reading => shift(reading, ice_density))
+    invariant ground.ice_density == ice_density and ground.surface == level_found(readings[..i])
+    invariant every level: Int {
+      ground.water_below(level) == water_below(readings[..i - 1], level, ice_density)
     }
 
-    invariant if has_height(first) and loses_no_stake(readings) {
-      ice_depth is some(depth)
-        and total_micrometres
-          == readings[i - 1].left().snow_micrometres()
-            - depth * ice_density
-            - column(first.found, ice_density)
-            - readings[..i].sum(reading => shift(reading, ice_density))
-    }
+    invariant are_changes_of(changes, readings[..i], ice_density)
 
     previous = readings[i - 1]
+    left = previous.left()
+    ground.reset(
+      previous.found.snow_depth_mm - left.snow_depth_mm,
+      previous.found.snow_micrometres() - left.snow_micrometres(),
+    )
+
     Reading { date, found, .. } = readings[i]
-    total_micrometres += found.snow_micrometres() - previous.left().snow_micrometres()
+    snow_micrometres = found.snow_micrometres() - left.snow_micrometres()
+    total_attometres += i128(snow_micrometres) * attometres_per_micrometre
 
     // A pit alone says nothing about the ice, whose change waits for the next stake height.
     if found.ice_depth() is some(depth) and ice_depth is some(earlier) {
-      total_micrometres += (earlier - depth) * ice_density
+      total_attometres += ground.rise(earlier - depth)
     }
 
     ice_depth = readings[i].ice_depth_left(ice_depth)
 
     // Rounding the running total, and not each change, keeps the errors from adding up.
-    rounded = (total_micrometres + 500).floor_div(1_000)
+    rounded = Int((total_attometres + attometres_per_mm / 2).floor_div(attometres_per_mm))
     changes.push(Change { from: previous.date, to: date, mm: rounded - total_mm })
     total_mm = rounded
   }

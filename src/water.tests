@@ -1,4 +1,5 @@
 import time { Date }
+import ./fraction { Fraction }
 
 fn bare(height: Height) -> Measurement { stake(height, 0, none) }
 
@@ -73,7 +74,7 @@ test "a reset with no height leaves the stake where it was" {
 }
 
 test "a first reading's height counts, though its reset has none" {
-  expect amounts([(stake(500, 1_000, 500), pit(0, 500)), (bare(2_500), none)]) == [-1_800]
+  expect amounts([(stake(500, 1_000, 500), pit(0, 500)), (bare(2_500), none)]) == [-1_400]
 }
 
 test "half a millimetre is rounded up, whether it's gained or lost" {
@@ -85,47 +86,169 @@ test "rounding doesn't build up" {
   expect without_resets(List.filled_by(1_001, i => bare(i))).sum() == -900
 }
 
-// The snow and the ice's depth, as they'd be if they were still measured from an earlier surface.
-data Layers { snow_micrometres: Int, ice_depth: Int? }
+const new_surface = Measurement {
+  stake_height_mm: none,
+  snow_depth_mm: 0,
+  snow_density_kg_m3: none,
+}
 
-fn layers(found: Measurement, buried_depth: Int = 0, buried_micrometres: Int = 0) -> Layers {
-  Layers {
+test "layers lie on one another through a redrilling, and a rise within one counts as it does" {
+  expect amounts([
+    (bare(3_000), none),
+    (stake(2_000, 1_000, 600), bare(4_000)),
+    (stake(3_500, 500, 400), new_surface),
+    (bare(4_200), none),
+    (bare(4_100), none),
+    (bare(5_500), none),
+  ]) == [600, 200, -320, 60, -990]
+}
+
+test "a reset may bury part of the snow, and a pit's layer replaces what had melted of that" {
+  expect amounts([
+    (bare(2_000), none),
+    (stake(1_000, 1_000, 500), pit(400, 200)),
+    (bare(1_700), none),
+    (pit(500, 400), new_surface),
+    (bare(2_000), none),
+  ]) == [500, -290, 200, -410]
+}
+
+test "a thin layer replaces all of an earlier one above its bottom, so ice lies over it" {
+  expect amounts([
+    (stake(1_000, 1_000, 500), new_surface),
+    (stake(1_900, 100, 200), new_surface),
+    (bare(1_000), none),
+  ]) == [-480, 810]
+}
+
+test "a layer outlasts a lost stake, and one that was never there" {
+  expect amounts([(stake(0, 1_000, 500), new_surface), (new_surface, bare(7)), (bare(2_007), none)])
+    == [0, -1_400]
+  expect amounts([(pit(1_000, 500), new_surface), (bare(7), none), (bare(2_007), none)])
+    == [0, -1_400]
+}
+
+test "a layer that's measured as snow again isn't taken away twice" {
+  expect amounts([
+    (bare(2_000), none),
+    (stake(1_000, 1_000, 500), new_surface),
+    (bare(1_000), pit(1_000, 500)),
+    (bare(3_000), none),
+  ]) == [500, 0, -1_400]
+}
+
+test "a layer takes away just what it brought, though its density isn't a whole number" {
+  // That's 100 mm of water in 30,000 mm, which melts in thirds.
+  expect amounts([
+    (stake(0, 40_000, 10), pit(10_000, 30)),
+    (stake(10_000, 10_000, 30), none),
+    (stake(20_000, 10_000, 30), none),
+    (stake(30_000, 10_000, 30), none),
+  ]) == [-33, -34, -33]
+}
+
+test "rounding doesn't build up over the remains of many layers, and an exact half goes up" {
+  // Each time, 3 mm with a micrometre of water are buried, and two of them melt.
+  var visits = List<(Measurement, Measurement?)>()
+  for i in 0..=4_500 { visits.push((stake(-i, 4, 1), pit(1, 3))) }
+  expect amounts(visits).sum() == 2 and amounts(visits[..4_500]).sum() == 1
+}
+
+// The snow and the ice's depth, as they'd be if they were still measured from an earlier surface.
+data Sounding { snow_micrometres: Int, ice_depth: Int? }
+
+fn sounding(found: Measurement, buried_depth: Int = 0, buried_micrometres: Int = 0) -> Sounding {
+  Sounding {
     snow_micrometres: found.snow_depth_mm * (found.snow_density_kg_m3 else 0) + buried_micrometres,
     ice_depth: found.stake_height_mm.map(height => height + found.snow_depth_mm + buried_depth),
   }
 }
 
 // The exact change while the stake isn't moved, which only depends on the ends.
-fn stretch_micrometres(stretch: [Layers]) -> Int {
+fn stretch_micrometres(stretch: [Sounding]) -> Int {
   ice = stretch.filter_map(each_one => each_one.ice_depth)
   stretch[stretch.size - 1].snow_micrometres
     - stretch[0].snow_micrometres
     + if ice.is_empty() { 0 } else { (ice[0] - ice[ice.size - 1]) * 900 }
 }
 
-test "the total up to each reading is that of the stretches between settings of the stake" (
+// What was found and what it was reset to, swapped if the reset would bury a layer.
+fn burying_nothing(found: Measurement, reset: Measurement?) -> (Measurement, Measurement?) {
+  if reset is some(fresh) and fresh.snow_depth_mm < found.snow_depth_mm {
+    (fresh, found)
+  } else {
+    (found, reset)
+  }
+}
+
+test "with no layers, each total is that of the stretches between settings of the stake" (
   first: Measurement,
-  later: List<(Measurement, Measurement?)>,
+  drawn: List<(Measurement, Measurement?)>,
 ) {
+  later = drawn.map(((found, reset)) => burying_nothing(found, reset))
   var visits: List<(Measurement, Measurement?)> = [(first, none)]
   visits.extend(later)
   found_amounts = amounts(visits)
-  var stretch: List<Layers> = [layers(first)], finished = 0
+  var stretch: List<Sounding> = [sounding(first)], finished = 0
   var buried_depth = 0, buried_micrometres = 0
   for i, (found, reset) in later {
-    stretch.push(layers(found, buried_depth, buried_micrometres))
+    stretch.push(sounding(found, buried_depth, buried_micrometres))
     exact = finished + stretch_micrometres(stretch)
     expect (found_amounts[..i + 1].sum() * 1_000 - exact).abs() <= 500
     fresh = reset else continue
     if fresh.stake_height_mm is none {
       buried_depth += found.snow_depth_mm - fresh.snow_depth_mm
-      buried_micrometres += layers(found).snow_micrometres - layers(fresh).snow_micrometres
+      buried_micrometres += sounding(found).snow_micrometres - sounding(fresh).snow_micrometres
     } else {
       finished = exact
-      stretch = [layers(fresh)]
+      stretch = [sounding(fresh)]
       buried_depth = 0
       buried_micrometres = 0
     }
+  }
+}
+
+// What's left of a layer is from `bottom` to `top`.
+data Remains { bottom: Int, top: Int, thickness: Int, micrometres: Int }
+
+// This follows the rules of NOTES.md word for word, and rounds nothing until it compares.
+test "with any readings, each total is the exact one of a model that keeps every layer" (
+  visits: List<(Measurement, Measurement?)>,
+) {
+  found_amounts = amounts(visits)
+  var buried = List<Remains>(), surface = 0, stake_top: Int? = none, exact_mm = Fraction.zero()
+  for i, (found, reset) in visits {
+    if i > 0 {
+      snow_left = sounding(visits[i - 1].1 else visits[i - 1].0).snow_micrometres
+      exact_mm = exact_mm.plus(sounding(found).snow_micrometres - snow_left, 1_000)
+    }
+
+    if sounding(found).ice_depth is some(depth) {
+      now = (stake_top else surface + depth) - depth
+      (low, high, sign) = (min(surface, now), max(surface, now), (now - surface).sign())
+      var in_ice = high - low
+      for layer in buried {
+        overlap = max(min(high, layer.top) - max(low, layer.bottom), 0)
+        exact_mm = exact_mm.plus(sign * overlap * layer.micrometres, layer.thickness * 1_000)
+        in_ice -= overlap
+      }
+
+      exact_mm = exact_mm.plus(sign * in_ice * 900, 1_000)
+      surface = now
+      stake_top = now + depth
+    }
+
+    expect found_amounts[..i].sum() == exact_mm.rounded()
+    fresh = reset else continue
+    thickness = found.snow_depth_mm - fresh.snow_depth_mm
+    if thickness > 0 {
+      for edit layer in buried { layer.top = min(layer.top, surface) }
+      micrometres = sounding(found).snow_micrometres - sounding(fresh).snow_micrometres
+      buried.push(Remains { bottom: surface, top: surface + thickness, thickness, micrometres })
+    }
+
+    surface += thickness
+    if sounding(fresh).ice_depth is some(depth) { stake_top = surface + depth }
   }
 }
 

@@ -13,6 +13,7 @@ import subprocess
 import time
 import urllib.error
 import urllib.request
+from bisect import bisect_right
 from collections import Counter, defaultdict
 from concurrent.futures import ThreadPoolExecutor
 from datetime import date, timedelta
@@ -22,6 +23,7 @@ from functools import cache
 TOKEN = "token-of-the-alpine-team"
 FIRST_DAY = date(1800, 1, 1)
 DAYS = (date(2026, 1, 1) - FIRST_DAY).days
+FINE = 10**30  # the model's parts of a micrometre
 rng = random.Random(1)
 
 # Some visits are before the fixed year's end and some after, and every seventh year has none.
@@ -139,19 +141,43 @@ def year_of(system, day):
     return day.year if day <= (visit or date(day.year, 9, 30)) else day.year + 1
 
 
+def snow(measured):
+    return measured["snow_depth_mm"] * measured["snow_density_kg_m3"]
+
+
+def water_between(layers, low, high):
+    """Adds up the layers that lie between two levels one by one, and takes the rest as ice."""
+    water, ice = 0, high - low
+    for at in range(bisect_right(layers, low, key=lambda layer: layer[1]), len(layers)):
+        bottom, top, density = layers[at]
+        if bottom >= high:
+            break
+        overlap = min(high, top) - max(low, bottom)
+        water, ice = water + overlap * density, ice - overlap
+    return water + ice * 900 * FINE
+
+
 def changes(readings):
     """Yields each change's date and whole millimetres, by rounding the stake's running total."""
-    micrometres, total_mm = 0, 0
+    layers, surface, water, total_mm = [], 0, 0, 0
     for earlier, now in zip(readings, readings[1:]):
         was = earlier["reset"]
-        surface_rise = was["stake_height_mm"] - now["stake_height_mm"]
-        ice_rise = surface_rise - (now["snow_depth_mm"] - was["snow_depth_mm"])
-        micrometres += (
-            ice_rise * 900
-            + now["snow_depth_mm"] * now["snow_density_kg_m3"]
-            - was["snow_depth_mm"] * was["snow_density_kg_m3"]
-        )
-        rounded = (micrometres + 500) // 1_000
+        thickness = earlier["snow_depth_mm"] - was["snow_depth_mm"]
+        if thickness > 0:
+            while layers and layers[-1][0] >= surface:
+                layers.pop()
+            if layers:
+                layers[-1][1] = min(layers[-1][1], surface)
+            layers.append([surface, surface + thickness, (snow(earlier) - snow(was)) * FINE // thickness])
+
+        surface += thickness
+        rise = was["stake_height_mm"] + was["snow_depth_mm"] - now["stake_height_mm"] - now["snow_depth_mm"]
+        moved = water_between(layers, min(surface, surface + rise), max(surface, surface + rise))
+        water += (moved if rise > 0 else -moved) + (snow(now) - snow(was)) * FINE
+        surface += rise
+
+        # The last term outweighs what the densities lose, so that an exact half goes up.
+        rounded = (water + 500 * FINE + 10**15) // (1_000 * FINE)
         yield now["date"], rounded - total_mm
         total_mm = rounded
 
@@ -176,7 +202,7 @@ def areas_of(areas, entries, readings):
     return stood_for, whole
 
 
-def check_history(path, areas, entries, readings):
+def check_history(path, areas, entries, readings, measured):
     """Each running total has to be the exact one to the nearest millimetre, with halves going up."""
     history = json.loads(download(f"{path}/history"))
     sheet = download_sheet(f"{path}/history.csv")
@@ -185,7 +211,7 @@ def check_history(path, areas, entries, readings):
     for system in ["fixed", "floating"]:
         volumes = Counter()
         for stake, by_year in stood_for.items():
-            for day, amount in changes(readings[stake]):
+            for day, amount in measured[stake]:
                 floating = year_of("floating", day)
                 if by_year[floating]:
                     volumes[year_of(system, day), floating] += by_year[floating] * amount
@@ -214,7 +240,7 @@ def given(amount, start, end, day):
     return (2 * amount * passed + length) // (2 * length)
 
 
-def check_estimate(path, areas, entries, readings, history):
+def check_estimate(path, areas, entries, readings, measured, history):
     """Every field has to be the model's, and the years have to add up to the history's total."""
     estimate = json.loads(download(f"{path}/estimate"))
     cells = [{k: "" if v is None else str(v) for k, v in row.items()} for row in estimate["years"]]
@@ -222,7 +248,7 @@ def check_estimate(path, areas, entries, readings, history):
     stood_for, whole = areas_of(areas, entries, readings)
     covering = defaultdict(list)  # the counted changes that cover any day of each fixed year
     for stake, by_year in stood_for.items():
-        for earlier, (end, amount) in zip(readings[stake], changes(readings[stake])):
+        for earlier, (end, amount) in zip(readings[stake], measured[stake]):
             start, floating = earlier["date"], year_of("floating", end)
             if by_year[floating]:
                 for year in range(year_of("fixed", start + timedelta(1)), year_of("fixed", end) + 1):
@@ -266,8 +292,9 @@ def check_estimate(path, areas, entries, readings, history):
 
 
 def check_reports(path, areas, entries, readings):
-    history, whole = check_history(path, areas, entries, readings)
-    check_estimate(path, areas, entries, readings, history)
+    measured = {stake: list(changes(readings[stake])) for stake in areas}
+    history, whole = check_history(path, areas, entries, readings, measured)
+    check_estimate(path, areas, entries, readings, measured, history)
     return history, whole
 
 

@@ -1,10 +1,10 @@
 // The lemmas behind the claims in water.stet.
 part of water
 
-proof fn stretches_add_up(readings: [Reading], end: Int, ice_density: Density) {
+proof fn stretches_add_up(readings: [Reading], end: Int) {
   require 0 <= end < readings.size
-  claim gained_micrometres(readings[..end + 1], ice_density)
-    == by_stretches(readings, end, ice_density)
+  claim level_found(readings[..end + 1])
+    == by_stretches(readings, end) + readings[..end].sum(reading => buried_depth(reading))
   claim if end > 0 and not sets_stake(readings[end]) {
     stretch = readings[stretch_start(readings, end)..end + 1]
     if ice_depths(stretch).last() is some(depth) {
@@ -15,5 +15,5 @@ proof fn stretches_add_up(readings: [Reading], end: Int, ice_density: Density) {
     }
   }
 
-  if end > 0 { stretches_add_up(readings, end - 1, ice_density) }
+  if end > 0 { stretches_add_up(readings, end - 1) }
 }
