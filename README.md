@@ -179,12 +179,15 @@ than a year, and its `measured_from` shows it.
   others, in order of date, with its saved density and its glacier's saved visits.
 - Each change is just what its later reading adds to those before it. So snow that's first measured
   after a visit is in no change up to that visit.
-- If the first and last readings have heights, and no stake was replaced without being read, the changes
-  add up to the water gained between those two, to the nearest millimetre. A new summer surface doesn't
-  alter that sum if a `reset` records it, and nor does redrilling if the `reset` has the new height.
-- With any mix of pits, heights and resets, the changes add up to what was measured while each stake stood,
-  to the nearest millimetre. That's the change in the snow, including any that's left under a new surface,
-  and the change in the ice from the stake's first height to its last.
+- With any mix of pits, heights and resets, the changes add up to the water gained between the first reading and
+  the last, to the nearest millimetre. That's the change in the snow, and the ice and layers between the surface's
+  first level and its last. A reset that buries a layer, or only redrills, gains and loses nothing. What any other
+  reset measures anew is left out of the sum.
+- The surface's last level follows from the resets, and from the first and last heights of each stake that stood there.
+- Buried snow that has all melted has taken away just the water that it brought: once the surface is back where
+  it was, with no layer since buried lower, only the snow on it has changed, apart from under a millimetre of
+  rounding. That's unless a reset in between deepened the snow, or changed its water and not its depth.
+- At a stake that has never had a layer, every move of the surface counts as ice.
 - The years follow one another, and leave out no change. Each is the sum of just the changes whose later
   reading is from its `first_day` to its `last_day`, and each change's `fixed_year` and `floating_year`
   name those years. A balance is null only if there are none. `measured_from` and `measured_to` are
@@ -242,7 +245,8 @@ stake or glacier, and that a `winter_end` is a day that every year has and isn't
 **Only tested**
 - Reading requests, and sending the right history or estimate as JSON or CSV, with or without gzip. A test makes
   generated edits, and compares the replies with a model's and each cell with the JSON.
-- That the totals are the water that a site really gained. A test follows its ice, snow and stake.
+- That the totals are the water that a site really gained. A test follows its ice, snow, layers and stake.
+  Another compares them with exact fractions, since the proofs round part of a layer as the code does.
 - An estimate's `missing_days`, and that it has no empty years at its ends. A test compares generated stakes
   with a model that goes day by day.
 - That the `winter_end` alters no history. The calculations of a history aren't given it.

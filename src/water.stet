@@ -257,6 +257,8 @@ pub fn changes(readings: [Reading], ice_density: Density) -> List<Change> {
       and loses_no_stake(readings) {
     level = was - now + readings[..readings.size - 1].sum(reading => stake_moved(reading))
     is_nearest(result.sum(change => change.mm), between_ends(readings, level, ice_density))
+  } by {
+    heights_give_the_level(readings)
   }
 
   // With any mix of pits, heights and resets that's so too, going by the ends of each stretch.
@@ -270,6 +272,8 @@ pub fn changes(readings: [Reading], ice_density: Density) -> List<Change> {
   claim if every reading in readings { buried_depth(reading) <= 0 } {
     result.sum(change => change.mm)
       == (micrometres_on_ice(readings, ice_density) + 500).floor_div(1_000)
+  } by {
+    gains_on_ice(readings, ice_density)
   }
 
   // Buried snow that has all melted has taken away just the water that it brought. So once the
@@ -279,10 +283,12 @@ pub fn changes(readings: [Reading], ice_density: Density) -> List<Change> {
       snow = snow_in(readings[readings.size - 1].found) - snow_in(readings[start].found)
       -1_000 < result[start..].sum(change => change.mm) * 1_000 - snow < 1_000
     }
+  } by {
+    only_the_snow_is_gained(readings, start, ice_density)
+    changes_run_up(result, readings, start, ice_density)
   }
 
   first = readings.first() else return []
-  proof stretches_add_up(readings, readings.size - 1)
   var ice_depth = first.ice_depth_left(none), ground = Ground(ice_density)
   var changes = List<Change>(), total_attometres = i128(0), total_mm = 0
   for i in 1..readings.size {
@@ -321,5 +327,7 @@ pub fn changes(readings: [Reading], ice_density: Density) -> List<Change> {
     total_mm = rounded
   }
 
+  proof only_the_ends_count(readings, ice_density)
+  proof stretches_add_up(readings, readings.size - 1)
   changes
 }

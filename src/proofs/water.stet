@@ -17,3 +17,85 @@ proof fn stretches_add_up(readings: [Reading], end: Int) {
 
   if end > 0 { stretches_add_up(readings, end - 1) }
 }
+
+proof fn only_the_ends_count(readings: [Reading], ice_density: Density) {
+  claim gained_attometres(readings, ice_density)
+    == between_ends(readings, level_found(readings), ice_density)
+
+  if readings.size > 1 {
+    only_the_ends_count(readings[..readings.size - 1], ice_density)
+  }
+}
+
+proof fn heights_give_the_level(readings: [Reading]) {
+  require not readings.is_empty(), has_height(readings[0]), loses_no_stake(readings)
+  claim last_known_ice(readings) is some(left)
+    and level_found(readings) + buried_depth(readings[readings.size - 1])
+      == (ice_below(readings[0].found) else 0)
+        - left
+        + readings.sum(reading => stake_moved(reading))
+  claim if ice_below(readings[readings.size - 1].found) is some(now) {
+    level_found(readings)
+      == (ice_below(readings[0].found) else 0)
+        - now
+        + readings[..readings.size - 1].sum(reading => stake_moved(reading))
+  }
+
+  if readings.size > 1 { heights_give_the_level(readings[..readings.size - 1]) }
+}
+
+proof fn all_is_ice(readings: [Reading], level: Int, ice_density: Density) {
+  require every reading in readings { buried_depth(reading) <= 0 }
+  claim water_below(readings, level, ice_density) == layers.in_ice(level, ice_density)
+
+  if readings.size > 0 {
+    all_is_ice(readings[..readings.size - 1], level, ice_density)
+  }
+}
+
+proof fn gains_on_ice(readings: [Reading], ice_density: Density) {
+  require every reading in readings { buried_depth(reading) <= 0 }
+  claim gained_attometres(readings, ice_density)
+    == micrometres_on_ice(readings, ice_density) * attometres_per_micrometre
+
+  if readings.size > 1 {
+    earlier = readings[..readings.size - 1]
+    was = level_found(earlier) + buried_depth(readings[readings.size - 2])
+    gains_on_ice(earlier, ice_density)
+    all_is_ice(earlier, was, ice_density)
+    all_is_ice(earlier, level_found(readings), ice_density)
+    prove level_found(readings) == was + measured_rise(readings)
+    prove water_below(earlier, level_found(readings), ice_density)
+        - water_below(earlier, was, ice_density)
+      == measured_rise(readings) * ice_density * attometres_per_micrometre
+  }
+}
+
+// The resets from `start` to before `end` alter nothing under the level at which the surface ends.
+proof fn nothing_is_left(readings: [Reading], start: Int, end: Int, ice_density: Density) {
+  require melts_back_to(readings, start), start <= end < readings.size
+  claim water_below(readings[..end], level_found(readings), ice_density)
+    == water_below(readings[..start], level_found(readings), ice_density)
+  claim remeasured(readings[..end], ice_density) == remeasured(readings[..start], ice_density)
+
+  if end > start { nothing_is_left(readings, start, end - 1, ice_density) }
+}
+
+proof fn only_the_snow_is_gained(readings: [Reading], start: Int, ice_density: Density) {
+  require melts_back_to(readings, start)
+  claim gained_attometres(readings, ice_density)
+      - gained_attometres(readings[..start + 1], ice_density)
+    == (snow_in(readings[readings.size - 1].found) - snow_in(readings[start].found))
+      * attometres_per_micrometre
+
+  nothing_is_left(readings, start, readings.size - 1, ice_density)
+  only_the_ends_count(readings, ice_density)
+  only_the_ends_count(readings[..start + 1], ice_density)
+}
+
+proof fn changes_run_up(changes: [Change], readings: [Reading], count: Int, ice_density: Density) {
+  require are_changes_of(changes, readings, ice_density), 0 <= count < readings.size
+  claim changes[..count].sum(change => change.mm) == gained_mm(readings[..count + 1], ice_density)
+
+  if count > 0 { changes_run_up(changes, readings, count - 1, ice_density) }
+}
