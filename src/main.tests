@@ -1252,13 +1252,15 @@ test "a corrected date may pass other readings, and the estimates follow it" {
 }
 
 // P3 is redrilled in September 2020, which is typed in as October.
-fn add_mistyped_redrilling() {
-  add_p3()
+fn mistyped_redrilling() -> List<Text> {
   redrilled = `{"stake":"P3","date":"2020-10-20","stake_height_mm":3000,"snow_depth_mm":0,`
     + `"reset":{"stake_height_mm":500,"snow_depth_mm":0}}`
-  expect submit([reading("P3", "2019-09-30", 0), redrilled, reading("P3", "2021-09-30", 1_500)])
-      .status()
-    == 200
+  [reading("P3", "2019-09-30", 0), redrilled, reading("P3", "2021-09-30", 1_500)]
+}
+
+fn add_mistyped_redrilling() {
+  add_p3()
+  expect submit(mistyped_redrilling()).status() == 200
 }
 
 test "a reading takes its reset to its corrected date" {
@@ -1467,6 +1469,29 @@ test "a stake whose surface goes up and down through 20,000 layers has all its r
     rows = csv.rows(anonymous().get("/glaciers/aletsch/stakes/P3/changes.csv").body, ',')
     expect rows[20_001..].map(cells => cells[2])
       == List<Text>.filled_by(19_999, i => if i % 2 == 0 { "-10000" } else { "10000" })
+  })
+}
+
+fn refusal_of(reply: Reply) -> Text {
+  "{reply.status()} {reply.text_at("error")} {reply.text_at("field")}"
+}
+
+fn correct_redrilling_twice() {
+  add_mistyped_redrilling()
+  expect redate("2020-10-20", "2020-09-21").status() == 200
+  expect redate("2020-09-21", "2020-09-20").status() == 200
+  power_loss()
+  start([])
+}
+
+test "a batch that's sent again after a date was corrected is refused, and saves nothing" {
+  with_server(() => {
+    correct_redrilling_twice()
+    again = submit(mistyped_redrilling() + [reading("P3", "2022-09-30", 2_500)])
+    expect again.status() == 409 and refusal_of(again) == "409 reading_moved readings[1]"
+    expect saved_dates().size == 3 and p3_history().int_at("total_mm") == -3_600
+    expect submit(mistyped_redrilling().map(sent => sent.replace("2020-10-20", "2020-09-20"))).body
+      == `{"added":0,"unchanged":3}`
   })
 }
 
