@@ -1495,6 +1495,51 @@ test "a batch that's sent again after a date was corrected is refused, and saves
   })
 }
 
+type DayOfMonth = Int where 1 <= it <= 5
+
+// A saved reading is picked by its place among them, so that a step seldom misses.
+type Step =
+  | send(DayOfMonth, DayOfMonth)
+  | send_again(Size)
+  | redate(Size, DayOfMonth)
+  | correct_snow(Size)
+  | remove(Size)
+  | lose_power
+
+type Steps = List<Step> where it.size <= 12
+
+// No two readings are sent with the same height, so a height says which reading it is.
+test "whatever is done in between, sending a batch again never doubles a reading" (steps: Steps) {
+  with_server(() => {
+    add_p3()
+    var batches = List<List<Text>>()
+    for step in [Step.send(1, 2)] + steps {
+      dates = saved_dates()
+      match step {
+        :send(a, b) => {
+          height = 2 * batches.size
+          batch = [reading("P3", "2020-09-0{a}", height), reading("P3", "2020-09-0{b}", height + 1)]
+          if submit(batch).status() == 200 { batches.push(batch) }
+        }
+        :send_again(n) => _ = submit(batches[n % batches.size])
+        :lose_power => {
+          power_loss()
+          start([])
+        }
+        _ if dates.is_empty() => {}
+        :redate(n, to) => _ = redate(dates[n % dates.size], "2020-09-0{to}")
+        :correct_snow(n) =>
+          _ = team().patch(reading_path(dates[n % dates.size]), `{"snow_depth_mm":0}`)
+        :remove(n) => _ = team().delete(reading_path(dates[n % dates.size]))
+      }
+    }
+
+    for batch in batches { _ = submit(batch) }
+    heights = dated_heights().map(each_one => copy each_one.cut(' ').1)
+    expect Set.of(heights).size == heights.size
+  })
+}
+
 // Every team shares one archive, so this only gives the search some requests that work.
 fn set_up_archive(name: Str) -> Customer {
   (writer, glacier) = (team(), "/glaciers/{name}")
