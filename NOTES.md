@@ -35,6 +35,8 @@ or reweighed.
 15. A correction is saved whole or not at all.
 16. A layer of buried snow that has all melted has taken away just the water that it brought.
 17. At a stake that has never had a layer, every move of the surface counts as ice.
+18. A reading is never doubled by sending its first batch again, unless that says `distinct`, or the reading was
+    moved before the archive kept first dates.
 
 ## Other rules
 - A year is named for the calendar year in which its fixed-date form ends. A reading on a year's last
@@ -52,8 +54,10 @@ or reweighed.
   pass the stake's other readings, and needs no room in a quota. An end-of-summer visit doesn't move with it.
 - A correction to a date that another of the stake's readings has gets 409 `date_taken`, even if the two are alike.
 - Correcting a height leaves its reset's height alone.
-- Nothing is left at a reading's old date. So sending the same correction again gets 404, and sending the
-  mistyped reading again adds it as a new one.
+- Nothing is left at a reading's old date. So sending the same correction again gets 404.
+- Only the date that a reading was first sent with is remembered, and not those that it passed through. For one that
+  was saved before the archive kept such dates, it's the date that it had then.
+- A batch is taken in order. If it has one reading twice on a remembered date, the first has to say `distinct`.
 - Histories and estimates are worked out afresh from the current readings, visits, areas and densities, so a
   correction changes past years too. Earlier values aren't kept.
 - An entry for a year before a stake's first change takes effect with that change. A change that's left out

@@ -107,6 +107,12 @@ The reading is now at `readings/2021-09-20`, and its melt is in 2021. If the sta
 the new date, the correction gets 409 and changes nothing. An end-of-summer visit stays where it is, so if
 its date was mistyped too, PUT it again. A reading can't be given to another stake.
 
+While a moved reading exists, the archive remembers the date that it was first sent with. A batch that would add a
+reading of that stake on that date gets 409 `reading_moved`, with that reading as its `field`, and saves nothing. So
+sending the October batch again can't count its melt twice. If the team really read the stake that day too, add
+`"distinct": true` to that reading. That isn't saved, and has no other effect. A correction may move a reading to
+any free date, even a remembered one.
+
 **Correcting a height leaves its reset's height alone.** If the same typo is in both, correct both, as in
 `{"stake_height_mm": 1000, "reset": {"stake_height_mm": 1000}}`. Otherwise the difference looks like redrilling,
 and the total is wrong from then on.
@@ -142,6 +148,7 @@ if one is at fault, a `field`. `/healthz` answers while the server is up.
   from a new summer surface**, as in `"reset": {"stake_height_mm": 100, "snow_depth_mm": 0}`. The next
   change starts from it. Give it a height whenever the stake was redrilled or replaced. Without one, as
   in `"reset": {"snow_depth_mm": 0}`, the stake is taken to be where it was.
+- `distinct`, in a batch, says that it isn't a reading which was moved from that date.
 
 **A year** has a `fixed` and a `floating` part. Each has its `first_day` and `last_day`, the dates of
 the readings that it was `measured_from` and `measured_to`, its `balance_mm`, which is null if nothing

@@ -1495,6 +1495,71 @@ test "a batch that's sent again after a date was corrected is refused, and saves
   })
 }
 
+fn distinct(sent: Str) -> Text { sent.replace(`{"stake"`, `{"distinct":true,"stake"`) }
+
+test "a distinct reading may have a moved one's first date, which is kept until that's removed" {
+  with_server(() => {
+    correct_redrilling_twice()
+    (other, moved) = (reading("P3", "2020-10-20", 600), "409 reading_moved readings[0]")
+    expect refusal_of(submit([other])) == moved
+    expect refusal_of(submit([distinct(other).replace("true", "false")])) == moved
+    expect submit([distinct(other)]).body == `{"added":1,"unchanged":0}`
+    expect not saved_readings().contains("distinct")
+    expect submit([other]).body == `{"added":0,"unchanged":1}`
+    differing = reading("P3", "2020-10-20", 700)
+    for sent in [distinct(differing), differing] {
+      expect refusal_of(submit([sent])) == "409 reading_differs readings[0]"
+    }
+
+    expect submit([reading("P3", "2020-09-21", 510)]).int_at("added") == 1
+    for date in ["2020-10-20", "2020-09-21"] {
+      expect team().delete(reading_path(date)).status() == 204
+    }
+
+    expect refusal_of(submit([other])) == moved
+    expect team().patch(reading_path("2020-09-20"), `{"reset":null}`).status() == 200
+    expect refusal_of(submit([other])) == moved
+    expect team().delete(reading_path("2020-09-20")).status() == 204
+    expect submit(mistyped_redrilling()).body == `{"added":1,"unchanged":2}`
+    expect p3_history().int_at("total_mm") == -3_600
+  })
+}
+
+test "a first date is kept while any reading that had it is, and only binds its stake's batches" {
+  with_server(() => {
+    add_p3()
+    first = reading("P3", "2020-10-20", 500)
+    expect submit([first]).status() == 200 and redate("2020-10-20", "2020-09-20").status() == 200
+    expect add_stake("P30").status() == 201
+    expect submit([reading("P30", "2020-10-20", 500)]).status() == 200
+    expect refusal_of(submit([first, distinct(first)])) == "409 reading_moved readings[0]"
+    expect submit([distinct(first), first]).body == `{"added":1,"unchanged":1}`
+    expect redate("2020-10-20", "2020-09-21").status() == 200
+    (removed, kept) = each(("2020-09-20", "2020-09-21"), ("2020-09-21", "2020-09-20"))
+    expect team().delete(reading_path(removed)).status() == 204
+    expect submit([first]).text_at("error") == "reading_moved"
+    expect redate(kept, "2020-10-20").status() == 200
+    expect submit([first]).int_at("unchanged") == 1
+  })
+}
+
+test "a batch that's sent again as its date is corrected adds nothing, whatever fails" {
+  with_server(() => {
+    add_mistyped_redrilling()
+    _ = simulate(() => tasks.map_index(2, i => {
+      if i == 0 {
+        redate("2020-10-20", "2020-09-20")
+      } else {
+        submit(mistyped_redrilling(), "polar")
+      }
+    }))
+
+    is_moved = saved_dates().has("2020-09-20")
+    expect submit(mistyped_redrilling()).status() == if is_moved { 409 } else { 200 }
+    expect saved_dates().size == 3
+  })
+}
+
 type DayOfMonth = Int where 1 <= it <= 5
 
 // A saved reading is picked by its place among them, so that a step seldom misses.
@@ -1577,7 +1642,7 @@ table FieldDay | date: Str {
 type NearYear = Int where 2019 <= it <= 2022
 
 type Action =
-  | submit(Site, FieldDay, Measured)
+  | submit(Site, FieldDay, Measured, is_distinct: Bool)
   | correct(Site, FieldDay, Measured)
   | redate(Site, FieldDay, FieldDay, Measured?)
   | remove(Site, FieldDay)
@@ -1607,13 +1672,21 @@ fn Site.path(self) -> Text { "/glaciers/{@glacier}/stakes/{@stake}" }
 
 fn Site.key(self, when: FieldDay) -> state.ReadingKey { (@glacier, @stake, day(when.date)) }
 
+// Each saved reading, with the key that it was first sent with.
+type Origins = Map<state.ReadingKey, state.ReadingKey>
+
 // Sends the action to the server, and edits the model as README.md says that it should.
-fn act(edit model: State, action: Action) {
+fn act(edit model: State, edit origins: Origins, action: Action) {
   match action {
-    :submit(site, when, measured) => {
-      sent = "\{\"stake\":\"{site.stake}\",\"date\":\"{when.date}\",{members(measured)}}"
-      reply = team().post("/glaciers/{site.glacier}/readings", `{"readings":[` + sent + "]}")
-      if not model.readings.has(site.key(when)) { model.readings.insert(site.key(when), measured) }
+    :submit(site, when, measured, is_distinct) => {
+      (key, sent) = (site.key(when), taken(when.date, measured.found, measured.reset, site.stake))
+      body = `{"readings":[` + (if is_distinct { distinct(sent) } else { sent }) + "]}"
+      reply = team().post("/glaciers/{site.glacier}/readings", body)
+      if not model.readings.has(key) and (is_distinct or not origins.values().has(key)) {
+        model.readings.insert(key, measured)
+        origins[key] = key
+      }
+
       expect reply.status()
         == if model.readings.get(site.key(when)) == measured { 200 } else { 409 }
     }
@@ -1629,6 +1702,8 @@ fn act(edit model: State, action: Action) {
       if saved is some(was) and not is_taken {
         model.readings.remove(site.key(from))
         model.readings.insert(site.key(to), measured else was)
+        origin = origins.swap_remove(site.key(from)) else panic("it was sent")
+        origins[site.key(to)] = origin
       }
 
       others = measured.map(sent => ",{members(sent)}") else ""
@@ -1642,7 +1717,11 @@ fn act(edit model: State, action: Action) {
         some(saved) => if saved.reset is none { 204 } else { 409 }
       }
 
-      if status == 204 { model.readings.remove(site.key(when)) }
+      if status == 204 {
+        model.readings.remove(site.key(when))
+        _ = origins.swap_remove(site.key(when))
+      }
+
       expect team().delete("{site.path()}/readings/{when.date}").status() == status
     }
     :visit(site, when) => {
@@ -1696,7 +1775,7 @@ fn act(edit model: State, action: Action) {
 }
 
 // Adds the sites to the server, each with two readings, and returns a model of that.
-fn set_up_sites() -> State {
+fn set_up_sites(edit origins: Origins) -> State {
   var model = State()
   for i, site in Site.all {
     if not model.glaciers.has(site.glacier) {
@@ -1719,7 +1798,7 @@ fn set_up_sites() -> State {
 
     for (when, height) in [(FieldDay.year_before, 0), (FieldDay.last, 1_000 * (i + 1))] {
       found = Measurement { stake_height_mm: height, snow_depth_mm: 0, snow_density_kg_m3: none }
-      act(edit model, :submit(site, when, Measured { found, reset: none }))
+      act(edit model, edit origins, :submit(site, when, Measured { found, reset: none }, false))
     }
   }
 
@@ -1760,8 +1839,9 @@ test "after any edits, the histories, estimates and spreadsheets are those of a 
   actions: Actions,
 ) {
   with_server(() => {
-    var model = set_up_sites()
-    for action in actions { act(edit model, action) }
+    var origins = Origins()
+    var model = set_up_sites(edit origins)
+    for action in actions { act(edit model, edit origins, action) }
     for site in Site.all {
       stake = anonymous().get("{site.path()}/history")
       expect stake.body == json.encode(history.of_stake(model, site.glacier, site.stake))

@@ -33,6 +33,7 @@ data SentReading is Json {
   date: FieldDate,
   found: Flat<Measurement>,
   reset: Measurement?,
+  distinct: Bool = false,  // It's not a reading that was moved from this date.
 }
 
 const max_readings_per_batch = 10_000
@@ -64,12 +65,28 @@ spec fn SentReading.is_acceptable(
     }
 }
 
-// Sending a reading again is harmless, so a team that got no reply can retry, but a reading that
-// differs from the saved one is refused.
+// Whether this would put a reading back on a date that one was moved from, without saying
+// `distinct`.
+spec fn SentReading.may_double(
+  self,
+  state: State,
+  glacier_id: Str,
+  earlier: [SentReading],
+) -> Bool {
+  not @distinct
+    and state.was_moved_from((glacier_id, @stake, @date))
+    and state.readings.row((glacier_id, @stake, @date)) is none
+    and every other in earlier { other.stake != @stake or other.date != @date }
+}
+
+// Sending a reading again is harmless, so a team that got no reply can retry. But a reading that
+// differs from the saved one is refused, and so is one whose date has since been corrected.
 fn add_batch(edit state: State, glacier_id: Str, batch: [SentReading], now: Moment) -> Receipt {
   claim succeeds
-    == (old state.glaciers.row(glacier_id) is not none
-      and every sent in batch { sent.is_acceptable(old state, glacier_id, batch, now) })
+    == (old state.glaciers.row(glacier_id) is not none and every i, sent in batch {
+      sent.is_acceptable(old state, glacier_id, batch, now)
+        and not sent.may_double(old state, glacier_id, batch[..i])
+    })
 
   // Each reading is saved as it was sent.
   claim if succeeds {
@@ -125,6 +142,13 @@ fn add_batch(edit state: State, glacier_id: Str, batch: [SentReading], now: Mome
     key = (glacier_id, sent.stake, sent.date)
     measured = Measured { found: sent.found.value, reset: sent.reset }
     match state.readings.get(key) {
+      none if not sent.distinct and state.was_moved_from(key) => {
+        moved = error.conflict(
+          "A reading that was sent with that date has been moved. If this is another, mark it distinct.",
+          code: "reading_moved",
+        )
+        fail error.with_field(moved, "readings[{i}]")
+      }
       none => {
         state.readings.insert(key, measured)
         receipt.added += 1

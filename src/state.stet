@@ -29,6 +29,15 @@ pub data Measured { found: Measurement, reset: Measurement? }
 
 pub type ReadingKey = (Text, Text, FieldDate)  // the glacier, the stake and the date
 
+// Several readings may have been first sent with one date, as when a team said `distinct`.
+data FirstDateIndexes { sent_as: store.Index<ReadingKey> }
+
+FirstDateIndexes is store.Indexes<ReadingKey, FieldDate> {
+  fn add_keys(edit self, key: ReadingKey, first_date: FieldDate) {
+    @sent_as.add((key.0, key.1, first_date))
+  }
+}
+
 pub type State {
   pub glaciers: store.Table<Text, Glacier> = store.Table(),
   pub stakes: store.Table<(Text, Text), Stake> = store.Table(),  // by glacier and id
@@ -36,6 +45,9 @@ pub type State {
   // Balances are worked out from these on each request and never stored, so a reading or a visit
   // that arrives late can't leave one out of date.
   pub readings: store.Table<ReadingKey, Measured> = store.Table(),
+
+  // The date that a reading was first sent with, if it's now under another.
+  first_dates: store.Table<ReadingKey, FieldDate, store.InMemory, FirstDateIndexes> = store.Table(),
 
   // How often each reading has been through `amend_reading` since the server started. That's how
   // the rules tell a correction from an accident.
@@ -102,6 +114,15 @@ pub fn State.readings_of(self, glacier_id: Str, stake_id: Str) -> List<Reading> 
     })
 }
 
+spec fn State.first_date(self, key: ReadingKey) -> FieldDate { @first_dates.row(key) else key.2 }
+
+// Whether one of the stake's readings was first sent with this date, and has been moved from it.
+pub fn State.was_moved_from(self, key: ReadingKey) -> Bool {
+  claim result == any date: FieldDate { @first_dates.row((key.0, key.1, date)) == key.2 }
+
+  @first_dates.count_by(it => it.sent_as, key) > 0
+}
+
 // Replaces a reading on purpose, under its own date or another, or removes it if `replacement` is
 // none. The rules refuse any other way of doing either. This fails if another of the stake's
 // readings has the new date.
@@ -132,6 +153,19 @@ pub fn State.amend_reading(edit self, key: ReadingKey, replacement: (FieldDate, 
     @readings.sum_change(old @readings, _ => 1) == 0
   }
 
+  // A reading takes its first date along, and one that's removed is forgotten.
+  claim if succeeds {
+    every other: ReadingKey {
+      if replacement is some((date, _)) and other == (key.0, key.1, date) {
+        @first_date(other) == (old self).first_date(key)
+      } else if other == key {
+        @first_dates.row(other) is none
+      } else {
+        @first_dates.row(other) == old @first_dates.row(other)
+      }
+    }
+  }
+
   (glacier_id, stake_id, old_date) = key
   if replacement is some((date, _))
       and date != old_date
@@ -141,9 +175,12 @@ pub fn State.amend_reading(edit self, key: ReadingKey, replacement: (FieldDate, 
   }
 
   @amendments.put(key, (@amendments.get(key) else 0) + 1)
+  first_date = @first_dates.get(key) else old_date
+  @first_dates.remove(key)
   @readings.remove(key)
   if replacement is some((date, measured)) {
     @readings.insert((glacier_id, stake_id, date), measured)
+    if date != first_date { @first_dates.put((glacier_id, stake_id, date), first_date) }
   }
 }
 
@@ -155,7 +192,7 @@ const max_readings_per_glacier = 500_000
 pub State is saved_state.Stored {
   fn rules(before: State, after: State, edit tx: Tx) {
     // A new table won't compile until it's listed here.
-    State { glaciers, stakes, readings, amendments } = after
+    State { glaciers, stakes, readings, first_dates, amendments } = after
 
     only_amended = readings.all_changes(before.readings, (key, was, _) => {
       was is none or (amendments.get(key) else 0) > (before.amendments.get(key) else 0)
@@ -174,6 +211,16 @@ pub State is saved_state.Stored {
 
     kept_resets_stay = tx.keeps_rule("a reading with a reset is never removed", resets_stay)
     proved require kept_resets_stay
+
+    first_dates_have_readings = first_dates.all_changes(
+      before.first_dates,
+      (key, _, now) => now is none or readings.has(key),
+    )
+      and readings.all_changes(before.readings, (key, _, now) => {
+        now is not none or not first_dates.has(key)
+      })
+
+    tx.guard_rule("a first date is of a saved reading", first_dates_have_readings)
 
     glacier_exists = stakes.all_changes(before.stakes, ((glacier, _), _, stake) => {
       stake is none or glaciers.has(glacier)

@@ -146,3 +146,15 @@ test "a reading never moves onto another" {
     state.readings.put(on("2020-09-28"), bare(500))
   })
 }
+
+test "a first date is never left without its reading" {
+  var saved = with_two_readings()
+  key = on("2020-10-15")
+  expect not is_allowed_on(saved, state => state.first_dates.put(key, day("2020-09-15")))
+  saved.amend_reading(on("2020-09-15"), (key.2, bare(500)))
+  expect is_allowed_on(saved, state => state.amend_reading(key, none))
+  expect not is_allowed_on(saved, state => {
+    state.amend_reading(key, none)
+    state.first_dates.put(key, day("2020-09-15"))
+  })
+}

@@ -123,16 +123,20 @@ def move_first_to_last(glacier, stake, readings):
     write("PATCH", f"/glaciers/{glacier}/stakes/{stake}/readings/{first['date']}", {"date": day})
     print(f"{glacier}: a date corrected in {time.monotonic() - began:.3f} s")
     readings[stake].append({**first, "date": day})
+    return first
 
 
-def expect_full(glacier, stake):
-    reading = {"stake": stake, "date": "2026-01-02", **measurement()}
+def expect_refusal(glacier, reading, reason):
     try:
         write("POST", f"/glaciers/{glacier}/readings", {"readings": [reading]})
     except urllib.error.HTTPError as refusal:
-        assert refusal.code == 409 and b"at most" in refusal.read()
+        assert refusal.code == 409 and reason in refusal.read()
     else:
-        raise AssertionError("a reading was accepted past the quota")
+        raise AssertionError(f"{reading} was accepted")
+
+
+def expect_full(glacier, stake):
+    expect_refusal(glacier, {"stake": stake, "date": "2026-01-02", **measurement()}, b"at most")
 
 
 @cache
@@ -309,7 +313,7 @@ try:
     wide_entries = add_entries("wide", wide_areas, range(1800, 2027), 3)
     long_entries = add_entries("long", ["P3"], range(1800, 3000), 1_200)
     move_first_to_last("wide", f"{0:040}", wide)
-    move_first_to_last("long", "P3", long)
+    mistyped = move_first_to_last("long", "P3", long)
     expect_full("wide", f"{0:040}")
     expect_full("long", "P3")
 
@@ -317,6 +321,7 @@ try:
     server.wait()
     server = start()
 
+    expect_refusal("long", mistyped, b"reading_moved")
     history, whole = check_reports("/glaciers/wide", wide_areas, wide_entries, wide)
     assert all(row["area_m2"] == whole[row["year"]] for row in history["years"])
     check_reports("/glaciers/long", {"P3": 1}, long_entries, long)
