@@ -234,9 +234,11 @@ than a year, and its `measured_from` shows it.
 - Saving a correction puts the reading under one date of its own stake, and leaves none at a date that it moved
   from. No other reading is lost or altered. Saving it is refused just when another of the stake's readings
   has the new date.
-- A batch passes its own checks just when its glacier and stakes exist, its dates have come, and none of
-  its readings differs from a saved one or another in the batch. Saving it stores each reading as it was sent,
-  adds nothing else, and counts them rightly. The quotas can still refuse it.
+- A corrected reading keeps the date that it was first sent with, and a removed one's is forgotten.
+- A batch passes its own checks just when its glacier and stakes exist, its dates have come, none of its readings
+  differs from a saved one or another in the batch, and none would be added on a remembered date without saying
+  `distinct`. Saving it stores each reading as it was sent, adds nothing else, and counts them rightly. The quotas
+  can still refuse it.
 - Every route that writes needs a credential.
 
 **Where the proofs stop**
@@ -246,8 +248,8 @@ than a year, and its `measured_from` shows it.
 - Only the removal of a reading is tied to a method and a path.
 - New code in src/state.stet could mark a reading as amended, and so get past the first rule under Writing.
 
-**Checked on every write,** and not proved: the quotas, that no reading or stake is left without its
-stake or glacier, and that a `winter_end` is a day that every year has and isn't the `fixed_year_end`.
+**Checked on every write,** and not proved: the quotas, that no first date, reading or stake is left without its
+reading, stake or glacier, and that a `winter_end` is a day that every year has and isn't the `fixed_year_end`.
 
 **Only tested**
 - Reading requests, and sending the right history or estimate as JSON or CSV, with or without gzip. A test makes
@@ -259,6 +261,7 @@ stake or glacier, and that a `winter_end` is a day that every year has and isn't
 - That the `winter_end` alters no history. The calculations of a history aren't given it.
 - That the other writes save what was sent: corrections, glaciers, stakes, entries and visits. That includes a
   correction's new date, and its keeping what it leaves unnamed, such as a reset.
+- That sending a batch again doubles no reading, whatever is done in between. A test draws the steps.
 - Which dates have come, which tokens are a team's, and that a history has no empty years at its ends.
 - That a refused batch saves nothing, that a correction is saved whole or not at all, and that accepted
   readings and corrections survive crashes and races.

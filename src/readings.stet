@@ -74,7 +74,7 @@ spec fn SentReading.may_double(
   earlier: [SentReading],
 ) -> Bool {
   not @distinct
-    and state.was_moved_from((glacier_id, @stake, @date))
+    and state.remembers((glacier_id, @stake, @date))
     and state.readings.row((glacier_id, @stake, @date)) is none
     and every other in earlier { other.stake != @stake or other.date != @date }
 }
@@ -142,7 +142,7 @@ fn add_batch(edit state: State, glacier_id: Str, batch: [SentReading], now: Mome
     key = (glacier_id, sent.stake, sent.date)
     measured = Measured { found: sent.found.value, reset: sent.reset }
     match state.readings.get(key) {
-      none if not sent.distinct and state.was_moved_from(key) => {
+      none if not sent.distinct and state.remembers(key) => {
         moved = error.conflict(
           "A reading that was sent with that date has been moved. If this is another, mark it distinct.",
           code: "reading_moved",

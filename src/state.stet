@@ -46,7 +46,7 @@ pub type State {
   // that arrives late can't leave one out of date.
   pub readings: store.Table<ReadingKey, Measured> = store.Table(),
 
-  // The date that a reading was first sent with, if it's now under another.
+  // The date that each corrected reading was first sent with. Any other still has its first.
   first_dates: store.Table<ReadingKey, FieldDate, store.InMemory, FirstDateIndexes> = store.Table(),
 
   // How often each reading has been through `amend_reading` since the server started. That's how
@@ -114,10 +114,8 @@ pub fn State.readings_of(self, glacier_id: Str, stake_id: Str) -> List<Reading> 
     })
 }
 
-spec fn State.first_date(self, key: ReadingKey) -> FieldDate { @first_dates.row(key) else key.2 }
-
-// Whether one of the stake's readings was first sent with this date, and has been moved from it.
-pub fn State.was_moved_from(self, key: ReadingKey) -> Bool {
+// Whether one of the stake's corrected readings was first sent with this date.
+pub fn State.remembers(self, key: ReadingKey) -> Bool {
   claim result == any date: FieldDate { @first_dates.row((key.0, key.1, date)) == key.2 }
 
   @first_dates.count_by(it => it.sent_as, key) > 0
@@ -157,7 +155,7 @@ pub fn State.amend_reading(edit self, key: ReadingKey, replacement: (FieldDate, 
   claim if succeeds {
     every other: ReadingKey {
       if replacement is some((date, _)) and other == (key.0, key.1, date) {
-        @first_date(other) == (old self).first_date(key)
+        @first_dates.row(other) == (old @first_dates.row(key) else key.2)
       } else if other == key {
         @first_dates.row(other) is none
       } else {
@@ -180,7 +178,7 @@ pub fn State.amend_reading(edit self, key: ReadingKey, replacement: (FieldDate, 
   @readings.remove(key)
   if replacement is some((date, measured)) {
     @readings.insert((glacier_id, stake_id, date), measured)
-    if date != first_date { @first_dates.put((glacier_id, stake_id, date), first_date) }
+    @first_dates.put((glacier_id, stake_id, date), first_date)
   }
 }
 
