@@ -94,6 +94,9 @@ estimate gives 153 of that change's 160 days to 2020:
 dates.** It also moves whenever a change that covers its days is added, corrected or reweighed, even in a year
 that's long past. Nothing is estimated for a floating year.
 
+**An estimate puts the ice's change after the last pit,** since a pit doesn't measure it. Nothing in the estimate shows
+that, so check the histories' `ice_measured`.
+
 ## Correcting a reading
 
 PATCH changes the fields that it names, and keeps the rest, including any reset. The `date` is one of them.
@@ -154,6 +157,11 @@ if one is at fault, a `field`. `/healthz` answers while the server is up.
 the readings that it was `measured_from` and `measured_to`, its `balance_mm`, which is null if nothing
 was measured, and a `cumulative_mm`. `carried_forward_mm` reconciles the two: it's what the fixed years
 have counted so far and the floating years haven't.
+
+In a stake's history each part also has `ice_measured`, which is null if it has no change. It's false if the
+`measured_to` reading has no height, if the `measured_from` reading has none in itself or its reset, or if one of the
+changes ends at a pit whose reset has a height. The balance then lacks some of the ice's change, or has some of an
+earlier year's, and the readings can't say how much. Otherwise it's true.
 
 **A glacier-wide year** also has the whole `area_m2`, which is the sum of the stakes' areas in that floating
 year. The history's own `area_m2` is its last year's, or 0. In both systems, a change weighs its stake's

@@ -2,8 +2,9 @@
 import format { Flat }
 import json { Json }
 import time { Date }
-import ./calendar { Calendar, Year }
-import ./ledger { BalanceYear }
+import ./calendar { Calendar, System, Year }
+import ./ice { Gaps }
+import ./ledger { Balance, BalanceYear }
 import ./state { Stake, State }
 import ./water { Change, Density, Reading }
 import ./weighting { Coverages, Series }
@@ -49,6 +50,13 @@ spec fn AssignedChange.suits(self, row: BalanceYear) -> Bool {
 // What a stake had gained by the end of a day, going by its readings up to then alone.
 spec fn gained_by(day: Date, readings: [Reading], ice_density: Density) -> Int {
   water.gained_mm(readings.filter(reading => reading.date <= day), ice_density)
+}
+
+fn marked(balance: Balance, gaps: Gaps, system: System, year: Year) -> Balance {
+  Balance {
+    ..balance,
+    ice_measured: some(balance.balance_mm.map(_ => not gaps.has((system, year)))),
+  }
 }
 
 pub data StakeHistory {
@@ -102,8 +110,9 @@ pub fn of_stake(state: State, glacier_id: Str, stake_id: Str) -> StakeHistory {
 
   calendar = state.glacier(glacier_id).calendar
   stake = state.stake(glacier_id, stake_id)
-  changes = changes_at(state, glacier_id, stake_id, stake)
-  spec readings = state.readings_of(glacier_id, stake_id)
+  readings = state.readings_of(glacier_id, stake_id)
+  changes = water.changes(readings, stake.ice_density_kg_m3)
+  gaps = ice.gaps(calendar, readings)
   prove every day: Date {
     ledger.measured_by(day, changes) == gained_by(day, readings, stake.ice_density_kg_m3)
   } by {
@@ -114,7 +123,11 @@ pub fn of_stake(state: State, glacier_id: Str, stake_id: Str) -> StakeHistory {
     glacier: glacier_id,
     stake: stake_id,
     total_mm: changes.sum(change => change.mm),
-    years: ledger.stake_years(calendar, changes),
+    years: ledger.stake_years(calendar, changes).map(row => BalanceYear {
+      ..row,
+      fixed: marked(row.fixed, gaps, :fixed, row.year),
+      floating: marked(row.floating, gaps, :floating, row.year),
+    }),
     changes: changes.map(change => AssignedChange {
       from: change.from,
       to: change.to,

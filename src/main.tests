@@ -568,7 +568,7 @@ test "snow after the visit is in this fixed year and the next floating year, onc
       == `{"from":"2020-09-15","to":"2020-09-28","change_mm":80,"fixed_year":2020,"floating_year":2021}`
     expect history.json_at("years.1.floating")
       == `{"first_day":"2020-09-16","last_day":"2021-09-30","measured_from":"2020-09-15",`
-        + `"measured_to":"2021-09-20","balance_mm":-900,"cumulative_mm":-2700}`
+        + `"measured_to":"2021-09-20","balance_mm":-900,"cumulative_mm":-2700,"ice_measured":true}`
   })
 }
 
@@ -831,14 +831,14 @@ test "a stake's years download as a spreadsheet, in which what wasn't measured i
     add_two_years()
     expect submit([reading("P3", "2023-09-01", 4_500)]).status() == 200
     expect sheet_rows("stakes/P3/history.csv") == [
-      year_columns,
+      year_columns + ",fixed_ice_measured,floating_ice_measured",
       "2020,2020-09-15,2019-10-01,2020-09-30,2019-09-30,2020-09-28,-1720,-1720,"
-        + "2019-10-01,2020-09-15,2019-09-30,2020-09-15,-1800,-1800,80",
+        + "2019-10-01,2020-09-15,2019-09-30,2020-09-15,-1800,-1800,80,true,true",
       "2021,,2020-10-01,2021-09-30,2020-09-28,2021-09-20,-980,-2700,"
-        + "2020-09-16,2021-09-30,2020-09-15,2021-09-20,-900,-2700,0",
-      "2022,,2021-10-01,2022-09-30,,,,-2700,2021-10-01,2022-09-30,,,,-2700,0",
+        + "2020-09-16,2021-09-30,2020-09-15,2021-09-20,-900,-2700,0,true,true",
+      "2022,,2021-10-01,2022-09-30,,,,-2700,2021-10-01,2022-09-30,,,,-2700,0,,",
       "2023,,2022-10-01,2023-09-30,2021-09-20,2023-09-01,-900,-3600,"
-        + "2022-10-01,2023-09-30,2021-09-20,2023-09-01,-900,-3600,0",
+        + "2022-10-01,2023-09-30,2021-09-20,2023-09-01,-900,-3600,0,true,true",
     ]
 
     download = anonymous().get("/glaciers/aletsch/stakes/P3/history.csv")
@@ -1602,6 +1602,70 @@ test "whatever is done in between, sending a batch again never doubles a reading
     for batch in batches { _ = submit(batch) }
     heights = dated_heights().map(each_one => copy each_one.cut(' ').1)
     expect Set.of(heights).size == heights.size
+  })
+}
+
+// P3's year ends with a pit in 2020. It's lost in 2023, and isn't read in 2024.
+fn add_pits_and_lost_stake() {
+  add_p3()
+  expect submit([
+    taken("2019", bare(0)),
+    taken("2020", bare(none)),
+    taken("2021", bare(4_000)),
+    taken("2022-04-30", snow(2_000, 400)),
+    taken("2022", bare(5_000)),
+    taken("2023-06-30", bare(none), reset: bare(500)),
+    taken("2023", bare(1_500)),
+    taken("2025", bare(2_500)),
+  ]).status() == 200
+}
+
+fn ice_marks(stake: Str, system: Str) -> Text {
+  column(history_of(stake), "{system}.ice_measured").join(" ")
+}
+
+test "a year is marked if it begins or ends with a pit, or its stake was lost" {
+  with_server(() => {
+    add_pits_and_lost_stake()
+    expect_balances("0 -3600 -900 -900 null -900", "0 -3600 -900 -900 null -900")
+    for system in ["fixed", "floating"] {
+      expect ice_marks("P3", system) == "false false true false null true"
+    }
+
+    expect_same_cells("/glaciers/aletsch/stakes/P3/history.csv", p3_history(), "years")
+    expect not glacier_history().contains("ice_measured")
+  })
+}
+
+test "each system has its own marks" {
+  with_server(() => {
+    add_pits_and_lost_stake()
+    expect set_visit(2020, "2020-09-15").status() == 200
+    expect_balances("0 -3600 -900 -900 null -900", "null -3600 -900 -900 null -900")
+    expect ice_marks("P3", "fixed") == "false false true false null true"
+    expect ice_marks("P3", "floating") == "null true true false null true"
+    expect_same_cells("/glaciers/aletsch/stakes/P3/history.csv", p3_history(), "years")
+  })
+}
+
+test "a site with only pits never has its ice measured, until a reset sets a stake there" {
+  with_server(() => {
+    add_p3()
+    expect submit([
+      taken("2019", bare(none)),
+      taken("2020", snow(1_000, 500), reset: bare(none)),
+      taken("2021", bare(none)),
+    ]).status() == 200
+
+    expect_balances("500 0", "500 0")
+    expect ice_marks("P3", "fixed") == "false false"
+    expect submit([
+      taken("2022", bare(none), reset: bare(0)),
+      taken("2023", bare(100), reset: bare(none)),
+      taken("2024", bare(200)),
+    ]).status() == 200
+
+    expect ice_marks("P3", "fixed") == "false false false true true"
   })
 }
 

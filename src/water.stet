@@ -58,9 +58,9 @@ spec fn stake_moved(reading: Reading) -> Int {
   }
 }
 
-spec fn has_height(reading: Reading) -> Bool { reading.found.stake_height_mm is not none }
+pub spec fn has_height(reading: Reading) -> Bool { reading.found.stake_height_mm is not none }
 
-spec fn sets_stake(reading: Reading) -> Bool { reading.reset?.stake_height_mm is not none }
+pub spec fn sets_stake(reading: Reading) -> Bool { reading.reset?.stake_height_mm is not none }
 
 // Whether every stake was read before it was redrilled or replaced, so that nothing went
 // unmeasured.
