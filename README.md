@@ -95,7 +95,7 @@ dates.** It also moves whenever a change that covers its days is added, correcte
 that's long past. Nothing is estimated for a floating year.
 
 **An estimate puts the ice's change after the last pit,** since a pit doesn't measure it. Nothing in the estimate shows
-that, so check the histories' `ice_measured`.
+that, so check the histories' `ice_measured` and `ice_area_m2`.
 
 ## Correcting a reading
 
@@ -166,7 +166,8 @@ earlier year's, and the readings can't say how much. Otherwise it's true.
 **A glacier-wide year** also has the whole `area_m2`, which is the sum of the stakes' areas in that floating
 year. The history's own `area_m2` is its last year's, or 0. In both systems, a change weighs its stake's
 share of the whole area in the change's floating year. A year also says which stakes were `measured`, their
-area, and their `mean_mm`. If a stake was missed, `balance_mm` leaves its part of the glacier out. It brings
+area, their `mean_mm`, and the `ice_area_m2`, which is the part of that area whose stakes have `ice_measured` true.
+If a stake was missed, `balance_mm` leaves its part of the glacier out. It brings
 all of its change to the year in which it's next read, so that year's `balance_mm` and `mean_mm` cover more
 than a year, and its `measured_from` shows it.
 

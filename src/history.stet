@@ -174,11 +174,16 @@ pub fn series_of(state: State, glacier_id: Str) -> List<Series> {
     }
   }
 
-  state.stakes_of(glacier_id).map(((stake_id, stake)) => Series {
-    stake_id,
-    area_m2: stake.area_m2,
-    areas: stake.areas,
-    changes: changes_at(state, glacier_id, stake_id, stake),
+  calendar = state.glacier(glacier_id).calendar
+  state.stakes_of(glacier_id).map(((stake_id, stake)) => {
+    readings = state.readings_of(glacier_id, stake_id)
+    Series {
+      stake_id,
+      area_m2: stake.area_m2,
+      areas: stake.areas,
+      changes: water.changes(readings, stake.ice_density_kg_m3),
+      gaps: ice.gaps(calendar, readings),
+    }
   })
 }
 

@@ -639,9 +639,9 @@ test "the glacier-wide history weights the stakes by area, and says which were m
     expect balances(history, "floating") == ["-150", "-225"]
     expect history.int_at("total_mm") == -375 and history.int_at("area_m2") == 4_000_000
     expect history.json_at("years.0.measured.floating")
-      == `{"area_m2":4000000,"mean_mm":-150,"stakes":{"P3":-1800,"P7":400}}`
+      == `{"area_m2":4000000,"ice_area_m2":4000000,"mean_mm":-150,"stakes":{"P3":-1800,"P7":400}}`
     expect history.json_at("years.1.measured.floating")
-      == `{"area_m2":1000000,"mean_mm":-900,"stakes":{"P3":-900}}`
+      == `{"area_m2":1000000,"ice_area_m2":1000000,"mean_mm":-900,"stakes":{"P3":-900}}`
   })
 }
 
@@ -810,7 +810,7 @@ test "snow after the visit weighs by the next floating year's areas, in both sys
     expect history.int_at("total_mm") == -1_660
     expect_areas([1_000_000, 4_000_000])
     expect history.json_at("years.0.measured.fixed")
-      == `{"area_m2":4000000,"mean_mm":-310,"stakes":{"A":-1720,"B":160}}`
+      == `{"area_m2":4000000,"ice_area_m2":4000000,"mean_mm":-310,"stakes":{"A":-1720,"B":160}}`
   })
 }
 
@@ -866,11 +866,14 @@ test "the glacier-wide years download as a spreadsheet" {
     expect sheet_rows("history.csv") == [
       year_columns
         + ",area_m2,fixed_measured_area_m2,fixed_measured_mean_mm,"
-        + "floating_measured_area_m2,floating_measured_mean_mm",
+        + "floating_measured_area_m2,floating_measured_mean_mm,"
+        + "fixed_measured_ice_area_m2,floating_measured_ice_area_m2",
       "2020,2020-09-15,2019-10-01,2020-09-30,2019-09-30,2020-09-28,-130,-130,"
-        + "2019-10-01,2020-09-15,2019-09-30,2020-09-15,-150,-150,20,4000000,4000000,-130,4000000,-150",
+        + "2019-10-01,2020-09-15,2019-09-30,2020-09-15,-150,-150,20,4000000,4000000,-130,4000000,-150"
+        + ",4000000,4000000",
       "2021,,2020-10-01,2021-09-30,2020-09-28,2021-09-20,-245,-375,"
-        + "2020-09-16,2021-09-30,2020-09-15,2021-09-20,-225,-375,0,4000000,1000000,-980,1000000,-900",
+        + "2020-09-16,2021-09-30,2020-09-15,2021-09-20,-225,-375,0,4000000,1000000,-980,1000000,-900"
+        + ",1000000,1000000",
     ]
   })
 }
@@ -1669,6 +1672,44 @@ test "a site with only pits never has its ice measured, until a reset sets a sta
   })
 }
 
+fn ice_areas(system: Str) -> Text {
+  expect_same_cells("/glaciers/aletsch/history.csv", glacier_history(), "years")
+  column(glacier_history(), "measured.{system}.ice_area_m2").join(" ")
+}
+
+test "a glacier's year says over how much of its measured area the ice was measured" {
+  with_server(() => {
+    add_pits_and_lost_stake()
+    expect add_stake("B", 3_000_000).status() == 201
+    expect submit(List.filled_by(5, i => taken("{2019 + i}", bare(0), stake: "B"))).status() == 200
+    areas = "3000000 3000000 4000000 3000000 0 1000000"
+    expect ice_areas("fixed") == areas and ice_areas("floating") == areas
+    expect set_visit(2020, "2020-09-15").status() == 200
+    expect ice_areas("fixed") == areas
+    expect ice_areas("floating") == "0 4000000 4000000 3000000 0 1000000"
+  })
+}
+
+test "a stake's own mark decides its ice area, which is the area that weighed it" {
+  with_server(() => {
+    add_p3()
+    expect set_visit(2020, "2020-09-15").status() == 200
+    expect submit([
+      taken("2019", bare(0)),
+      taken("2020-09-15", bare(1_000)),
+      taken("2020-09-28", snow(200, 400, height: 800)),
+    ]).status() == 200
+
+    expect set_area("P3", 2021, 5).status() == 200
+    expect ice_areas("fixed") == "5 0" and ice_areas("floating") == "1000000 5"
+    expect set_area("P3", 2021, 0).status() == 200
+    expect ice_areas("fixed") == "1000000"
+    expect team().patch(reading_path("2020-09-28"), `{"stake_height_mm":null}`).status() == 200
+    expect ice_marks("P3", "fixed") == "false null"
+    expect ice_areas("fixed") == "0" and ice_areas("floating") == "1000000"
+  })
+}
+
 // Every team shares one archive, so this only gives the search some requests that work.
 fn set_up_archive(name: Str) -> Customer {
   (writer, glacier) = (team(), "/glaciers/{name}")
@@ -1873,7 +1914,8 @@ fn set_up_sites(edit origins: Origins) -> State {
 fn field_for(column: Str) -> Text {
   for system in ["fixed", "floating"] {
     if column == "{system}_year" { return column }
-    if column.strip_prefix("{system}_measured_") is some(name) and name is "area_m2" | "mean_mm" {
+    if column.strip_prefix("{system}_measured_") is some(name)
+        and name is "area_m2" | "ice_area_m2" | "mean_mm" {
       return "measured.{system}.{name}"
     }
 

@@ -77,11 +77,15 @@ fn coverage_cells(coverage: Coverage) -> List<Text> {
 
 pub fn glacier_years(glacier: GlacierHistory) -> csv.Writer {
   var sheet = sheet_with(
-    year_header() + ["area_m2"] + in_both_systems(["measured_area_m2", "measured_mean_mm"])
+    year_header()
+      + ["area_m2"]
+      + in_both_systems(["measured_area_m2", "measured_mean_mm"])
+      + in_both_systems(["measured_ice_area_m2"])
   )
   for year in glacier.years {
     measured = coverage_cells(year.measured.fixed) + coverage_cells(year.measured.floating)
-    sheet.write_row(year_cells(year.balances.value) + ["{year.area_m2}"] + measured)
+    ice_areas = [year.measured.fixed, year.measured.floating].map(it => "{it.ice_area_m2}")
+    sheet.write_row(year_cells(year.balances.value) + ["{year.area_m2}"] + measured + ice_areas)
   }
 
   sheet

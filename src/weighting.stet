@@ -9,6 +9,7 @@ import time { Date }
 import ./areas { Areas }
 import ./calendar { Calendar, FieldDate, System, Year }
 import ./fraction { Fraction, Ratio }
+import ./ice { Gaps }
 import ./ledger { amount, Balance, BalanceYear, YearTotal, Years }
 import ./sharing
 import ./water { Change }
@@ -17,8 +18,9 @@ part network, proofs/network, proofs/past_years, proofs/weighting
 
 pub type Area = Int where 1 <= it <= 1_000_000_000_000
 
-// A stake's changes, and the part of the glacier that it stands for.
-pub data Series { stake_id: Text, area_m2: Area, areas: Areas, changes: List<Change> }
+// A stake's changes, the years whose ice they don't measure, and the part of the glacier that it
+// stands for.
+pub data Series { stake_id: Text, area_m2: Area, areas: Areas, changes: List<Change>, gaps: Gaps }
 
 // The area that a stake stands for in a floating year, which is none before its first change.
 spec fn Series.stands_for(self, calendar: Calendar, year: Year) -> Int {
@@ -184,17 +186,32 @@ fn floating_years(calendar: Calendar, years: Years, stakes: [Series]) -> List<Fl
 }
 
 // What the stakes measured in one year, each over the area that weighed its last change in it.
-data Tally { from: FieldDate, to: FieldDate, litres: i128, area_m2: Int, stakes: Map<Text, Int> }
+data Tally {
+  from: FieldDate,
+  to: FieldDate,
+  litres: i128,
+  area_m2: Int,
+  ice_area_m2: Int,
+  stakes: Map<Text, Int>,
+}
 
-fn add(edit year: Tally?, stake_id: Str, area_m2: Int, total: Change) {
-  claim is_added(year, old year, stake_id, area_m2, total)
+fn add(edit year: Tally?, stake_id: Str, area_m2: Int, total: Change, has_gap: Bool) {
+  claim is_added(year, old year, stake_id, area_m2, total, has_gap)
 
-  var tally = year.take()
-    else Tally { from: total.from, to: total.to, litres: 0, area_m2: 0, stakes: Map() }
+  var tally = year.take() else Tally {
+    from: total.from,
+    to: total.to,
+    litres: 0,
+    area_m2: 0,
+    ice_area_m2: 0,
+    stakes: Map(),
+  }
+
   tally.from = min(tally.from, total.from)
   tally.to = max(tally.to, total.to)
   tally.litres += i128(area_m2) * total.mm
   tally.area_m2 += area_m2
+  if not has_gap { tally.ice_area_m2 += area_m2 }
   tally.stakes[stake_id] = total.mm
   year = tally
 }
@@ -232,6 +249,13 @@ spec fn Series.measured_area(self, calendar: Calendar, system: System, year: Yea
 
 spec fn measured_area(calendar: Calendar, system: System, year: Year, stakes: [Series]) -> Int {
   stakes.sum(stake => stake.measured_area(calendar, system, year))
+}
+
+// The part of that whose stakes have their ice measured in the year.
+spec fn ice_area(calendar: Calendar, system: System, year: Year, stakes: [Series]) -> Int {
+  stakes.sum(stake => {
+    if stake.gaps.has((system, year)) { 0 } else { stake.measured_area(calendar, system, year) }
+  })
 }
 
 // The stakes' balances in a year, each over that area.
@@ -295,7 +319,8 @@ fn tallies(
       spec was = tallies[i]
       if total is some(change) {
         area_m2 = stake.area_in(calendar, calendar.year_of(:floating, change.to))
-        add(edit tallies[i], stake.stake_id, area_m2, change)
+        has_gap = stake.gaps.has((system, years.first + i))
+        add(edit tallies[i], stake.stake_id, area_m2, change, has_gap)
       }
 
       proof one_more_stake(tallies[i], was, total, calendar, system, years.first + i, stakes, done)
@@ -346,8 +371,8 @@ fn spread(
 }
 
 // The stakes that were measured in a year, each with its balance, and the mean over just their
-// area.
-pub data Coverage { area_m2: Int, mean_mm: Int?, stakes: Map<Text, Int> }
+// area. `ice_area_m2` is the part of that area where the ice was measured too.
+pub data Coverage { area_m2: Int, ice_area_m2: Int, mean_mm: Int?, stakes: Map<Text, Int> }
 pub Coverage is Json { writes_null = true }
 
 spec fn Coverage.is_of(
@@ -358,6 +383,7 @@ spec fn Coverage.is_of(
   stakes: [Series],
 ) -> Bool {
   @area_m2 == measured_area(calendar, system, year, stakes)
+    and @ice_area_m2 == ice_area(calendar, system, year, stakes)
     and lists_stakes(@stakes, calendar, system, year, stakes)
     and if @mean_mm is some(mm) {
       is_nearest(mm, measured_litres(calendar, system, year, stakes), @area_m2)
@@ -367,9 +393,10 @@ spec fn Coverage.is_of(
 }
 
 fn coverage(year: Tally?) -> Coverage {
-  tally = year else return Coverage { area_m2: 0, mean_mm: none, stakes: Map() }
+  tally = year else return Coverage { area_m2: 0, ice_area_m2: 0, mean_mm: none, stakes: Map() }
   Coverage {
     area_m2: tally.area_m2,
+    ice_area_m2: tally.ice_area_m2,
     mean_mm: mean_mm(tally.litres, tally.area_m2),
     stakes: tally.stakes,
   }

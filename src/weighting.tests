@@ -3,7 +3,13 @@ import ./areas { Entry }
 import ./helpers { alpine, day, series }
 
 fn stake(id: Str, area_m2: Area, steps: [(Text, Int)]) -> Series {
-  Series { stake_id: id, area_m2, areas: Areas(), changes: series("2016-09-30", steps) }
+  Series {
+    stake_id: id,
+    area_m2,
+    areas: Areas(),
+    changes: series("2016-09-30", steps),
+    gaps: Set(),
+  }
 }
 
 fn fixed_balances(stakes: [Series]) -> List<Int?> {
@@ -34,8 +40,12 @@ test "a stake that's missed for a year has its change counted once, when it's ne
   read = stake("read", 1, [("2017-09-20", 0), ("2018-09-20", -1_000), ("2019-09-20", -1_000)])
   missed = stake("missed", 1, [("2017-09-20", 0), ("2019-09-20", -2_000)])
   expect fixed_balances([read, missed]) == [0, -500, -1_500]
-  expect glacier_years(alpine(), [read, missed]).measured[1].fixed
-    == Coverage { area_m2: 1, mean_mm: -1_000, stakes: Map.of_pairs([("read", -1_000)]) }
+  expect glacier_years(alpine(), [read, missed]).measured[1].fixed == Coverage {
+    area_m2: 1,
+    ice_area_m2: 1,
+    mean_mm: -1_000,
+    stakes: Map.of_pairs([("read", -1_000)]),
+  }
 }
 
 test "rounding doesn't build up" {
@@ -88,8 +98,12 @@ test "a fixed year that spans two areas is measured by that of the last change c
   high = stake("high", 1, [("2020-09-15", 400), ("2020-09-28", 200)])
   years = glacier_years(alpine(), [low.with_entry(2021, 0), high.with_entry(2021, 4)])
   expect years.balances[0].fixed.balance_mm == -250 + 200
-  expect years.measured[0].fixed
-    == Coverage { area_m2: 5, mean_mm: 300, stakes: Map.of_pairs([("low", -900), ("high", 600)]) }
+  expect years.measured[0].fixed == Coverage {
+    area_m2: 5,
+    ice_area_m2: 5,
+    mean_mm: 300,
+    stakes: Map.of_pairs([("low", -900), ("high", 600)]),
+  }
 }
 
 // Days on each side of the ends of alpine()'s years, in order.

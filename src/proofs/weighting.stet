@@ -2,10 +2,18 @@
 part of weighting
 
 // Whether `now` is the tally `was` with one more stake in it.
-spec fn is_added(now: Tally?, was: Tally?, stake_id: Str, area_m2: Int, total: Change) -> Bool {
+spec fn is_added(
+  now: Tally?,
+  was: Tally?,
+  stake_id: Str,
+  area_m2: Int,
+  total: Change,
+  has_gap: Bool,
+) -> Bool {
   now is some(tally)
     and tally.litres == (was?.litres else 0) + area_m2 * total.mm
     and tally.area_m2 == (was?.area_m2 else 0) + area_m2
+    and tally.ice_area_m2 == (was?.ice_area_m2 else 0) + (if has_gap { 0 } else { area_m2 })
     and tally.from == min(was?.from else total.from, total.from)
     and tally.to == max(was?.to else total.to, total.to)
     and every id: Text {
@@ -32,6 +40,7 @@ spec fn is_tally(
       all_changes(calendar, stakes),
     )
     and (tally?.area_m2 else 0) == measured_area(calendar, system, year, stakes)
+    and (tally?.ice_area_m2 else 0) == ice_area(calendar, system, year, stakes)
     and if tally is some(found) {
       found.area_m2 > 0 and lists_stakes(found.stakes, calendar, system, year, stakes)
     } else {
@@ -61,7 +70,7 @@ proof fn one_more_stake(
   )
   require if total is some(change) {
     area_m2 = stakes[at].stands_for(calendar, calendar.year_of(:floating, change.to))
-    is_added(now, was, stakes[at].stake_id, area_m2, change)
+    is_added(now, was, stakes[at].stake_id, area_m2, change, stakes[at].gaps.has((system, year)))
   } else {
     identical(now, was)
   }
