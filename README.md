@@ -211,6 +211,7 @@ than a year, and its `measured_from` shows it.
 - `cumulative_mm` is what the readings up to the year's last day give by themselves, and
   `carried_forward_mm` is the fixed one less the floating one. In both systems the years add up to
   `total_mm`, which is what all the readings give.
+- `ice_measured` is true, false or null just as described above.
 
 **A glacier's history**
 - There's one for every saved glacier. It takes in each of its stakes once, with its saved area and entries,
@@ -225,7 +226,8 @@ than a year, and its `measured_from` shows it.
   either, or removing an entry, alters no balance or running total of a year that ended before then. It's only
   tested that such a balance stays listed, and doesn't go between 0 and null.
 - `measured` has just the stakes with a counted change in that year, their balances, the area that weighed
-  each one's last change, and their mean by those areas.
+  each one's last change, and their mean by those areas. `ice_area_m2` adds up those areas for the stakes whose own
+  history has `ice_measured` true.
 
 **An estimate**
 - There's one for every saved stake and glacier, from the same changes and weights as its history, and the

@@ -52,11 +52,50 @@ spec fn gained_by(day: Date, readings: [Reading], ice_density: Density) -> Int {
   water.gained_mm(readings.filter(reading => reading.date <= day), ice_density)
 }
 
-fn marked(balance: Balance, gaps: Gaps, system: System, year: Year) -> Balance {
-  Balance {
-    ..balance,
-    ice_measured: some(balance.balance_mm.map(_ => not gaps.has((system, year)))),
+// Whether a year says if its ice was measured, or is null because it has no change.
+spec fn is_marked(balance: Balance, readings: [Reading]) -> Bool {
+  balance.ice_measured is some(mark)
+    and if balance.measured_from is some(from) and balance.measured_to is some(to) {
+      mark == ice.is_measured(readings, from, to)
+    } else {
+      mark is none
+    }
+}
+
+fn marked(balance: Balance, has_gap: Bool) -> Balance {
+  Balance { ..balance, ice_measured: some(balance.balance_mm.map(_ => not has_gap)) }
+}
+
+// A stake's years, each of which says whether its ice was measured.
+fn marked_years(calendar: Calendar, changes: [Change], readings: [Reading]) -> List<BalanceYear> {
+  proved require water.lie_between(changes, readings)
+  proved require every i in 1..readings.size { readings[i - 1].date < readings[i].date }
+  claim ledger.are_years_of(result, calendar, changes)
+  claim result.sum(row => row.fixed.balance_mm else 0) == changes.sum(change => change.mm)
+  claim result.sum(row => row.floating.balance_mm else 0) == changes.sum(change => change.mm)
+  claim every row in result {
+    is_marked(row.fixed, readings) and is_marked(row.floating, readings)
   }
+
+  gaps = ice.gaps(calendar, readings)
+  rows = ledger.stake_years(calendar, changes)
+  prove every row in rows {
+    is_marked(marked(row.fixed, gaps.has((:fixed, row.year))), readings)
+  } by {
+    mark_is_right(row.fixed, gaps, calendar, :fixed, row.year, changes, readings)
+  }
+
+  prove every row in rows {
+    is_marked(marked(row.floating, gaps.has((:floating, row.year))), readings)
+  } by {
+    mark_is_right(row.floating, gaps, calendar, :floating, row.year, changes, readings)
+  }
+
+  rows.map(row => BalanceYear {
+    ..row,
+    fixed: marked(row.fixed, gaps.has((:fixed, row.year))),
+    floating: marked(row.floating, gaps.has((:floating, row.year))),
+  })
 }
 
 pub data StakeHistory {
@@ -97,6 +136,13 @@ pub fn of_stake(state: State, glacier_id: Str, stake_id: Str) -> StakeHistory {
   }
 
   claim if succeeds {
+    readings = state.readings_of(glacier_id, stake_id)
+    every row in result.years {
+      is_marked(row.fixed, readings) and is_marked(row.floating, readings)
+    }
+  }
+
+  claim if succeeds {
     every change in result.changes {
       every row in result.years { change.suits(row) }
     }
@@ -112,7 +158,6 @@ pub fn of_stake(state: State, glacier_id: Str, stake_id: Str) -> StakeHistory {
   stake = state.stake(glacier_id, stake_id)
   readings = state.readings_of(glacier_id, stake_id)
   changes = water.changes(readings, stake.ice_density_kg_m3)
-  gaps = ice.gaps(calendar, readings)
   prove every day: Date {
     ledger.measured_by(day, changes) == gained_by(day, readings, stake.ice_density_kg_m3)
   } by {
@@ -123,11 +168,7 @@ pub fn of_stake(state: State, glacier_id: Str, stake_id: Str) -> StakeHistory {
     glacier: glacier_id,
     stake: stake_id,
     total_mm: changes.sum(change => change.mm),
-    years: ledger.stake_years(calendar, changes).map(row => BalanceYear {
-      ..row,
-      fixed: marked(row.fixed, gaps, :fixed, row.year),
-      floating: marked(row.floating, gaps, :floating, row.year),
-    }),
+    years: marked_years(calendar, changes, readings),
     changes: changes.map(change => AssignedChange {
       from: change.from,
       to: change.to,
@@ -171,6 +212,12 @@ pub fn series_of(state: State, glacier_id: Str) -> List<Series> {
         and series.area_m2 == stake.area_m2
         and series.areas == stake.areas
         and series.changes == changes_at(state, glacier_id, series.stake_id, stake)
+    }
+  }
+
+  claim if succeeds and state.glaciers.row(glacier_id) is some(glacier) {
+    every series in result {
+      ice.are_gaps_of(series.gaps, glacier.calendar, state.readings_of(glacier_id, series.stake_id))
     }
   }
 

@@ -2,7 +2,10 @@
 // because a pit alone says nothing about it.
 import time { Date }
 import ./calendar { Calendar, System, Year }
-import ./water { has_height, Reading, sets_stake }
+import ./ledger
+import ./water { Change, has_height, Reading, sets_stake }
+
+part proofs/ice
 
 pub type Gaps = Set<(System, Year)>
 
@@ -19,26 +22,69 @@ fn is_pit(reading: Reading) -> Bool { reading.found.stake_height_mm is none }
 
 fn has_reset_height(reading: Reading) -> Bool { reading.reset?.stake_height_mm is not none }
 
-// Whether the change that ends at `readings[at]` leaves a gap in its year.
-fn leaves_gap(calendar: Calendar, system: System, readings: [Reading], at: Int) -> Bool {
-  require 1 <= at < readings.size
-
-  (earlier, later) = (readings[at - 1], readings[at])
+// Whether the change between two readings leaves a gap in its year. `next` is the reading after
+// them.
+fn leaves_gap(
+  calendar: Calendar,
+  system: System,
+  earlier: Reading,
+  later: Reading,
+  is_first_change: Bool,
+  next: Reading?,
+) -> Bool {
   year = calendar.year_of(system, later.date)
-  is_first = at == 1 or calendar.year_of(system, earlier.date) != year
-  is_last = at == readings.size - 1 or calendar.year_of(system, readings[at + 1].date) != year
-  (is_first and is_pit(earlier) and not has_reset_height(earlier))
-    or (is_pit(later) and (is_last or has_reset_height(later)))
+  begins_year = is_first_change or calendar.year_of(system, earlier.date) != year
+  ends_year = not (next is some(reading) and calendar.year_of(system, reading.date) == year)
+  (begins_year and is_pit(earlier) and not has_reset_height(earlier))
+    or (is_pit(later) and (ends_year or has_reset_height(later)))
+}
+
+// Whether a change between the first `end` readings leaves a gap in this year.
+spec fn has_gap(
+  calendar: Calendar,
+  system: System,
+  year: Year,
+  readings: [Reading],
+  end: Int,
+) -> Bool {
+  any at in 1..min(end, readings.size) {
+    calendar.holds(system, year, readings[at].date)
+      and leaves_gap(
+        calendar,
+        system,
+        readings[at - 1],
+        readings[at],
+        at == 1,
+        readings.get(at + 1),
+      )
+  }
+}
+
+pub spec fn are_gaps_of(found: Gaps, calendar: Calendar, readings: [Reading]) -> Bool {
+  every system: System {
+    every year: Year {
+      found.has((system, year)) == has_gap(calendar, system, year, readings, readings.size)
+    }
+  }
 }
 
 // The readings are in order of date.
 pub fn gaps(calendar: Calendar, readings: [Reading]) -> Gaps {
+  claim are_gaps_of(result, calendar, readings)
+
   var found = Gaps()
   for at in 1..readings.size {
-    if not is_pit(readings[at - 1]) and not is_pit(readings[at]) { continue }
-    for system in System.all {
-      if leaves_gap(calendar, system, readings, at) {
-        found.add((system, calendar.year_of(system, readings[at].date)))
+    invariant every system: System {
+      every year: Year {
+        found.has((system, year)) == has_gap(calendar, system, year, readings, at)
+      }
+    }
+
+    (earlier, later) = (readings[at - 1], readings[at])
+    if not is_pit(earlier) and not is_pit(later) { continue }
+    for system in [System.fixed, System.floating] {
+      if leaves_gap(calendar, system, earlier, later, at == 1, readings.get(at + 1)) {
+        found.add((system, calendar.year_of(system, later.date)))
       }
     }
   }

@@ -153,9 +153,19 @@ pub BalanceYear is Json { writes_null = true }
 
 // Whether the days shown are just those by which changes are assigned to the year.
 spec fn Balance.has_bounds(self, calendar: Calendar, system: System, year: Year) -> Bool {
+  are_bounds(@first_day, @last_day, calendar, system, year)
+}
+
+spec fn are_bounds(
+  first_day: Date,
+  last_day: Date,
+  calendar: Calendar,
+  system: System,
+  year: Year,
+) -> Bool {
   opaque
-  @last_day == calendar.last_day(system, year) and every date: Date {
-    (@first_day <= date <= @last_day) == calendar.holds(system, year, date)
+  last_day == calendar.last_day(system, year) and every date: Date {
+    (first_day <= date <= last_day) == calendar.holds(system, year, date)
   }
 }
 

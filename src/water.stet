@@ -192,6 +192,13 @@ spec fn is_nearest(mm: Int, attometres: Int) -> Bool {
   -attometres_per_mm <= 2 * (mm * attometres_per_mm - attometres) <= attometres_per_mm
 }
 
+// Whether the changes' dates go from each reading to the next.
+pub spec fn lie_between(changes: [Change], readings: [Reading]) -> Bool {
+  changes.size == max(readings.size - 1, 0) and every i, change in changes {
+    change.from == readings[i].date and change.to == readings[i + 1].date
+  }
+}
+
 // Whether there's one change for each reading after the first, which is just what that reading adds
 // to those before it. So no later reading has any part in it.
 pub spec fn are_changes_of(changes: [Change], readings: [Reading], ice_density: Density) -> Bool {

@@ -36,3 +36,25 @@ proof fn marks_suit_years(
   prove shown.fixed_year == calendar.year_of(:fixed, change.to)
   prove shown.floating_year == calendar.year_of(:floating, change.to)
 }
+
+proof fn mark_is_right(
+  balance: Balance,
+  gaps: Gaps,
+  calendar: Calendar,
+  system: System,
+  year: Year,
+  changes: [Change],
+  readings: [Reading],
+) {
+  require ice.are_gaps_of(gaps, calendar, readings), water.lie_between(changes, readings)
+  require every i in 1..readings.size { readings[i - 1].date < readings[i].date }
+  require ledger.is_span(
+    balance.measured_from, balance.measured_to, calendar, system, year, changes,
+  )
+  require (balance.balance_mm is none) == (balance.measured_to is none)
+  claim is_marked(marked(balance, gaps.has((system, year))), readings)
+
+  if balance.measured_from is some(from) and balance.measured_to is some(to) {
+    ice.gap_is_unmeasured(gaps, calendar, system, year, from, to, changes, readings)
+  }
+}
