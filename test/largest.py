@@ -19,6 +19,7 @@ from concurrent.futures import ThreadPoolExecutor
 from datetime import date, timedelta
 from fractions import Fraction
 from functools import cache
+from itertools import groupby
 
 TOKEN = "token-of-the-alpine-team"
 FIRST_DAY = date(1800, 1, 1)
@@ -66,9 +67,9 @@ def download_sheet(path):
 
 
 def measurement():
-    # randint would take seconds longer.
+    # randint would take seconds longer. One in ten has no height.
     return {
-        "stake_height_mm": int(rng.random() * 200_001) - 100_000,
+        "stake_height_mm": int(rng.random() * 200_001) - 100_000 if rng.random() < 0.9 else None,
         "snow_depth_mm": int(rng.random() * 100_001),
         "snow_density_kg_m3": int(rng.random() * 1_000) + 1,
     }
@@ -149,6 +150,10 @@ def snow(measured):
     return measured["snow_depth_mm"] * measured["snow_density_kg_m3"]
 
 
+def has_height(measured):
+    return measured["stake_height_mm"] is not None
+
+
 def water_between(layers, low, high):
     """Adds up the layers that lie between two levels one by one, and takes the rest as ice."""
     water, ice = 0, high - low
@@ -164,6 +169,8 @@ def water_between(layers, low, high):
 def changes(readings):
     """Yields each change's date and whole millimetres, by rounding the stake's running total."""
     layers, surface, water, total_mm = [], 0, 0, 0
+    first = readings[0]
+    stake_top = first["stake_height_mm"] + first["snow_depth_mm"] if has_height(first) else None
     for earlier, now in zip(readings, readings[1:]):
         was = earlier["reset"]
         thickness = earlier["snow_depth_mm"] - was["snow_depth_mm"]
@@ -175,7 +182,15 @@ def changes(readings):
             layers.append([surface, surface + thickness, (snow(earlier) - snow(was)) * FINE // thickness])
 
         surface += thickness
-        rise = was["stake_height_mm"] + was["snow_depth_mm"] - now["stake_height_mm"] - now["snow_depth_mm"]
+        if has_height(was):
+            stake_top = surface + was["snow_depth_mm"] + was["stake_height_mm"]
+
+        rise = 0
+        if has_height(now):
+            seen_top = surface + now["snow_depth_mm"] + now["stake_height_mm"]
+            stake_top = seen_top if stake_top is None else stake_top
+            rise = stake_top - seen_top
+
         moved = water_between(layers, min(surface, surface + rise), max(surface, surface + rise))
         water += (moved if rise > 0 else -moved) + (snow(now) - snow(was)) * FINE
         surface += rise
@@ -184,6 +199,15 @@ def changes(readings):
         rounded = (water + 500 * FINE + 10**15) // (1_000 * FINE)
         yield now["date"], rounded - total_mm
         total_mm = rounded
+
+
+def ice_years(system, readings):
+    """Yields each year that has a change, and whether its ice was measured."""
+    pairs = zip(readings, readings[1:])
+    for year, in_year in groupby(pairs, lambda pair: year_of(system, pair[1]["date"])):
+        (start, *_), ends = zip(*in_year)
+        is_lost = any(not has_height(end) and has_height(end["reset"]) for end in ends)
+        yield year, has_height(ends[-1]) and (has_height(start) or has_height(start["reset"])) and not is_lost
 
 
 def areas_by_year(area, entries, readings):
@@ -213,12 +237,17 @@ def check_history(path, areas, entries, readings, measured):
     assert len(sheet) == len(history["years"])
     stood_for, whole = areas_of(areas, entries, readings)
     for system in ["fixed", "floating"]:
-        volumes = Counter()
+        volumes, ice_areas, marks = Counter(), Counter(), {}
         for stake, by_year in stood_for.items():
+            last_areas = Counter()
             for day, amount in measured[stake]:
-                floating = year_of("floating", day)
+                year, floating = year_of(system, day), year_of("floating", day)
                 if by_year[floating]:
-                    volumes[year_of(system, day), floating] += by_year[floating] * amount
+                    volumes[year, floating] += by_year[floating] * amount
+                    last_areas[year] = by_year[floating]
+
+            marks = dict(ice_years(system, readings[stake]))
+            ice_areas.update({year: area for year, area in last_areas.items() if marks[year]})
 
         weighted = Counter()
         for (year, floating), volume in volumes.items():
@@ -229,6 +258,12 @@ def check_history(path, areas, entries, readings, measured):
             balance = row[system]["balance_mm"]
             assert (balance is None) == (row["year"] not in weighted)
             assert cells[f"{system}_balance_mm"] == ("" if balance is None else str(balance))
+            if "/stakes/" in path:
+                assert row[system]["ice_measured"] == marks.get(row["year"])
+            else:
+                assert row["measured"][system]["ice_area_m2"] == ice_areas[row["year"]]
+                assert cells[f"{system}_measured_ice_area_m2"] == str(ice_areas[row["year"]])
+
             exact += weighted.pop(row["year"], 0)
             reported += balance or 0
             assert reported == (2 * exact + 1) // 2, (path, system, row["year"])
