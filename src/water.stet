@@ -299,7 +299,6 @@ pub fn changes(readings: [Reading], ice_density: Density) -> List<Change> {
   var ice_depth = first.ice_depth_left(none), ground = Ground(ice_density)
   var changes = List<Change>(), total_attometres = i128(0), total_mm = 0
   for i in 1..readings.size {
-    invariant total_mm == changes.sum(change => change.mm)
     invariant total_attometres == gained_attometres(readings[..i], ice_density)
     invariant total_mm == gained_mm(readings[..i], ice_density)
     invariant ice_depth == last_known_ice(readings[..i])

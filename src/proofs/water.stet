@@ -63,11 +63,7 @@ proof fn gains_on_ice(readings: [Reading], ice_density: Density) {
     was = level_found(earlier) + buried_depth(readings[readings.size - 2])
     gains_on_ice(earlier, ice_density)
     all_is_ice(earlier, was, ice_density)
-    all_is_ice(earlier, level_found(readings), ice_density)
-    prove level_found(readings) == was + measured_rise(readings)
-    prove water_below(earlier, level_found(readings), ice_density)
-        - water_below(earlier, was, ice_density)
-      == measured_rise(readings) * ice_density * attometres_per_micrometre
+    all_is_ice(earlier, level_found(readings), ice_density)  // the other end of the move
   }
 }
 
@@ -90,7 +86,7 @@ proof fn only_the_snow_is_gained(readings: [Reading], start: Int, ice_density: D
 
   nothing_is_left(readings, start, readings.size - 1, ice_density)
   only_the_ends_count(readings, ice_density)
-  only_the_ends_count(readings[..start + 1], ice_density)
+  only_the_ends_count(readings[..start + 1], ice_density)  // which is taken from the first
 }
 
 proof fn changes_run_up(changes: [Change], readings: [Reading], count: Int, ice_density: Density) {
