@@ -6,7 +6,7 @@
   that the reset gave. So a layer of 1,000 mm at 500 kg/m³ that's measured again at 600 takes away 600 mm.
 - **Which mark decides `ice_area_m2` when a stake is retired for part of a fixed year?** It's the `ice_measured` in the
   stake's own history, as the ticket's words have it. That covers the changes that the glacier leaves out too, so
-  it can be true though the last counted one ends at a pit, or false though it doesn't.
+  it can be true though the last counted one ends at a pit, or false though it ends at a height.
 
 ## Rules that must always hold
 Which year gets a change (rules 1 to 3), and past years staying as they were (rule 7), are about the

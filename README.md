@@ -107,7 +107,7 @@ PATCH changes the fields that it names, and keeps the rest, including any reset.
     curl -H "$TEAM" -X PATCH $G/rhone/stakes/R1/readings/2021-10-20 --json '{"date": "2021-09-20"}'
 
 The reading is now at `readings/2021-09-20`, and its melt is in 2021. If the stake already has a reading for
-the new date, the correction gets 409 and changes nothing. An end-of-summer visit stays where it is, so if
+the new date, the correction gets 409 `date_taken` and changes nothing. An end-of-summer visit stays where it is, so if
 its date was mistyped too, PUT it again. A reading can't be given to another stake.
 
 While a moved reading exists, the archive remembers the date that it was first sent with. A batch that would add a
@@ -167,9 +167,9 @@ earlier year's, and the readings can't say how much. Otherwise it's true.
 year. The history's own `area_m2` is its last year's, or 0. In both systems, a change weighs its stake's
 share of the whole area in the change's floating year. A year also says which stakes were `measured`, their
 area, their `mean_mm`, and the `ice_area_m2`, which is the part of that area whose stakes have `ice_measured` true.
-If a stake was missed, `balance_mm` leaves its part of the glacier out. It brings
-all of its change to the year in which it's next read, so that year's `balance_mm` and `mean_mm` cover more
-than a year, and its `measured_from` shows it.
+If a stake was missed, `balance_mm` leaves its part of the glacier out. It brings all of its change to the year in
+which it's next read, so that year's `balance_mm` and `mean_mm` cover more than a year, and its `measured_from`
+shows it.
 
 **An estimate** has a `total_mm`, and `years` from the first with a day that a change covers to the last.
 - A change of C mm over N days has given C × k / N after k of them, to the nearest millimetre. For the glacier,
