@@ -153,7 +153,8 @@ pub BalanceYear is Json { writes_null = true }
 
 // Whether the days shown are just those by which changes are assigned to the year.
 spec fn Balance.has_bounds(self, calendar: Calendar, system: System, year: Year) -> Bool {
-  are_bounds(@first_day, @last_day, calendar, system, year)
+  @last_day == calendar.last_day(system, year)
+    and are_bounds(@first_day, @last_day, calendar, system, year)
 }
 
 spec fn are_bounds(
@@ -164,7 +165,7 @@ spec fn are_bounds(
   year: Year,
 ) -> Bool {
   opaque
-  last_day == calendar.last_day(system, year) and every date: Date {
+  every date: Date {
     (first_day <= date <= last_day) == calendar.holds(system, year, date)
   }
 }
