@@ -1,13 +1,5 @@
 # Notes
 
-## Open questions
-- **Should a reset that deepens the snow keep the water of the layer that it digs up?** The ticket doesn't say. Its
-  surface goes down by the extra depth, which gains and loses nothing, and that snow then melts at the density
-  that the reset gave. So a layer of 1,000 mm at 500 kg/m³ that's measured again at 600 takes away 600 mm.
-- **Which mark decides `ice_area_m2` when a stake is retired for part of a fixed year?** It's the `ice_measured` in the
-  stake's own history, as the ticket's words have it. That covers the changes that the glacier leaves out too, so
-  it can be true though the last counted one ends at a pit, or false though it ends at a height.
-
 ## Rules that must always hold
 Which year gets a change (rules 1 to 3), and past years staying as they were (rule 7), are about the
 histories. They don't bind an estimate, which moves when a change that covers its days is added, corrected
@@ -36,7 +28,8 @@ or reweighed.
 13. A `winter_end` is a day that every year has, and differs from the `fixed_year_end`.
 14. The histories and estimates follow a reading's corrected date at once, and after a restart.
 15. A correction is saved whole or not at all.
-16. A layer of buried snow that has all melted has taken away just the water that it brought.
+16. A layer of buried snow that has all melted has taken away just the water that it brought, unless a reset
+    dug it up.
 17. At a stake that has never had a layer, every move of the surface counts as ice.
 18. A reading is never doubled by sending its first batch again, unless that says `distinct`, or the reading was
     moved before the archive kept first dates.

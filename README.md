@@ -3,7 +3,7 @@
 An HTTP service that keeps a glacier's stake and snow-pit readings, and reports each year's mass
 balance two ways: between fixed dates, and between end-of-summer visits. It also estimates each fixed-date
 year, with its winter and summer. Amounts are whole millimetres of water equivalent. [NOTES.md](NOTES.md)
-has the open questions and the finer rules.
+has the finer rules.
 
 ## Running it
 
@@ -43,6 +43,9 @@ difference in water, spread evenly. The reset itself gains and loses nothing.
 So a metre of snow at 500 kg/m³ brings 500 mm, and takes away 500 mm if it melts after a new summer surface.
 **A layer's settling isn't measured.** It keeps the thickness and density that it was buried with, so if it settles,
 the surface's fall counts as melt.
+
+**A layer that's dug up loses its own density.** A reset that deepens the snow gains and loses nothing, and that snow
+then melts at the reset's density. So a layer of 1,000 mm at 500 kg/m³ that's measured again at 600 takes away 600 mm.
 
 ## When the stakes change
 
@@ -170,6 +173,10 @@ area, their `mean_mm`, and the `ice_area_m2`, which is the part of that area who
 If a stake was missed, `balance_mm` leaves its part of the glacier out. It brings all of its change to the year in
 which it's next read, so that year's `balance_mm` and `mean_mm` cover more than a year, and its `measured_from`
 shows it.
+
+**`ice_area_m2` follows the stake's own history, even if the stake is retired for part of that fixed year.** That
+history has the changes that the glacier leaves out too. So a stake's area may be included though its last counted
+change ends at a pit, or left out though that ends at a height.
 
 **An estimate** has a `total_mm`, and `years` from the first with a day that a change covers to the last.
 - A change of C mm over N days has given C × k / N after k of them, to the nearest millimetre. For the glacier,
