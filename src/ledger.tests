@@ -1,5 +1,5 @@
 import ./calendar { YearEnd }
-import ./helpers { alpine, day, series }
+import ./helpers { alpine, day, days_after, series }
 
 // Each year, with its fixed balance, its floating balance and what's carried forward.
 fn summary(changes: [Change]) -> List<(Int, Int?, Int?, Int)> {
@@ -41,7 +41,7 @@ test "a change over several years goes whole to the last, which says where it be
 
 type DayOfStudy = Int where 0 <= it <= 1_500
 
-fn study_day(n: DayOfStudy) -> Date { day("2019-01-01").plus_days(n) else panic("that's a date") }
+fn study_day(n: DayOfStudy) -> Date { days_after("2019-01-01", n) }
 
 // This goes by the bounds that each row reports, as a researcher would. The changes aren't sorted.
 test "years follow one another, and each has just the changes within its bounds" (

@@ -11,7 +11,7 @@ import server/scenarios {
 import ./areas { Entry, EntryArea }
 import ./calendar { Calendar, YearEnd }
 import ./estimate
-import ./helpers { day }
+import ./helpers { bare, day, days_after, snow }
 import ./history
 import ./state { Glacier, Measured, Stake, State }
 import ./water { Density, Measurement }
@@ -1318,7 +1318,7 @@ test "a date can be corrected on a stake that's at its quota" {
   with_server(() => {
     add_p3()
     readings = List.filled_by(40_001, i => {
-      date = day("1900-01-01").plus_days(i) else panic("that's a date")
+      date = days_after("1900-01-01", i)
       reading("P3", "{date}", 0)
     })
 
@@ -1392,14 +1392,6 @@ test "a reading that's given two dates and a height at once moves once, with any
   })
 }
 
-fn snow(depth: Int, density: Int, height: Int? = none) -> Measurement {
-  Measurement { stake_height_mm: height, snow_depth_mm: depth, snow_density_kg_m3: density }
-}
-
-fn bare(height: Int?) -> Measurement {
-  Measurement { stake_height_mm: height, snow_depth_mm: 0, snow_density_kg_m3: none }
-}
-
 // A reading as JSON. A year by itself stands for its 30 September.
 fn taken(when: Str, found: Measurement, reset: Measurement? = none, stake: Str = "P3") -> Text {
   date = if when.size == 4 { "{when}-09-30" } else { "{when}" }
@@ -1456,7 +1448,7 @@ test "a stake whose surface goes up and down through 20,000 layers has all its r
   with_server(() => {
     add_p3()
     readings = List.filled_by(40_000, i => {
-      date = day("1900-01-01").plus_days(i) else panic("that's a date")
+      date = days_after("1900-01-01", i)
       if 1 <= i <= 20_000 {
         taken("{date}", snow(1, 500, height: 20_000 - i), reset: bare(none))
       } else {
@@ -1902,7 +1894,7 @@ fn set_up_sites(edit origins: Origins) -> State {
     })
 
     for (when, height) in [(FieldDay.year_before, 0), (FieldDay.last, 1_000 * (i + 1))] {
-      found = Measurement { stake_height_mm: height, snow_depth_mm: 0, snow_density_kg_m3: none }
+      found = bare(height)
       act(edit model, edit origins, :submit(site, when, Measured { found, reset: none }, false))
     }
   }

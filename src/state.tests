@@ -1,5 +1,5 @@
 // These tests break each rule in `State.rules` on purpose, so that it's noticed if one is weakened.
-import ./helpers { day }
+import ./helpers { bare, day, days_after }
 
 const glacier = Glacier {
   name: "Aletsch",
@@ -42,10 +42,8 @@ test "a stake is never left without its glacier" {
 }
 
 fn add_daily_readings(edit state: State, stake_id: Str, count: Int) {
-  found = Measurement { stake_height_mm: 0, snow_depth_mm: 0, snow_density_kg_m3: none }
   for i in 0..count {
-    date = day("1900-01-01").plus_days(i) else panic("that's a date")
-    state.readings.insert(("aletsch", stake_id, date), Measured { found, reset: none })
+    state.readings.insert(("aletsch", stake_id, days_after("1900-01-01", i)), measured(0))
   }
 }
 
@@ -63,29 +61,28 @@ test "a stake has at most 40,000 readings" {
   expect not is_allowed(state => add_daily_readings(edit state, "P3", 40_001))
 }
 
-fn bare(height: water.Height) -> Measured {
-  found = Measurement { stake_height_mm: height, snow_depth_mm: 0, snow_density_kg_m3: none }
-  Measured { found, reset: none }
+fn measured(height: water.Height, reset: Measurement? = none) -> Measured {
+  Measured { found: bare(height), reset }
 }
 
 fn on(date: Str) -> ReadingKey { ("aletsch", "P3", day(date)) }
 
 fn with_two_readings() -> State {
   var made = archive()
-  made.readings.insert(on("2020-09-15"), bare(500))
-  made.readings.insert(on("2020-09-28"), bare(600))
+  made.readings.insert(on("2020-09-15"), measured(500))
+  made.readings.insert(on("2020-09-28"), measured(600))
   made
 }
 
 test "a reading is only replaced or removed by amending that very reading" {
   (saved, key) = (with_two_readings(), on("2020-09-15"))
-  replacement = each(none, some((key.2, bare(501))), some((day("2020-10-15"), bare(500))))
+  replacement = each(none, some((key.2, measured(501))), some((day("2020-10-15"), measured(500))))
   expect is_allowed_on(saved, state => state.amend_reading(key, replacement))
-  expect not is_allowed_on(saved, state => state.readings.put(key, bare(501)))
+  expect not is_allowed_on(saved, state => state.readings.put(key, measured(501)))
   expect not is_allowed_on(saved, state => state.readings.remove(key))
   expect not is_allowed_on(saved, state => state.readings.clear())
   expect not is_allowed_on(saved, state => {
-    state.amend_reading(on("2020-09-28"), (day("2020-09-28"), bare(601)))
+    state.amend_reading(on("2020-09-28"), (day("2020-09-28"), measured(601)))
     state.readings.remove(key)
   })
 }
@@ -93,9 +90,9 @@ test "a reading is only replaced or removed by amending that very reading" {
 test "an earlier correction doesn't excuse a later accident" {
   var saved = with_two_readings()
   key = on("2020-09-15")
-  saved.amend_reading(key, (key.2, bare(501)))
-  expect not is_allowed_on(saved, state => state.readings.put(key, bare(502)))
-  expect is_allowed_on(saved, state => state.amend_reading(key, (key.2, bare(502))))
+  saved.amend_reading(key, (key.2, measured(501)))
+  expect not is_allowed_on(saved, state => state.readings.put(key, measured(502)))
+  expect is_allowed_on(saved, state => state.amend_reading(key, (key.2, measured(502))))
 }
 
 test "removing a stake can't take its readings with it" {
@@ -108,14 +105,14 @@ test "removing a stake can't take its readings with it" {
 test "a reading with a reset isn't removed, even on purpose" {
   var saved = archive()
   key = on("2020-09-15")
-  saved.readings.insert(key, Measured { ..bare(4_000), reset: bare(100).found })
+  saved.readings.insert(key, measured(4_000, reset: bare(100)))
   expect not is_allowed_on(saved, state => state.amend_reading(key, none))
-  expect is_allowed_on(saved, state => state.amend_reading(key, (key.2, bare(4_000))))
+  expect is_allowed_on(saved, state => state.amend_reading(key, (key.2, measured(4_000))))
 }
 
 test "a reading with a reset may move to another date, but not to another stake" {
   var saved = archive()
-  (key, redrilled) = (on("2020-09-15"), Measured { ..bare(4_000), reset: bare(100).found })
+  (key, redrilled) = (on("2020-09-15"), measured(4_000, reset: bare(100)))
   saved.readings.insert(key, redrilled)
   saved.stakes.insert(("aletsch", "P30"), stake)
   expect is_allowed_on(saved, state => state.amend_reading(key, (day("2020-10-15"), redrilled)))
@@ -127,23 +124,23 @@ test "a reading with a reset may move to another date, but not to another stake"
 
 test "moving one reading doesn't excuse removing another that has a reset" {
   var saved = with_two_readings()
-  saved.readings.put(on("2020-09-15"), Measured { ..bare(4_000), reset: bare(100).found })
+  saved.readings.put(on("2020-09-15"), measured(4_000, reset: bare(100)))
   expect not is_allowed_on(saved, state => {
     state.amend_reading(on("2020-09-15"), none)
-    state.amend_reading(on("2020-09-28"), (day("2020-10-15"), bare(600)))
+    state.amend_reading(on("2020-09-28"), (day("2020-10-15"), measured(600)))
   })
 }
 
 test "a reading never moves onto another" {
   var saved = with_two_readings()
-  expect saved.amend_reading(on("2020-09-15"), (day("2020-09-28"), bare(500))) fails error.Error {
-    status: 409,
-    ..,
-  }
+  expect saved.amend_reading(
+    on("2020-09-15"),
+    (day("2020-09-28"), measured(500)),
+  ) fails error.Error { status: 409, .. }
 
   expect not is_allowed_on(saved, state => {
     state.amend_reading(on("2020-09-15"), none)
-    state.readings.put(on("2020-09-28"), bare(500))
+    state.readings.put(on("2020-09-28"), measured(500))
   })
 }
 
@@ -151,7 +148,7 @@ test "a first date is never left without its reading" {
   var saved = with_two_readings()
   key = on("2020-10-15")
   expect not is_allowed_on(saved, state => state.first_dates.put(key, day("2020-09-15")))
-  saved.amend_reading(on("2020-09-15"), (key.2, bare(500)))
+  saved.amend_reading(on("2020-09-15"), (key.2, measured(500)))
   expect is_allowed_on(saved, state => state.amend_reading(key, none))
   expect not is_allowed_on(saved, state => {
     state.amend_reading(key, none)

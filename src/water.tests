@@ -1,20 +1,11 @@
-import time { Date }
 import ./fraction { Fraction }
-
-fn bare(height: Height) -> Measurement { stake(height, 0, none) }
-
-fn stake(height: Height?, depth: Depth, density: Density?) -> Measurement {
-  Measurement { stake_height_mm: height, snow_depth_mm: depth, snow_density_kg_m3: density }
-}
-
-fn pit(depth: Depth, density: Density) -> Measurement { stake(none, depth, density) }
+import ./helpers { bare, days_after, snow }
 
 // The changes between these pairs of what was found and what it was reset to, on ice of 900 kg/m³.
 fn amounts(visits: [(Measurement, Measurement?)]) -> List<Int> {
   var readings = List<Reading>()
   for i, (found, reset) in visits {
-    date = Date { year: 2000, month: 1, day: 1 }.plus_days(i) else panic("that's a date")
-    readings.push(Reading { date, found, reset })
+    readings.push(Reading { date: days_after("2000-01-01", i), found, reset })
   }
 
   changes(readings, 900).map(change => change.mm)
@@ -33,20 +24,21 @@ test "melted ice counts at the ice's density" {
 }
 
 test "snow counts at its own density, and is taken off again as it melts" {
-  expect without_resets([bare(3_000), stake(1_000, 2_000, 400), bare(4_000)]) == [800, -1_700]
+  expect without_resets([bare(3_000), snow(2_000, 400, height: 1_000), bare(4_000)])
+    == [800, -1_700]
 }
 
 test "snow that settles is no loss" {
-  expect without_resets([stake(1_000, 2_000, 300), stake(1_500, 1_500, 400)]) == [0]
+  expect without_resets([snow(2_000, 300, height: 1_000), snow(1_500, 400, height: 1_500)]) == [0]
 }
 
 test "a buried stake has a negative height" {
-  expect without_resets([bare(1_000), stake(-500, 1_500, 400)]) == [600]
+  expect without_resets([bare(1_000), snow(1_500, 400, height: -500)]) == [600]
 }
 
 test "a pit alone measures the snow, and the ice waits for the next stake height" {
-  expect without_resets([bare(1_000), pit(3_000, 400), bare(2_000)]) == [1_200, -2_100]
-  expect without_resets([pit(1_000, 400), bare(2_000), bare(3_000)]) == [-400, -900]
+  expect without_resets([bare(1_000), snow(3_000, 400), bare(2_000)]) == [1_200, -2_100]
+  expect without_resets([snow(1_000, 400), bare(2_000), bare(3_000)]) == [-400, -900]
 }
 
 test "redrilling a stake is no change" {
@@ -55,18 +47,18 @@ test "redrilling a stake is no change" {
 }
 
 test "snow that's left under a new summer surface stays counted, once" {
-  expect amounts([(pit(0, 500), none), (pit(1_000, 550), pit(0, 550)), (pit(800, 500), none)])
+  expect amounts([(snow(0, 500), none), (snow(1_000, 550), snow(0, 550)), (snow(800, 500), none)])
     == [550, 400]
 }
 
 test "a stake that replaces a lost one isn't compared with it" {
-  expect amounts([(bare(5_000), none), (pit(0, 400), bare(100)), (bare(1_100), none)]) == [0, -900]
+  expect amounts([(bare(5_000), none), (snow(0, 400), bare(100)), (bare(1_100), none)]) == [0, -900]
 }
 
 test "a reset with no height leaves the stake where it was" {
   visits: List<(Measurement, Measurement?)> = [
     (bare(500), none),
-    (bare(1_500), pit(0, 400)),
+    (bare(1_500), snow(0, 400)),
     (bare(3_000), none),
     (bare(4_000), none),
   ]
@@ -74,7 +66,7 @@ test "a reset with no height leaves the stake where it was" {
 }
 
 test "a first reading's height counts, though its reset has none" {
-  expect amounts([(stake(500, 1_000, 500), pit(0, 500)), (bare(2_500), none)]) == [-1_400]
+  expect amounts([(snow(1_000, 500, height: 500), snow(0, 500)), (bare(2_500), none)]) == [-1_400]
 }
 
 test "half a millimetre is rounded up, whether it's gained or lost" {
@@ -86,17 +78,13 @@ test "rounding doesn't build up" {
   expect without_resets(List.filled_by(1_001, i => bare(i))).sum() == -900
 }
 
-const new_surface = Measurement {
-  stake_height_mm: none,
-  snow_depth_mm: 0,
-  snow_density_kg_m3: none,
-}
+const new_surface = bare(none)
 
 test "layers lie on one another through a redrilling, and a rise within one counts as it does" {
   expect amounts([
     (bare(3_000), none),
-    (stake(2_000, 1_000, 600), bare(4_000)),
-    (stake(3_500, 500, 400), new_surface),
+    (snow(1_000, 600, height: 2_000), bare(4_000)),
+    (snow(500, 400, height: 3_500), new_surface),
     (bare(4_200), none),
     (bare(4_100), none),
     (bare(5_500), none),
@@ -106,33 +94,36 @@ test "layers lie on one another through a redrilling, and a rise within one coun
 test "a reset may bury part of the snow, and a pit's layer replaces what had melted of that" {
   expect amounts([
     (bare(2_000), none),
-    (stake(1_000, 1_000, 500), pit(400, 200)),
+    (snow(1_000, 500, height: 1_000), snow(400, 200)),
     (bare(1_700), none),
-    (pit(500, 400), new_surface),
+    (snow(500, 400), new_surface),
     (bare(2_000), none),
   ]) == [500, -290, 200, -410]
 }
 
 test "a thin layer replaces all of an earlier one above its bottom, so ice lies over it" {
   expect amounts([
-    (stake(1_000, 1_000, 500), new_surface),
-    (stake(1_900, 100, 200), new_surface),
+    (snow(1_000, 500, height: 1_000), new_surface),
+    (snow(100, 200, height: 1_900), new_surface),
     (bare(1_000), none),
   ]) == [-480, 810]
 }
 
 test "a layer outlasts a lost stake, and one that was never there" {
-  expect amounts([(stake(0, 1_000, 500), new_surface), (new_surface, bare(7)), (bare(2_007), none)])
-    == [0, -1_400]
-  expect amounts([(pit(1_000, 500), new_surface), (bare(7), none), (bare(2_007), none)])
+  expect amounts([
+    (snow(1_000, 500, height: 0), new_surface),
+    (new_surface, bare(7)),
+    (bare(2_007), none),
+  ]) == [0, -1_400]
+  expect amounts([(snow(1_000, 500), new_surface), (bare(7), none), (bare(2_007), none)])
     == [0, -1_400]
 }
 
 test "a layer that's measured as snow again isn't taken away twice" {
   expect amounts([
     (bare(2_000), none),
-    (stake(1_000, 1_000, 500), new_surface),
-    (bare(1_000), pit(1_000, 500)),
+    (snow(1_000, 500, height: 1_000), new_surface),
+    (bare(1_000), snow(1_000, 500)),
     (bare(3_000), none),
   ]) == [500, 0, -1_400]
 }
@@ -140,17 +131,17 @@ test "a layer that's measured as snow again isn't taken away twice" {
 test "a layer takes away just what it brought, though its density isn't a whole number" {
   // That's 100 mm of water in 30,000 mm, which melts in thirds.
   expect amounts([
-    (stake(0, 40_000, 10), pit(10_000, 30)),
-    (stake(10_000, 10_000, 30), none),
-    (stake(20_000, 10_000, 30), none),
-    (stake(30_000, 10_000, 30), none),
+    (snow(40_000, 10, height: 0), snow(10_000, 30)),
+    (snow(10_000, 30, height: 10_000), none),
+    (snow(10_000, 30, height: 20_000), none),
+    (snow(10_000, 30, height: 30_000), none),
   ]) == [-33, -34, -33]
 }
 
 test "rounding doesn't build up over the remains of many layers, and an exact half goes up" {
   // Each time, 3 mm with a micrometre of water are buried, and two of them melt.
   var visits = List<(Measurement, Measurement?)>()
-  for i in 0..=4_500 { visits.push((stake(-i, 4, 1), pit(1, 3))) }
+  for i in 0..=4_500 { visits.push((snow(4, 1, height: -i), snow(1, 3))) }
   expect amounts(visits).sum() == 2 and amounts(visits[..4_500]).sum() == 1
 }
 
@@ -288,7 +279,7 @@ test "at each stake height, the total is the water that the site really gained" 
     gained = under_surface_micrometres + snow_micrometres
     snow_top = surface + work.snow_depth
     found =
-      stake(if is_read { stake_top - snow_top } else { none }, work.snow_depth, work.snow_density)
+      snow(work.snow_depth, work.snow_density, if is_read { stake_top - snow_top } else { none })
 
     if work.redrills_to is some(height) { stake_top = snow_top + height }
     if work.starts_new_surface {
@@ -298,10 +289,10 @@ test "at each stake height, the total is the water that the site really gained" 
     }
 
     gives_height = work.redrills_to is not none or work.repeats_height
-    left = stake(
-      if gives_height { stake_top - snow_top } else { none },
+    left = snow(
       snow_top - surface,
       work.snow_density,
+      if gives_height { stake_top - snow_top } else { none },
     )
     visits.push((found, if gives_height or work.starts_new_surface { left } else { none }))
     if is_read { expect (amounts(visits).sum() * 1_000 - gained).abs() <= 500 }
