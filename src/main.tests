@@ -28,6 +28,12 @@ fn team(name: Str = "alpine") -> TestClient {
   as_user(name).with_header("authorization", "Bearer token-of-the-{name}-team")
 }
 
+// Cuts the power, which loses whatever wasn't synced, and starts the server again.
+fn lose_power() {
+  power_loss()
+  start([])
+}
+
 const aletsch = `{"id":"aletsch","name":"Grosser Aletschgletscher"}`
 
 test "a glacier survives a crash, and its id can't be used again" {
@@ -154,8 +160,7 @@ test "a winter's end is null until it's set, and is kept until it's cleared" {
     expect set_winter_end(4, 30).json_at("winter_end") == `{"month":4,"day":30}`
     expect correct_glacier(`{"name":"Aletsch"}`).status() == 200
     expect set_visit(2020, "2020-09-15").status() == 200
-    power_loss()
-    start([])
+    lose_power()
     expect shown_glacier().json_at("winter_end") == `{"month":4,"day":30}`
     expect correct_glacier(`{"winter_end":null}`).status() == 200
     expect shown_glacier().json_at("winter_end") == "null"
@@ -257,20 +262,30 @@ test "a glacier can only be removed once its stakes are" {
   })
 }
 
-// A reading as JSON, with any snow at 400 kg/m³.
-fn reading(stake: Str, date: Str, height: Int, snow: Int = 0) -> Text {
-  json.object()
-    .put("stake", stake)
-    .put("date", date)
-    .put("stake_height_mm", height)
-    .put("snow_depth_mm", snow)
-    .put("snow_density_kg_m3", 400)
-    .finish()
+// The JSON members of a reading. Each is sent even if it's null, so that a PATCH replaces them all.
+fn members(measured: Measured) -> Text {
+  Measurement { stake_height_mm, snow_depth_mm, snow_density_kg_m3 } = measured.found
+  reset = measured.reset.map(fresh => json.encode(fresh)) else "null"
+  `"stake_height_mm":`
+    + json.encode(stake_height_mm)
+    + `,"snow_depth_mm":`
+    + json.encode(snow_depth_mm)
+    + `,"snow_density_kg_m3":`
+    + json.encode(snow_density_kg_m3)
+    + `,"reset":`
+    + reset
+}
+
+// One of a batch's readings, as JSON.
+fn reading(stake: Str, date: Str, found: Measurement, reset: Measurement? = none) -> Text {
+  "\{\"stake\":\"{stake}\",\"date\":\"{date}\",{members(Measured { found, reset })}}"
 }
 
 fn submit(readings: [Text], by: Str = "alpine") -> Reply {
   team(by).post("/glaciers/aletsch/readings", `{"readings":[` + readings.join(",") + "]}")
 }
+
+fn add_readings(readings: [Text]) { expect submit(readings).status() == 200 }
 
 fn add_p3() {
   add_aletsch()
@@ -300,8 +315,7 @@ test "a stake's entries are made in any order, replaced and removed" {
       + `{"year":2999,"area_m2":0}]`
     expect set_area("P3", 2020, 7).body
       == `{"id":"P3","area_m2":1000000,"ice_density_kg_m3":900,"areas":` + entries + "}"
-    power_loss()
-    start([])
+    lose_power()
     expect first_stakes_entries() == entries
   })
 }
@@ -375,9 +389,10 @@ test "readings are kept in order of date, as they were sent" {
 test "a reading that's sent again is kept once, and a different one is refused" {
   with_server(() => {
     add_p3()
-    first = reading("P3", "2020-09-15", 500)
+    first = reading("P3", "2020-09-15", bare(500))
     expect submit([first, first]).body == `{"added":1,"unchanged":1}`
-    refusal = submit([reading("P3", "2020-09-16", 500), reading("P3", "2020-09-15", 501)])
+    refusal =
+      submit([reading("P3", "2020-09-16", bare(500)), reading("P3", "2020-09-15", bare(501))])
     expect refusal.status() == 409 and refusal.text_at("field") == "readings[1]"
     expect saved_readings().int_at("readings.size") == 1
     expect saved_readings().int_at("readings.0.stake_height_mm") == 500
@@ -387,18 +402,18 @@ test "a reading that's sent again is kept once, and a different one is refused" 
 test "one bad reading refuses its whole batch, and is named" {
   with_server(() => {
     add_p3()
-    good = reading("P3", "2020-09-16", 500, 10)
+    good = reading("P3", "2020-09-16", snow(10, 400, height: 500))
     for (bad, field) in [
-      (reading("P4", "2020-09-16", 500), "readings[1].stake"),
-      (reading("P3", "2027-03-02", 500), "readings[1].date"),
-      (reading("P3", "2021-02-29", 500), "readings[1].date"),
-      (reading("P3", "2020-09-16", 100_001), "readings[1].stake_height_mm"),
-      (reading("P3", "2020-09-16", 500, -1), "readings[1].snow_depth_mm"),
+      (reading("P4", "2020-09-16", bare(500)), "readings[1].stake"),
+      (reading("P3", "2027-03-02", bare(500)), "readings[1].date"),
+      (reading("P3", "2021-02-29", bare(500)), "readings[1].date"),
+      (good.replace("500", "100001"), "readings[1].stake_height_mm"),
+      (good.replace(`"snow_depth_mm":10`, `"snow_depth_mm":-1`), "readings[1].snow_depth_mm"),
       (good.replace("400", "0.4"), "readings[1].snow_density_kg_m3"),
       (good.replace(`,"snow_density_kg_m3":400`, ""), "readings[1]"),
       (good.replace("stake_height_mm", "height"), "readings[1].height"),
     ] {
-      refusal = submit([reading("P3", "2020-09-15", 500), bad])
+      refusal = submit([reading("P3", "2020-09-15", bare(500)), bad])
       expect (refusal.status(), refusal.text_at("field")) == (400, field)
     }
 
@@ -410,7 +425,7 @@ test "when two teams disagree at once, only one reading is accepted" {
   with_server(() => {
     add_p3()
     statuses = simulate(only: [], () => tasks.map_index(2, i => {
-      submit([reading("P3", "2020-09-15", i)], ["alpine", "polar"][i]).status()
+      submit([reading("P3", "2020-09-15", bare(i))], ["alpine", "polar"][i]).status()
     }))
 
     expect statuses.sorted() == [200, 409]
@@ -419,7 +434,10 @@ test "when two teams disagree at once, only one reading is accepted" {
 }
 
 fn submit_year(year: Int) -> Reply {
-  submit([reading("P3", "{year}-04-20", 100, 400), reading("P3", "{year}-09-15", 500)])
+  submit([
+    reading("P3", "{year}-04-20", snow(400, 400, height: 100)),
+    reading("P3", "{year}-09-15", bare(500)),
+  ])
 }
 
 test "whatever fails, an accepted batch is kept whole, and a retry adds nothing twice" {
@@ -439,7 +457,7 @@ test "a batch has at most 10,000 readings" {
   set_time_limit(120s)
   with_server(() => {
     add_p3()
-    same = reading("P3", "2020-09-15", 500)
+    same = reading("P3", "2020-09-15", bare(500))
     expect submit(List.filled(10_001, same)).text_at("field") == "readings"
     expect submit(List.filled(10_000, same)).body == `{"added":1,"unchanged":9999}`
   })
@@ -453,7 +471,7 @@ test "a stake that's removed as a reading arrives either keeps it or refuses it"
         return team("polar").delete("/glaciers/aletsch/stakes/P3").status()
       }
 
-      submit([reading("P3", "2020-09-15", 500)]).status()
+      submit([reading("P3", "2020-09-15", bare(500))]).status()
     }))
 
     if statuses == [409, 200] {
@@ -476,15 +494,15 @@ test "visits that are recorded at once are all kept" {
   })
 }
 
-const september_reading = "/glaciers/aletsch/stakes/P3/readings/2020-09-15"
+fn reading_path(date: Str) -> Text { "/glaciers/aletsch/stakes/P3/readings/{date}" }
 
 test "correcting a reading keeps what isn't sent, and can't leave snow with no density" {
   with_server(() => {
     add_p3()
-    expect team().patch(september_reading, `{"stake_height_mm":550}`).status() == 404
-    expect submit([reading("P3", "2020-09-15", 500, 20)]).status() == 200
-    expect team().patch(september_reading, `{"stake_height_mm":550}`).status() == 200
-    expect team().patch(september_reading, `{"snow_density_kg_m3":null}`).status() == 400
+    expect team().patch(reading_path("2020-09-15"), `{"stake_height_mm":550}`).status() == 404
+    add_readings([reading("P3", "2020-09-15", snow(20, 400, height: 500))])
+    expect team().patch(reading_path("2020-09-15"), `{"stake_height_mm":550}`).status() == 200
+    expect team().patch(reading_path("2020-09-15"), `{"snow_density_kg_m3":null}`).status() == 400
     expect saved_readings().json_at("readings.0")
       == `{"date":"2020-09-15","stake_height_mm":550,"snow_depth_mm":20,"snow_density_kg_m3":400}`
   })
@@ -493,10 +511,10 @@ test "correcting a reading keeps what isn't sent, and can't leave snow with no d
 test "when two teams correct one reading at once, neither correction is lost" {
   with_server(() => {
     add_p3()
-    expect submit([reading("P3", "2020-09-15", 500, 20)]).status() == 200
+    add_readings([reading("P3", "2020-09-15", snow(20, 400, height: 500))])
     patches = [`{"stake_height_mm":550}`, `{"snow_depth_mm":30}`]
     statuses = simulate(only: [], () => tasks.map_index(2, i => {
-      team(["alpine", "polar"][i]).patch(september_reading, patches[i]).status()
+      team(["alpine", "polar"][i]).patch(reading_path("2020-09-15"), patches[i]).status()
     }))
 
     expect statuses == [200, 200]
@@ -508,24 +526,24 @@ test "when two teams correct one reading at once, neither correction is lost" {
 test "whatever fails, a correction leaves the old reading or the new, and can be sent again" {
   with_server(() => {
     add_p3()
-    expect submit([reading("P3", "2020-09-15", 500)]).status() == 200
-    reply = simulate(() => team().patch(september_reading, `{"stake_height_mm":550}`))
+    add_readings([reading("P3", "2020-09-15", bare(500))])
+    reply = simulate(() => team().patch(reading_path("2020-09-15"), `{"stake_height_mm":550}`))
     height = saved_readings().int_at("readings.0.stake_height_mm")
     expect height == 550 or (height == 500 and reply.end is not :status(200))
-    expect team().patch(september_reading, `{"stake_height_mm":550}`).status() == 200
+    expect team().patch(reading_path("2020-09-15"), `{"stake_height_mm":550}`).status() == 200
   })
 }
 
 test "a reading can only be removed once its reset is cleared" {
   with_server(() => {
     add_p3()
-    expect submit([reading("P3", "2020-09-15", 4_000)]).status() == 200
+    add_readings([reading("P3", "2020-09-15", bare(4_000))])
     reset = `{"reset":{"stake_height_mm":100,"snow_depth_mm":0}}`
-    expect team().patch(september_reading, reset).int_at("reset.stake_height_mm") == 100
-    expect team().delete(september_reading).text_at("error") == "has_reset"
-    expect team().patch(september_reading, `{"reset":null}`).status() == 200
-    expect team().delete(september_reading).status() == 204
-    expect team().delete(september_reading).status() == 404
+    expect team().patch(reading_path("2020-09-15"), reset).int_at("reset.stake_height_mm") == 100
+    expect team().delete(reading_path("2020-09-15")).text_at("error") == "has_reset"
+    expect team().patch(reading_path("2020-09-15"), `{"reset":null}`).status() == 200
+    expect team().delete(reading_path("2020-09-15")).status() == 204
+    expect team().delete(reading_path("2020-09-15")).status() == 404
   })
 }
 
@@ -533,35 +551,50 @@ test "a reading can only be removed once its reset is cleared" {
 // by April, and melts in 2021 along with 900 mm of ice. The readings arrive out of order.
 fn add_two_years() {
   add_p3()
-  expect submit([reading("P3", "2021-04-20", 500, 2_000), reading("P3", "2021-09-20", 3_500)])
-      .status()
-    == 200
-  expect submit([
-    reading("P3", "2019-09-30", 500),
-    reading("P3", "2020-09-15", 2_500),
-    reading("P3", "2020-09-28", 2_300, 200),
-  ]).status() == 200
+  add_readings([
+    reading("P3", "2021-04-20", snow(2_000, 400, height: 500)),
+    reading("P3", "2021-09-20", bare(3_500)),
+  ])
+  add_readings([
+    reading("P3", "2019-09-30", bare(500)),
+    reading("P3", "2020-09-15", bare(2_500)),
+    reading("P3", "2020-09-28", snow(200, 400, height: 2_300)),
+  ])
 
   expect set_visit(2020, "2020-09-15").status() == 200
 }
 
 fn history_of(stake: Str) -> Reply { anonymous().get("/glaciers/aletsch/stakes/{stake}/history") }
 
-fn p3_history() -> Reply { history_of("P3") }
+// One field of each of a reply's years, or of the items of another list, as JSON.
+fn column(reply: Reply, field: Str, list: Str = "years") -> List<Text> {
+  List.filled_by(reply.int_at("{list}.size"), i => reply.json_at("{list}.{i}.{field}"))
+}
 
-fn balances(history: Reply, system: Str) -> List<Text> {
-  List.filled_by(
-    history.int_at("years.size"),
-    i => history.json_at("years.{i}.{system}.balance_mm"),
-  )
+// One field of each of P3's saved readings, without any quotes.
+fn saved_column(field: Str) -> List<Text> {
+  column(saved_readings(), field, list: "readings").map(value => value.replace("\"", ""))
+}
+
+// The history of P3, and of the glacier whose only stake it is.
+fn both_histories() -> List<Reply> { [history_of("P3"), glacier_history()] }
+
+fn both_estimates() -> List<Reply> { [estimate_of("P3"), glacier_estimate()] }
+
+// Expects these balances, as in "-900 null 80". The floating years' are the same unless they're
+// given.
+fn expect_balances(histories: [Reply], fixed: Str, floating: Str? = none) {
+  for history in histories {
+    expect column(history, "fixed.balance_mm").join(" ") == fixed
+    expect column(history, "floating.balance_mm").join(" ") == (floating else fixed)
+  }
 }
 
 test "snow after the visit is in this fixed year and the next floating year, once in each" {
   with_server(() => {
     add_two_years()
-    history = p3_history()
-    expect balances(history, "fixed") == ["-1720", "-980"]
-    expect balances(history, "floating") == ["-1800", "-900"]
+    history = history_of("P3")
+    expect_balances([history], "-1720 -980", floating: "-1800 -900")
     expect history.int_at("total_mm") == -2_700
     expect history.int_at("years.0.carried_forward_mm") == 80
     expect history.json_at("changes.1")
@@ -576,12 +609,12 @@ test "a history follows a moved visit, a corrected reading and a removed one" {
   with_server(() => {
     add_two_years()
     expect set_visit(2020, "2020-09-28").status() == 200
-    expect balances(p3_history(), "floating") == ["-1720", "-980"]
-    late_snow = "/glaciers/aletsch/stakes/P3/readings/2020-09-28"
+    expect column(history_of("P3"), "floating.balance_mm") == ["-1720", "-980"]
+    late_snow = reading_path("2020-09-28")
     expect team().patch(late_snow, `{"snow_density_kg_m3":200}`).status() == 200
-    expect balances(p3_history(), "fixed") == ["-1760", "-940"]
+    expect column(history_of("P3"), "fixed.balance_mm") == ["-1760", "-940"]
     expect team().delete(late_snow).status() == 204
-    expect balances(p3_history(), "fixed") == ["-1800", "-900"]
+    expect column(history_of("P3"), "fixed.balance_mm") == ["-1800", "-900"]
   })
 }
 
@@ -593,16 +626,13 @@ test "the melt after a new summer surface is counted, whether or not the stake w
     new_surface = `{"stake":"P3","date":"2020-09-15",`
       + each(`"stake_height_mm":500,`, "")
       + `"snow_depth_mm":1000,"snow_density_kg_m3":500,"reset":{"snow_depth_mm":0}}`
-    expect submit([
-      reading("P3", "2019-09-30", 1_500),
+    add_readings([
+      reading("P3", "2019-09-30", bare(1_500)),
       new_surface,
-      reading("P3", "2021-09-15", 2_500),
-    ]).status() == 200
+      reading("P3", "2021-09-15", bare(2_500)),
+    ])
 
-    for history in [p3_history(), anonymous().get("/glaciers/aletsch/history")] {
-      expect balances(history, "fixed") == ["500", "-1400"]
-      expect balances(history, "floating") == ["500", "-1400"]
-    }
+    expect_balances(both_histories(), "500 -1400")
   })
 }
 
@@ -610,13 +640,13 @@ test "a stake's history is empty until its second reading, whatever its neighbou
   with_server(() => {
     add_p3()
     expect add_stake("P30").status() == 201
-    expect submit([
-      reading("P3", "2020-09-15", 500),
-      reading("P30", "2020-09-16", 700),
-      reading("P30", "2020-09-17", 900),
-    ]).status() == 200
+    add_readings([
+      reading("P3", "2020-09-15", bare(500)),
+      reading("P30", "2020-09-16", bare(700)),
+      reading("P30", "2020-09-17", bare(900)),
+    ])
 
-    expect p3_history().body
+    expect history_of("P3").body
       == `{"glacier":"aletsch","stake":"P3","total_mm":0,"years":[],"changes":[]}`
     expect anonymous().get("/glaciers/aletsch/stakes/P4/history").status() == 404
   })
@@ -625,18 +655,18 @@ test "a stake's history is empty until its second reading, whatever its neighbou
 // P7 stands for three times P3's area. It gains 400 mm in 2020, and hasn't been read since.
 fn add_upper_stake() {
   expect add_stake("P7", 3_000_000).status() == 201
-  expect submit([reading("P7", "2019-09-30", 3_000), reading("P7", "2020-09-15", 2_000, 1_000)])
-      .status()
-    == 200
+  add_readings([
+    reading("P7", "2019-09-30", bare(3_000)),
+    reading("P7", "2020-09-15", snow(1_000, 400, height: 2_000)),
+  ])
 }
 
 test "the glacier-wide history weights the stakes by area, and says which were measured" {
   with_server(() => {
     add_two_years()
     add_upper_stake()
-    history = anonymous().get("/glaciers/aletsch/history")
-    expect balances(history, "fixed") == ["-130", "-245"]
-    expect balances(history, "floating") == ["-150", "-225"]
+    history = glacier_history()
+    expect_balances([history], "-130 -245", floating: "-150 -225")
     expect history.int_at("total_mm") == -375 and history.int_at("area_m2") == 4_000_000
     expect history.json_at("years.0.measured.floating")
       == `{"area_m2":4000000,"ice_area_m2":4000000,"mean_mm":-150,"stakes":{"P3":-1800,"P7":400}}`
@@ -657,18 +687,10 @@ test "a glacier's history has nothing of another's" {
 
 fn glacier_history() -> Reply { anonymous().get("/glaciers/aletsch/history") }
 
-// Expects these glacier-wide balances in both systems.
-fn expect_years(expected: [Int]) {
-  for system in ["fixed", "floating"] {
-    expect balances(glacier_history(), system) == expected.map(mm => "{mm}")
-  }
-}
-
 // Expects these whole areas, in the JSON and the spreadsheet.
 fn expect_areas(expected: [Int]) {
   history = glacier_history()
-  expect List.filled_by(history.int_at("years.size"), i => history.int_at("years.{i}.area_m2"))
-    == expected
+  expect column(history, "area_m2") == expected.map(area_m2 => "{area_m2}")
   expect history.int_at("area_m2") == (expected.last() else 0)
   expect_same_cells("/glaciers/aletsch/history.csv", history, "years")
 }
@@ -677,14 +699,14 @@ fn expect_areas(expected: [Int]) {
 fn add_a_and_b() {
   add_aletsch()
   expect add_stake("A").status() == 201
-  expect submit(List.filled_by(4, i => reading("A", "{2018 + i}-09-30", 1_000 * i))).status() == 200
+  add_readings(List.filled_by(4, i => reading("A", "{2018 + i}-09-30", bare(1_000 * i))))
   expect add_stake("B").status() == 201
 }
 
 test "a new stake with no readings leaves the past years as they were" {
   with_server(() => {
     add_a_and_b()
-    expect_years([-900, -900, -900])
+    expect_balances([glacier_history()], "-900 -900 -900")
     expect_areas([1_000_000, 1_000_000, 1_000_000])
     expect anonymous().get("/glaciers/aletsch/stakes").json_at("stakes.1.areas") == "[]"
   })
@@ -693,13 +715,13 @@ test "a new stake with no readings leaves the past years as they were" {
 // B then loses 1,800 mm in 2021.
 fn add_a_and_read_b() {
   add_a_and_b()
-  expect submit([reading("B", "2020-09-30", 0), reading("B", "2021-09-30", 2_000)]).status() == 200
+  add_readings([reading("B", "2020-09-30", bare(0)), reading("B", "2021-09-30", bare(2_000))])
 }
 
 test "a new stake counts from the year of its first change" {
   with_server(() => {
     add_a_and_read_b()
-    expect_years([-900, -900, -1_350])
+    expect_balances([glacier_history()], "-900 -900 -1350")
     expect_areas([1_000_000, 1_000_000, 2_000_000])
     expect glacier_history().int_at("total_mm") == -3_150
   })
@@ -716,7 +738,7 @@ test "a correction by the wrong method is refused, and the reading stays" {
     }
 
     expect anonymous().get("/glaciers/aletsch/stakes/A/readings").json_at("readings.1")
-      == `{"date":"2019-09-30","stake_height_mm":1000,"snow_depth_mm":0,"snow_density_kg_m3":400}`
+      == `{"date":"2019-09-30","stake_height_mm":1000,"snow_depth_mm":0}`
   })
 }
 
@@ -755,7 +777,7 @@ test "an entry reweighs the years from its own on, until it's removed" {
     (before, own) = (glacier_history().body, history_of("A").body)
     entries = `[{"year":2021,"area_m2":500000}]`
     expect set_area("A", 2021, 500_000).json_at("areas") == entries
-    expect_years([-900, -900, -1_500])
+    expect_balances([glacier_history()], "-900 -900 -1500")
     expect_areas([1_000_000, 1_000_000, 1_500_000])
     expect history_of("A").body == own
 
@@ -763,7 +785,7 @@ test "an entry reweighs the years from its own on, until it's removed" {
     kill()
     start([])
     expect first_stakes_entries() == entries
-    expect_years([-900, -900, -1_500])
+    expect_balances([glacier_history()], "-900 -900 -1500")
     expect_areas([700_000, 700_000, 1_500_000])
 
     expect team().patch("/glaciers/aletsch/stakes/A", `{"area_m2":1000000}`).status() == 200
@@ -776,17 +798,17 @@ test "an entry reweighs the years from its own on, until it's removed" {
 test "a missed stake counts until it's retired, and its changes are then its own alone" {
   with_server(() => {
     add_a_and_read_b()
-    expect submit([reading("A", "2022-09-30", 4_000)]).status() == 200
-    expect_years([-900, -900, -1_350, -450])
+    add_readings([reading("A", "2022-09-30", bare(4_000))])
+    expect_balances([glacier_history()], "-900 -900 -1350 -450")
     expect_areas([1_000_000, 1_000_000, 2_000_000, 2_000_000])
 
     expect set_area("B", 2022, 0).status() == 200
-    expect_years([-900, -900, -1_350, -900])
+    expect_balances([glacier_history()], "-900 -900 -1350 -900")
     expect_areas([1_000_000, 1_000_000, 2_000_000, 1_000_000])
 
     before = glacier_history().body
-    expect submit([reading("B", "2022-09-30", 5_000)]).status() == 200
-    expect balances(history_of("B"), each("fixed", "floating")) == ["-1800", "-2700"]
+    add_readings([reading("B", "2022-09-30", bare(5_000))])
+    expect_balances([history_of("B")], "-1800 -2700")
     expect glacier_history().body == before
   })
 }
@@ -796,17 +818,16 @@ test "snow after the visit weighs by the next floating year's areas, in both sys
     add_aletsch()
     expect set_visit(2020, "2020-09-15").status() == 200
     expect add_stake("A").status() == 201 and add_stake("B", 3_000_000).status() == 201
-    expect submit([
-      reading("A", "2019-09-30", 0),
-      reading("A", "2020-09-15", 2_000),
-      reading("A", "2020-09-28", 1_800, 200),
-      reading("B", "2020-09-14", 0),
-      reading("B", "2020-09-28", -400, 400),
-    ]).status() == 200
+    add_readings([
+      reading("A", "2019-09-30", bare(0)),
+      reading("A", "2020-09-15", bare(2_000)),
+      reading("A", "2020-09-28", snow(200, 400, height: 1_800)),
+      reading("B", "2020-09-14", bare(0)),
+      reading("B", "2020-09-28", snow(400, 400, height: -400)),
+    ])
 
     history = glacier_history()
-    expect balances(history, "floating") == ["-1800", "140"]
-    expect balances(history, "fixed") == ["-1660", "null"]
+    expect_balances([history], "-1660 null", floating: "-1800 140")
     expect history.int_at("total_mm") == -1_660
     expect_areas([1_000_000, 4_000_000])
     expect history.json_at("years.0.measured.fixed")
@@ -829,7 +850,7 @@ const year_columns = "year,end_of_summer_visit,"
 test "a stake's years download as a spreadsheet, in which what wasn't measured is blank" {
   with_server(() => {
     add_two_years()
-    expect submit([reading("P3", "2023-09-01", 4_500)]).status() == 200
+    add_readings([reading("P3", "2023-09-01", bare(4_500))])
     expect sheet_rows("stakes/P3/history.csv") == [
       year_columns + ",fixed_ice_measured,floating_ice_measured",
       "2020,2020-09-15,2019-10-01,2020-09-30,2019-09-30,2020-09-28,-1720,-1720,"
@@ -881,8 +902,7 @@ test "the glacier-wide years download as a spreadsheet" {
 test "a long history or estimate is compressed, but only for a client that accepts that" {
   with_server(() => {
     add_p3()
-    expect submit(List.filled_by(50, i => reading("P3", "{1970 + i}-09-15", 700 * i))).status()
-      == 200
+    add_readings(List.filled_by(50, i => reading("P3", "{1970 + i}-09-15", bare(700 * i))))
     for name in [
       "history", "history.csv", "stakes/P3/history", "stakes/P3/history.csv",
       "stakes/P3/changes.csv", "estimate", "estimate.csv", "stakes/P3/estimate",
@@ -905,26 +925,21 @@ fn estimate_of(stake: Str) -> Reply { anonymous().get("/glaciers/aletsch/stakes/
 
 fn glacier_estimate() -> Reply { anonymous().get("/glaciers/aletsch/estimate") }
 
-// One field of each of an estimate's years.
-fn column(reply: Reply, field: Str) -> List<Text> {
-  List.filled_by(reply.int_at("years.size"), i => reply.json_at("years.{i}.{field}"))
-}
-
 // P3 gains 1,000 mm by the end of April 2020, and loses 2,800 mm by a visit on 7 October.
 fn add_late_visit() {
   add_p3()
   expect set_visit(2020, "2020-10-07").status() == 200
-  expect submit([
-    reading("P3", "2019-09-30", 0),
-    reading("P3", "2020-04-30", -2_500, 2_500),
-    reading("P3", "2020-10-07", 2_000),
-  ]).status() == 200
+  add_readings([
+    reading("P3", "2019-09-30", bare(0)),
+    reading("P3", "2020-04-30", snow(2_500, 400, height: -2_500)),
+    reading("P3", "2020-10-07", bare(2_000)),
+  ])
 }
 
 test "an estimate shares the summer before a late visit between two fixed years" {
   with_server(() => {
     add_late_visit()
-    expect balances(p3_history(), "fixed") == ["1000", "-2800"]
+    expect column(history_of("P3"), "fixed.balance_mm") == ["1000", "-2800"]
     years = `"total_mm":-1800,"years":[`
       + `{"year":2020,"first_day":"2019-10-01","winter_last_day":null,"last_day":"2020-09-30",`
       + `"winter_mm":null,"summer_mm":null,`
@@ -942,14 +957,14 @@ fn amounts(reply: Reply, at: Int = 0) -> Text {
   ["winter_mm", "summer_mm", "estimate_mm"].map(field => column(reply, field)[at]).join(" ")
 }
 
-fn histories() -> List<Text> {
-  [p3_history().body, glacier_history().body] + sheet_rows("history.csv")
+fn history_bodies() -> List<Text> {
+  [history_of("P3").body, glacier_history().body] + sheet_rows("history.csv")
 }
 
 test "the seasons meet at the winter's end, which alters no history" {
   with_server(() => {
     add_late_visit()
-    (before, without_seasons) = (histories(), estimate_of("P3").body)
+    (before, without_seasons) = (history_bodies(), estimate_of("P3").body)
     expect set_winter_end(4, 30).status() == 200
     kill()
     start([])
@@ -965,7 +980,7 @@ test "the seasons meet at the winter's end, which alters no history" {
     ] {
       expect set_winter_end(month, day_of_month).status() == 200
       expect amounts(estimate_of("P3")) == expected and amounts(glacier_estimate()) == expected
-      expect histories() == before
+      expect history_bodies() == before
     }
 
     expect correct_glacier(`{"winter_end":null}`).status() == 200
@@ -976,11 +991,11 @@ test "the seasons meet at the winter's end, which alters no history" {
 // A gains 400 mm by the end of September 2020, and loses 1,300 mm by the end of March.
 fn add_southern_year() {
   expect team().post("/glaciers", southern).status() == 201 and add_stake("A").status() == 201
-  expect submit([
-    reading("A", "2020-03-31", 0),
-    reading("A", "2020-09-30", -1_000, 1_000),
-    reading("A", "2021-03-31", 1_000),
-  ]).status() == 200
+  add_readings([
+    reading("A", "2020-03-31", bare(0)),
+    reading("A", "2020-09-30", snow(1_000, 400, height: -1_000)),
+    reading("A", "2021-03-31", bare(1_000)),
+  ])
 }
 
 test "a winter may end in the calendar year before its year's" {
@@ -998,8 +1013,7 @@ test "a stake with no spring reading takes away the glacier's seasons, unless it
     own = estimate_of("A").body
     expect amounts(glacier_estimate()) == "400 -1300 -900"
     expect add_stake("B").status() == 201
-    expect submit([reading("B", "2020-03-31", 0), reading("B", "2021-03-31", 2_000)]).status()
-      == 200
+    add_readings([reading("B", "2020-03-31", bare(0)), reading("B", "2021-03-31", bare(2_000))])
     expect amounts(glacier_estimate()) == "null null -1350"
     expect estimate_of("A").body == own
     expect set_area("B", 2021, 0).status() == 200
@@ -1011,15 +1025,14 @@ test "a missed year gets its share of a change, at that change's weight in the h
   with_server(() => {
     add_aletsch()
     expect add_stake("A").status() == 201 and add_stake("B", 3_000_000).status() == 201
-    expect submit(List.filled_by(4, i => reading("A", "{2019 + i}-09-30", 1_000 * i))).status()
-      == 200
-    expect submit([
-      reading("B", "2019-09-30", 0),
-      reading("B", "2020-09-30", 1_000),
-      reading("B", "2022-09-30", 5_000),
-    ]).status() == 200
+    add_readings(List.filled_by(4, i => reading("A", "{2019 + i}-09-30", bare(1_000 * i))))
+    add_readings([
+      reading("B", "2019-09-30", bare(0)),
+      reading("B", "2020-09-30", bare(1_000)),
+      reading("B", "2022-09-30", bare(5_000)),
+    ])
 
-    expect_years([-900, -225, -2_925])
+    expect_balances([glacier_history()], "-900 -225 -2925")
     for (entry, years, missing, total_mm) in [
       (none, "-900 -1575 -1575", "0 0 0", -4_050),
       (some(1_000_000), "-900 -1125 -1350", "0 0 0", -3_375),
@@ -1038,9 +1051,8 @@ test "a missed year gets its share of a change, at that change's weight in the h
 test "a new stake's first change gives to the years before it has an area" {
   with_server(() => {
     add_a_and_b()
-    expect submit([reading("B", "2019-09-30", 0), reading("B", "2021-09-30", 2_000)]).status()
-      == 200
-    expect_years([-900, -900, -1_350])
+    add_readings([reading("B", "2019-09-30", bare(0)), reading("B", "2021-09-30", bare(2_000))])
+    expect_balances([glacier_history()], "-900 -900 -1350")
     expect column(glacier_estimate(), "estimate_mm") == ["-900", "-1350", "-900"]
     expect column(glacier_estimate(), "missing_days") == ["0", "0", "0"]
   })
@@ -1049,10 +1061,8 @@ test "a new stake's first change gives to the years before it has an area" {
 test "all of a year's days are missing if no stake has an area, and it's null if none is covered" {
   with_server(() => {
     add_p3()
-    expect submit(List.filled_by(3, i => reading("P3", "{[2018, 2020, 2021][i]}-09-30", 0)))
-        .status()
-      == 200
-    expect submit([reading("P3", "2022-09-30", 1_000)]).status() == 200
+    add_readings(List.filled_by(3, i => reading("P3", "{[2018, 2020, 2021][i]}-09-30", bare(0))))
+    add_readings([reading("P3", "2022-09-30", bare(1_000))])
     expect set_area("P3", 2021, 0).status() == 200 and set_area("P3", 2022, 5).status() == 200
     expect column(glacier_estimate(), "estimate_mm") == ["0", "0", "null", "-900"]
     expect column(glacier_estimate(), "missing_days") == ["365", "0", "365", "0"]
@@ -1063,9 +1073,8 @@ test "all of a year's days are missing if no stake has an area, and it's null if
 test "an estimate begins with the first covered day, even if the history has no such year" {
   with_server(() => {
     add_p3()
-    expect submit([reading("P3", "2019-09-29", 0), reading("P3", "2020-09-30", 3_670)]).status()
-      == 200
-    expect column(p3_history(), "year") == ["2020"]
+    add_readings([reading("P3", "2019-09-29", bare(0)), reading("P3", "2020-09-30", bare(3_670))])
+    expect column(history_of("P3"), "year") == ["2020"]
     expect column(estimate_of("P3"), "year") == ["2019", "2020"]
     expect column(estimate_of("P3"), "estimate_mm") == ["-9", "-3294"]
     expect column(estimate_of("P3"), "missing_days") == ["364", "0"]
@@ -1078,7 +1087,7 @@ test "with no changes an estimate has no years, and with no glacier or stake the
     add_aletsch()
     expect glacier_estimate().body == `{"glacier":"aletsch","total_mm":0,"years":[]}`
     expect add_stake("P3").status() == 201
-    expect submit([reading("P3", "2020-09-15", 500)]).status() == 200
+    add_readings([reading("P3", "2020-09-15", bare(500))])
     expect estimate_of("P3").body == `{"glacier":"aletsch","stake":"P3","total_mm":0,"years":[]}`
     expect estimate_of("P4").status() == 404
   })
@@ -1111,41 +1120,26 @@ test "an estimate with no years downloads as a header alone" {
     expect sheet_rows("estimate.csv") == [estimate_columns]
     expect anonymous().get("/glaciers/aletsch/stakes/P3/estimate.csv").status() == 404
     expect add_stake("P3").status() == 201
-    expect submit([reading("P3", "2020-09-15", 500)]).status() == 200
+    add_readings([reading("P3", "2020-09-15", bare(500))])
     expect sheet_rows("stakes/P3/estimate.csv") == [estimate_columns]
   })
 }
 
-fn reading_path(date: Str) -> Text { "/glaciers/aletsch/stakes/P3/readings/{date}" }
-
 fn redate(from: Str, to: Str, by: Str = "alpine") -> Reply {
   team(by).patch(reading_path(from), json.object().put("date", to).finish())
-}
-
-fn saved_dates() -> List<Text> {
-  saved = saved_readings()
-  List.filled_by(saved.int_at("readings.size"), i => saved.text_at("readings.{i}.date"))
-}
-
-// Expects these balances of P3, and of the glacier whose only stake it is.
-fn expect_balances(fixed: Str, floating: Str) {
-  for history in [p3_history(), glacier_history()] {
-    expect balances(history, "fixed").join(" ") == fixed
-    expect balances(history, "floating").join(" ") == floating
-  }
 }
 
 // The snow that was measured on 28 September 2020 is typed in as October's, and then corrected.
 fn correct_mistyped_month() {
   add_p3()
   expect set_visit(2020, "2020-09-15").status() == 200
-  expect submit([
-    reading("P3", "2019-09-30", 500),
-    reading("P3", "2020-09-15", 2_500),
-    reading("P3", "2020-10-28", 2_300, 200),
-  ]).status() == 200
+  add_readings([
+    reading("P3", "2019-09-30", bare(500)),
+    reading("P3", "2020-09-15", bare(2_500)),
+    reading("P3", "2020-10-28", snow(200, 400, height: 2_300)),
+  ])
 
-  expect_balances("-1800 80", "-1800 80")
+  expect_balances(both_histories(), "-1800 80")
   reply = redate("2020-10-28", "2020-09-28")
   expect reply.status() == 200
   expect reply.body
@@ -1155,11 +1149,10 @@ fn correct_mistyped_month() {
 test "a history follows a corrected date at once and after a restart, and the old date is empty" {
   with_server(() => {
     correct_mistyped_month()
-    expect_balances("-1720 null", "-1800 80")
-    power_loss()
-    start([])
-    expect saved_dates() == ["2019-09-30", "2020-09-15", "2020-09-28"]
-    expect_balances("-1720 null", "-1800 80")
+    expect_balances(both_histories(), "-1720 null", floating: "-1800 80")
+    lose_power()
+    expect saved_column("date") == ["2019-09-30", "2020-09-15", "2020-09-28"]
+    expect_balances(both_histories(), "-1720 null", floating: "-1800 80")
     expect redate("2020-10-28", "2020-09-28").status() == 404
     expect team().patch(reading_path("2020-10-28"), `{"stake_height_mm":0}`).status() == 404
     expect team().delete(reading_path("2020-10-28")).status() == 404
@@ -1208,9 +1201,9 @@ test "a corrected date may be from 1800 to the latest that has begun anywhere" {
 test "a reading keeps its date through a correction, even if the clock is set back before it" {
   with_server(() => {
     add_p3()
-    expect submit([reading("P3", "2027-03-01", 500)]).status() == 200
+    add_readings([reading("P3", "2027-03-01", bare(500))])
     move_clock(-48h)
-    expect submit([reading("P3", "2027-03-01", 500)]).text_at("error") == "future_date"
+    expect submit([reading("P3", "2027-03-01", bare(500))]).text_at("error") == "future_date"
     expect team().patch(reading_path("2027-03-01"), `{"stake_height_mm":550}`).status() == 200
     expect redate("2027-03-01", "2027-03-01").status() == 200
   })
@@ -1219,36 +1212,35 @@ test "a reading keeps its date through a correction, even if the clock is set ba
 test "a reading's own date is an ordinary correction, and a visit doesn't move with a reading" {
   with_server(() => {
     correct_mistyped_month()
-    expect team().patch(september_reading, `{"date":"2020-09-15","stake_height_mm":2400}`).status()
+    expect team()
+        .patch(reading_path("2020-09-15"), `{"date":"2020-09-15","stake_height_mm":2400}`)
+        .status()
       == 200
-    expect_balances("-1720 null", "-1710 -10")
+    expect_balances(both_histories(), "-1720 null", floating: "-1710 -10")
     expect redate("2020-09-15", "2020-09-16").status() == 200
     expect shown_glacier().json_at("end_of_summer_visits") == `[{"year":2020,"date":"2020-09-15"}]`
-    expect_balances("-1720 null", "null -1720")
+    expect_balances(both_histories(), "-1720 null", floating: "null -1720")
   })
 }
 
 test "a corrected date may pass other readings, and the estimates follow it" {
   with_server(() => {
     add_p3()
-    expect submit([
-      reading("P3", "2019-09-30", 0),
-      reading("P3", "2021-09-30", 2_000),
-      reading("P3", "2022-09-20", 1_000),
-    ]).status() == 200
+    add_readings([
+      reading("P3", "2019-09-30", bare(0)),
+      reading("P3", "2021-09-30", bare(2_000)),
+      reading("P3", "2022-09-20", bare(1_000)),
+    ])
 
-    expect_balances("-1800 900", "-1800 900")
+    expect_balances(both_histories(), "-1800 900")
     expect redate("2022-09-20", "2020-09-20").status() == 200
-    if each(false, true) {
-      power_loss()
-      start([])
-    }
+    if each(false, true) { lose_power() }
 
-    expect saved_dates() == ["2019-09-30", "2020-09-20", "2021-09-30"]
-    expect column(p3_history(), "year") == ["2020", "2021"]
-    expect_balances("-900 -900", "-900 -900")
-    expect p3_history().int_at("total_mm") == -1_800
-    for estimated in [estimate_of("P3"), glacier_estimate()] {
+    expect saved_column("date") == ["2019-09-30", "2020-09-20", "2021-09-30"]
+    expect column(history_of("P3"), "year") == ["2020", "2021"]
+    expect_balances(both_histories(), "-900 -900")
+    expect history_of("P3").int_at("total_mm") == -1_800
+    for estimated in both_estimates() {
       expect column(estimated, "estimate_mm") == ["-924", "-876"]
     }
   })
@@ -1256,27 +1248,26 @@ test "a corrected date may pass other readings, and the estimates follow it" {
 
 // P3 is redrilled in September 2020, which is typed in as October.
 fn mistyped_redrilling() -> List<Text> {
-  redrilled = `{"stake":"P3","date":"2020-10-20","stake_height_mm":3000,"snow_depth_mm":0,`
-    + `"reset":{"stake_height_mm":500,"snow_depth_mm":0}}`
-  [reading("P3", "2019-09-30", 0), redrilled, reading("P3", "2021-09-30", 1_500)]
+  redrilled = reading("P3", "2020-10-20", bare(3_000), reset: bare(500))
+  [reading("P3", "2019-09-30", bare(0)), redrilled, reading("P3", "2021-09-30", bare(1_500))]
 }
 
 fn add_mistyped_redrilling() {
   add_p3()
-  expect submit(mistyped_redrilling()).status() == 200
+  add_readings(mistyped_redrilling())
 }
 
 test "a reading takes its reset to its corrected date" {
   with_server(() => {
     add_mistyped_redrilling()
-    expect column(p3_history(), "year") == ["2021"]
-    expect_balances("-3600", "-3600")
+    expect column(history_of("P3"), "year") == ["2021"]
+    expect_balances(both_histories(), "-3600")
     expect team()
         .patch(reading_path("2020-10-20"), `{"date":"2020-09-20","stake_height_mm":2900}`).body
       == `{"date":"2020-09-20","stake_height_mm":2900,"snow_depth_mm":0,`
         + `"reset":{"stake_height_mm":500,"snow_depth_mm":0}}`
-    expect column(p3_history(), "year") == ["2020", "2021"]
-    expect_balances("-2610 -900", "-2610 -900")
+    expect column(history_of("P3"), "year") == ["2020", "2021"]
+    expect_balances(both_histories(), "-2610 -900")
     expect team().delete(reading_path("2020-09-20")).status() == 409
   })
 }
@@ -1295,11 +1286,11 @@ test "a date that another of the stake's readings has is refused, even if the tw
   with_server(() => {
     add_p3()
     expect add_stake("P30").status() == 201
-    expect submit([
-      reading("P3", "2020-09-15", each(500, 600)),
-      reading("P3", "2020-10-15", 500),
-      reading("P30", "2020-09-16", 700),
-    ]).status() == 200
+    add_readings([
+      reading("P3", "2020-09-15", snow(0, 400, height: each(500, 600))),
+      reading("P3", "2020-10-15", snow(0, 400, height: 500)),
+      reading("P30", "2020-09-16", bare(700)),
+    ])
 
     before = saved_readings().body
     for patch in [`{"date":"2020-09-15"}`, `{"date":"2020-09-15","snow_depth_mm":5}`] {
@@ -1319,14 +1310,14 @@ test "a date can be corrected on a stake that's at its quota" {
     add_p3()
     readings = List.filled_by(40_001, i => {
       date = days_after("1900-01-01", i)
-      reading("P3", "{date}", 0)
+      reading("P3", "{date}", bare(0))
     })
 
-    for batch in readings[..40_000].chunks(10_000) { expect submit(batch).status() == 200 }
+    for batch in readings[..40_000].chunks(10_000) { add_readings(batch) }
     expect redate("1900-01-01", "1899-12-31").status() == 200
-    saved = saved_readings()
-    expect saved.int_at("readings.size") == 40_000
-    expect saved.text_at("readings.0.date") == "1899-12-31"
+    listed = saved_readings()
+    expect listed.int_at("readings.size") == 40_000
+    expect listed.text_at("readings.0.date") == "1899-12-31"
     expect submit(readings[40_000..]).status() == 409
   })
 }
@@ -1346,41 +1337,39 @@ test "whatever fails, a reading is at its old date as it was, or at its new one 
   })
 }
 
-// Each of P3's readings, as its date and height.
-fn dated_heights() -> List<Text> {
-  saved = saved_readings()
-  List.filled_by(saved.int_at("readings.size"), i => {
-    saved.text_at("readings.{i}.date") + " " + saved.json_at("readings.{i}.stake_height_mm")
-  })
-}
-
 test "when two corrections and a new reading want one date at once, just one gets it" {
   with_server(() => {
     add_p3()
     dates = ["2020-10-15", "2020-11-15"]
-    expect submit(List.filled_by(2, i => reading("P3", dates[i], i))).status() == 200
+    add_readings(List.filled_by(2, i => reading("P3", dates[i], bare(i))))
     statuses = simulate(only: [], () => tasks.map_index(3, i => {
-      if i == 2 { return submit([reading("P3", "2020-09-15", 2)]).status() }
+      if i == 2 {
+        return submit([reading("P3", "2020-09-15", bare(2))]).status()
+      }
+
       redate(dates[i], "2020-09-15", ["alpine", "polar"][i]).status()
     }))
 
     expect statuses.sorted() == [200, 409, 409]
-    expect dated_heights() == match statuses.find(200) {
-      some(0) => ["2020-09-15 0", "2020-11-15 1"]
-      some(1) => ["2020-09-15 1", "2020-10-15 0"]
-      else => ["2020-09-15 2", "2020-10-15 0", "2020-11-15 1"]
+    (expected_dates, expected_heights) = match statuses.find(200) {
+      some(0) => ("2020-09-15 2020-11-15", "0 1")
+      some(1) => ("2020-09-15 2020-10-15", "1 0")
+      else => ("2020-09-15 2020-10-15 2020-11-15", "2 0 1")
     }
+
+    expect saved_column("date").join(" ") == expected_dates
+    expect saved_column("stake_height_mm").join(" ") == expected_heights
   })
 }
 
 test "a reading that's given two dates and a height at once moves once, with any accepted height" {
   with_server(() => {
     add_p3()
-    expect submit([reading("P3", "2020-09-15", 500)]).status() == 200
+    add_readings([reading("P3", "2020-09-15", bare(500))])
     dates = ["2020-10-15", "2020-11-15"]
     statuses = simulate(only: [], () => tasks.map_index(3, i => {
       if i == 2 {
-        return team().patch(september_reading, `{"stake_height_mm":550}`).status()
+        return team().patch(reading_path("2020-09-15"), `{"stake_height_mm":550}`).status()
       }
 
       redate("2020-09-15", dates[i], ["alpine", "polar"][i]).status()
@@ -1388,44 +1377,27 @@ test "a reading that's given two dates and a height at once moves once, with any
 
     expect statuses[..2].sorted() == [200, 404] and statuses[2] is 200 | 404
     date = if statuses[0] == 200 { dates[0] } else { dates[1] }
-    expect dated_heights() == ["{date} {if statuses[2] == 200 { 550 } else { 500 }}"]
+    expect saved_column("date") == [date]
+    expect saved_column("stake_height_mm") == [if statuses[2] == 200 { "550" } else { "500" }]
   })
-}
-
-// A reading as JSON. A year by itself stands for its 30 September.
-fn taken(when: Str, found: Measurement, reset: Measurement? = none, stake: Str = "P3") -> Text {
-  date = if when.size == 4 { "{when}-09-30" } else { "{when}" }
-  "\{\"stake\":\"{stake}\",\"date\":\"{date}\",{members(Measured { found, reset })}}"
 }
 
 test "correcting a height leaves its reset's height alone, unless that's named too" {
   with_server(() => {
     add_p3()
-    expect submit([
-      taken("2019", bare(2_000)),
-      taken("2020", snow(1_000, 500, height: 1_500), reset: bare(1_500)),
-      taken("2021", snow(1_000, 500, height: 0)),
-    ]).status() == 200
+    add_readings([
+      reading("P3", "2019-09-30", bare(2_000)),
+      reading("P3", "2020-09-30", snow(1_000, 500, height: 1_500), reset: bare(1_500)),
+      reading("P3", "2021-09-30", snow(1_000, 500, height: 0)),
+    ])
 
     path = reading_path("2020-09-30")
     expect team().patch(path, `{"stake_height_mm":1000}`).int_at("reset.stake_height_mm") == 1_500
-    expect p3_history().int_at("total_mm") == 1_450
+    expect history_of("P3").int_at("total_mm") == 1_450
     expect team().patch(path, `{"stake_height_mm":1000,"reset":{"stake_height_mm":1000}}`).status()
       == 200
-    expect p3_history().int_at("total_mm") == 1_000
+    expect history_of("P3").int_at("total_mm") == 1_000
   })
-}
-
-// Expects these years and this total in both systems, and in both estimates.
-fn expect_everywhere(years: Str, total_mm: Int) {
-  expect_balances(years, years)
-  for estimated in [estimate_of("P3"), glacier_estimate()] {
-    expect column(estimated, "estimate_mm").join(" ") == years
-  }
-
-  for report in [p3_history(), glacier_history(), estimate_of("P3"), glacier_estimate()] {
-    expect report.int_at("total_mm") == total_mm
-  }
 }
 
 test "snow that melts after a new summer surface takes away just the water that it brought" {
@@ -1433,13 +1405,22 @@ test "snow that melts after a new summer surface takes away just the water that 
     add_p3()
     (height, years, total_mm) =
       each((2_000, "500 -500", 0), (1_500, "500 -250", 250), (3_000, "500 -1400", -900))
-    expect submit([
-      taken("2019", bare(2_000)),
-      taken("2020", snow(1_000, 500, height: 1_000), reset: each(bare(1_000), bare(none))),
-      taken("2021", bare(height)),
-    ]).status() == 200
+    add_readings([
+      reading("P3", "2019-09-30", bare(2_000)),
+      reading(
+        "P3",
+        "2020-09-30",
+        snow(1_000, 500, height: 1_000),
+        reset: each(bare(1_000), bare(none)),
+      ),
+      reading("P3", "2021-09-30", bare(height)),
+    ])
 
-    expect_everywhere(years, total_mm)
+    expect_balances(both_histories(), years)
+    for estimated in both_estimates() { expect column(estimated, "estimate_mm").join(" ") == years }
+    for report in both_histories() + both_estimates() {
+      expect report.int_at("total_mm") == total_mm
+    }
   })
 }
 
@@ -1450,16 +1431,14 @@ test "a stake whose surface goes up and down through 20,000 layers has all its r
     readings = List.filled_by(40_000, i => {
       date = days_after("1900-01-01", i)
       if 1 <= i <= 20_000 {
-        taken("{date}", snow(1, 500, height: 20_000 - i), reset: bare(none))
+        reading("P3", "{date}", snow(1, 500, height: 20_000 - i), reset: bare(none))
       } else {
-        taken("{date}", bare(if i == 0 or i % 2 == 1 { 20_000 } else { 0 }))
+        reading("P3", "{date}", bare(if i == 0 or i % 2 == 1 { 20_000 } else { 0 }))
       }
     })
 
-    for batch in readings.chunks(10_000) { expect submit(batch).status() == 200 }
-    for report in [p3_history(), glacier_history(), estimate_of("P3"), glacier_estimate()] {
-      expect report.int_at("total_mm") == 0
-    }
+    for batch in readings.chunks(10_000) { add_readings(batch) }
+    for report in both_histories() + both_estimates() { expect report.int_at("total_mm") == 0 }
 
     rows = csv.rows(anonymous().get("/glaciers/aletsch/stakes/P3/changes.csv").body, ',')
     expect rows[20_001..].map(cells => cells[2])
@@ -1475,16 +1454,15 @@ fn correct_redrilling_twice() {
   add_mistyped_redrilling()
   expect redate("2020-10-20", "2020-09-21").status() == 200
   expect redate("2020-09-21", "2020-09-20").status() == 200
-  power_loss()
-  start([])
+  lose_power()
 }
 
 test "a batch that's sent again after a date was corrected is refused, and saves nothing" {
   with_server(() => {
     correct_redrilling_twice()
-    again = submit(mistyped_redrilling() + [reading("P3", "2022-09-30", 2_500)])
+    again = submit(mistyped_redrilling() + [reading("P3", "2022-09-30", bare(2_500))])
     expect again.status() == 409 and refusal_of(again) == "409 reading_moved readings[1]"
-    expect saved_dates().size == 3 and p3_history().int_at("total_mm") == -3_600
+    expect saved_column("date").size == 3 and history_of("P3").int_at("total_mm") == -3_600
     expect submit(mistyped_redrilling().map(sent => sent.replace("2020-10-20", "2020-09-20"))).body
       == `{"added":0,"unchanged":3}`
   })
@@ -1495,18 +1473,18 @@ fn distinct(sent: Str) -> Text { sent.replace(`{"stake"`, `{"distinct":true,"sta
 test "a distinct reading may have a moved one's first date, which is kept until that's removed" {
   with_server(() => {
     correct_redrilling_twice()
-    (other, moved) = (reading("P3", "2020-10-20", 600), "409 reading_moved readings[0]")
+    (other, moved) = (reading("P3", "2020-10-20", bare(600)), "409 reading_moved readings[0]")
     expect refusal_of(submit([other])) == moved
     expect refusal_of(submit([distinct(other).replace("true", "false")])) == moved
     expect submit([distinct(other)]).body == `{"added":1,"unchanged":0}`
     expect not saved_readings().contains("distinct")
     expect submit([other]).body == `{"added":0,"unchanged":1}`
-    differing = reading("P3", "2020-10-20", 700)
+    differing = reading("P3", "2020-10-20", bare(700))
     for sent in [distinct(differing), differing] {
       expect refusal_of(submit([sent])) == "409 reading_differs readings[0]"
     }
 
-    expect submit([reading("P3", "2020-09-21", 510)]).int_at("added") == 1
+    expect submit([reading("P3", "2020-09-21", bare(510))]).int_at("added") == 1
     for date in ["2020-10-20", "2020-09-21"] {
       expect team().delete(reading_path(date)).status() == 204
     }
@@ -1516,17 +1494,17 @@ test "a distinct reading may have a moved one's first date, which is kept until 
     expect refusal_of(submit([other])) == moved
     expect team().delete(reading_path("2020-09-20")).status() == 204
     expect submit(mistyped_redrilling()).body == `{"added":1,"unchanged":2}`
-    expect p3_history().int_at("total_mm") == -3_600
+    expect history_of("P3").int_at("total_mm") == -3_600
   })
 }
 
 test "a first date is kept while any reading that had it is, and only binds its stake's batches" {
   with_server(() => {
     add_p3()
-    first = reading("P3", "2020-10-20", 500)
+    first = reading("P3", "2020-10-20", bare(500))
     expect submit([first]).status() == 200 and redate("2020-10-20", "2020-09-20").status() == 200
     expect add_stake("P30").status() == 201
-    expect submit([reading("P30", "2020-10-20", 500)]).status() == 200
+    add_readings([reading("P30", "2020-10-20", bare(500))])
     expect refusal_of(submit([first, distinct(first)])) == "409 reading_moved readings[0]"
     expect submit([distinct(first), first]).body == `{"added":1,"unchanged":1}`
     expect redate("2020-10-20", "2020-09-21").status() == 200
@@ -1549,9 +1527,9 @@ test "a batch that's sent again as its date is corrected adds nothing, whatever 
       }
     }))
 
-    is_moved = saved_dates().has("2020-09-20")
+    is_moved = saved_column("date").has("2020-09-20")
     expect submit(mistyped_redrilling()).status() == if is_moved { 409 } else { 200 }
-    expect saved_dates().size == 3
+    expect saved_column("date").size == 3
   })
 }
 
@@ -1574,18 +1552,18 @@ test "whatever is done in between, sending a batch again never doubles a reading
     add_p3()
     var batches = List<List<Text>>()
     for step in [Step.send(1, 2)] + steps {
-      dates = saved_dates()
+      dates = saved_column("date")
       match step {
         :send(a, b) => {
           height = 2 * batches.size
-          batch = [reading("P3", "2020-09-0{a}", height), reading("P3", "2020-09-0{b}", height + 1)]
+          batch = [
+            reading("P3", "2020-09-0{a}", bare(height)),
+            reading("P3", "2020-09-0{b}", bare(height + 1)),
+          ]
           if submit(batch).status() == 200 { batches.push(batch) }
         }
         :send_again(n) => _ = submit(batches[n % batches.size])
-        :lose_power => {
-          power_loss()
-          start([])
-        }
+        :lose_power => lose_power()
         _ if dates.is_empty() => {}
         :redate(n, to) => _ = redate(dates[n % dates.size], "2020-09-0{to}")
         :correct_snow(n) =>
@@ -1595,7 +1573,7 @@ test "whatever is done in between, sending a batch again never doubles a reading
     }
 
     for batch in batches { _ = submit(batch) }
-    heights = dated_heights().map(each_one => copy each_one.cut(' ').1)
+    heights = saved_column("stake_height_mm")
     expect Set.of(heights).size == heights.size
   })
 }
@@ -1603,16 +1581,16 @@ test "whatever is done in between, sending a batch again never doubles a reading
 // P3's year ends with a pit in 2020. It's lost in 2023, and isn't read in 2024.
 fn add_pits_and_lost_stake() {
   add_p3()
-  expect submit([
-    taken("2019", bare(0)),
-    taken("2020", bare(none)),
-    taken("2021", bare(4_000)),
-    taken("2022-04-30", snow(2_000, 400)),
-    taken("2022", bare(5_000)),
-    taken("2023-06-30", bare(none), reset: bare(500)),
-    taken("2023", bare(1_500)),
-    taken("2025", bare(2_500)),
-  ]).status() == 200
+  add_readings([
+    reading("P3", "2019-09-30", bare(0)),
+    reading("P3", "2020-09-30", bare(none)),
+    reading("P3", "2021-09-30", bare(4_000)),
+    reading("P3", "2022-04-30", snow(2_000, 400)),
+    reading("P3", "2022-09-30", bare(5_000)),
+    reading("P3", "2023-06-30", bare(none), reset: bare(500)),
+    reading("P3", "2023-09-30", bare(1_500)),
+    reading("P3", "2025-09-30", bare(2_500)),
+  ])
 }
 
 fn ice_marks(stake: Str, system: Str) -> Text {
@@ -1622,12 +1600,12 @@ fn ice_marks(stake: Str, system: Str) -> Text {
 test "a year is marked if it begins or ends with a pit, or its stake was lost" {
   with_server(() => {
     add_pits_and_lost_stake()
-    expect_balances("0 -3600 -900 -900 null -900", "0 -3600 -900 -900 null -900")
+    expect_balances(both_histories(), "0 -3600 -900 -900 null -900")
     for system in ["fixed", "floating"] {
       expect ice_marks("P3", system) == "false false true false null true"
     }
 
-    expect_same_cells("/glaciers/aletsch/stakes/P3/history.csv", p3_history(), "years")
+    expect_same_cells("/glaciers/aletsch/stakes/P3/history.csv", history_of("P3"), "years")
     expect not glacier_history().contains("ice_measured")
   })
 }
@@ -1636,29 +1614,33 @@ test "each system has its own marks" {
   with_server(() => {
     add_pits_and_lost_stake()
     expect set_visit(2020, "2020-09-15").status() == 200
-    expect_balances("0 -3600 -900 -900 null -900", "null -3600 -900 -900 null -900")
+    expect_balances(
+      both_histories(),
+      "0 -3600 -900 -900 null -900",
+      floating: "null -3600 -900 -900 null -900",
+    )
     expect ice_marks("P3", "fixed") == "false false true false null true"
     expect ice_marks("P3", "floating") == "null true true false null true"
-    expect_same_cells("/glaciers/aletsch/stakes/P3/history.csv", p3_history(), "years")
+    expect_same_cells("/glaciers/aletsch/stakes/P3/history.csv", history_of("P3"), "years")
   })
 }
 
 test "a site with only pits never has its ice measured, until a reset sets a stake there" {
   with_server(() => {
     add_p3()
-    expect submit([
-      taken("2019", bare(none)),
-      taken("2020", snow(1_000, 500), reset: bare(none)),
-      taken("2021", bare(none)),
-    ]).status() == 200
+    add_readings([
+      reading("P3", "2019-09-30", bare(none)),
+      reading("P3", "2020-09-30", snow(1_000, 500), reset: bare(none)),
+      reading("P3", "2021-09-30", bare(none)),
+    ])
 
-    expect_balances("500 0", "500 0")
+    expect_balances(both_histories(), "500 0")
     expect ice_marks("P3", "fixed") == "false false"
-    expect submit([
-      taken("2022", bare(none), reset: bare(0)),
-      taken("2023", bare(100), reset: bare(none)),
-      taken("2024", bare(200)),
-    ]).status() == 200
+    add_readings([
+      reading("P3", "2022-09-30", bare(none), reset: bare(0)),
+      reading("P3", "2023-09-30", bare(100), reset: bare(none)),
+      reading("P3", "2024-09-30", bare(200)),
+    ])
 
     expect ice_marks("P3", "fixed") == "false false false true true"
   })
@@ -1673,7 +1655,7 @@ test "a glacier's year says over how much of its measured area the ice was measu
   with_server(() => {
     add_pits_and_lost_stake()
     expect add_stake("B", 3_000_000).status() == 201
-    expect submit(List.filled_by(5, i => taken("{2019 + i}", bare(0), stake: "B"))).status() == 200
+    add_readings(List.filled_by(5, i => reading("B", "{2019 + i}-09-30", bare(0))))
     areas = "3000000 3000000 4000000 3000000 0 1000000"
     expect ice_areas("fixed") == areas and ice_areas("floating") == areas
     expect set_visit(2020, "2020-09-15").status() == 200
@@ -1686,11 +1668,11 @@ test "a stake's own mark decides its ice area, which is the area that weighed it
   with_server(() => {
     add_p3()
     expect set_visit(2020, "2020-09-15").status() == 200
-    expect submit([
-      taken("2019", bare(0)),
-      taken("2020-09-15", bare(1_000)),
-      taken("2020-09-28", snow(200, 400, height: 800)),
-    ]).status() == 200
+    add_readings([
+      reading("P3", "2019-09-30", bare(0)),
+      reading("P3", "2020-09-15", bare(1_000)),
+      reading("P3", "2020-09-28", snow(200, 400, height: 800)),
+    ])
 
     expect set_area("P3", 2021, 5).status() == 200
     expect ice_areas("fixed") == "5 0" and ice_areas("floating") == "1000000 5"
@@ -1709,7 +1691,10 @@ fn set_up_archive(name: Str) -> Customer {
   _ = writer.post("{glacier}/stakes", `{"id":"P3","area_m2":2}`)
   _ = writer.put("{glacier}/end-of-summer/2020", `{"date":"2020-09-15"}`)
   _ = writer.put("{glacier}/stakes/P3/areas/2021", `{"area_m2":3}`)
-  readings = [reading("P3", "2020-09-15", 500), reading("P3", "2020-09-28", 300, 200)]
+  readings = [
+    reading("P3", "2020-09-15", snow(0, 400, height: 500)),
+    reading("P3", "2020-09-28", snow(200, 400, height: 300)),
+  ]
   _ = writer.post("{glacier}/readings", `{"readings":[` + readings.join(",") + "]}")
   _ = writer.patch("{glacier}/stakes/P3/readings/2020-09-28", `{"snow_depth_mm":250}`)
   _ = writer.patch("{glacier}/stakes/P3/readings/2020-09-28", `{"date":"2020-09-27"}`)
@@ -1751,20 +1736,6 @@ type Action =
 
 type Actions = List<Action> where it.size <= 12
 
-// The JSON members of a reading. Each is sent even if it's null, so that a PATCH replaces them all.
-fn members(measured: Measured) -> Text {
-  Measurement { stake_height_mm, snow_depth_mm, snow_density_kg_m3 } = measured.found
-  reset = measured.reset.map(fresh => json.encode(fresh)) else "null"
-  `"stake_height_mm":`
-    + json.encode(stake_height_mm)
-    + `,"snow_depth_mm":`
-    + json.encode(snow_depth_mm)
-    + `,"snow_density_kg_m3":`
-    + json.encode(snow_density_kg_m3)
-    + `,"reset":`
-    + reset
-}
-
 fn Site.path(self) -> Text { "/glaciers/{@glacier}/stakes/{@stake}" }
 
 fn Site.key(self, when: FieldDay) -> state.ReadingKey { (@glacier, @stake, day(when.date)) }
@@ -1776,7 +1747,7 @@ type Origins = Map<state.ReadingKey, state.ReadingKey>
 fn act(edit model: State, edit origins: Origins, action: Action) {
   match action {
     :submit(site, when, measured, is_distinct) => {
-      (key, sent) = (site.key(when), taken(when.date, measured.found, measured.reset, site.stake))
+      (key, sent) = (site.key(when), reading(site.stake, when.date, measured.found, measured.reset))
       body = `{"readings":[` + (if is_distinct { distinct(sent) } else { sent }) + "]}"
       reply = team().post("/glaciers/{site.glacier}/readings", body)
       if not model.readings.has(key) and (is_distinct or not origins.values().has(key)) {
@@ -1864,10 +1835,7 @@ fn act(edit model: State, edit origins: Origins, action: Action) {
       expect team().patch("/glaciers/{site.glacier}", body).status()
         == if is_allowed { 200 } else { 400 }
     }
-    :lose_power => {
-      power_loss()
-      start([])
-    }
+    :lose_power => lose_power()
   }
 }
 
