@@ -5,36 +5,33 @@ import json
 import tasks
 import server/access_test { Customer }
 import server/request_search
-import server/scenarios {
-  Reply, TestClient, anonymous, as_user, kill, move_clock, power_loss, start, wait,
-}
+import server/scenarios { anonymous, kill, move_clock, Reply, start, wait }
 import ./areas { Entry, EntryArea }
 import ./calendar { Calendar, YearEnd }
 import ./estimate
 import ./helpers { bare, day, days_after, snow }
 import ./history
 import ./state { Glacier, Measured, Stake, State }
-import ./water { Density, Measurement }
+import ./water { Density }
 import ./weighting { Area }
+import ./scenes/client {
+  add_readings, add_stake, area_path, both_estimates, both_histories, column, correct_glacier,
+  distinct, estimate_of, expect_balances, expect_same_cells, first_stakes_entries, glacier_estimate,
+  glacier_history, history_of, lose_power, members, reading, reading_path, redate, refusal_of,
+  saved_column, saved_readings, set_area, set_visit, set_winter_end, sheet_rows, shown_glacier,
+  submit, team,
+}
+import ./scenes/samples {
+  add_a_and_b, add_aletsch, add_late_visit, add_mistyped_redrilling, add_p3, add_two_years,
+  add_upper_stake, aletsch, mistyped_redrilling, southern,
+}
 
 with scenarios
 
-fn with_server(scenario: fn()) {
+pub fn with_server(scenario: fn()) {
   teams = "TEAM_TOKENS=alpine:token-of-the-alpine-team,polar:token-of-the-polar-team"
   scenarios.run(main, settings: [teams], scenario)
 }
-
-fn team(name: Str = "alpine") -> TestClient {
-  as_user(name).with_header("authorization", "Bearer token-of-the-{name}-team")
-}
-
-// Cuts the power, which loses whatever wasn't synced, and starts the server again.
-fn lose_power() {
-  power_loss()
-  start([])
-}
-
-const aletsch = `{"id":"aletsch","name":"Grosser Aletschgletscher"}`
 
 test "a glacier survives a crash, and its id can't be used again" {
   with_server(() => {
@@ -75,12 +72,6 @@ test "only a field team can write" {
     expect anonymous().post("/glaciers", aletsch).status() == 401
     expect team("unknown").post("/glaciers", aletsch).status() == 401
   })
-}
-
-fn add_aletsch() { expect team().post("/glaciers", aletsch).status() == 201 }
-
-fn set_visit(year: Int, date: Str) -> Reply {
-  team().put("/glaciers/aletsch/end-of-summer/{year}", json.object().put("date", date).finish())
 }
 
 test "anyone can see the glaciers, whose years end on 30 September unless they say otherwise" {
@@ -144,15 +135,6 @@ test "the fixed year's end can be corrected, as long as the visits still suit it
   })
 }
 
-fn correct_glacier(patch: Str) -> Reply { team().patch("/glaciers/aletsch", patch) }
-
-fn set_winter_end(month: Int, day_of_month: Int) -> Reply {
-  end = json.object().put("month", month).put("day", day_of_month)
-  correct_glacier(json.object().object("winter_end", end).finish())
-}
-
-fn shown_glacier() -> Reply { anonymous().get("/glaciers/aletsch") }
-
 test "a winter's end is null until it's set, and is kept until it's cleared" {
   with_server(() => {
     add_aletsch()
@@ -166,10 +148,6 @@ test "a winter's end is null until it's set, and is kept until it's cleared" {
     expect shown_glacier().json_at("winter_end") == "null"
   })
 }
-
-// Its years end on 31 March, and its winters on 30 September.
-const southern = `{"id":"aletsch","name":"A","fixed_year_end":{"month":3,"day":31},`
-  + `"winter_end":{"month":9,"day":30}}`
 
 test "a winter ends on a day that every year has, and not with the year" {
   with_server(() => {
@@ -223,11 +201,6 @@ test "two corrections at once can't put the winter's end on the year's" {
   })
 }
 
-fn add_stake(id: Str, area_m2: Int = 1_000_000) -> Reply {
-  team()
-    .post("/glaciers/aletsch/stakes", json.object().put("id", id).put("area_m2", area_m2).finish())
-}
-
 test "a stake needs a glacier, an id of its own and an area" {
   with_server(() => {
     expect add_stake("P3").status() == 404
@@ -260,46 +233,6 @@ test "a glacier can only be removed once its stakes are" {
     expect team().delete("/glaciers/aletsch").status() == 204
     expect team().delete("/glaciers/aletsch").status() == 404
   })
-}
-
-// The JSON members of a reading. Each is sent even if it's null, so that a PATCH replaces them all.
-fn members(measured: Measured) -> Text {
-  Measurement { stake_height_mm, snow_depth_mm, snow_density_kg_m3 } = measured.found
-  reset = measured.reset.map(fresh => json.encode(fresh)) else "null"
-  `"stake_height_mm":`
-    + json.encode(stake_height_mm)
-    + `,"snow_depth_mm":`
-    + json.encode(snow_depth_mm)
-    + `,"snow_density_kg_m3":`
-    + json.encode(snow_density_kg_m3)
-    + `,"reset":`
-    + reset
-}
-
-// One of a batch's readings, as JSON.
-fn reading(stake: Str, date: Str, found: Measurement, reset: Measurement? = none) -> Text {
-  "\{\"stake\":\"{stake}\",\"date\":\"{date}\",{members(Measured { found, reset })}}"
-}
-
-fn submit(readings: [Text], by: Str = "alpine") -> Reply {
-  team(by).post("/glaciers/aletsch/readings", `{"readings":[` + readings.join(",") + "]}")
-}
-
-fn add_readings(readings: [Text]) { expect submit(readings).status() == 200 }
-
-fn add_p3() {
-  add_aletsch()
-  expect add_stake("P3").status() == 201
-}
-
-fn area_path(stake: Str, year: Int) -> Text { "/glaciers/aletsch/stakes/{stake}/areas/{year}" }
-
-fn set_area(stake: Str, year: Int, area_m2: Int) -> Reply {
-  team().put(area_path(stake, year), json.object().put("area_m2", area_m2).finish())
-}
-
-fn first_stakes_entries() -> Text {
-  anonymous().get("/glaciers/aletsch/stakes").json_at("stakes.0.areas")
 }
 
 test "a stake's entries are made in any order, replaced and removed" {
@@ -371,8 +304,6 @@ test "entries and a correction that are sent at once are all kept" {
     expect first_stakes_entries() == `[{"year":2021,"area_m2":1},{"year":2022,"area_m2":2}]`
   })
 }
-
-fn saved_readings() -> Reply { anonymous().get("/glaciers/aletsch/stakes/P3/readings") }
 
 test "readings are kept in order of date, as they were sent" {
   with_server(() => {
@@ -494,8 +425,6 @@ test "visits that are recorded at once are all kept" {
   })
 }
 
-fn reading_path(date: Str) -> Text { "/glaciers/aletsch/stakes/P3/readings/{date}" }
-
 test "correcting a reading keeps what isn't sent, and can't leave snow with no density" {
   with_server(() => {
     add_p3()
@@ -545,49 +474,6 @@ test "a reading can only be removed once its reset is cleared" {
     expect team().delete(reading_path("2020-09-15")).status() == 204
     expect team().delete(reading_path("2020-09-15")).status() == 404
   })
-}
-
-// P3 loses 1,800 mm over 2020, and gains 80 mm of snow after that year's visit. The snow is 800 mm
-// by April, and melts in 2021 along with 900 mm of ice. The readings arrive out of order.
-fn add_two_years() {
-  add_p3()
-  add_readings([
-    reading("P3", "2021-04-20", snow(2_000, 400, height: 500)),
-    reading("P3", "2021-09-20", bare(3_500)),
-  ])
-  add_readings([
-    reading("P3", "2019-09-30", bare(500)),
-    reading("P3", "2020-09-15", bare(2_500)),
-    reading("P3", "2020-09-28", snow(200, 400, height: 2_300)),
-  ])
-
-  expect set_visit(2020, "2020-09-15").status() == 200
-}
-
-fn history_of(stake: Str) -> Reply { anonymous().get("/glaciers/aletsch/stakes/{stake}/history") }
-
-// One field of each of a reply's years, or of the items of another list, as JSON.
-fn column(reply: Reply, field: Str, list: Str = "years") -> List<Text> {
-  List.filled_by(reply.int_at("{list}.size"), i => reply.json_at("{list}.{i}.{field}"))
-}
-
-// One field of each of P3's saved readings, without any quotes.
-fn saved_column(field: Str) -> List<Text> {
-  column(saved_readings(), field, list: "readings").map(value => value.replace("\"", ""))
-}
-
-// The history of P3, and of the glacier whose only stake it is.
-fn both_histories() -> List<Reply> { [history_of("P3"), glacier_history()] }
-
-fn both_estimates() -> List<Reply> { [estimate_of("P3"), glacier_estimate()] }
-
-// Expects these balances, as in "-900 null 80". The floating years' are the same unless they're
-// given.
-fn expect_balances(histories: [Reply], fixed: Str, floating: Str? = none) {
-  for history in histories {
-    expect column(history, "fixed.balance_mm").join(" ") == fixed
-    expect column(history, "floating.balance_mm").join(" ") == (floating else fixed)
-  }
 }
 
 test "snow after the visit is in this fixed year and the next floating year, once in each" {
@@ -652,15 +538,6 @@ test "a stake's history is empty until its second reading, whatever its neighbou
   })
 }
 
-// P7 stands for three times P3's area. It gains 400 mm in 2020, and hasn't been read since.
-fn add_upper_stake() {
-  expect add_stake("P7", 3_000_000).status() == 201
-  add_readings([
-    reading("P7", "2019-09-30", bare(3_000)),
-    reading("P7", "2020-09-15", snow(1_000, 400, height: 2_000)),
-  ])
-}
-
 test "the glacier-wide history weights the stakes by area, and says which were measured" {
   with_server(() => {
     add_two_years()
@@ -685,22 +562,12 @@ test "a glacier's history has nothing of another's" {
   })
 }
 
-fn glacier_history() -> Reply { anonymous().get("/glaciers/aletsch/history") }
-
 // Expects these whole areas, in the JSON and the spreadsheet.
 fn expect_areas(expected: [Int]) {
   history = glacier_history()
   expect column(history, "area_m2") == expected.map(area_m2 => "{area_m2}")
   expect history.int_at("area_m2") == (expected.last() else 0)
   expect_same_cells("/glaciers/aletsch/history.csv", history, "years")
-}
-
-// A loses 900 mm in each of 2019, 2020 and 2021. B is as large, and has no readings.
-fn add_a_and_b() {
-  add_aletsch()
-  expect add_stake("A").status() == 201
-  add_readings(List.filled_by(4, i => reading("A", "{2018 + i}-09-30", bare(1_000 * i))))
-  expect add_stake("B").status() == 201
 }
 
 test "a new stake with no readings leaves the past years as they were" {
@@ -835,12 +702,6 @@ test "snow after the visit weighs by the next floating year's areas, in both sys
   })
 }
 
-fn sheet_rows(path: Str) -> List<Text> {
-  reply = anonymous().get("/glaciers/aletsch/{path}")
-  expect reply.status() == 200 and reply.header("content-type") == "text/csv; charset=utf-8"
-  csv.rows(reply.body, ',').map(cells => cells.join(","))
-}
-
 const year_columns = "year,end_of_summer_visit,"
   + "fixed_first_day,fixed_last_day,fixed_measured_from,fixed_measured_to,"
   + "fixed_balance_mm,fixed_cumulative_mm,"
@@ -919,21 +780,6 @@ test "a long history or estimate is compressed, but only for a client that accep
       expect gzip.decompress(packed.bytes(), max_output: 1 << 20) == plain.bytes()
     }
   })
-}
-
-fn estimate_of(stake: Str) -> Reply { anonymous().get("/glaciers/aletsch/stakes/{stake}/estimate") }
-
-fn glacier_estimate() -> Reply { anonymous().get("/glaciers/aletsch/estimate") }
-
-// P3 gains 1,000 mm by the end of April 2020, and loses 2,800 mm by a visit on 7 October.
-fn add_late_visit() {
-  add_p3()
-  expect set_visit(2020, "2020-10-07").status() == 200
-  add_readings([
-    reading("P3", "2019-09-30", bare(0)),
-    reading("P3", "2020-04-30", snow(2_500, 400, height: -2_500)),
-    reading("P3", "2020-10-07", bare(2_000)),
-  ])
 }
 
 test "an estimate shares the summer before a late visit between two fixed years" {
@@ -1125,10 +971,6 @@ test "an estimate with no years downloads as a header alone" {
   })
 }
 
-fn redate(from: Str, to: Str, by: Str = "alpine") -> Reply {
-  team(by).patch(reading_path(from), json.object().put("date", to).finish())
-}
-
 // The snow that was measured on 28 September 2020 is typed in as October's, and then corrected.
 fn correct_mistyped_month() {
   add_p3()
@@ -1244,17 +1086,6 @@ test "a corrected date may pass other readings, and the estimates follow it" {
       expect column(estimated, "estimate_mm") == ["-924", "-876"]
     }
   })
-}
-
-// P3 is redrilled in September 2020, which is typed in as October.
-fn mistyped_redrilling() -> List<Text> {
-  redrilled = reading("P3", "2020-10-20", bare(3_000), reset: bare(500))
-  [reading("P3", "2019-09-30", bare(0)), redrilled, reading("P3", "2021-09-30", bare(1_500))]
-}
-
-fn add_mistyped_redrilling() {
-  add_p3()
-  add_readings(mistyped_redrilling())
 }
 
 test "a reading takes its reset to its corrected date" {
@@ -1446,10 +1277,6 @@ test "a stake whose surface goes up and down through 20,000 layers has all its r
   })
 }
 
-fn refusal_of(reply: Reply) -> Text {
-  "{reply.status()} {reply.text_at("error")} {reply.text_at("field")}"
-}
-
 fn correct_redrilling_twice() {
   add_mistyped_redrilling()
   expect redate("2020-10-20", "2020-09-21").status() == 200
@@ -1467,8 +1294,6 @@ test "a batch that's sent again after a date was corrected is refused, and saves
       == `{"added":0,"unchanged":3}`
   })
 }
-
-fn distinct(sent: Str) -> Text { sent.replace(`{"stake"`, `{"distinct":true,"stake"`) }
 
 test "a distinct reading may have a moved one's first date, which is kept until that's removed" {
   with_server(() => {
@@ -1868,35 +1693,6 @@ fn set_up_sites(edit origins: Origins) -> State {
   }
 
   model
-}
-
-// Where the JSON has what a spreadsheet's column does, within a row.
-fn field_for(column: Str) -> Text {
-  for system in ["fixed", "floating"] {
-    if column == "{system}_year" { return column }
-    if column.strip_prefix("{system}_measured_") is some(name)
-        and name is "area_m2" | "ice_area_m2" | "mean_mm" {
-      return "measured.{system}.{name}"
-    }
-
-    if column.strip_prefix("{system}_") is some(name) { return "{system}.{name}" }
-  }
-
-  column
-}
-
-// Expects each cell of a download to be what the same history's JSON says.
-fn expect_same_cells(path: Str, history: Reply, list: Str) {
-  rows = csv.rows(anonymous().get(path).body, ',')
-  expect rows.size == history.int_at("{list}.size") + 1
-  for i, cells in rows[1..] {
-    expected = rows[0].map(column => {
-      value = history.json_at("{list}.{i}.{field_for(column)}")
-      if value == "null" { "" } else { value.replace("\"", "") }
-    })
-
-    expect cells == expected
-  }
 }
 
 // The histories are proved right for a given State. This tests what's around them: that requests
