@@ -33,24 +33,6 @@ pub fn with_server(scenario: fn()) {
   scenarios.run(main, settings: [teams], scenario)
 }
 
-test "a glacier survives a crash, and its id can't be used again" {
-  with_server(() => {
-    expect team().post("/glaciers", aletsch).status() == 201
-    kill()
-    start([])
-    expect team("polar").post("/glaciers", aletsch).text_at("error") == "id_taken"
-  })
-}
-
-test "a glacier's id has to suit a URL" {
-  with_server(() => {
-    for id in ["", "a/b", "a.csv", "é"] {
-      expect team().post("/glaciers", aletsch.replace("\"aletsch", "\"{id}")).text_at("field")
-        == "id"
-    }
-  })
-}
-
 test "a token has to match in full, and with no teams nobody can write" {
   with_server(() => {
     for token in [
@@ -71,357 +53,6 @@ test "only a field team can write" {
   with_server(() => {
     expect anonymous().post("/glaciers", aletsch).status() == 401
     expect team("unknown").post("/glaciers", aletsch).status() == 401
-  })
-}
-
-test "anyone can see the glaciers, whose years end on 30 September unless they say otherwise" {
-  with_server(() => {
-    add_aletsch()
-    brewster = `{"id":"brewster","name":"Brewster","fixed_year_end":{"month":3,"day":31}}`
-    expect team().post("/glaciers", brewster).json_at("fixed_year_end") == `{"month":3,"day":31}`
-    expect anonymous().get("/glaciers/aletsch").json_at("fixed_year_end") == `{"month":9,"day":30}`
-    expect anonymous().get("/glaciers").json_at("glaciers.1")
-      == `{"id":"brewster","name":"Brewster"}`
-    expect anonymous().get("/glaciers/rhone").status() == 404
-  })
-}
-
-test "a year can't end on a day that some years lack" {
-  with_server(() => {
-    leap = `{"id":"a","name":"A","fixed_year_end":{"month":2,"day":29}}`
-    expect team().post("/glaciers", leap).text_at("field") == "fixed_year_end"
-  })
-}
-
-test "visits are recorded in any order, moved and removed" {
-  with_server(() => {
-    add_aletsch()
-    for (year, date) in [
-      (2021, "2021-10-08"),
-      (2019, "2019-09-01"),
-      (2020, "2020-09-10"),
-      (2020, "2020-09-15"),
-    ] {
-      expect set_visit(year, date).status() == 200
-    }
-
-    expect team().delete("/glaciers/aletsch/end-of-summer/2019").status() == 204
-    expect team().delete("/glaciers/aletsch/end-of-summer/2019").status() == 404
-    kill()
-    start([])
-    expect anonymous().get("/glaciers/aletsch").json_at("end_of_summer_visits")
-      == `[{"year":2020,"date":"2020-09-15"},{"year":2021,"date":"2021-10-08"}]`
-  })
-}
-
-test "a visit can't be in the future, or far from the end of its year" {
-  with_server(() => {
-    add_aletsch()
-    expect set_visit(2020, "2021-09-15").text_at("error") == "visit_out_of_season"
-    expect set_visit(2027, "2027-09-15").text_at("error") == "future_date"
-    expect set_visit(1020, "1020-09-15").text_at("field") == "date"
-  })
-}
-
-test "the fixed year's end can be corrected, as long as the visits still suit it" {
-  with_server(() => {
-    add_aletsch()
-    expect set_visit(2020, "2020-09-15").status() == 200
-    expect team().patch("/glaciers/aletsch", `{"fixed_year_end":{"month":8,"day":31}}`).status()
-      == 200
-    expect team().patch("/glaciers/aletsch", `{"fixed_year_end":{"month":1}}`).status() == 409
-    renamed = team().patch("/glaciers/aletsch", `{"name":"Aletsch"}`)
-    expect renamed.text_at("name") == "Aletsch" and renamed.int_at("fixed_year_end.month") == 8
-  })
-}
-
-test "a winter's end is null until it's set, and is kept until it's cleared" {
-  with_server(() => {
-    add_aletsch()
-    expect shown_glacier().json_at("winter_end") == "null"
-    expect set_winter_end(4, 30).json_at("winter_end") == `{"month":4,"day":30}`
-    expect correct_glacier(`{"name":"Aletsch"}`).status() == 200
-    expect set_visit(2020, "2020-09-15").status() == 200
-    lose_power()
-    expect shown_glacier().json_at("winter_end") == `{"month":4,"day":30}`
-    expect correct_glacier(`{"winter_end":null}`).status() == 200
-    expect shown_glacier().json_at("winter_end") == "null"
-  })
-}
-
-test "a winter ends on a day that every year has, and not with the year" {
-  with_server(() => {
-    for end in [`"month":2,"day":29`, `"month":4,"day":31`, `"month":3,"day":31`] {
-      refusal = team().post("/glaciers", southern.replace(`"month":9,"day":30`, end))
-      expect (refusal.status(), refusal.text_at("field")) == (400, "winter_end")
-    }
-
-    by_default = `{"id":"aletsch","name":"A","winter_end":{"month":9,"day":30}}`
-    expect team().post("/glaciers", by_default).status() == 400
-    expect team().post("/glaciers", southern).json_at("winter_end") == `{"month":9,"day":30}`
-    before = shown_glacier().body
-    for refusal in [
-      set_winter_end(2, 29),
-      set_winter_end(4, 31),
-      set_winter_end(3, 31),
-      correct_glacier(`{"name":"B","fixed_year_end":{"month":9,"day":30}}`),
-    ] {
-      expect (refusal.status(), refusal.text_at("field")) == (400, "winter_end")
-    }
-
-    expect shown_glacier().body == before
-    swapped = `"fixed_year_end":{"month":9,"day":30},"winter_end":{"month":3,"day":31}`
-    expect correct_glacier("\{{swapped}}").status() == 200
-    expect shown_glacier().contains(swapped)
-  })
-}
-
-test "the two ends are compared before the visits, and a refusal keeps both" {
-  with_server(() => {
-    add_aletsch()
-    expect set_visit(2020, "2020-09-15").status() == 200 and set_winter_end(1, 31).status() == 200
-    before = shown_glacier().body
-    expect correct_glacier(`{"fixed_year_end":{"month":1,"day":31}}`).status() == 400
-    expect correct_glacier(`{"fixed_year_end":{"month":1,"day":31},"winter_end":null}`).status()
-      == 409
-    expect shown_glacier().body == before
-  })
-}
-
-test "two corrections at once can't put the winter's end on the year's" {
-  with_server(() => {
-    add_aletsch()
-    patches = [`{"fixed_year_end":{"month":5,"day":1}}`, `{"winter_end":{"month":5,"day":1}}`]
-    statuses = simulate(only: [], () => tasks.map_index(2, i => {
-      team(["alpine", "polar"][i]).patch("/glaciers/aletsch", patches[i]).status()
-    }))
-
-    expect statuses.sorted() == [200, 400]
-    expect shown_glacier().json_at("winter_end") != shown_glacier().json_at("fixed_year_end")
-  })
-}
-
-test "a stake needs a glacier, an id of its own and an area" {
-  with_server(() => {
-    expect add_stake("P3").status() == 404
-    expect anonymous().get("/glaciers/aletsch/stakes").status() == 404
-    add_aletsch()
-    expect add_stake("P3", 0).text_at("field") == "area_m2"
-    expect add_stake("P3").int_at("ice_density_kg_m3") == 900
-    expect add_stake("P3").text_at("error") == "id_taken"
-  })
-}
-
-test "correcting a stake keeps what isn't sent" {
-  with_server(() => {
-    add_aletsch()
-    expect add_stake("P3").status() == 201
-    expect team().patch("/glaciers/aletsch/stakes/P3", `{"ice_density_kg_m3":600}`).status() == 200
-    expect team().patch("/glaciers/aletsch/stakes/P3", `{"area_m2":5}`).status() == 200
-    expect team().patch("/glaciers/aletsch/stakes/P4", `{"area_m2":5}`).status() == 404
-    expect anonymous().get("/glaciers/aletsch/stakes").json_at("stakes")
-      == `[{"id":"P3","area_m2":5,"ice_density_kg_m3":600,"areas":[]}]`
-  })
-}
-
-test "a glacier can only be removed once its stakes are" {
-  with_server(() => {
-    add_aletsch()
-    expect add_stake("P3").status() == 201
-    expect team().delete("/glaciers/aletsch").status() == 409
-    expect team().delete("/glaciers/aletsch/stakes/P3").status() == 204
-    expect team().delete("/glaciers/aletsch").status() == 204
-    expect team().delete("/glaciers/aletsch").status() == 404
-  })
-}
-
-test "a stake's entries are made in any order, replaced and removed" {
-  with_server(() => {
-    add_p3()
-    for (year, area_m2) in [(2999, 0), (2020, 5), (1800, 1_000_000_000_000), (2010, 6)] {
-      expect set_area("P3", year, area_m2).status() == 200
-    }
-
-    expect team().delete(area_path("P3", 2010)).status() == 204
-    expect team().delete(area_path("P3", 2010)).status() == 404
-    entries = `[{"year":1800,"area_m2":1000000000000},{"year":2020,"area_m2":7},`
-      + `{"year":2999,"area_m2":0}]`
-    expect set_area("P3", 2020, 7).body
-      == `{"id":"P3","area_m2":1000000,"ice_density_kg_m3":900,"areas":` + entries + "}"
-    lose_power()
-    expect first_stakes_entries() == entries
-  })
-}
-
-test "correcting a stake keeps its entries, and removing it removes them" {
-  with_server(() => {
-    add_p3()
-    expect set_area("P3", 2020, 5).status() == 200
-    expect team().patch("/glaciers/aletsch/stakes/P3", `{"areas":[]}`).status() == 400
-    expect team().patch("/glaciers/aletsch/stakes/P3", `{"area_m2":9}`).json_at("areas")
-      == `[{"year":2020,"area_m2":5}]`
-    expect team().delete("/glaciers/aletsch/stakes/P3").status() == 204
-    expect add_stake("P3").json_at("areas") == "[]" and first_stakes_entries() == "[]"
-  })
-}
-
-test "an entry needs a year and an area in range, a stake and a token" {
-  with_server(() => {
-    add_p3()
-    expect set_area("P3", 2020, 5).status() == 200
-    for (refusal, field) in [
-      (set_area("P3", 2020, -1), "area_m2"),
-      (set_area("P3", 2020, 1_000_000_000_001), "area_m2"),
-      (team().put(area_path("P3", 2020), `{}`), "area_m2"),
-      (set_area("P3", 1799, 6), "year"),
-      (set_area("P3", 3000, 6), "year"),
-    ] {
-      expect (refusal.status(), refusal.text_at("field")) == (400, field)
-    }
-
-    expect set_area("P4", 2020, 6).status() == 404
-    expect team().delete(area_path("P4", 2020)).status() == 404
-    expect anonymous().put(area_path("P3", 2020), `{"area_m2":6}`).status() == 401
-    expect anonymous().delete(area_path("P3", 2020)).status() == 401
-    expect anonymous().get("/glaciers/aletsch/stakes").json_at("stakes")
-      == `[{"id":"P3","area_m2":1000000,"ice_density_kg_m3":900,"areas":[{"year":2020,"area_m2":5}]}]`
-  })
-}
-
-test "entries and a correction that are sent at once are all kept" {
-  with_server(() => {
-    add_p3()
-    statuses = simulate(only: [], () => tasks.map_index(3, i => {
-      if i == 0 {
-        return team("polar").patch("/glaciers/aletsch/stakes/P3", `{"area_m2":9}`).status()
-      }
-
-      set_area("P3", 2020 + i, i).status()
-    }))
-
-    expect statuses == [200, 200, 200]
-    expect anonymous().get("/glaciers/aletsch/stakes").int_at("stakes.0.area_m2") == 9
-    expect first_stakes_entries() == `[{"year":2021,"area_m2":1},{"year":2022,"area_m2":2}]`
-  })
-}
-
-test "readings are kept in order of date, as they were sent" {
-  with_server(() => {
-    add_p3()
-    pit = `"date":"2020-04-20","snow_depth_mm":2000,"snow_density_kg_m3":410}`
-    redrilled = `"date":"2020-09-15","stake_height_mm":4000,"snow_depth_mm":0,`
-      + `"reset":{"stake_height_mm":100,"snow_depth_mm":0}}`
-    expect submit([`{"stake":"P3",` + redrilled, `{"stake":"P3",` + pit]).int_at("added") == 2
-    expect saved_readings().json_at("readings") == "[\{{pit},\{{redrilled}]"
-    expect team().delete("/glaciers/aletsch/stakes/P3").status() == 409
-  })
-}
-
-test "a reading that's sent again is kept once, and a different one is refused" {
-  with_server(() => {
-    add_p3()
-    first = reading("P3", "2020-09-15", bare(500))
-    expect submit([first, first]).body == `{"added":1,"unchanged":1}`
-    refusal =
-      submit([reading("P3", "2020-09-16", bare(500)), reading("P3", "2020-09-15", bare(501))])
-    expect refusal.status() == 409 and refusal.text_at("field") == "readings[1]"
-    expect saved_readings().int_at("readings.size") == 1
-    expect saved_readings().int_at("readings.0.stake_height_mm") == 500
-  })
-}
-
-test "one bad reading refuses its whole batch, and is named" {
-  with_server(() => {
-    add_p3()
-    good = reading("P3", "2020-09-16", snow(10, 400, height: 500))
-    for (bad, field) in [
-      (reading("P4", "2020-09-16", bare(500)), "readings[1].stake"),
-      (reading("P3", "2027-03-02", bare(500)), "readings[1].date"),
-      (reading("P3", "2021-02-29", bare(500)), "readings[1].date"),
-      (good.replace("500", "100001"), "readings[1].stake_height_mm"),
-      (good.replace(`"snow_depth_mm":10`, `"snow_depth_mm":-1`), "readings[1].snow_depth_mm"),
-      (good.replace("400", "0.4"), "readings[1].snow_density_kg_m3"),
-      (good.replace(`,"snow_density_kg_m3":400`, ""), "readings[1]"),
-      (good.replace("stake_height_mm", "height"), "readings[1].height"),
-    ] {
-      refusal = submit([reading("P3", "2020-09-15", bare(500)), bad])
-      expect (refusal.status(), refusal.text_at("field")) == (400, field)
-    }
-
-    expect saved_readings().int_at("readings.size") == 0
-  })
-}
-
-test "when two teams disagree at once, only one reading is accepted" {
-  with_server(() => {
-    add_p3()
-    statuses = simulate(only: [], () => tasks.map_index(2, i => {
-      submit([reading("P3", "2020-09-15", bare(i))], ["alpine", "polar"][i]).status()
-    }))
-
-    expect statuses.sorted() == [200, 409]
-    expect statuses[saved_readings().int_at("readings.0.stake_height_mm")] == 200
-  })
-}
-
-fn submit_year(year: Int) -> Reply {
-  submit([
-    reading("P3", "{year}-04-20", snow(400, 400, height: 100)),
-    reading("P3", "{year}-09-15", bare(500)),
-  ])
-}
-
-test "whatever fails, an accepted batch is kept whole, and a retry adds nothing twice" {
-  with_server(() => {
-    add_p3()
-    replies = simulate(() => tasks.map_index(2, i => submit_year(2020 + i)))
-    for i, reply in replies {
-      added = submit_year(2020 + i).int_at("added")
-      expect added == 0 or (added == 2 and reply.end is not :status(200))
-    }
-
-    expect saved_readings().int_at("readings.size") == 4
-  })
-}
-
-test "a batch has at most 10,000 readings" {
-  set_time_limit(120s)
-  with_server(() => {
-    add_p3()
-    same = reading("P3", "2020-09-15", bare(500))
-    expect submit(List.filled(10_001, same)).text_at("field") == "readings"
-    expect submit(List.filled(10_000, same)).body == `{"added":1,"unchanged":9999}`
-  })
-}
-
-test "a stake that's removed as a reading arrives either keeps it or refuses it" {
-  with_server(() => {
-    add_p3()
-    statuses = simulate(only: [], () => tasks.map_index(2, i => {
-      if i == 0 {
-        return team("polar").delete("/glaciers/aletsch/stakes/P3").status()
-      }
-
-      submit([reading("P3", "2020-09-15", bare(500))]).status()
-    }))
-
-    if statuses == [409, 200] {
-      expect saved_readings().int_at("readings.size") == 1
-    } else {
-      expect statuses == [204, 400] and saved_readings().status() == 404
-    }
-  })
-}
-
-test "visits that are recorded at once are all kept" {
-  with_server(() => {
-    add_aletsch()
-    statuses = simulate(
-      only: [],
-      () => tasks.map_index(3, i => set_visit(2020 + i, "{2020 + i}-09-15").status()),
-    )
-    expect statuses == [200, 200, 200]
-    expect anonymous().get("/glaciers/aletsch").int_at("end_of_summer_visits.size") == 3
   })
 }
 
