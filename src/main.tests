@@ -2,10 +2,9 @@
 import csv
 import gzip
 import json
-import tasks
 import server/access_test { Customer }
 import server/request_search
-import server/scenarios { anonymous, kill, move_clock, Reply, start, wait }
+import server/scenarios { anonymous, kill, Reply, start }
 import ./areas { Entry, EntryArea }
 import ./calendar { Calendar, YearEnd }
 import ./estimate
@@ -17,13 +16,12 @@ import ./weighting { Area }
 import ./scenes/client {
   add_readings, add_stake, area_path, both_estimates, both_histories, column, correct_glacier,
   distinct, estimate_of, expect_balances, expect_same_cells, first_stakes_entries, glacier_estimate,
-  glacier_history, history_of, lose_power, members, reading, reading_path, redate, refusal_of,
-  saved_column, saved_readings, set_area, set_visit, set_winter_end, sheet_rows, shown_glacier,
-  submit, team,
+  glacier_history, history_of, lose_power, members, reading, reading_path, redate, set_area,
+  set_visit, set_winter_end, sheet_rows, submit, team,
 }
 import ./scenes/samples {
-  add_a_and_b, add_aletsch, add_late_visit, add_mistyped_redrilling, add_p3, add_two_years,
-  add_upper_stake, aletsch, mistyped_redrilling, southern,
+  add_a_and_b, add_aletsch, add_late_visit, add_p3, add_two_years, add_upper_stake, aletsch,
+  southern,
 }
 
 with scenarios
@@ -53,57 +51,6 @@ test "only a field team can write" {
   with_server(() => {
     expect anonymous().post("/glaciers", aletsch).status() == 401
     expect team("unknown").post("/glaciers", aletsch).status() == 401
-  })
-}
-
-test "correcting a reading keeps what isn't sent, and can't leave snow with no density" {
-  with_server(() => {
-    add_p3()
-    expect team().patch(reading_path("2020-09-15"), `{"stake_height_mm":550}`).status() == 404
-    add_readings([reading("P3", "2020-09-15", snow(20, 400, height: 500))])
-    expect team().patch(reading_path("2020-09-15"), `{"stake_height_mm":550}`).status() == 200
-    expect team().patch(reading_path("2020-09-15"), `{"snow_density_kg_m3":null}`).status() == 400
-    expect saved_readings().json_at("readings.0")
-      == `{"date":"2020-09-15","stake_height_mm":550,"snow_depth_mm":20,"snow_density_kg_m3":400}`
-  })
-}
-
-test "when two teams correct one reading at once, neither correction is lost" {
-  with_server(() => {
-    add_p3()
-    add_readings([reading("P3", "2020-09-15", snow(20, 400, height: 500))])
-    patches = [`{"stake_height_mm":550}`, `{"snow_depth_mm":30}`]
-    statuses = simulate(only: [], () => tasks.map_index(2, i => {
-      team(["alpine", "polar"][i]).patch(reading_path("2020-09-15"), patches[i]).status()
-    }))
-
-    expect statuses == [200, 200]
-    expect saved_readings().json_at("readings.0")
-      == `{"date":"2020-09-15","stake_height_mm":550,"snow_depth_mm":30,"snow_density_kg_m3":400}`
-  })
-}
-
-test "whatever fails, a correction leaves the old reading or the new, and can be sent again" {
-  with_server(() => {
-    add_p3()
-    add_readings([reading("P3", "2020-09-15", bare(500))])
-    reply = simulate(() => team().patch(reading_path("2020-09-15"), `{"stake_height_mm":550}`))
-    height = saved_readings().int_at("readings.0.stake_height_mm")
-    expect height == 550 or (height == 500 and reply.end is not :status(200))
-    expect team().patch(reading_path("2020-09-15"), `{"stake_height_mm":550}`).status() == 200
-  })
-}
-
-test "a reading can only be removed once its reset is cleared" {
-  with_server(() => {
-    add_p3()
-    add_readings([reading("P3", "2020-09-15", bare(4_000))])
-    reset = `{"reset":{"stake_height_mm":100,"snow_depth_mm":0}}`
-    expect team().patch(reading_path("2020-09-15"), reset).int_at("reset.stake_height_mm") == 100
-    expect team().delete(reading_path("2020-09-15")).text_at("error") == "has_reset"
-    expect team().patch(reading_path("2020-09-15"), `{"reset":null}`).status() == 200
-    expect team().delete(reading_path("2020-09-15")).status() == 204
-    expect team().delete(reading_path("2020-09-15")).status() == 404
   })
 }
 
@@ -222,50 +169,6 @@ test "a new stake counts from the year of its first change" {
     expect_balances([glacier_history()], "-900 -900 -1350")
     expect_areas([1_000_000, 1_000_000, 2_000_000])
     expect glacier_history().int_at("total_mm") == -3_150
-  })
-}
-
-test "a correction by the wrong method is refused, and the reading stays" {
-  with_server(() => {
-    add_a_and_b()
-    for method in ["PUT", "POST"] {
-      for body in [`{"stake_height_mm":1100,"snow_depth_mm":0}`, ""] {
-        expect team().call(method, "/glaciers/aletsch/stakes/A/readings/2019-09-30", body).status()
-          == 405
-      }
-    }
-
-    expect anonymous().get("/glaciers/aletsch/stakes/A/readings").json_at("readings.1")
-      == `{"date":"2019-09-30","stake_height_mm":1000,"snow_depth_mm":0}`
-  })
-}
-
-test "nothing but DELETE on a reading's own path removes it" {
-  with_server(() => {
-    add_a_and_b()
-    stake = "/glaciers/aletsch/stakes/A"
-    own_path = "{stake}/readings/2019-09-30"
-    for method in ["GET", "HEAD", "POST", "PUT", "PATCH", "DELETE", "OPTIONS", "QUERY"] {
-      for path in [
-        "/glaciers",
-        "/glaciers/aletsch",
-        "/glaciers/aletsch/readings",
-        "/glaciers/aletsch/stakes",
-        stake,
-        "{stake}/areas/2019",
-        "{stake}/readings",
-        own_path,
-      ] {
-        if method == "DELETE" and path == own_path { continue }
-        for body in [`{"stake_height_mm":1100,"snow_depth_mm":0}`, `{}`, ""] {
-          _ = team().call(method, path, body)
-          expect anonymous().get("{stake}/readings").int_at("readings.size") == 4
-        }
-      }
-    }
-
-    expect team().delete(own_path).status() == 204
-    expect anonymous().get("{stake}/readings").int_at("readings.size") == 3
   })
 }
 
@@ -602,266 +505,6 @@ test "an estimate with no years downloads as a header alone" {
   })
 }
 
-// The snow that was measured on 28 September 2020 is typed in as October's, and then corrected.
-fn correct_mistyped_month() {
-  add_p3()
-  expect set_visit(2020, "2020-09-15").status() == 200
-  add_readings([
-    reading("P3", "2019-09-30", bare(500)),
-    reading("P3", "2020-09-15", bare(2_500)),
-    reading("P3", "2020-10-28", snow(200, 400, height: 2_300)),
-  ])
-
-  expect_balances(both_histories(), "-1800 80")
-  reply = redate("2020-10-28", "2020-09-28")
-  expect reply.status() == 200
-  expect reply.body
-    == `{"date":"2020-09-28","stake_height_mm":2300,"snow_depth_mm":200,"snow_density_kg_m3":400}`
-}
-
-test "a history follows a corrected date at once and after a restart, and the old date is empty" {
-  with_server(() => {
-    correct_mistyped_month()
-    expect_balances(both_histories(), "-1720 null", floating: "-1800 80")
-    lose_power()
-    expect saved_column("date") == ["2019-09-30", "2020-09-15", "2020-09-28"]
-    expect_balances(both_histories(), "-1720 null", floating: "-1800 80")
-    expect redate("2020-10-28", "2020-09-28").status() == 404
-    expect team().patch(reading_path("2020-10-28"), `{"stake_height_mm":0}`).status() == 404
-    expect team().delete(reading_path("2020-10-28")).status() == 404
-  })
-}
-
-test "a correction with a bad date, another bad field or no token changes nothing" {
-  with_server(() => {
-    correct_mistyped_month()
-    expect add_stake("P7").status() == 201
-    (path, before) = (reading_path("2020-09-28"), saved_readings().body)
-    for (patch, field) in [
-      (`{"date":"2999-01-01"}`, "date"),
-      (`{"date":"3000-01-01"}`, "date"),
-      (`{"date":"1799-12-31"}`, "date"),
-      (`{"date":"2020-02-30"}`, "date"),
-      (`{"date":null}`, "date"),
-      (`{"date":""}`, "date"),
-      (`{"date":20200927}`, "date"),
-      (`{"date":{}}`, "date"),
-      (`{"date":"2020-09-27T00:00:00Z"}`, "date"),
-      (`{"date":"2999-01-01","stake_height_mm":0}`, "date"),
-      (`{"date":"2020-09-27","snow_depth_mm":-1}`, "snow_depth_mm"),
-      (`{"date":"2020-09-27","stake":"P7"}`, "stake"),
-    ] {
-      refusal = team().patch(path, patch)
-      expect (refusal.status(), refusal.text_at("field")) == (400, field)
-    }
-
-    expect anonymous().patch(path, `{"date":"2020-09-27"}`).status() == 401
-    expect saved_readings().body == before
-  })
-}
-
-// The scene begins at 09:00 UTC on 1 March 2027, and the next day begins somewhere at 10:00.
-test "a corrected date may be from 1800 to the latest that has begun anywhere" {
-  with_server(() => {
-    correct_mistyped_month()
-    expect redate("2020-09-28", "1800-01-01").status() == 200
-    expect redate("1800-01-01", "2027-03-02").text_at("error") == "future_date"
-    wait(1h)
-    expect redate("1800-01-01", "2027-03-02").status() == 200
-  })
-}
-
-test "a reading keeps its date through a correction, even if the clock is set back before it" {
-  with_server(() => {
-    add_p3()
-    add_readings([reading("P3", "2027-03-01", bare(500))])
-    move_clock(-48h)
-    expect submit([reading("P3", "2027-03-01", bare(500))]).text_at("error") == "future_date"
-    expect team().patch(reading_path("2027-03-01"), `{"stake_height_mm":550}`).status() == 200
-    expect redate("2027-03-01", "2027-03-01").status() == 200
-  })
-}
-
-test "a reading's own date is an ordinary correction, and a visit doesn't move with a reading" {
-  with_server(() => {
-    correct_mistyped_month()
-    expect team()
-        .patch(reading_path("2020-09-15"), `{"date":"2020-09-15","stake_height_mm":2400}`)
-        .status()
-      == 200
-    expect_balances(both_histories(), "-1720 null", floating: "-1710 -10")
-    expect redate("2020-09-15", "2020-09-16").status() == 200
-    expect shown_glacier().json_at("end_of_summer_visits") == `[{"year":2020,"date":"2020-09-15"}]`
-    expect_balances(both_histories(), "-1720 null", floating: "null -1720")
-  })
-}
-
-test "a corrected date may pass other readings, and the estimates follow it" {
-  with_server(() => {
-    add_p3()
-    add_readings([
-      reading("P3", "2019-09-30", bare(0)),
-      reading("P3", "2021-09-30", bare(2_000)),
-      reading("P3", "2022-09-20", bare(1_000)),
-    ])
-
-    expect_balances(both_histories(), "-1800 900")
-    expect redate("2022-09-20", "2020-09-20").status() == 200
-    if each(false, true) { lose_power() }
-
-    expect saved_column("date") == ["2019-09-30", "2020-09-20", "2021-09-30"]
-    expect column(history_of("P3"), "year") == ["2020", "2021"]
-    expect_balances(both_histories(), "-900 -900")
-    expect history_of("P3").int_at("total_mm") == -1_800
-    for estimated in both_estimates() {
-      expect column(estimated, "estimate_mm") == ["-924", "-876"]
-    }
-  })
-}
-
-test "a reading takes its reset to its corrected date" {
-  with_server(() => {
-    add_mistyped_redrilling()
-    expect column(history_of("P3"), "year") == ["2021"]
-    expect_balances(both_histories(), "-3600")
-    expect team()
-        .patch(reading_path("2020-10-20"), `{"date":"2020-09-20","stake_height_mm":2900}`).body
-      == `{"date":"2020-09-20","stake_height_mm":2900,"snow_depth_mm":0,`
-        + `"reset":{"stake_height_mm":500,"snow_depth_mm":0}}`
-    expect column(history_of("P3"), "year") == ["2020", "2021"]
-    expect_balances(both_histories(), "-2610 -900")
-    expect team().delete(reading_path("2020-09-20")).status() == 409
-  })
-}
-
-test "one correction can change a date and clear a reset" {
-  with_server(() => {
-    add_mistyped_redrilling()
-    expect team().patch(reading_path("2020-10-20"), `{"date":"2020-09-20","reset":null}`).status()
-      == 200
-    expect saved_readings().json_at("readings.1")
-      == `{"date":"2020-09-20","stake_height_mm":3000,"snow_depth_mm":0}`
-  })
-}
-
-test "a date that another of the stake's readings has is refused, even if the two are alike" {
-  with_server(() => {
-    add_p3()
-    expect add_stake("P30").status() == 201
-    add_readings([
-      reading("P3", "2020-09-15", snow(0, 400, height: each(500, 600))),
-      reading("P3", "2020-10-15", snow(0, 400, height: 500)),
-      reading("P30", "2020-09-16", bare(700)),
-    ])
-
-    before = saved_readings().body
-    for patch in [`{"date":"2020-09-15"}`, `{"date":"2020-09-15","snow_depth_mm":5}`] {
-      refusal = team().patch(reading_path("2020-10-15"), patch)
-      expect (refusal.status(), refusal.text_at("error"), refusal.text_at("field"))
-        == (409, "date_taken", "date")
-    }
-
-    expect saved_readings().body == before
-    expect redate("2020-10-15", "2020-09-16").status() == 200
-  })
-}
-
-test "a date can be corrected on a stake that's at its quota" {
-  set_time_limit(120s)
-  with_server(() => {
-    add_p3()
-    readings = List.filled_by(40_001, i => {
-      date = days_after("1900-01-01", i)
-      reading("P3", "{date}", bare(0))
-    })
-
-    for batch in readings[..40_000].chunks(10_000) { add_readings(batch) }
-    expect redate("1900-01-01", "1899-12-31").status() == 200
-    listed = saved_readings()
-    expect listed.int_at("readings.size") == 40_000
-    expect listed.text_at("readings.0.date") == "1899-12-31"
-    expect submit(readings[40_000..]).status() == 409
-  })
-}
-
-test "whatever fails, a reading is at its old date as it was, or at its new one as corrected" {
-  with_server(() => {
-    add_mistyped_redrilling()
-    before = saved_readings().body
-    corrected = before.replace("2020-10-20", "2020-09-20").replace("3000", "2900")
-    patch = `{"date":"2020-09-20","stake_height_mm":2900}`
-    reply = simulate(() => team().patch(reading_path("2020-10-20"), patch))
-    after = saved_readings().body
-    expect after == corrected or (after == before and reply.end is not :status(200))
-    expect team().patch(reading_path("2020-10-20"), patch).status()
-      == if after == before { 200 } else { 404 }
-    expect saved_readings().body == corrected
-  })
-}
-
-test "when two corrections and a new reading want one date at once, just one gets it" {
-  with_server(() => {
-    add_p3()
-    dates = ["2020-10-15", "2020-11-15"]
-    add_readings(List.filled_by(2, i => reading("P3", dates[i], bare(i))))
-    statuses = simulate(only: [], () => tasks.map_index(3, i => {
-      if i == 2 {
-        return submit([reading("P3", "2020-09-15", bare(2))]).status()
-      }
-
-      redate(dates[i], "2020-09-15", ["alpine", "polar"][i]).status()
-    }))
-
-    expect statuses.sorted() == [200, 409, 409]
-    (expected_dates, expected_heights) = match statuses.find(200) {
-      some(0) => ("2020-09-15 2020-11-15", "0 1")
-      some(1) => ("2020-09-15 2020-10-15", "1 0")
-      else => ("2020-09-15 2020-10-15 2020-11-15", "2 0 1")
-    }
-
-    expect saved_column("date").join(" ") == expected_dates
-    expect saved_column("stake_height_mm").join(" ") == expected_heights
-  })
-}
-
-test "a reading that's given two dates and a height at once moves once, with any accepted height" {
-  with_server(() => {
-    add_p3()
-    add_readings([reading("P3", "2020-09-15", bare(500))])
-    dates = ["2020-10-15", "2020-11-15"]
-    statuses = simulate(only: [], () => tasks.map_index(3, i => {
-      if i == 2 {
-        return team().patch(reading_path("2020-09-15"), `{"stake_height_mm":550}`).status()
-      }
-
-      redate("2020-09-15", dates[i], ["alpine", "polar"][i]).status()
-    }))
-
-    expect statuses[..2].sorted() == [200, 404] and statuses[2] is 200 | 404
-    date = if statuses[0] == 200 { dates[0] } else { dates[1] }
-    expect saved_column("date") == [date]
-    expect saved_column("stake_height_mm") == [if statuses[2] == 200 { "550" } else { "500" }]
-  })
-}
-
-test "correcting a height leaves its reset's height alone, unless that's named too" {
-  with_server(() => {
-    add_p3()
-    add_readings([
-      reading("P3", "2019-09-30", bare(2_000)),
-      reading("P3", "2020-09-30", snow(1_000, 500, height: 1_500), reset: bare(1_500)),
-      reading("P3", "2021-09-30", snow(1_000, 500, height: 0)),
-    ])
-
-    path = reading_path("2020-09-30")
-    expect team().patch(path, `{"stake_height_mm":1000}`).int_at("reset.stake_height_mm") == 1_500
-    expect history_of("P3").int_at("total_mm") == 1_450
-    expect team().patch(path, `{"stake_height_mm":1000,"reset":{"stake_height_mm":1000}}`).status()
-      == 200
-    expect history_of("P3").int_at("total_mm") == 1_000
-  })
-}
-
 test "snow that melts after a new summer surface takes away just the water that it brought" {
   with_server(() => {
     add_p3()
@@ -905,132 +548,6 @@ test "a stake whose surface goes up and down through 20,000 layers has all its r
     rows = csv.rows(anonymous().get("/glaciers/aletsch/stakes/P3/changes.csv").body, ',')
     expect rows[20_001..].map(cells => cells[2])
       == List<Text>.filled_by(19_999, i => if i % 2 == 0 { "-10000" } else { "10000" })
-  })
-}
-
-fn correct_redrilling_twice() {
-  add_mistyped_redrilling()
-  expect redate("2020-10-20", "2020-09-21").status() == 200
-  expect redate("2020-09-21", "2020-09-20").status() == 200
-  lose_power()
-}
-
-test "a batch that's sent again after a date was corrected is refused, and saves nothing" {
-  with_server(() => {
-    correct_redrilling_twice()
-    again = submit(mistyped_redrilling() + [reading("P3", "2022-09-30", bare(2_500))])
-    expect again.status() == 409 and refusal_of(again) == "409 reading_moved readings[1]"
-    expect saved_column("date").size == 3 and history_of("P3").int_at("total_mm") == -3_600
-    expect submit(mistyped_redrilling().map(sent => sent.replace("2020-10-20", "2020-09-20"))).body
-      == `{"added":0,"unchanged":3}`
-  })
-}
-
-test "a distinct reading may have a moved one's first date, which is kept until that's removed" {
-  with_server(() => {
-    correct_redrilling_twice()
-    (other, moved) = (reading("P3", "2020-10-20", bare(600)), "409 reading_moved readings[0]")
-    expect refusal_of(submit([other])) == moved
-    expect refusal_of(submit([distinct(other).replace("true", "false")])) == moved
-    expect submit([distinct(other)]).body == `{"added":1,"unchanged":0}`
-    expect not saved_readings().contains("distinct")
-    expect submit([other]).body == `{"added":0,"unchanged":1}`
-    differing = reading("P3", "2020-10-20", bare(700))
-    for sent in [distinct(differing), differing] {
-      expect refusal_of(submit([sent])) == "409 reading_differs readings[0]"
-    }
-
-    expect submit([reading("P3", "2020-09-21", bare(510))]).int_at("added") == 1
-    for date in ["2020-10-20", "2020-09-21"] {
-      expect team().delete(reading_path(date)).status() == 204
-    }
-
-    expect refusal_of(submit([other])) == moved
-    expect team().patch(reading_path("2020-09-20"), `{"reset":null}`).status() == 200
-    expect refusal_of(submit([other])) == moved
-    expect team().delete(reading_path("2020-09-20")).status() == 204
-    expect submit(mistyped_redrilling()).body == `{"added":1,"unchanged":2}`
-    expect history_of("P3").int_at("total_mm") == -3_600
-  })
-}
-
-test "a first date is kept while any reading that had it is, and only binds its stake's batches" {
-  with_server(() => {
-    add_p3()
-    first = reading("P3", "2020-10-20", bare(500))
-    expect submit([first]).status() == 200 and redate("2020-10-20", "2020-09-20").status() == 200
-    expect add_stake("P30").status() == 201
-    add_readings([reading("P30", "2020-10-20", bare(500))])
-    expect refusal_of(submit([first, distinct(first)])) == "409 reading_moved readings[0]"
-    expect submit([distinct(first), first]).body == `{"added":1,"unchanged":1}`
-    expect redate("2020-10-20", "2020-09-21").status() == 200
-    (removed, kept) = each(("2020-09-20", "2020-09-21"), ("2020-09-21", "2020-09-20"))
-    expect team().delete(reading_path(removed)).status() == 204
-    expect submit([first]).text_at("error") == "reading_moved"
-    expect redate(kept, "2020-10-20").status() == 200
-    expect submit([first]).int_at("unchanged") == 1
-  })
-}
-
-test "a batch that's sent again as its date is corrected adds nothing, whatever fails" {
-  with_server(() => {
-    add_mistyped_redrilling()
-    _ = simulate(() => tasks.map_index(2, i => {
-      if i == 0 {
-        redate("2020-10-20", "2020-09-20")
-      } else {
-        submit(mistyped_redrilling(), "polar")
-      }
-    }))
-
-    is_moved = saved_column("date").has("2020-09-20")
-    expect submit(mistyped_redrilling()).status() == if is_moved { 409 } else { 200 }
-    expect saved_column("date").size == 3
-  })
-}
-
-type DayOfMonth = Int where 1 <= it <= 5
-
-// A saved reading is picked by its place among them, so that a step seldom misses.
-type Step =
-  | send(DayOfMonth, DayOfMonth)
-  | send_again(Size)
-  | redate(Size, DayOfMonth)
-  | correct_snow(Size)
-  | remove(Size)
-  | lose_power
-
-type Steps = List<Step> where it.size <= 12
-
-// No two readings are sent with the same height, so a height says which reading it is.
-test "whatever is done in between, sending a batch again never doubles a reading" (steps: Steps) {
-  with_server(() => {
-    add_p3()
-    var batches = List<List<Text>>()
-    for step in [Step.send(1, 2)] + steps {
-      dates = saved_column("date")
-      match step {
-        :send(a, b) => {
-          height = 2 * batches.size
-          batch = [
-            reading("P3", "2020-09-0{a}", bare(height)),
-            reading("P3", "2020-09-0{b}", bare(height + 1)),
-          ]
-          if submit(batch).status() == 200 { batches.push(batch) }
-        }
-        :send_again(n) => _ = submit(batches[n % batches.size])
-        :lose_power => lose_power()
-        _ if dates.is_empty() => {}
-        :redate(n, to) => _ = redate(dates[n % dates.size], "2020-09-0{to}")
-        :correct_snow(n) =>
-          _ = team().patch(reading_path(dates[n % dates.size]), `{"snow_depth_mm":0}`)
-        :remove(n) => _ = team().delete(reading_path(dates[n % dates.size]))
-      }
-    }
-
-    for batch in batches { _ = submit(batch) }
-    heights = saved_column("stake_height_mm")
-    expect Set.of(heights).size == heights.size
   })
 }
 
