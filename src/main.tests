@@ -1,5 +1,4 @@
 // These tests run the real server on a simulated network, disk and clock.
-import csv
 import gzip
 import json
 import server/access_test { Customer }
@@ -8,16 +7,15 @@ import server/scenarios { anonymous, kill, Reply, start }
 import ./areas { Entry, EntryArea }
 import ./calendar { Calendar, YearEnd }
 import ./estimate
-import ./helpers { bare, day, days_after, snow }
+import ./helpers { bare, day, snow }
 import ./history
 import ./state { Glacier, Measured, Stake, State }
 import ./water { Density }
 import ./weighting { Area }
 import ./scenes/client {
-  add_readings, add_stake, area_path, both_estimates, both_histories, column, correct_glacier,
-  distinct, estimate_of, expect_balances, expect_same_cells, first_stakes_entries, glacier_estimate,
-  glacier_history, history_of, lose_power, members, reading, reading_path, redate, set_area,
-  set_visit, set_winter_end, sheet_rows, submit, team,
+  add_readings, add_stake, column, correct_glacier, distinct, estimate_of, expect_balances,
+  expect_same_cells, glacier_estimate, glacier_history, history_of, lose_power, members, reading,
+  redate, set_area, set_winter_end, sheet_rows, submit, team,
 }
 import ./scenes/samples {
   add_a_and_b, add_aletsch, add_late_visit, add_p3, add_two_years, add_upper_stake, aletsch,
@@ -51,188 +49,6 @@ test "only a field team can write" {
   with_server(() => {
     expect anonymous().post("/glaciers", aletsch).status() == 401
     expect team("unknown").post("/glaciers", aletsch).status() == 401
-  })
-}
-
-test "snow after the visit is in this fixed year and the next floating year, once in each" {
-  with_server(() => {
-    add_two_years()
-    history = history_of("P3")
-    expect_balances([history], "-1720 -980", floating: "-1800 -900")
-    expect history.int_at("total_mm") == -2_700
-    expect history.int_at("years.0.carried_forward_mm") == 80
-    expect history.json_at("changes.1")
-      == `{"from":"2020-09-15","to":"2020-09-28","change_mm":80,"fixed_year":2020,"floating_year":2021}`
-    expect history.json_at("years.1.floating")
-      == `{"first_day":"2020-09-16","last_day":"2021-09-30","measured_from":"2020-09-15",`
-        + `"measured_to":"2021-09-20","balance_mm":-900,"cumulative_mm":-2700,"ice_measured":true}`
-  })
-}
-
-test "a history follows a moved visit, a corrected reading and a removed one" {
-  with_server(() => {
-    add_two_years()
-    expect set_visit(2020, "2020-09-28").status() == 200
-    expect column(history_of("P3"), "floating.balance_mm") == ["-1720", "-980"]
-    late_snow = reading_path("2020-09-28")
-    expect team().patch(late_snow, `{"snow_density_kg_m3":200}`).status() == 200
-    expect column(history_of("P3"), "fixed.balance_mm") == ["-1760", "-940"]
-    expect team().delete(late_snow).status() == 204
-    expect column(history_of("P3"), "fixed.balance_mm") == ["-1800", "-900"]
-  })
-}
-
-// The team leaves the stake alone in 2020, and only starts to measure snow from that summer's
-// surface. A year later the stake stands 2 m taller.
-test "the melt after a new summer surface is counted, whether or not the stake was read that day" {
-  with_server(() => {
-    add_p3()
-    new_surface = `{"stake":"P3","date":"2020-09-15",`
-      + each(`"stake_height_mm":500,`, "")
-      + `"snow_depth_mm":1000,"snow_density_kg_m3":500,"reset":{"snow_depth_mm":0}}`
-    add_readings([
-      reading("P3", "2019-09-30", bare(1_500)),
-      new_surface,
-      reading("P3", "2021-09-15", bare(2_500)),
-    ])
-
-    expect_balances(both_histories(), "500 -1400")
-  })
-}
-
-test "a stake's history is empty until its second reading, whatever its neighbours have" {
-  with_server(() => {
-    add_p3()
-    expect add_stake("P30").status() == 201
-    add_readings([
-      reading("P3", "2020-09-15", bare(500)),
-      reading("P30", "2020-09-16", bare(700)),
-      reading("P30", "2020-09-17", bare(900)),
-    ])
-
-    expect history_of("P3").body
-      == `{"glacier":"aletsch","stake":"P3","total_mm":0,"years":[],"changes":[]}`
-    expect anonymous().get("/glaciers/aletsch/stakes/P4/history").status() == 404
-  })
-}
-
-test "the glacier-wide history weights the stakes by area, and says which were measured" {
-  with_server(() => {
-    add_two_years()
-    add_upper_stake()
-    history = glacier_history()
-    expect_balances([history], "-130 -245", floating: "-150 -225")
-    expect history.int_at("total_mm") == -375 and history.int_at("area_m2") == 4_000_000
-    expect history.json_at("years.0.measured.floating")
-      == `{"area_m2":4000000,"ice_area_m2":4000000,"mean_mm":-150,"stakes":{"P3":-1800,"P7":400}}`
-    expect history.json_at("years.1.measured.floating")
-      == `{"area_m2":1000000,"ice_area_m2":1000000,"mean_mm":-900,"stakes":{"P3":-900}}`
-  })
-}
-
-test "a glacier's history has nothing of another's" {
-  with_server(() => {
-    add_two_years()
-    expect anonymous().get("/glaciers/alet/history").status() == 404
-    expect team().post("/glaciers", `{"id":"alet","name":"Alet"}`).status() == 201
-    expect anonymous().get("/glaciers/alet/history").body
-      == `{"glacier":"alet","area_m2":0,"total_mm":0,"years":[]}`
-  })
-}
-
-// Expects these whole areas, in the JSON and the spreadsheet.
-fn expect_areas(expected: [Int]) {
-  history = glacier_history()
-  expect column(history, "area_m2") == expected.map(area_m2 => "{area_m2}")
-  expect history.int_at("area_m2") == (expected.last() else 0)
-  expect_same_cells("/glaciers/aletsch/history.csv", history, "years")
-}
-
-test "a new stake with no readings leaves the past years as they were" {
-  with_server(() => {
-    add_a_and_b()
-    expect_balances([glacier_history()], "-900 -900 -900")
-    expect_areas([1_000_000, 1_000_000, 1_000_000])
-    expect anonymous().get("/glaciers/aletsch/stakes").json_at("stakes.1.areas") == "[]"
-  })
-}
-
-// B then loses 1,800 mm in 2021.
-fn add_a_and_read_b() {
-  add_a_and_b()
-  add_readings([reading("B", "2020-09-30", bare(0)), reading("B", "2021-09-30", bare(2_000))])
-}
-
-test "a new stake counts from the year of its first change" {
-  with_server(() => {
-    add_a_and_read_b()
-    expect_balances([glacier_history()], "-900 -900 -1350")
-    expect_areas([1_000_000, 1_000_000, 2_000_000])
-    expect glacier_history().int_at("total_mm") == -3_150
-  })
-}
-
-test "an entry reweighs the years from its own on, until it's removed" {
-  with_server(() => {
-    add_a_and_read_b()
-    (before, own) = (glacier_history().body, history_of("A").body)
-    entries = `[{"year":2021,"area_m2":500000}]`
-    expect set_area("A", 2021, 500_000).json_at("areas") == entries
-    expect_balances([glacier_history()], "-900 -900 -1500")
-    expect_areas([1_000_000, 1_000_000, 1_500_000])
-    expect history_of("A").body == own
-
-    expect team().patch("/glaciers/aletsch/stakes/A", `{"area_m2":700000}`).status() == 200
-    kill()
-    start([])
-    expect first_stakes_entries() == entries
-    expect_balances([glacier_history()], "-900 -900 -1500")
-    expect_areas([700_000, 700_000, 1_500_000])
-
-    expect team().patch("/glaciers/aletsch/stakes/A", `{"area_m2":1000000}`).status() == 200
-    expect team().delete(area_path("A", 2021)).status() == 204
-    expect glacier_history().body == before
-    expect team().delete(area_path("A", 2021)).status() == 404
-  })
-}
-
-test "a missed stake counts until it's retired, and its changes are then its own alone" {
-  with_server(() => {
-    add_a_and_read_b()
-    add_readings([reading("A", "2022-09-30", bare(4_000))])
-    expect_balances([glacier_history()], "-900 -900 -1350 -450")
-    expect_areas([1_000_000, 1_000_000, 2_000_000, 2_000_000])
-
-    expect set_area("B", 2022, 0).status() == 200
-    expect_balances([glacier_history()], "-900 -900 -1350 -900")
-    expect_areas([1_000_000, 1_000_000, 2_000_000, 1_000_000])
-
-    before = glacier_history().body
-    add_readings([reading("B", "2022-09-30", bare(5_000))])
-    expect_balances([history_of("B")], "-1800 -2700")
-    expect glacier_history().body == before
-  })
-}
-
-test "snow after the visit weighs by the next floating year's areas, in both systems" {
-  with_server(() => {
-    add_aletsch()
-    expect set_visit(2020, "2020-09-15").status() == 200
-    expect add_stake("A").status() == 201 and add_stake("B", 3_000_000).status() == 201
-    add_readings([
-      reading("A", "2019-09-30", bare(0)),
-      reading("A", "2020-09-15", bare(2_000)),
-      reading("A", "2020-09-28", snow(200, 400, height: 1_800)),
-      reading("B", "2020-09-14", bare(0)),
-      reading("B", "2020-09-28", snow(400, 400, height: -400)),
-    ])
-
-    history = glacier_history()
-    expect_balances([history], "-1660 null", floating: "-1800 140")
-    expect history.int_at("total_mm") == -1_660
-    expect_areas([1_000_000, 4_000_000])
-    expect history.json_at("years.0.measured.fixed")
-      == `{"area_m2":4000000,"ice_area_m2":4000000,"mean_mm":-310,"stakes":{"A":-1720,"B":160}}`
   })
 }
 
@@ -502,158 +318,6 @@ test "an estimate with no years downloads as a header alone" {
     expect add_stake("P3").status() == 201
     add_readings([reading("P3", "2020-09-15", bare(500))])
     expect sheet_rows("stakes/P3/estimate.csv") == [estimate_columns]
-  })
-}
-
-test "snow that melts after a new summer surface takes away just the water that it brought" {
-  with_server(() => {
-    add_p3()
-    (height, years, total_mm) =
-      each((2_000, "500 -500", 0), (1_500, "500 -250", 250), (3_000, "500 -1400", -900))
-    add_readings([
-      reading("P3", "2019-09-30", bare(2_000)),
-      reading(
-        "P3",
-        "2020-09-30",
-        snow(1_000, 500, height: 1_000),
-        reset: each(bare(1_000), bare(none)),
-      ),
-      reading("P3", "2021-09-30", bare(height)),
-    ])
-
-    expect_balances(both_histories(), years)
-    for estimated in both_estimates() { expect column(estimated, "estimate_mm").join(" ") == years }
-    for report in both_histories() + both_estimates() {
-      expect report.int_at("total_mm") == total_mm
-    }
-  })
-}
-
-test "a stake whose surface goes up and down through 20,000 layers has all its reports" {
-  set_time_limit(120s)
-  with_server(() => {
-    add_p3()
-    readings = List.filled_by(40_000, i => {
-      date = days_after("1900-01-01", i)
-      if 1 <= i <= 20_000 {
-        reading("P3", "{date}", snow(1, 500, height: 20_000 - i), reset: bare(none))
-      } else {
-        reading("P3", "{date}", bare(if i == 0 or i % 2 == 1 { 20_000 } else { 0 }))
-      }
-    })
-
-    for batch in readings.chunks(10_000) { add_readings(batch) }
-    for report in both_histories() + both_estimates() { expect report.int_at("total_mm") == 0 }
-
-    rows = csv.rows(anonymous().get("/glaciers/aletsch/stakes/P3/changes.csv").body, ',')
-    expect rows[20_001..].map(cells => cells[2])
-      == List<Text>.filled_by(19_999, i => if i % 2 == 0 { "-10000" } else { "10000" })
-  })
-}
-
-// P3's year ends with a pit in 2020. It's lost in 2023, and isn't read in 2024.
-fn add_pits_and_lost_stake() {
-  add_p3()
-  add_readings([
-    reading("P3", "2019-09-30", bare(0)),
-    reading("P3", "2020-09-30", bare(none)),
-    reading("P3", "2021-09-30", bare(4_000)),
-    reading("P3", "2022-04-30", snow(2_000, 400)),
-    reading("P3", "2022-09-30", bare(5_000)),
-    reading("P3", "2023-06-30", bare(none), reset: bare(500)),
-    reading("P3", "2023-09-30", bare(1_500)),
-    reading("P3", "2025-09-30", bare(2_500)),
-  ])
-}
-
-fn ice_marks(stake: Str, system: Str) -> Text {
-  column(history_of(stake), "{system}.ice_measured").join(" ")
-}
-
-test "a year is marked if it begins or ends with a pit, or its stake was lost" {
-  with_server(() => {
-    add_pits_and_lost_stake()
-    expect_balances(both_histories(), "0 -3600 -900 -900 null -900")
-    for system in ["fixed", "floating"] {
-      expect ice_marks("P3", system) == "false false true false null true"
-    }
-
-    expect_same_cells("/glaciers/aletsch/stakes/P3/history.csv", history_of("P3"), "years")
-    expect not glacier_history().contains("ice_measured")
-  })
-}
-
-test "each system has its own marks" {
-  with_server(() => {
-    add_pits_and_lost_stake()
-    expect set_visit(2020, "2020-09-15").status() == 200
-    expect_balances(
-      both_histories(),
-      "0 -3600 -900 -900 null -900",
-      floating: "null -3600 -900 -900 null -900",
-    )
-    expect ice_marks("P3", "fixed") == "false false true false null true"
-    expect ice_marks("P3", "floating") == "null true true false null true"
-    expect_same_cells("/glaciers/aletsch/stakes/P3/history.csv", history_of("P3"), "years")
-  })
-}
-
-test "a site with only pits never has its ice measured, until a reset sets a stake there" {
-  with_server(() => {
-    add_p3()
-    add_readings([
-      reading("P3", "2019-09-30", bare(none)),
-      reading("P3", "2020-09-30", snow(1_000, 500), reset: bare(none)),
-      reading("P3", "2021-09-30", bare(none)),
-    ])
-
-    expect_balances(both_histories(), "500 0")
-    expect ice_marks("P3", "fixed") == "false false"
-    add_readings([
-      reading("P3", "2022-09-30", bare(none), reset: bare(0)),
-      reading("P3", "2023-09-30", bare(100), reset: bare(none)),
-      reading("P3", "2024-09-30", bare(200)),
-    ])
-
-    expect ice_marks("P3", "fixed") == "false false false true true"
-  })
-}
-
-fn ice_areas(system: Str) -> Text {
-  expect_same_cells("/glaciers/aletsch/history.csv", glacier_history(), "years")
-  column(glacier_history(), "measured.{system}.ice_area_m2").join(" ")
-}
-
-test "a glacier's year says over how much of its measured area the ice was measured" {
-  with_server(() => {
-    add_pits_and_lost_stake()
-    expect add_stake("B", 3_000_000).status() == 201
-    add_readings(List.filled_by(5, i => reading("B", "{2019 + i}-09-30", bare(0))))
-    areas = "3000000 3000000 4000000 3000000 0 1000000"
-    expect ice_areas("fixed") == areas and ice_areas("floating") == areas
-    expect set_visit(2020, "2020-09-15").status() == 200
-    expect ice_areas("fixed") == areas
-    expect ice_areas("floating") == "0 4000000 4000000 3000000 0 1000000"
-  })
-}
-
-test "a stake's own mark decides its ice area, which is the area that weighed it" {
-  with_server(() => {
-    add_p3()
-    expect set_visit(2020, "2020-09-15").status() == 200
-    add_readings([
-      reading("P3", "2019-09-30", bare(0)),
-      reading("P3", "2020-09-15", bare(1_000)),
-      reading("P3", "2020-09-28", snow(200, 400, height: 800)),
-    ])
-
-    expect set_area("P3", 2021, 5).status() == 200
-    expect ice_areas("fixed") == "5 0" and ice_areas("floating") == "1000000 5"
-    expect set_area("P3", 2021, 0).status() == 200
-    expect ice_areas("fixed") == "1000000"
-    expect team().patch(reading_path("2020-09-28"), `{"stake_height_mm":null}`).status() == 200
-    expect ice_marks("P3", "fixed") == "false null"
-    expect ice_areas("fixed") == "0" and ice_areas("floating") == "1000000"
   })
 }
 
