@@ -3,8 +3,8 @@ import tasks
 import server/scenarios { Reply }
 import ../helpers { bare, snow }
 import ../main { with_server }
-import ./client { reading, saved_readings, submit, team }
-import ./samples { add_p3 }
+import ./client { add_readings, reading, refusal_of, saved_readings, submit, team }
+import ./samples { add_aletsch, add_p3 }
 
 with scenarios
 
@@ -52,6 +52,28 @@ test "one bad reading refuses its whole batch, and is named" {
     }
 
     expect saved_readings().int_at("readings.size") == 0
+  })
+}
+
+test "a batch is refused for its first bad reading, whose date is checked before its stake" {
+  with_server(() => {
+    add_p3()
+    add_readings([reading("P3", "2019-09-30", bare(0))])
+    expect refusal_of(submit([reading("P4", "2999-01-01", bare(0))]))
+      == "400 future_date readings[0].date"
+    differing = reading("P3", "2019-09-30", bare(5))
+    unknown = reading("P4", "2019-09-30", bare(0))
+    expect refusal_of(submit([differing, unknown])) == "409 reading_differs readings[0]"
+    expect refusal_of(submit([unknown, differing])) == "400 unknown_stake readings[0].stake"
+  })
+}
+
+test "a batch may have no readings, but it needs a glacier" {
+  with_server(() => {
+    expect submit([]).status() == 404
+    add_aletsch()
+    reply = submit([])
+    expect reply.status() == 200 and reply.body == `{"added":0,"unchanged":0}`
   })
 }
 

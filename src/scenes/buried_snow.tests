@@ -3,7 +3,9 @@ import csv
 import server/scenarios { anonymous }
 import ../helpers { bare, days_after, snow }
 import ../main { with_server }
-import ./client { add_readings, both_estimates, both_histories, column, expect_balances, reading }
+import ./client {
+  add_readings, both_estimates, both_histories, column, expect_balances, reading, team,
+}
 import ./samples { add_p3 }
 
 with scenarios
@@ -47,6 +49,52 @@ test "snow that melts after a new summer surface takes away just the water that 
     for report in both_histories() + both_estimates() {
       expect report.int_at("total_mm") == total_mm
     }
+  })
+}
+
+test "a layer that a reset digs up melts at that reset's density" {
+  with_server(() => {
+    add_p3()
+    add_readings([
+      reading("P3", "2019-09-30", bare(2_000)),
+      reading("P3", "2020-09-30", snow(1_000, 500, height: 1_000), reset: bare(none)),
+      reading("P3", "2021-09-30", bare(1_000), reset: snow(1_000, 600)),
+      reading("P3", "2022-09-30", bare(2_000)),
+    ])
+
+    expect_balances(both_histories(), "500 0 -600")
+    for history in both_histories() { expect history.int_at("total_mm") == -100 }
+  })
+}
+
+test "a layer may hold less than no water, and still takes away just what it brought" {
+  with_server(() => {
+    add_p3()
+    add_readings([
+      reading("P3", "2019-09-30", bare(2_000)),
+      reading("P3", "2020-09-30", snow(1_000, 300, height: 1_000), reset: snow(800, 500)),
+      reading("P3", "2021-09-30", snow(800, 500, height: 1_100)),
+      reading("P3", "2022-09-30", bare(2_000)),
+    ])
+
+    expect_balances(both_histories(), "300 50 -350")
+    for history in both_histories() { expect history.int_at("total_mm") == 0 }
+  })
+}
+
+test "a melted layer gives its density to a rise, and correcting the ice's leaves it alone" {
+  with_server(() => {
+    add_p3()
+    add_readings([
+      reading("P3", "2019-09-30", bare(2_000)),
+      reading("P3", "2020-09-30", snow(1_000, 500, height: 1_000), reset: bare(none)),
+      reading("P3", "2021-09-30", bare(3_000)),
+      reading("P3", "2022-09-30", bare(500)),
+    ])
+
+    expect_balances(both_histories(), "500 -1400 1850")
+    expect team().patch("/glaciers/aletsch/stakes/P3", `{"ice_density_kg_m3":800}`).status() == 200
+    expect_balances(both_histories(), "500 -1300 1700")
   })
 }
 

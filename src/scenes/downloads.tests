@@ -66,6 +66,19 @@ test "the glacier-wide years download as a spreadsheet" {
   })
 }
 
+test "a download is named for its glacier and its stake" {
+  with_server(() => {
+    add_two_years()
+    for (path, name) in [
+      ("history.csv", "aletsch-history.csv"),
+      ("stakes/P3/changes.csv", "aletsch-P3-changes.csv"),
+    ] {
+      download = anonymous().get("/glaciers/aletsch/{path}")
+      expect download.header("content-disposition").contains("filename=\"{name}\"")
+    }
+  })
+}
+
 const estimate_columns = "year,first_day,winter_last_day,last_day,"
   + "winter_mm,summer_mm,estimate_mm,cumulative_mm,missing_days"
 

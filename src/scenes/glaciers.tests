@@ -1,6 +1,7 @@
 // Glaciers, the ends of their years and winters, and their visits.
+import json
 import tasks
-import server/scenarios { anonymous, kill, start }
+import server/scenarios { anonymous, kill, Reply, start }
 import ../main { with_server }
 import ./client {
   add_stake, correct_glacier, lose_power, set_visit, set_winter_end, shown_glacier, team,
@@ -27,6 +28,23 @@ test "a glacier's id has to suit a URL" {
   })
 }
 
+fn add_glacier(id: Str, name: Str) -> Reply {
+  team().post("/glaciers", json.object().put("id", id).put("name", name).finish())
+}
+
+test "an id is at most 40 letters, and a name is 1 to 200 bytes" {
+  with_server(() => {
+    expect add_glacier("a".repeat(40), "é".repeat(100)).status() == 201
+    for (refusal, field) in [
+      (add_glacier("a".repeat(41), "A"), "id"),
+      (add_glacier("a", "é".repeat(101)), "name"),
+      (add_glacier("a", ""), "name"),
+    ] {
+      expect (refusal.status(), refusal.text_at("field")) == (400, field)
+    }
+  })
+}
+
 test "anyone can see the glaciers, whose years end on 30 September unless they say otherwise" {
   with_server(() => {
     add_aletsch()
@@ -47,6 +65,19 @@ test "a glacier can only be removed once its stakes are" {
     expect team().delete("/glaciers/aletsch/stakes/P3").status() == 204
     expect team().delete("/glaciers/aletsch").status() == 204
     expect team().delete("/glaciers/aletsch").status() == 404
+  })
+}
+
+test "a glacier that's removed leaves nothing to a new one with its id" {
+  with_server(() => {
+    add_aletsch()
+    expect set_winter_end(4, 30).status() == 200 and set_visit(2020, "2020-09-15").status() == 200
+    expect team().delete("/glaciers/aletsch").status() == 204
+    add_aletsch()
+    kill()
+    start([])
+    expect shown_glacier().json_at("winter_end") == "null"
+    expect shown_glacier().json_at("end_of_summer_visits") == "[]"
   })
 }
 

@@ -115,3 +115,22 @@ test "a stake's own history decides its ice area, which is the area that weighed
     expect ice_areas("fixed") == "0" and ice_areas("floating") == "1000000"
   })
 }
+
+test "a height that's read after a stake is retired still counts toward its ice area" {
+  with_server(() => {
+    add_p3()
+    expect set_visit(2020, "2020-09-15").status() == 200
+    add_readings([
+      reading("P3", "2019-09-30", bare(0)),
+      reading("P3", "2020-09-15", bare(none)),
+      reading("P3", "2020-09-28", bare(1_000)),
+    ])
+
+    expect set_area("P3", 2021, 0).status() == 200
+    expect column(history_of("P3"), "fixed.balance_mm") == ["-900", "null"]
+    expect ice_measured("P3", "fixed") == "true null"
+    expect column(glacier_history(), "year") == ["2020"]
+    expect_balances([glacier_history()], "0")
+    expect ice_areas("fixed") == "1000000" and ice_areas("floating") == "0"
+  })
+}

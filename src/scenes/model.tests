@@ -10,7 +10,7 @@ import ../main { with_server }
 import ../state { Glacier, Measured, Stake, State }
 import ../water { Density }
 import ../weighting { Area }
-import ./client { distinct, expect_same_cells, lose_power, members, reading, redate, submit, team }
+import ./client { distinct, expect_same_cells, lose_power, members, reading, team }
 
 with scenarios
 

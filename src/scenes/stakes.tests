@@ -22,6 +22,14 @@ test "a stake needs a glacier, an id of its own and an area" {
   })
 }
 
+test "ids that differ only in case are of different stakes" {
+  with_server(() => {
+    add_p3()
+    expect add_stake("p3").status() == 201
+    expect anonymous().get("/glaciers/aletsch/stakes").int_at("stakes.size") == 2
+  })
+}
+
 test "correcting a stake keeps what isn't sent" {
   with_server(() => {
     add_aletsch()
@@ -99,6 +107,7 @@ test "an entry needs a year and an area in range, a stake and a token" {
 
     expect set_area("P4", 2020, 6).status() == 404
     expect team().delete(area_path("P4", 2020)).status() == 404
+    expect team().delete(area_path("P3", 3000)).status() == 404
     expect anonymous().put(area_path("P3", 2020), `{"area_m2":6}`).status() == 401
     expect anonymous().delete(area_path("P3", 2020)).status() == 401
     expect anonymous().get("/glaciers/aletsch/stakes").json_at("stakes")
