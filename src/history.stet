@@ -3,7 +3,7 @@ import format { Flat }
 import json { Json }
 import time { Date }
 import ./calendar { Calendar, System, Year }
-import ./ice { Gaps }
+import ./ice { UnmeasuredYears }
 import ./ledger { Balance, BalanceYear }
 import ./state { Stake, State }
 import ./water { Change, Density, Reading }
@@ -38,9 +38,8 @@ spec fn AssignedChange.is_of(self, change: Change, calendar: Calendar) -> Bool {
     and calendar.holds(:floating, @floating_year, change.to)
 }
 
-// What a researcher can check from a history alone. A change is marked with just the year whose
-// days hold its later reading, and if that came after a visit, with a later floating year than the
-// visit's.
+// What a researcher can check from a history alone. A change names just the year whose days hold
+// its later reading, and if that came after a visit, a later floating year than the visit's.
 spec fn AssignedChange.suits(self, row: BalanceYear) -> Bool {
   (row.year == @fixed_year) == (row.fixed.first_day <= @to <= row.fixed.last_day)
     and (row.year == @floating_year) == (row.floating.first_day <= @to <= row.floating.last_day)
@@ -53,48 +52,60 @@ spec fn gained_by(day: Date, readings: [Reading], ice_density: Density) -> Int {
 }
 
 // Whether a year says if its ice was measured, or is null because it has no change.
-spec fn is_marked(balance: Balance, readings: [Reading]) -> Bool {
-  balance.ice_measured is some(mark)
+spec fn says_if_ice_measured(balance: Balance, readings: [Reading]) -> Bool {
+  balance.ice_measured is some(shown)
     and if balance.measured_from is some(from) and balance.measured_to is some(to) {
-      mark == ice.is_measured(readings, from, to)
+      shown == ice.is_measured_between(readings, from, to)
     } else {
-      mark is none
+      shown is none
     }
 }
 
-fn marked(balance: Balance, has_gap: Bool) -> Balance {
-  Balance { ..balance, ice_measured: some(balance.balance_mm.map(_ => not has_gap)) }
+fn with_ice_measured(balance: Balance, is_measured: Bool) -> Balance {
+  Balance { ..balance, ice_measured: some(balance.balance_mm.map(_ => is_measured)) }
 }
 
 // A stake's years, each of which says whether its ice was measured.
-fn marked_years(calendar: Calendar, changes: [Change], readings: [Reading]) -> List<BalanceYear> {
+fn years_with_ice_measured(
+  calendar: Calendar,
+  changes: [Change],
+  readings: [Reading],
+) -> List<BalanceYear> {
   proved require water.lie_between(changes, readings)
   proved require every i in 1..readings.size { readings[i - 1].date < readings[i].date }
   claim ledger.are_years_of(result, calendar, changes)
   claim result.sum(row => row.fixed.balance_mm else 0) == changes.sum(change => change.mm)
   claim result.sum(row => row.floating.balance_mm else 0) == changes.sum(change => change.mm)
   claim every row in result {
-    is_marked(row.fixed, readings) and is_marked(row.floating, readings)
+    says_if_ice_measured(row.fixed, readings) and says_if_ice_measured(row.floating, readings)
   }
 
-  gaps = ice.gaps(calendar, readings)
+  unmeasured_ice = ice.unmeasured_years(calendar, readings)
   rows = ledger.stake_years(calendar, changes)
   prove every row in rows {
-    is_marked(marked(row.fixed, gaps.has((:fixed, row.year))), readings)
+    says_if_ice_measured(
+      with_ice_measured(row.fixed, not unmeasured_ice.has((:fixed, row.year))),
+      readings,
+    )
   } by {
-    mark_is_right(row.fixed, gaps, calendar, :fixed, row.year, changes, readings)
+    ice_measured_is_right(row.fixed, unmeasured_ice, calendar, :fixed, row.year, changes, readings)
   }
 
   prove every row in rows {
-    is_marked(marked(row.floating, gaps.has((:floating, row.year))), readings)
+    says_if_ice_measured(
+      with_ice_measured(row.floating, not unmeasured_ice.has((:floating, row.year))),
+      readings,
+    )
   } by {
-    mark_is_right(row.floating, gaps, calendar, :floating, row.year, changes, readings)
+    ice_measured_is_right(
+      row.floating, unmeasured_ice, calendar, :floating, row.year, changes, readings,
+    )
   }
 
   rows.map(row => BalanceYear {
     ..row,
-    fixed: marked(row.fixed, gaps.has((:fixed, row.year))),
-    floating: marked(row.floating, gaps.has((:floating, row.year))),
+    fixed: with_ice_measured(row.fixed, not unmeasured_ice.has((:fixed, row.year))),
+    floating: with_ice_measured(row.floating, not unmeasured_ice.has((:floating, row.year))),
   })
 }
 
@@ -138,7 +149,7 @@ pub fn of_stake(state: State, glacier_id: Str, stake_id: Str) -> StakeHistory {
   claim if succeeds {
     readings = state.readings_of(glacier_id, stake_id)
     every row in result.years {
-      is_marked(row.fixed, readings) and is_marked(row.floating, readings)
+      says_if_ice_measured(row.fixed, readings) and says_if_ice_measured(row.floating, readings)
     }
   }
 
@@ -168,7 +179,7 @@ pub fn of_stake(state: State, glacier_id: Str, stake_id: Str) -> StakeHistory {
     glacier: glacier_id,
     stake: stake_id,
     total_mm: changes.sum(change => change.mm),
-    years: marked_years(calendar, changes, readings),
+    years: years_with_ice_measured(calendar, changes, readings),
     changes: changes.map(change => AssignedChange {
       from: change.from,
       to: change.to,
@@ -181,7 +192,7 @@ pub fn of_stake(state: State, glacier_id: Str, stake_id: Str) -> StakeHistory {
   prove every i, shown in history.changes {
     every row in history.years { shown.suits(row) }
   } by {
-    marks_suit_years(shown, changes[i], history.years, calendar)
+    change_suits_years(shown, changes[i], history.years, calendar)
   }
 
   history
@@ -217,7 +228,11 @@ pub fn series_of(state: State, glacier_id: Str) -> List<Series> {
 
   claim if succeeds and state.glaciers.row(glacier_id) is some(glacier) {
     every series in result {
-      ice.are_gaps_of(series.gaps, glacier.calendar, state.readings_of(glacier_id, series.stake_id))
+      ice.are_unmeasured_years(
+        series.unmeasured_ice,
+        glacier.calendar,
+        state.readings_of(glacier_id, series.stake_id),
+      )
     }
   }
 
@@ -229,7 +244,7 @@ pub fn series_of(state: State, glacier_id: Str) -> List<Series> {
       area_m2: stake.area_m2,
       areas: stake.areas,
       changes: water.changes(readings, stake.ice_density_kg_m3),
-      gaps: ice.gaps(calendar, readings),
+      unmeasured_ice: ice.unmeasured_years(calendar, readings),
     }
   })
 }

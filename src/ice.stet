@@ -1,5 +1,5 @@
-// Finds a stake's gaps: the years whose balance doesn't have just that year's change in the ice,
-// because a pit alone says nothing about it.
+// Works out `ice_measured`: whether a stake's balance for a year has just that year's change in the
+// ice. It may not, because a pit alone says nothing about the ice.
 import time { Date }
 import ./calendar { Calendar, System, Year }
 import ./ledger
@@ -7,10 +7,11 @@ import ./water { Change, has_height, Reading, sets_stake }
 
 part proofs/ice
 
-pub type Gaps = Set<(System, Year)>
+// The years whose ice wasn't measured. A year that has no change isn't among them.
+pub type UnmeasuredYears = Set<(System, Year)>
 
 // Whether the ice was measured at both of these dates, and no stake was lost in between.
-pub spec fn is_measured(readings: [Reading], from: Date, to: Date) -> Bool {
+pub spec fn is_measured_between(readings: [Reading], from: Date, to: Date) -> Bool {
   every reading in readings {
     (if reading.date == to { has_height(reading) })
       and (if reading.date == from { has_height(reading) or sets_stake(reading) })
@@ -22,9 +23,9 @@ fn is_pit(reading: Reading) -> Bool { reading.found.stake_height_mm is none }
 
 fn has_reset_height(reading: Reading) -> Bool { reading.reset?.stake_height_mm is not none }
 
-// Whether the change between two readings leaves a gap in its year. `next` is the reading after
-// them.
-fn leaves_gap(
+// Whether the change between two readings leaves its year's ice unmeasured. `next` is the reading
+// after them.
+fn leaves_unmeasured(
   calendar: Calendar,
   system: System,
   earlier: Reading,
@@ -39,8 +40,8 @@ fn leaves_gap(
     or (is_pit(later) and (ends_year or has_reset_height(later)))
 }
 
-// Whether a change between the first `end` readings leaves a gap in this year.
-spec fn has_gap(
+// Whether a change between the first `end` readings leaves this year's ice unmeasured.
+spec fn is_left_unmeasured(
   calendar: Calendar,
   system: System,
   year: Year,
@@ -49,7 +50,7 @@ spec fn has_gap(
 ) -> Bool {
   any at in 1..min(end, readings.size) {
     calendar.holds(system, year, readings[at].date)
-      and leaves_gap(
+      and leaves_unmeasured(
         calendar,
         system,
         readings[at - 1],
@@ -60,30 +61,35 @@ spec fn has_gap(
   }
 }
 
-pub spec fn are_gaps_of(found: Gaps, calendar: Calendar, readings: [Reading]) -> Bool {
+pub spec fn are_unmeasured_years(
+  found: UnmeasuredYears,
+  calendar: Calendar,
+  readings: [Reading],
+) -> Bool {
   every system: System {
     every year: Year {
-      found.has((system, year)) == has_gap(calendar, system, year, readings, readings.size)
+      found.has((system, year))
+        == is_left_unmeasured(calendar, system, year, readings, readings.size)
     }
   }
 }
 
 // The readings are in order of date.
-pub fn gaps(calendar: Calendar, readings: [Reading]) -> Gaps {
-  claim are_gaps_of(result, calendar, readings)
+pub fn unmeasured_years(calendar: Calendar, readings: [Reading]) -> UnmeasuredYears {
+  claim are_unmeasured_years(result, calendar, readings)
 
-  var found = Gaps()
+  var found = UnmeasuredYears()
   for at in 1..readings.size {
     invariant every system: System {
       every year: Year {
-        found.has((system, year)) == has_gap(calendar, system, year, readings, at)
+        found.has((system, year)) == is_left_unmeasured(calendar, system, year, readings, at)
       }
     }
 
     (earlier, later) = (readings[at - 1], readings[at])
     if not is_pit(earlier) and not is_pit(later) { continue }
     for system in [System.fixed, System.floating] {
-      if leaves_gap(calendar, system, earlier, later, at == 1, readings.get(at + 1)) {
+      if leaves_unmeasured(calendar, system, earlier, later, at == 1, readings.get(at + 1)) {
         found.add((system, calendar.year_of(system, later.date)))
       }
     }

@@ -38,7 +38,13 @@ fn Drawn.changes(self) -> List<Change> {
 fn Drawn.series(self) -> Series {
   var entered = Areas()
   for year, area_m2 in @entries { entered.set(Entry { year, area_m2: area_m2 else 0 }) }
-  Series { stake_id: "", area_m2: @area_m2, areas: entered, changes: @changes(), gaps: Set() }
+  Series {
+    stake_id: "",
+    area_m2: @area_m2,
+    areas: entered,
+    changes: @changes(),
+    unmeasured_ice: Set(),
+  }
 }
 
 fn Drawn.area_in(self, year: Int) -> Int {
@@ -177,7 +183,14 @@ test "a large change from the first date to the last is shared out, whenever the
   month = each(1, 6, 12)
   ends = Calendar(YearEnd { month, day: 28 })
   changes = series("1800-01-01", [("2999-12-31", -20_000_000_000)])
-  stake = Series { stake_id: "A", area_m2: 1_000_000_000_000, areas: Areas(), changes, gaps: Set() }
+  stake = Series {
+    stake_id: "A",
+    area_m2: 1_000_000_000_000,
+    areas: Areas(),
+    changes,
+    unmeasured_ice: Set(),
+  }
+
   winter_end = YearEnd { month, day: each(27, 29) }
   for site in [Site.stake(changes), Site.glacier(Network(ends, [stake]))] {
     rows = estimate(ends, winter_end, site)

@@ -49,8 +49,8 @@ fn year_cells(row: BalanceYear) -> List<Text> {
 pub fn stake_years(stake: StakeHistory) -> csv.Writer {
   var sheet = sheet_with(year_header() + in_both_systems(["ice_measured"]))
   for row in stake.years {
-    marks = [row.fixed, row.floating].map(balance => cell(balance.ice_measured else none))
-    sheet.write_row(year_cells(row) + marks)
+    ice_measured = [row.fixed, row.floating].map(balance => cell(balance.ice_measured else none))
+    sheet.write_row(year_cells(row) + ice_measured)
   }
 
   sheet

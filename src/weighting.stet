@@ -9,7 +9,7 @@ import time { Date }
 import ./areas { Areas }
 import ./calendar { Calendar, FieldDate, System, Year }
 import ./fraction { Fraction, Ratio }
-import ./ice { Gaps }
+import ./ice { UnmeasuredYears }
 import ./ledger { amount, Balance, BalanceYear, YearTotal, Years }
 import ./sharing
 import ./water { Change }
@@ -20,7 +20,13 @@ pub type Area = Int where 1 <= it <= 1_000_000_000_000
 
 // A stake's changes, the years whose ice they don't measure, and the part of the glacier that it
 // stands for.
-pub data Series { stake_id: Text, area_m2: Area, areas: Areas, changes: List<Change>, gaps: Gaps }
+pub data Series {
+  stake_id: Text,
+  area_m2: Area,
+  areas: Areas,
+  changes: List<Change>,
+  unmeasured_ice: UnmeasuredYears,
+}
 
 // The area that a stake stands for in a floating year, which is none before its first change.
 spec fn Series.stands_for(self, calendar: Calendar, year: Year) -> Int {
@@ -195,8 +201,8 @@ data Tally {
   stakes: Map<Text, Int>,
 }
 
-fn add(edit year: Tally?, stake_id: Str, area_m2: Int, total: Change, has_gap: Bool) {
-  claim is_added(year, old year, stake_id, area_m2, total, has_gap)
+fn add(edit year: Tally?, stake_id: Str, area_m2: Int, total: Change, ice_measured: Bool) {
+  claim is_added(year, old year, stake_id, area_m2, total, ice_measured)
 
   var tally = year.take() else Tally {
     from: total.from,
@@ -211,7 +217,7 @@ fn add(edit year: Tally?, stake_id: Str, area_m2: Int, total: Change, has_gap: B
   tally.to = max(tally.to, total.to)
   tally.litres += i128(area_m2) * total.mm
   tally.area_m2 += area_m2
-  if not has_gap { tally.ice_area_m2 += area_m2 }
+  if ice_measured { tally.ice_area_m2 += area_m2 }
   tally.stakes[stake_id] = total.mm
   year = tally
 }
@@ -220,7 +226,7 @@ pub spec fn all_changes(calendar: Calendar, stakes: [Series]) -> [Change] {
   stakes.flat_map(stake => stake.counted(calendar))
 }
 
-spec fn Series.is_measured(self, calendar: Calendar, system: System, year: Year) -> Bool {
+spec fn Series.has_change_in(self, calendar: Calendar, system: System, year: Year) -> Bool {
   any change in @counted(calendar) { calendar.holds(system, year, change.to) }
 }
 
@@ -254,7 +260,11 @@ spec fn measured_area(calendar: Calendar, system: System, year: Year, stakes: [S
 // The part of that whose stakes have their ice measured in the year.
 spec fn ice_area(calendar: Calendar, system: System, year: Year, stakes: [Series]) -> Int {
   stakes.sum(stake => {
-    if stake.gaps.has((system, year)) { 0 } else { stake.measured_area(calendar, system, year) }
+    if stake.unmeasured_ice.has((system, year)) {
+      0
+    } else {
+      stake.measured_area(calendar, system, year)
+    }
   })
 }
 
@@ -275,13 +285,13 @@ spec fn lists_stakes(
   stakes: [Series],
 ) -> Bool {
   (every stake in stakes {
-    if stake.is_measured(calendar, system, year) { listed.has(stake.stake_id) }
+    if stake.has_change_in(calendar, system, year) { listed.has(stake.stake_id) }
   })
     and every id: Text {
       if listed.get(id) is some(mm) {
         any stake in stakes {
           stake.stake_id == id
-            and stake.is_measured(calendar, system, year)
+            and stake.has_change_in(calendar, system, year)
             and mm == ledger.owed(calendar, system, year, stake.counted(calendar))
         }
       }
@@ -319,8 +329,8 @@ fn tallies(
       spec was = tallies[i]
       if total is some(change) {
         area_m2 = stake.area_in(calendar, calendar.year_of(:floating, change.to))
-        has_gap = stake.gaps.has((system, years.first + i))
-        add(edit tallies[i], stake.stake_id, area_m2, change, has_gap)
+        ice_measured = not stake.unmeasured_ice.has((system, years.first + i))
+        add(edit tallies[i], stake.stake_id, area_m2, change, ice_measured)
       }
 
       proof one_more_stake(tallies[i], was, total, calendar, system, years.first + i, stakes, done)

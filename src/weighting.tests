@@ -8,7 +8,7 @@ fn stake(id: Str, area_m2: Area, steps: [(Text, Int)]) -> Series {
     area_m2,
     areas: Areas(),
     changes: series("2016-09-30", steps),
-    gaps: Set(),
+    unmeasured_ice: Set(),
   }
 }
 

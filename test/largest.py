@@ -237,7 +237,7 @@ def check_history(path, areas, entries, readings, measured):
     assert len(sheet) == len(history["years"])
     stood_for, whole = areas_of(areas, entries, readings)
     for system in ["fixed", "floating"]:
-        volumes, ice_areas, marks = Counter(), Counter(), {}
+        volumes, ice_areas, ice_measured = Counter(), Counter(), {}
         for stake, by_year in stood_for.items():
             last_areas = Counter()
             for day, amount in measured[stake]:
@@ -246,8 +246,8 @@ def check_history(path, areas, entries, readings, measured):
                     volumes[year, floating] += by_year[floating] * amount
                     last_areas[year] = by_year[floating]
 
-            marks = dict(ice_years(system, readings[stake]))
-            ice_areas.update({year: area for year, area in last_areas.items() if marks[year]})
+            ice_measured = dict(ice_years(system, readings[stake]))
+            ice_areas.update({year: area for year, area in last_areas.items() if ice_measured[year]})
 
         weighted = Counter()
         for (year, floating), volume in volumes.items():
@@ -259,7 +259,7 @@ def check_history(path, areas, entries, readings, measured):
             assert (balance is None) == (row["year"] not in weighted)
             assert cells[f"{system}_balance_mm"] == ("" if balance is None else str(balance))
             if "/stakes/" in path:
-                assert row[system]["ice_measured"] == marks.get(row["year"])
+                assert row[system]["ice_measured"] == ice_measured.get(row["year"])
             else:
                 assert row["measured"][system]["ice_area_m2"] == ice_areas[row["year"]]
                 assert cells[f"{system}_measured_ice_area_m2"] == str(ice_areas[row["year"]])

@@ -24,7 +24,7 @@ proof fn later_readings_add_nothing(
   }
 }
 
-proof fn marks_suit_years(
+proof fn change_suits_years(
   shown: AssignedChange,
   change: Change,
   rows: [BalanceYear],
@@ -37,24 +37,30 @@ proof fn marks_suit_years(
   prove shown.floating_year == calendar.year_of(:floating, change.to)
 }
 
-proof fn mark_is_right(
+proof fn ice_measured_is_right(
   balance: Balance,
-  gaps: Gaps,
+  unmeasured_ice: UnmeasuredYears,
   calendar: Calendar,
   system: System,
   year: Year,
   changes: [Change],
   readings: [Reading],
 ) {
-  require ice.are_gaps_of(gaps, calendar, readings), water.lie_between(changes, readings)
+  require ice.are_unmeasured_years(unmeasured_ice, calendar, readings),
+    water.lie_between(changes, readings)
   require every i in 1..readings.size { readings[i - 1].date < readings[i].date }
   require ledger.is_span(
     balance.measured_from, balance.measured_to, calendar, system, year, changes,
   )
   require (balance.balance_mm is none) == (balance.measured_to is none)
-  claim is_marked(marked(balance, gaps.has((system, year))), readings)
+  claim says_if_ice_measured(
+    with_ice_measured(balance, not unmeasured_ice.has((system, year))),
+    readings,
+  )
 
   if balance.measured_from is some(from) and balance.measured_to is some(to) {
-    ice.gap_is_unmeasured(gaps, calendar, system, year, from, to, changes, readings)
+    ice.year_is_listed_if_unmeasured(
+      unmeasured_ice, calendar, system, year, from, to, changes, readings,
+    )
   }
 }

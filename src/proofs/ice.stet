@@ -1,10 +1,10 @@
 // The lemmas behind the claims on `ice_measured`.
 part of ice
 
-// A year that has changes is a gap just when its ice wasn't measured between their first and last
+// A year that has changes is listed just when its ice wasn't measured between their first and last
 // dates.
-pub proof fn gap_is_unmeasured(
-  found: Gaps,
+pub proof fn year_is_listed_if_unmeasured(
+  found: UnmeasuredYears,
   calendar: Calendar,
   system: System,
   year: Year,
@@ -13,10 +13,10 @@ pub proof fn gap_is_unmeasured(
   changes: [Change],
   readings: [Reading],
 ) {
-  require are_gaps_of(found, calendar, readings), water.lie_between(changes, readings)
+  require are_unmeasured_years(found, calendar, readings), water.lie_between(changes, readings)
   require every i in 1..readings.size { readings[i - 1].date < readings[i].date }
   require ledger.is_span(from, to, calendar, system, year, changes)
-  claim found.has((system, year)) == not is_measured(readings, from, to)
+  claim found.has((system, year)) == not is_measured_between(readings, from, to)
 
   first = changes.find_where(
     change => calendar.holds(system, year, change.to) and change.from == from
@@ -41,11 +41,11 @@ pub proof fn gap_is_unmeasured(
     }
   }
 
-  gap_of_run(calendar, system, year, readings, first, last + 1)
+  run_is_listed_if_unmeasured(calendar, system, year, readings, first, last + 1)
 }
 
 // The same for a year whose changes run from `readings[first]` to `readings[last]`.
-proof fn gap_of_run(
+proof fn run_is_listed_if_unmeasured(
   calendar: Calendar,
   system: System,
   year: Year,
@@ -59,13 +59,20 @@ proof fn gap_of_run(
     calendar.holds(system, year, readings[i].date) == (first < i <= last)
   }
 
-  claim has_gap(calendar, system, year, readings, readings.size)
-    == not is_measured(readings, readings[first].date, readings[last].date)
+  claim is_left_unmeasured(calendar, system, year, readings, readings.size)
+    == not is_measured_between(readings, readings[first].date, readings[last].date)
 
   dates_are_in_order(readings, first)
   dates_are_in_order(readings, last)
   prove every at in first + 1..last + 1 {
-    leaves_gap(calendar, system, readings[at - 1], readings[at], at == 1, readings.get(at + 1))
+    leaves_unmeasured(
+      calendar,
+      system,
+      readings[at - 1],
+      readings[at],
+      at == 1,
+      readings.get(at + 1),
+    )
       == ((at == first + 1 and not has_height(readings[first]) and not sets_stake(readings[first]))
         or (not has_height(readings[at]) and (at == last or sets_stake(readings[at]))))
   }

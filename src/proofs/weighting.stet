@@ -8,12 +8,12 @@ spec fn is_added(
   stake_id: Str,
   area_m2: Int,
   total: Change,
-  has_gap: Bool,
+  ice_measured: Bool,
 ) -> Bool {
   now is some(tally)
     and tally.litres == (was?.litres else 0) + area_m2 * total.mm
     and tally.area_m2 == (was?.area_m2 else 0) + area_m2
-    and tally.ice_area_m2 == (was?.ice_area_m2 else 0) + (if has_gap { 0 } else { area_m2 })
+    and tally.ice_area_m2 == (was?.ice_area_m2 else 0) + (if ice_measured { area_m2 } else { 0 })
     and tally.from == min(was?.from else total.from, total.from)
     and tally.to == max(was?.to else total.to, total.to)
     and every id: Text {
@@ -44,7 +44,7 @@ spec fn is_tally(
     and if tally is some(found) {
       found.area_m2 > 0 and lists_stakes(found.stakes, calendar, system, year, stakes)
     } else {
-      every stake in stakes { not stake.is_measured(calendar, system, year) }
+      every stake in stakes { not stake.has_change_in(calendar, system, year) }
     }
 }
 
@@ -70,7 +70,8 @@ proof fn one_more_stake(
   )
   require if total is some(change) {
     area_m2 = stakes[at].stands_for(calendar, calendar.year_of(:floating, change.to))
-    is_added(now, was, stakes[at].stake_id, area_m2, change, stakes[at].gaps.has((system, year)))
+    ice_measured = not stakes[at].unmeasured_ice.has((system, year))
+    is_added(now, was, stakes[at].stake_id, area_m2, change, ice_measured)
   } else {
     identical(now, was)
   }
