@@ -47,7 +47,8 @@ pub fn of_stake(state: State, glacier_id: Str, stake_id: Str) -> StakeEstimate {
 
   claim if history.of_stake(state, glacier_id, stake_id) returns recorded {
     if succeeds and state.stakes.row((glacier_id, stake_id)) is some(stake) {
-      meet(result.years, recorded.years, history.changes_at(state, glacier_id, stake_id, stake))
+      measured = history.changes_at(state, glacier_id, stake_id, stake)
+      meet(result.years, recorded.years.map(year => year.balances()), measured)
     }
   }
 

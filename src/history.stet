@@ -51,69 +51,95 @@ spec fn gained_by(day: Date, readings: [Reading], ice_density: Density) -> Int {
   water.gained_mm(readings.filter(reading => reading.date <= day), ice_density)
 }
 
-// Whether a year says if its ice was measured, or is null because it has no change.
-spec fn says_if_ice_measured(balance: Balance, readings: [Reading]) -> Bool {
-  balance.ice_measured is some(shown)
-    and if balance.measured_from is some(from) and balance.measured_to is some(to) {
-      shown == ice.is_measured_between(readings, from, to)
-    } else {
-      shown is none
-    }
+// One of a stake's years in one system. `ice_measured` is none if the year has no change.
+pub data StakeBalance { balance: Flat<Balance>, ice_measured: Bool? }
+pub StakeBalance is Json { writes_null = true }
+
+spec fn StakeBalance.says_if_ice_measured(self, readings: [Reading]) -> Bool {
+  if @balance.value.measured_from is some(from) and @balance.value.measured_to is some(to) {
+    @ice_measured == ice.is_measured_between(readings, from, to)
+  } else {
+    @ice_measured is none
+  }
 }
 
-fn with_ice_measured(balance: Balance, is_measured: Bool) -> Balance {
-  Balance { ..balance, ice_measured: some(balance.balance_mm.map(_ => is_measured)) }
+fn stake_balance(
+  balance: Balance,
+  system: System,
+  year: Year,
+  unmeasured: UnmeasuredYears,
+) -> StakeBalance {
+  ice_measured = balance.balance_mm.map(_ => not unmeasured.has((system, year)))
+  StakeBalance { balance: Flat(balance), ice_measured }
 }
 
-// A stake's years, each of which says whether its ice was measured.
-fn years_with_ice_measured(
-  calendar: Calendar,
-  changes: [Change],
-  readings: [Reading],
-) -> List<BalanceYear> {
+// A `BalanceYear` whose two parts each say whether the ice was measured.
+pub data StakeYear {
+  year: Year,
+  end_of_summer_visit: Date?,
+  fixed: StakeBalance,
+  floating: StakeBalance,
+  carried_forward_mm: Int,
+}
+
+pub StakeYear is Json { writes_null = true }
+
+// The part that a glacier's years have too.
+pub fn StakeYear.balances(self) -> BalanceYear {
+  BalanceYear {
+    year: @year,
+    end_of_summer_visit: @end_of_summer_visit,
+    fixed: @fixed.balance.value,
+    floating: @floating.balance.value,
+    carried_forward_mm: @carried_forward_mm,
+  }
+}
+
+fn stake_years(calendar: Calendar, changes: [Change], readings: [Reading]) -> List<StakeYear> {
   proved require water.lie_between(changes, readings)
   proved require every i in 1..readings.size { readings[i - 1].date < readings[i].date }
-  claim ledger.are_years_of(result, calendar, changes)
-  claim result.sum(row => row.fixed.balance_mm else 0) == changes.sum(change => change.mm)
-  claim result.sum(row => row.floating.balance_mm else 0) == changes.sum(change => change.mm)
-  claim every row in result {
-    says_if_ice_measured(row.fixed, readings) and says_if_ice_measured(row.floating, readings)
+  claim ledger.are_years_of(result.map(year => year.balances()), calendar, changes)
+  claim result.sum(year => year.fixed.balance.value.balance_mm else 0)
+    == changes.sum(change => change.mm)
+  claim result.sum(year => year.floating.balance.value.balance_mm else 0)
+    == changes.sum(change => change.mm)
+  claim every year in result {
+    year.fixed.says_if_ice_measured(readings) and year.floating.says_if_ice_measured(readings)
   }
 
-  unmeasured_ice = ice.unmeasured_years(calendar, readings)
+  unmeasured = ice.unmeasured_years(calendar, readings)
   rows = ledger.stake_years(calendar, changes)
   prove every row in rows {
-    says_if_ice_measured(
-      with_ice_measured(row.fixed, not unmeasured_ice.has((:fixed, row.year))),
-      readings,
-    )
+    stake_balance(row.fixed, :fixed, row.year, unmeasured).says_if_ice_measured(readings)
   } by {
-    ice_measured_is_right(row.fixed, unmeasured_ice, calendar, :fixed, row.year, changes, readings)
+    ice_measured_is_right(row.fixed, unmeasured, calendar, :fixed, row.year, changes, readings)
   }
 
   prove every row in rows {
-    says_if_ice_measured(
-      with_ice_measured(row.floating, not unmeasured_ice.has((:floating, row.year))),
-      readings,
-    )
+    stake_balance(row.floating, :floating, row.year, unmeasured).says_if_ice_measured(readings)
   } by {
     ice_measured_is_right(
-      row.floating, unmeasured_ice, calendar, :floating, row.year, changes, readings,
+      row.floating, unmeasured, calendar, :floating, row.year, changes, readings,
     )
   }
 
-  rows.map(row => BalanceYear {
-    ..row,
-    fixed: with_ice_measured(row.fixed, not unmeasured_ice.has((:fixed, row.year))),
-    floating: with_ice_measured(row.floating, not unmeasured_ice.has((:floating, row.year))),
+  years = rows.map(row => StakeYear {
+    year: row.year,
+    end_of_summer_visit: row.end_of_summer_visit,
+    fixed: stake_balance(row.fixed, :fixed, row.year, unmeasured),
+    floating: stake_balance(row.floating, :floating, row.year, unmeasured),
+    carried_forward_mm: row.carried_forward_mm,
   })
+
+  prove identical(years.map(year => year.balances()), rows)
+  years
 }
 
 pub data StakeHistory {
   glacier: Text,
   stake: Text,
   total_mm: Int,
-  years: List<BalanceYear>,
+  years: List<StakeYear>,
   changes: List<AssignedChange>,
 }
 
@@ -130,7 +156,7 @@ pub fn of_stake(state: State, glacier_id: Str, stake_id: Str) -> StakeHistory {
       and state.glaciers.row(glacier_id) is some(glacier)
       and state.stakes.row((glacier_id, stake_id)) is some(stake) {
     measured = changes_at(state, glacier_id, stake_id, stake)
-    ledger.are_years_of(result.years, glacier.calendar, measured)
+    ledger.are_years_of(result.years.map(year => year.balances()), glacier.calendar, measured)
       and result.changes.size == measured.size
       and every i, shown in result.changes { shown.is_of(measured[i], glacier.calendar) }
   }
@@ -140,29 +166,30 @@ pub fn of_stake(state: State, glacier_id: Str, stake_id: Str) -> StakeHistory {
   claim if succeeds and state.stakes.row((glacier_id, stake_id)) is some(stake) {
     readings = state.readings_of(glacier_id, stake_id)
     density = stake.ice_density_kg_m3
-    result.total_mm == water.gained_mm(readings, density) and every row in result.years {
-      row.fixed.cumulative_mm == gained_by(row.fixed.last_day, readings, density)
-        and row.floating.cumulative_mm == gained_by(row.floating.last_day, readings, density)
+    result.total_mm == water.gained_mm(readings, density) and every year in result.years {
+      BalanceYear { fixed, floating, .. } = year.balances()
+      fixed.cumulative_mm == gained_by(fixed.last_day, readings, density)
+        and floating.cumulative_mm == gained_by(floating.last_day, readings, density)
     }
   }
 
   claim if succeeds {
     readings = state.readings_of(glacier_id, stake_id)
-    every row in result.years {
-      says_if_ice_measured(row.fixed, readings) and says_if_ice_measured(row.floating, readings)
+    every year in result.years {
+      year.fixed.says_if_ice_measured(readings) and year.floating.says_if_ice_measured(readings)
     }
   }
 
   claim if succeeds {
     every change in result.changes {
-      every row in result.years { change.suits(row) }
+      every year in result.years { change.suits(year.balances()) }
     }
   }
 
   claim if succeeds {
     result.changes.sum(change => change.change_mm) == result.total_mm
-      and result.years.sum(row => row.fixed.balance_mm else 0) == result.total_mm
-      and result.years.sum(row => row.floating.balance_mm else 0) == result.total_mm
+      and result.years.sum(year => year.fixed.balance.value.balance_mm else 0) == result.total_mm
+      and result.years.sum(year => year.floating.balance.value.balance_mm else 0) == result.total_mm
   }
 
   calendar = state.glacier(glacier_id).calendar
@@ -179,7 +206,7 @@ pub fn of_stake(state: State, glacier_id: Str, stake_id: Str) -> StakeHistory {
     glacier: glacier_id,
     stake: stake_id,
     total_mm: changes.sum(change => change.mm),
-    years: years_with_ice_measured(calendar, changes, readings),
+    years: stake_years(calendar, changes, readings),
     changes: changes.map(change => AssignedChange {
       from: change.from,
       to: change.to,
@@ -190,9 +217,9 @@ pub fn of_stake(state: State, glacier_id: Str, stake_id: Str) -> StakeHistory {
   }
 
   prove every i, shown in history.changes {
-    every row in history.years { shown.suits(row) }
+    every year in history.years { shown.suits(year.balances()) }
   } by {
-    change_suits_years(shown, changes[i], history.years, calendar)
+    change_suits_years(shown, changes[i], history.years.map(it => it.balances()), calendar)
   }
 
   history

@@ -134,7 +134,6 @@ pub data Balance {
   measured_to: Date?,
   balance_mm: Int?,
   cumulative_mm: Int,
-  ice_measured: Bool?? = none,  // Only a stake's history has this, where it may be null.
 }
 
 pub Balance is Json { writes_null = true }

@@ -48,9 +48,9 @@ fn year_cells(row: BalanceYear) -> List<Text> {
 
 pub fn stake_years(stake: StakeHistory) -> csv.Writer {
   var sheet = sheet_with(year_header() + in_both_systems(["ice_measured"]))
-  for row in stake.years {
-    ice_measured = [row.fixed, row.floating].map(balance => cell(balance.ice_measured else none))
-    sheet.write_row(year_cells(row) + ice_measured)
+  for year in stake.years {
+    ice_measured = [cell(year.fixed.ice_measured), cell(year.floating.ice_measured)]
+    sheet.write_row(year_cells(year.balances()) + ice_measured)
   }
 
   sheet

@@ -39,28 +39,25 @@ proof fn change_suits_years(
 
 proof fn ice_measured_is_right(
   balance: Balance,
-  unmeasured_ice: UnmeasuredYears,
+  unmeasured: UnmeasuredYears,
   calendar: Calendar,
   system: System,
   year: Year,
   changes: [Change],
   readings: [Reading],
 ) {
-  require ice.are_unmeasured_years(unmeasured_ice, calendar, readings),
+  require ice.are_unmeasured_years(unmeasured, calendar, readings),
     water.lie_between(changes, readings)
   require every i in 1..readings.size { readings[i - 1].date < readings[i].date }
   require ledger.is_span(
     balance.measured_from, balance.measured_to, calendar, system, year, changes,
   )
   require (balance.balance_mm is none) == (balance.measured_to is none)
-  claim says_if_ice_measured(
-    with_ice_measured(balance, not unmeasured_ice.has((system, year))),
-    readings,
-  )
+  claim stake_balance(balance, system, year, unmeasured).says_if_ice_measured(readings)
 
   if balance.measured_from is some(from) and balance.measured_to is some(to) {
     ice.year_is_listed_if_unmeasured(
-      unmeasured_ice, calendar, system, year, from, to, changes, readings,
+      unmeasured, calendar, system, year, from, to, changes, readings,
     )
   }
 }
