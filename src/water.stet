@@ -1,16 +1,17 @@
 // Turns a stake's readings into changes of water equivalent.
 //
-// A stake is frozen into the ice, so its top is a fixed mark. The ice is below that mark by the
-// stake's height plus the snow's depth, and the water at the stake changes as the ice surface moves
-// and as the snow comes and goes. A millimetre at 1 kg/m³ is a micrometre of water. Here "the ice"
-// is whatever the snow is measured down to, and layers.stet knows which of that is buried snow.
+// "The surface" is what the snow is measured down to, which is ice or an old summer's snow, and
+// layers.stet knows what lies under it. A stake is frozen in, so its top is a fixed mark, and the
+// surface is below that by the stake's height plus the snow's depth. The water at the stake changes
+// as the surface moves, and as the snow comes and goes. A millimetre at 1 kg/m³ is a micrometre of
+// water.
 import json { Json }
 import ./calendar { FieldDate }
 import ./layers { attometres_per_micrometre, Ground }
 
 part proofs/water
 
-// From the surface up to the stake's top. It's negative if the stake is buried.
+// How far the stake stands out of the snow, or the bare surface. It's negative if it's buried.
 pub type Height = Int where -100_000 <= it <= 100_000
 pub type Depth = Int where 0 <= it <= 100_000
 pub type Density = Int where 1 <= it <= 1_000
@@ -36,14 +37,14 @@ fn Measurement.snow_micrometres(self) -> Int {
   if @snow_density_kg_m3 is some(density) { @snow_depth_mm * density } else { 0 }
 }
 
-// How far the ice is below the stake's top.
-fn Measurement.ice_depth(self) -> Int? { (try @stake_height_mm) + @snow_depth_mm }
+// How far the surface is below the stake's top.
+fn Measurement.surface_depth(self) -> Int? { (try @stake_height_mm) + @snow_depth_mm }
 
 // The same as the team left it, given what was known before they came. They may have moved the
 // surface and not the stake.
-fn Reading.ice_depth_left(self, earlier: Int?) -> Int? {
-  if @left().ice_depth() is some(depth) { return depth }
-  known = @found.ice_depth() else earlier
+fn Reading.surface_depth_left(self, earlier: Int?) -> Int? {
+  if @left().surface_depth() is some(depth) { return depth }
+  known = @found.surface_depth() else earlier
   (try known) - @found.snow_depth_mm + @left().snow_depth_mm
 }
 
@@ -72,7 +73,7 @@ spec fn snow_in(measured: Measurement) -> Int {
   measured.snow_depth_mm * (measured.snow_density_kg_m3 else 0)
 }
 
-spec fn ice_below(measured: Measurement) -> Int? {
+spec fn surface_below(measured: Measurement) -> Int? {
   if measured.stake_height_mm is some(height) { height + measured.snow_depth_mm } else { none }
 }
 
@@ -86,19 +87,19 @@ spec fn buried_snow(reading: Reading) -> Int {
   snow_in(reading.found) - snow_in(reading.reset else reading.found)
 }
 
-// How far the ice was last known to be below the stake's top.
-spec fn last_known_ice(readings: [Reading]) -> Int? {
+// How far the surface was last known to be below the stake's top.
+spec fn last_known_surface(readings: [Reading]) -> Int? {
   last = readings.last() else return none
-  if sets_stake(last) { return ice_below(last.reset else last.found) }
-  found = ice_below(last.found) else last_known_ice(readings[..readings.size - 1])
+  if sets_stake(last) { return surface_below(last.reset else last.found) }
+  found = surface_below(last.found) else last_known_surface(readings[..readings.size - 1])
   if found is some(depth) { depth - buried_depth(last) } else { none }
 }
 
 // How far the last reading found the surface to have risen since it was last known.
 spec fn measured_rise(readings: [Reading]) -> Int {
   last = readings.last() else return 0
-  was = last_known_ice(readings[..readings.size - 1]) else return 0
-  if ice_below(last.found) is some(now) { was - now } else { 0 }
+  was = last_known_surface(readings[..readings.size - 1]) else return 0
+  if surface_below(last.found) is some(now) { was - now } else { 0 }
 }
 
 // Where the last reading found that surface, or last knew it to be, above where the first did.
@@ -210,24 +211,24 @@ pub spec fn are_changes_of(changes: [Change], readings: [Reading], ice_density: 
   }
 }
 
-// The depths of the ice that were measured in a stretch, which starts as its first reading was
-// left. They're all down to the surface that it starts with.
-spec fn ice_depths(stretch: [Reading]) -> [Int] {
+// The depths below the stake's top that were measured in a stretch, which starts as its first
+// reading was left. They're all down to the surface that it starts with.
+spec fn surface_depths(stretch: [Reading]) -> [Int] {
   last = stretch.last() else return []
   if stretch.size == 1 {
-    return if last_known_ice(stretch) is some(depth) { [depth] } else { [] }
+    return if last_known_surface(stretch) is some(depth) { [depth] } else { [] }
   }
 
-  earlier = ice_depths(stretch[..stretch.size - 1])
+  earlier = surface_depths(stretch[..stretch.size - 1])
   buried = stretch[1..stretch.size - 1].sum(reading => buried_depth(reading))
-  if ice_below(last.found) is some(depth) { earlier + [depth + buried] } else { earlier }
+  if surface_below(last.found) is some(depth) { earlier + [depth + buried] } else { earlier }
 }
 
 // How far the surface was measured to rise over a stretch in which the stake isn't moved. Only its
 // first and last heights count.
 spec fn stretch_rise(stretch: [Reading]) -> Int {
-  ice = ice_depths(stretch)
-  if ice.is_empty() { 0 } else { ice[0] - ice[ice.size - 1] }
+  depths = surface_depths(stretch)
+  if depths.is_empty() { 0 } else { depths[0] - depths[depths.size - 1] }
 }
 
 // Where the stretch that ends at `readings[end]` starts: where the stake was last set before it, or
@@ -259,8 +260,8 @@ pub fn changes(readings: [Reading], ice_density: Density) -> List<Change> {
   // twice, no melt is lost, and rounding doesn't build up.
   claim if readings.first() is some(first)
       and readings.last() is some(last)
-      and ice_below(first.found) is some(was)
-      and ice_below(last.found) is some(now)
+      and surface_below(first.found) is some(was)
+      and surface_below(last.found) is some(now)
       and loses_no_stake(readings) {
     level = was - now + readings[..readings.size - 1].sum(reading => stake_moved(reading))
     is_nearest(result.sum(change => change.mm), between_ends(readings, level, ice_density))
@@ -296,12 +297,12 @@ pub fn changes(readings: [Reading], ice_density: Density) -> List<Change> {
   }
 
   first = readings.first() else return []
-  var ice_depth = first.ice_depth_left(none), ground = Ground(ice_density)
+  var surface_depth = first.surface_depth_left(none), ground = Ground(ice_density)
   var changes = List<Change>(), total_attometres = i128(0), total_mm = 0
   for i in 1..readings.size {
     invariant total_attometres == gained_attometres(readings[..i], ice_density)
     invariant total_mm == gained_mm(readings[..i], ice_density)
-    invariant ice_depth == last_known_ice(readings[..i])
+    invariant surface_depth == last_known_surface(readings[..i])
     invariant ground.ice_density == ice_density and ground.surface == level_found(readings[..i])
     invariant every level: Int {
       ground.water_below(level) == water_below(readings[..i - 1], level, ice_density)
@@ -320,12 +321,12 @@ pub fn changes(readings: [Reading], ice_density: Density) -> List<Change> {
     snow_micrometres = found.snow_micrometres() - left.snow_micrometres()
     total_attometres += i128(snow_micrometres) * attometres_per_micrometre
 
-    // A pit alone says nothing about the ice, whose change waits for the next stake height.
-    if found.ice_depth() is some(depth) and ice_depth is some(earlier) {
+    // A pit alone says nothing about the surface, whose move waits for the next stake height.
+    if found.surface_depth() is some(depth) and surface_depth is some(earlier) {
       total_attometres += ground.rise(earlier - depth)
     }
 
-    ice_depth = readings[i].ice_depth_left(ice_depth)
+    surface_depth = readings[i].surface_depth_left(surface_depth)
 
     // Rounding the running total, and not each change, keeps the errors from adding up.
     rounded = Int((total_attometres + attometres_per_mm / 2).floor_div(attometres_per_mm))

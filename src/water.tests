@@ -145,22 +145,23 @@ test "rounding doesn't build up over the remains of many layers, and an exact ha
   expect amounts(visits).sum() == 2 and amounts(visits[..4_500]).sum() == 1
 }
 
-// The snow and the ice's depth, as they'd be if they were still measured from an earlier surface.
-data Sounding { snow_micrometres: Int, ice_depth: Int? }
+// The snow and the surface's depth, as they'd be if they were still measured from an earlier
+// surface.
+data Sounding { snow_micrometres: Int, surface_depth: Int? }
 
 fn sounding(found: Measurement, buried_depth: Int = 0, buried_micrometres: Int = 0) -> Sounding {
   Sounding {
     snow_micrometres: found.snow_depth_mm * (found.snow_density_kg_m3 else 0) + buried_micrometres,
-    ice_depth: found.stake_height_mm.map(height => height + found.snow_depth_mm + buried_depth),
+    surface_depth: found.stake_height_mm.map(height => height + found.snow_depth_mm + buried_depth),
   }
 }
 
 // The exact change while the stake isn't moved, which only depends on the ends.
 fn stretch_micrometres(stretch: [Sounding]) -> Int {
-  ice = stretch.filter_map(each_one => each_one.ice_depth)
+  depths = stretch.filter_map(each_one => each_one.surface_depth)
   stretch[stretch.size - 1].snow_micrometres
     - stretch[0].snow_micrometres
-    + if ice.is_empty() { 0 } else { (ice[0] - ice[ice.size - 1]) * 900 }
+    + if depths.is_empty() { 0 } else { (depths[0] - depths[depths.size - 1]) * 900 }
 }
 
 // What was found and what it was reset to, swapped if the reset would bury a layer.
@@ -214,7 +215,7 @@ test "with any readings, each total is the exact one of a model that keeps every
       exact_mm = exact_mm.plus(sounding(found).snow_micrometres - snow_left, 1_000)
     }
 
-    if sounding(found).ice_depth is some(depth) {
+    if sounding(found).surface_depth is some(depth) {
       now = (stake_top else surface + depth) - depth
       (low, high, sign) = (min(surface, now), max(surface, now), (now - surface).sign())
       var in_ice = high - low
@@ -239,7 +240,7 @@ test "with any readings, each total is the exact one of a model that keeps every
     }
 
     surface += thickness
-    if sounding(fresh).ice_depth is some(depth) { stake_top = surface + depth }
+    if sounding(fresh).surface_depth is some(depth) { stake_top = surface + depth }
   }
 }
 

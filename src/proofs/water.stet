@@ -7,11 +7,11 @@ proof fn stretches_add_up(readings: [Reading], end: Int) {
     == by_stretches(readings, end) + readings[..end].sum(reading => buried_depth(reading))
   claim if end > 0 and not sets_stake(readings[end]) {
     stretch = readings[stretch_start(readings, end)..end + 1]
-    if ice_depths(stretch).last() is some(depth) {
-      last_known_ice(readings[..end + 1]) is some(known)
+    if surface_depths(stretch).last() is some(depth) {
+      last_known_surface(readings[..end + 1]) is some(known)
         and known == depth - stretch[1..].sum(reading => buried_depth(reading))
     } else {
-      last_known_ice(readings[..end + 1]) is none
+      last_known_surface(readings[..end + 1]) is none
     }
   }
 
@@ -29,14 +29,14 @@ proof fn only_the_ends_count(readings: [Reading], ice_density: Density) {
 
 proof fn heights_give_the_level(readings: [Reading]) {
   require not readings.is_empty(), has_height(readings[0]), loses_no_stake(readings)
-  claim last_known_ice(readings) is some(left)
+  claim last_known_surface(readings) is some(left)
     and level_found(readings) + buried_depth(readings[readings.size - 1])
-      == (ice_below(readings[0].found) else 0)
+      == (surface_below(readings[0].found) else 0)
         - left
         + readings.sum(reading => stake_moved(reading))
-  claim if ice_below(readings[readings.size - 1].found) is some(now) {
+  claim if surface_below(readings[readings.size - 1].found) is some(now) {
     level_found(readings)
-      == (ice_below(readings[0].found) else 0)
+      == (surface_below(readings[0].found) else 0)
         - now
         + readings[..readings.size - 1].sum(reading => stake_moved(reading))
   }
