@@ -12,8 +12,19 @@ pub type FieldDate = Date where 1800 <= it.year <= 2999, "must be in the years 1
 // Whether that day has yet to begin anywhere. Some time zones are 14 hours ahead of UTC.
 pub fn is_in_future(date: Date, now: Moment) -> Bool { date.start_of_day() > now + 14h }
 
-// Wide enough for the year of any FieldDate.
-pub type Year = Int where 1799 <= it <= 3001
+// Every change has been measured by the end of this day.
+pub const last_field_date = Date { year: 2999, month: 12, day: 31 }
+
+// The earliest and the latest year that can hold a FieldDate. If years end in December, a visit in
+// January 1800 ends the floating year 1799. If they end in January, a visit in August 2999 ends the
+// floating year 3000, and the rest of 2999 is in 3001.
+pub const earliest_year = 1799
+pub const latest_year = 3001
+
+pub type Year = Int where earliest_year <= it <= latest_year
+
+// As the end of a range of years, which is left out of it, this takes in every Year.
+pub const end_of_years = latest_year + 1
 
 const common_year = 2001
 
@@ -113,6 +124,9 @@ pub fn Calendar.day_in(self, year: Year, end: YearEnd) -> Date {
   is_year_before = (end.month, end.day) > (@year_end.month, @year_end.day)
   Date { year: if is_year_before { year - 1 } else { year }, month: end.month, day: end.day }
 }
+
+// The day before the earliest floating year begins, by which nothing can have been measured.
+pub spec fn Calendar.eve_of_all_years(self) -> Date { @last_day(:floating, earliest_year - 1) }
 
 // Whether `date` is within the year's bounds.
 pub spec fn Calendar.holds(self, system: System, year: Year, date: Date) -> Bool {

@@ -3,13 +3,14 @@
 // A change is never split. All of it goes to the year that holds its later reading.
 import json { Json }
 import time { Date }
-import ./calendar { Calendar, System, Year }
+import ./calendar { Calendar, earliest_year, latest_year, System, Year }
 import ./water { Change }
 
 part proofs/ledger
 
-// A run of years, which is empty if `last` is before `first`.
-pub data Years { first: Year = 3001, last: Year = 1799 }
+// A run of years, which is empty if `last` is before `first`. The defaults make an empty one that
+// `min` and `max` can widen to any year.
+pub data Years { first: Year = latest_year, last: Year = earliest_year }
 
 pub fn Years.size(self) -> Size { max(@last - @first + 1, 0) }
 
@@ -156,6 +157,10 @@ spec fn Balance.has_bounds(self, calendar: Calendar, system: System, year: Year)
     and are_bounds(@first_day, @last_day, calendar, system, year)
 }
 
+// Whether just the dates from `first_day` to `last_day` are in the year. This is split off and
+// opaque because its `every` would otherwise slow each proof that handles a list of years, and few
+// of them need it. Most do need the last day, so `has_bounds` keeps that in view. Moving it in here
+// makes the proofs of a glacier's years and of the estimates take a long search.
 spec fn are_bounds(
   first_day: Date,
   last_day: Date,

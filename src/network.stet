@@ -3,7 +3,7 @@
 part of weighting
 
 // A change weighs by a floating year that may be long after its first day, so every one is weighed.
-const all_years = Years { first: 1799, last: 3001 }
+const all_years = Years { first: earliest_year, last: latest_year }
 
 // What a change that's under way has given by the end of a day, if this floating year weighs it.
 spec fn Series.litres_given(
@@ -39,7 +39,7 @@ spec fn sum_of_shares(calendar: Calendar, end: Int, day: Date, stakes: [Series])
 
 // All that has been given by the end of a day, to the nearest millimetre.
 pub spec fn given_by(calendar: Calendar, day: Date, stakes: [Series]) -> Int {
-  sum_of_shares(calendar, 3002, day, stakes).nearest()
+  sum_of_shares(calendar, end_of_years, day, stakes).nearest()
 }
 
 // `counted` has each stake's changes, less those that are left out as retired.

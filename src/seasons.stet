@@ -1,7 +1,7 @@
 // Estimates each fixed-date year, and its winter and summer, from the running totals at their ends.
 import json { Json }
 import time { Date }
-import ./calendar { Calendar, Year, YearEnd }
+import ./calendar { Calendar, last_field_date, Year, YearEnd }
 import ./ledger { Years }
 import ./sharing
 import ./water { Change }

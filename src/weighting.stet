@@ -7,7 +7,9 @@
 import json { Json }
 import time { Date }
 import ./areas { Areas }
-import ./calendar { Calendar, FieldDate, System, Year }
+import ./calendar {
+  Calendar, earliest_year, end_of_years, FieldDate, last_field_date, latest_year, System, Year,
+}
 import ./fraction { Fraction, Ratio }
 import ./ice { UnmeasuredYears }
 import ./ledger { amount, Balance, BalanceYear, YearTotal, Years }
@@ -88,7 +90,7 @@ spec fn sum_of_years(calendar: Calendar, end: Int, day: Date, stakes: [Series]) 
 
 // The glacier's exact running total at the end of a day, in millimetres.
 pub spec fn exact_by(calendar: Calendar, day: Date, stakes: [Series]) -> Ratio {
-  sum_of_years(calendar, 3002, day, stakes)
+  sum_of_years(calendar, end_of_years, day, stakes)
 }
 
 // A change, over the area that its stake stood for.
@@ -461,7 +463,7 @@ pub spec fn Coverages.are_of(self, calendar: Calendar, year: Year, stakes: [Seri
 
 // Whether this is the glacier's exact total to the nearest millimetre, once every change is in.
 pub spec fn is_total(mm: Int, calendar: Calendar, stakes: [Series]) -> Bool {
-  exact_by(calendar, Date { year: 2999, month: 12, day: 31 }, stakes).rounds_to(mm)
+  exact_by(calendar, last_field_date, stakes).rounds_to(mm)
 }
 
 // Returns the glacier's balance years, from the first that has a counted change to the last.
@@ -499,7 +501,7 @@ pub fn glacier_years(calendar: Calendar, stakes: [Series]) -> GlacierYears {
   proof totals_are_right(fixed_mm, calendar, :fixed, years, weighed, fixed, stakes)
   proof totals_are_right(floating_mm, calendar, :floating, years, weighed, floating, stakes)
   proof fraction.rounds_one_way(
-    exact_by(calendar, Date { year: 2999, month: 12, day: 31 }, stakes),
+    exact_by(calendar, last_field_date, stakes),
     fixed_mm.sum(total => amount(total)),
     floating_mm.sum(total => amount(total)),
   )

@@ -141,7 +141,8 @@ fn published_before(year: Year, stakes: [Series]) -> List<Balance> {
 
 test "a new stake alters no year that ended before it began" (sites: Sites, site: Site) {
   (stakes, added) = (network(sites), site.series("new"))
-  began = added.changes.first().map(change => alpine().year_of(:floating, change.to)) else 3001
+  began =
+    added.changes.first().map(change => alpine().year_of(:floating, change.to)) else latest_year
   expect published_before(began, stakes + [added]) == published_before(began, stakes)
 }
 
@@ -194,7 +195,7 @@ test "however the areas change, the running totals are a plain model's" (sites: 
     }
   }
 
-  total_mm = model_total_by(day("2999-12-31"), sites)
+  total_mm = model_total_by(last_field_date, sites)
   expect years.balances.sum(row => row.fixed.balance_mm else 0) == total_mm
   expect years.balances.sum(row => row.floating.balance_mm else 0) == total_mm
 }

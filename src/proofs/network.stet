@@ -18,12 +18,12 @@ proof fn one_change_is_under_way(stake: Series, calendar: Calendar, day: Date, f
 }
 
 proof fn no_shares_are_added(calendar: Calendar, end: Int, day: Date, stakes: [Series]) {
-  require 1799 <= end <= 3002
+  require earliest_year <= end <= end_of_years
   require every year: Year { litres_under_way(calendar, year, day, stakes) == 0 }
   claim sum_of_shares(calendar, end, day, stakes) == exact_by(calendar, day, stakes)
   decreases end
 
-  if end > 1799 { no_shares_are_added(calendar, end - 1, day, stakes) }
+  if end > earliest_year { no_shares_are_added(calendar, end - 1, day, stakes) }
 }
 
 // With no change under way, what has been given is what the history has counted.
@@ -37,14 +37,14 @@ pub proof fn given_is_measured(calendar: Calendar, day: Date, stakes: [Series]) 
     }
   }
 
-  no_shares_are_added(calendar, 3002, day, stakes)
+  no_shares_are_added(calendar, end_of_years, day, stakes)
 }
 
 pub proof fn nothing_is_measured_yet(calendar: Calendar, day: Date, stakes: [Series]) {
   require every change in all_changes(calendar, stakes) { day < change.to }
   claim exact_by(calendar, day, stakes).nearest() == 0
 
-  dawn = calendar.last_day(:floating, 1798)
+  dawn = calendar.eve_of_all_years()
   same_changes_give_same_total(calendar, day, dawn, stakes)
-  stop_at(calendar, 1799, dawn, stakes)
+  stop_at(calendar, earliest_year, dawn, stakes)
 }

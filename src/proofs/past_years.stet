@@ -181,12 +181,12 @@ pub proof fn one_area_is_a_plain_mean(
     litres_in(calendar, year, day, stakes) == 0 or whole_area(calendar, year, stakes) == area_m2
   }
 
-  claim is_nearest(mm, litres_before(calendar, 3002, day, stakes), area_m2)
+  claim is_nearest(mm, litres_before(calendar, end_of_years, day, stakes), area_m2)
 
-  sums_over_one_area(calendar, area_m2, 3002, day, stakes)
+  sums_over_one_area(calendar, area_m2, end_of_years, day, stakes)
   fraction.equal_ratios_round_alike(
     exact_by(calendar, day, stakes),
-    litres_before(calendar, 3002, day, stakes),
+    litres_before(calendar, end_of_years, day, stakes),
     area_m2,
     mm,
   )
@@ -208,7 +208,7 @@ proof fn sums_over_one_area(
   day: Date,
   stakes: [Series],
 ) {
-  require 1799 <= end <= 3002
+  require earliest_year <= end <= end_of_years
   require every year: Year {
     litres_in(calendar, year, day, stakes) == 0 or whole_area(calendar, year, stakes) == area_m2
   }
@@ -218,5 +218,5 @@ proof fn sums_over_one_area(
       * sum_of_years(calendar, end, day, stakes).denominator
   decreases end
 
-  if end > 1799 { sums_over_one_area(calendar, area_m2, end - 1, day, stakes) }
+  if end > earliest_year { sums_over_one_area(calendar, area_m2, end - 1, day, stakes) }
 }

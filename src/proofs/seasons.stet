@@ -9,9 +9,7 @@ pub spec fn Site.measured_by(self, day: Date) -> Int {
   }
 }
 
-pub spec fn Site.is_total(self, mm: Int) -> Bool {
-  mm == @measured_by(Date { year: 2999, month: 12, day: 31 })
-}
+pub spec fn Site.is_total(self, mm: Int) -> Bool { mm == @measured_by(last_field_date) }
 
 pub proof fn given_is_measured(site: Site, day: Date) {
   require every change in site.changes() { not sharing.is_under_way(change, day) }
@@ -51,7 +49,7 @@ proof fn all_is_given(site: Site, day: Date) {
   claim site.is_total(site.given_by(day))
 
   given_is_measured(site, day)
-  same_changes_give_same_total(site, day, Date { year: 2999, month: 12, day: 31 })
+  same_changes_give_same_total(site, day, last_field_date)
 }
 
 // So a null amount hides no water.

@@ -93,7 +93,7 @@ proof fn one_more_stake(
 
 // Years that have no litres add nothing.
 proof fn skip_years(calendar: Calendar, from: Int, end: Int, day: Date, stakes: [Series]) {
-  require 1799 <= from <= end <= 3002
+  require earliest_year <= from <= end <= end_of_years
   require every year: Year {
     if from <= year < end { litres_in(calendar, year, day, stakes) == 0 }
   }
@@ -112,7 +112,7 @@ proof fn same_years(
   b_day: Date,
   b: [Series],
 ) {
-  require 1799 <= end <= 3002
+  require earliest_year <= end <= end_of_years
   require every year: Year {
     if year < end {
       litres_in(calendar, year, a_day, a) == litres_in(calendar, year, b_day, b)
@@ -123,7 +123,7 @@ proof fn same_years(
   claim sum_of_years(calendar, end, a_day, a) == sum_of_years(calendar, end, b_day, b)
   decreases end
 
-  if end > 1799 { same_years(calendar, end - 1, a_day, a, b_day, b) }
+  if end > earliest_year { same_years(calendar, end - 1, a_day, a, b_day, b) }
 }
 
 // Whether one of a floating year's counted changes was measured between two days.
@@ -151,7 +151,7 @@ proof fn no_litres_yet(calendar: Calendar, year: Year, day: Date, stakes: [Serie
 
 // The floating years that haven't begun add nothing.
 proof fn stop_at(calendar: Calendar, end: Int, day: Date, stakes: [Series]) {
-  require 1799 <= end <= 3002, day <= calendar.last_day(:floating, end - 1)
+  require earliest_year <= end <= end_of_years, day <= calendar.last_day(:floating, end - 1)
   claim exact_by(calendar, day, stakes) == sum_of_years(calendar, end, day, stakes)
 
   prove every year: Year {
@@ -160,7 +160,7 @@ proof fn stop_at(calendar: Calendar, end: Int, day: Date, stakes: [Series]) {
     no_litres_yet(calendar, year, day, stakes)
   }
 
-  skip_years(calendar, end, 3002, day, stakes)
+  skip_years(calendar, end, end_of_years, day, stakes)
 }
 
 spec fn FloatingYear.is_of(self, calendar: Calendar, year: Year, stakes: [Series]) -> Bool {
@@ -225,7 +225,7 @@ pub proof fn same_changes_give_same_total(calendar: Calendar, a: Date, b: Date, 
   }
 
   // The same litres over the same areas make the very same fraction.
-  same_years(calendar, 3002, a, stakes, b, stakes)
+  same_years(calendar, end_of_years, a, stakes, b, stakes)
 }
 
 proof fn nothing_is_before(calendar: Calendar, system: System, years: Years, stakes: [Series]) {
@@ -234,13 +234,13 @@ proof fn nothing_is_before(calendar: Calendar, system: System, years: Years, sta
     == fraction.no_ratio()
 
   eve = calendar.last_day(system, years.first - 1)
-  dawn = calendar.last_day(:floating, 1798)
+  dawn = calendar.eve_of_all_years()
   prove every stake in stakes {
     every change in stake.counted(calendar) { eve < change.to and dawn < change.to }
   }
 
   same_changes_give_same_total(calendar, eve, dawn, stakes)
-  stop_at(calendar, 1799, dawn, stakes)
+  stop_at(calendar, earliest_year, dawn, stakes)
 }
 
 // Whether the totals add up, at each tally, to the running total on the day of its last change.
@@ -391,7 +391,7 @@ proof fn totals_are_right(
     every change in stake.counted(calendar) { change.to <= end }
   }
 
-  same_changes_give_same_total(calendar, end, Date { year: 2999, month: 12, day: 31 }, stakes)
+  same_changes_give_same_total(calendar, end, last_field_date, stakes)
 }
 
 proof fn row_is_mean(
