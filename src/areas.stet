@@ -1,6 +1,8 @@
-// The entries that give a stake another area from some floating year on.
+// A stake's area, and the entries that give it another from some floating year on.
 import json { Json }
 import server/store
+
+pub type Area = Int where 1 <= it <= 1_000_000_000_000
 
 pub type EntryYear = Int where 1800 <= it <= 2999
 

@@ -4,6 +4,7 @@ import ./calendar { Calendar, YearEnd }
 import ./history
 import ./ledger { BalanceYear }
 import ./seasons { EstimatedYear }
+import ./series
 import ./sharing
 import ./state { State }
 import ./water { Change }
@@ -91,7 +92,7 @@ pub fn of_glacier(state: State, glacier_id: Str) -> GlacierEstimate {
 
   claim if history.of_glacier(state, glacier_id) returns recorded {
     if succeeds and state.glaciers.row(glacier_id) is some(glacier) {
-      counted = weighting.all_changes(glacier.calendar, history.series_of(state, glacier_id))
+      counted = series.all_changes(glacier.calendar, history.series_of(state, glacier_id))
       meet(result.years, recorded.years.map(year => year.balances.value), counted)
     }
   }
@@ -102,7 +103,7 @@ pub fn of_glacier(state: State, glacier_id: Str) -> GlacierEstimate {
   years = seasons.estimate(glacier.calendar, glacier.winter_end, :glacier(network))
   prove every recorded: List<BalanceYear> {
     if weighting.are_years_of(recorded, kept.calendar, kept.stakes) {
-      meet(years, recorded, weighting.all_changes(kept.calendar, kept.stakes))
+      meet(years, recorded, series.all_changes(kept.calendar, kept.stakes))
     }
   } by {
     glacier_meets_history(years, recorded, glacier.winter_end, kept)

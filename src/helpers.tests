@@ -27,7 +27,7 @@ pub fn alpine() -> Calendar {
 }
 
 // The changes of a stake that was set on `start`, each with the date of its later reading.
-pub fn series(start: Str, steps: [(Text, Int)]) -> List<Change> {
+pub fn changes_from(start: Str, steps: [(Text, Int)]) -> List<Change> {
   var changes = List<Change>()
   for (date, mm) in steps {
     changes.push(Change { from: changes.last()?.to else day(start), to: day(date), mm })

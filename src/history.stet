@@ -5,9 +5,10 @@ import time { Date }
 import ./calendar { Calendar, System, Year }
 import ./ice { UnmeasuredYears }
 import ./ledger { Balance, BalanceYear }
+import ./series { Series, whole_area }
 import ./state { Stake, State }
 import ./water { Change, Density, Reading }
-import ./weighting { Coverages, Series }
+import ./weighting { Coverages }
 
 part proofs/history
 
@@ -292,7 +293,7 @@ pub fn of_glacier(state: State, glacier_id: Str) -> GlacierHistory {
         all,
       )
       and every year in result.years {
-        year.area_m2 == weighting.whole_area(glacier.calendar, year.balances.value.year, all)
+        year.area_m2 == whole_area(glacier.calendar, year.balances.value.year, all)
           and year.measured.are_of(glacier.calendar, year.balances.value.year, all)
       }
   }

@@ -1,5 +1,5 @@
 import ./calendar { YearEnd }
-import ./helpers { alpine, day, days_after, series }
+import ./helpers { alpine, day, days_after, changes_from }
 
 // Each year, with its fixed balance, its floating balance and what's carried forward.
 fn summary(changes: [Change]) -> List<(Int, Int?, Int?, Int)> {
@@ -11,22 +11,23 @@ fn summary(changes: [Change]) -> List<(Int, Int?, Int?, Int)> {
 test "no changes make no years" { expect summary([]).is_empty() }
 
 test "snow after an early visit is in this fixed year and the next floating one" {
-  changes = series("2019-09-30", [("2020-09-15", -1_000), ("2020-09-28", 60), ("2021-04-20", 900)])
+  changes =
+    changes_from("2019-09-30", [("2020-09-15", -1_000), ("2020-09-28", 60), ("2021-04-20", 900)])
   expect summary(changes) == [(2020, -940, -1_000, 60), (2021, 900, 960, 0)]
 }
 
 test "the floating year that gets the last snow is listed, though its fixed year is empty" {
-  expect summary(series("2020-09-15", [("2020-09-28", 60)]))
+  expect summary(changes_from("2020-09-15", [("2020-09-28", 60)]))
     == [(2020, 60, none, 60), (2021, none, 60, 0)]
 }
 
 test "melt before a late visit is in this floating year and the next fixed one" {
-  changes = series("2020-10-01", [("2021-09-30", -700), ("2021-10-08", -50)])
+  changes = changes_from("2020-10-01", [("2021-09-30", -700), ("2021-10-08", -50)])
   expect summary(changes) == [(2021, -700, -750, 50), (2022, -50, none, 0)]
 }
 
 test "a change over several years goes whole to the last, which says where it began" {
-  changes = series("2015-09-30", [("2016-09-30", -500), ("2018-09-01", -1_200)])
+  changes = changes_from("2015-09-30", [("2016-09-30", -500), ("2018-09-01", -1_200)])
   expect summary(changes)
     == [(2016, -500, -500, 0), (2017, none, none, 0), (2018, -1_200, -1_200, 0)]
   expect stake_years(alpine(), changes)[2].fixed == Balance {

@@ -6,23 +6,27 @@ part of weighting
 const all_years = Years { first: earliest_year, last: latest_year }
 
 // What a change that's under way has given by the end of a day, if this floating year weighs it.
-spec fn Series.litres_given(
-  self,
+spec fn litres_given(
+  stake: Series,
   change: Change,
   calendar: Calendar,
   year: Year,
   day: Date,
 ) -> Int {
   is_in = calendar.holds(:floating, year, change.to) and sharing.is_under_way(change, day)
-  if is_in { @stands_for(calendar, year) * sharing.share(change, day) } else { 0 }
+  if is_in {
+    stake.stands_for(calendar, year) * sharing.share(change, day)
+  } else {
+    0
+  }
 }
 
-spec fn Series.litres_under_way(self, calendar: Calendar, year: Year, day: Date) -> Int {
-  @counted(calendar).sum(change => @litres_given(change, calendar, year, day))
+spec fn stake_litres_under_way(stake: Series, calendar: Calendar, year: Year, day: Date) -> Int {
+  stake.counted(calendar).sum(change => litres_given(stake, change, calendar, year, day))
 }
 
 spec fn litres_under_way(calendar: Calendar, year: Year, day: Date, stakes: [Series]) -> Int {
-  stakes.sum(stake => stake.litres_under_way(calendar, year, day))
+  stakes.sum(stake => stake_litres_under_way(stake, calendar, year, day))
 }
 
 // Adds those litres over each floating year's whole area to the history's exact total, for the

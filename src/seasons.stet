@@ -3,6 +3,7 @@ import json { Json }
 import time { Date }
 import ./calendar { Calendar, last_field_date, Year, YearEnd }
 import ./ledger { Years }
+import ./series
 import ./sharing
 import ./water { Change }
 import ./weighting { Network }
@@ -30,7 +31,7 @@ pub type Site = stake(List<Change>) | glacier(Network)
 pub spec fn Site.changes(self) -> [Change] {
   match self {
     :stake(changes) => changes
-    :glacier(network) => weighting.all_changes(network.calendar, network.stakes)
+    :glacier(network) => series.all_changes(network.calendar, network.stakes)
   }
 }
 

@@ -1,9 +1,9 @@
 // These tests compare estimates with the histories, and with a plain model that goes day by day.
 import big { Integer }
-import ./areas { Areas, Entry }
-import ./helpers { alpine, day, series }
+import ./areas { Area, Areas, Entry }
+import ./helpers { alpine, day, changes_from }
 import ./ledger { BalanceYear }
-import ./weighting { Area, Series }
+import ./series { Series }
 
 // Days around the ends of alpine()'s years, and 45 and 46 days on each side of 30 April, in order.
 const field_days: List<Text> = [
@@ -182,7 +182,7 @@ test "a glacier's estimate is the model's, and agrees with its history" (
 test "a large change from the first date to the last is shared out, whenever the years end" {
   month = each(1, 6, 12)
   ends = Calendar(YearEnd { month, day: 28 })
-  changes = series("1800-01-01", [("2999-12-31", -20_000_000_000)])
+  changes = changes_from("1800-01-01", [("2999-12-31", -20_000_000_000)])
   stake = Series {
     stake_id: "A",
     area_m2: 1_000_000_000_000,

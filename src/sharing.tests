@@ -1,4 +1,4 @@
-import ./helpers { day, series }
+import ./helpers { day, changes_from }
 
 fn given_daily(mm: Int) -> List<Int> {
   change = Change { from: day("2020-02-27"), to: day("2020-03-02"), mm }
@@ -11,7 +11,7 @@ test "a change is given evenly over its days, and halves go up" {
 }
 
 test "a change covers the day of its later reading, and not that of its earlier one" {
-  changes = series("2020-01-10", [("2020-01-20", 1), ("2020-01-30", 2)])
+  changes = changes_from("2020-01-10", [("2020-01-20", 1), ("2020-01-30", 2)])
   for (eve, last_day, amounts, missing) in [
     ("2020-01-01", "2020-01-10", List<Int>(), 9),
     ("2020-01-01", "2020-01-11", [1], 9),

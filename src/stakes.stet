@@ -3,10 +3,9 @@ import error
 import json { Json }
 import server/http { Anyone, Created, Reply, Request, Response, SignedIn }
 import server/verbs { Verbs }
-import ./areas { Entry, EntryArea, EntryYear }
+import ./areas { Area, Entry, EntryArea, EntryYear }
 import ./state { database, Id, Stake }
 import ./water { Density }
-import ./weighting { Area }
 
 pub fn add_routes(edit router: http.Router<Text>) {
   // With every entry, this is 22 MB, which takes about the usual limit to build and compress.

@@ -2,10 +2,9 @@
 import error
 import server/saved_state { Tx }
 import server/store
-import ./areas { Areas }
+import ./areas { Area, Areas }
 import ./calendar { Calendar, FieldDate, YearEnd }
 import ./water { Density, Measurement, Reading }
-import ./weighting { Area }
 
 const id_characters = ascii_set_where(c => c is 'a'..='z' | 'A'..='Z' | '0'..='9' | '-' | '_')
 

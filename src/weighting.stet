@@ -6,75 +6,31 @@
 // measures that year's change, which would count it twice.
 import json { Json }
 import time { Date }
-import ./areas { Areas }
+import ./areas
 import ./calendar {
   Calendar, earliest_year, end_of_years, FieldDate, last_field_date, latest_year, System, Year,
 }
 import ./fraction { Fraction, Ratio }
-import ./ice { UnmeasuredYears }
 import ./ledger { amount, Balance, BalanceYear, YearTotal, Years }
+import ./series { all_changes, Series, whole_area }
 import ./sharing
 import ./water { Change }
 
 part network, proofs/network, proofs/past_years, proofs/weighting
 
-pub type Area = Int where 1 <= it <= 1_000_000_000_000
-
-// A stake's changes, the years whose ice they don't measure, and the part of the glacier that it
-// stands for.
-pub data Series {
-  stake_id: Text,
-  area_m2: Area,
-  areas: Areas,
-  changes: List<Change>,
-  unmeasured_ice: UnmeasuredYears,
-}
-
-// The area that a stake stands for in a floating year, which is none before its first change.
-spec fn Series.stands_for(self, calendar: Calendar, year: Year) -> Int {
-  has_begun = @changes.first() is some(first) and calendar.year_of(:floating, first.to) <= year
-  if has_begun { @areas.latest(year) else @area_m2 } else { 0 }
-}
-
-fn Series.area_in(self, calendar: Calendar, year: Year) -> Int {
-  claim result == @stands_for(calendar, year)
-
-  first = @changes.first() else return 0
-  if calendar.last_day(:floating, year) < first.to {
-    0
-  } else {
-    @areas.in_force(year) else @area_m2
-  }
-}
-
-// The changes that the glacier's history takes in, which leaves out those of a retired stake.
-spec fn Series.counted(self, calendar: Calendar) -> [Change] {
-  @changes.filter(change => @stands_for(calendar, calendar.year_of(:floating, change.to)) > 0)
-}
-
-fn Series.changes_to_count(self, calendar: Calendar) -> List<Change> {
-  claim result == @counted(calendar)
-
-  @changes.filter(change => @area_in(calendar, calendar.year_of(:floating, change.to)) > 0)
-}
-
-pub spec fn whole_area(calendar: Calendar, year: Year, stakes: [Series]) -> Int {
-  stakes.sum(stake => stake.stands_for(calendar, year))
-}
-
 // What a change adds to a floating year by the end of a day. A millimetre of water over a square
 // metre is a litre, so nothing here is rounded.
-spec fn Series.litres_of(self, change: Change, calendar: Calendar, year: Year, day: Date) -> Int {
+spec fn litres_of(stake: Series, change: Change, calendar: Calendar, year: Year, day: Date) -> Int {
   is_in = calendar.holds(:floating, year, change.to) and change.to <= day
-  if is_in { @stands_for(calendar, year) * change.mm } else { 0 }
+  if is_in { stake.stands_for(calendar, year) * change.mm } else { 0 }
 }
 
-spec fn Series.litres_in(self, calendar: Calendar, year: Year, day: Date) -> Int {
-  @changes.sum(change => @litres_of(change, calendar, year, day))
+spec fn stake_litres_in(stake: Series, calendar: Calendar, year: Year, day: Date) -> Int {
+  stake.changes.sum(change => litres_of(stake, change, calendar, year, day))
 }
 
 spec fn litres_in(calendar: Calendar, year: Year, day: Date, stakes: [Series]) -> Int {
-  stakes.sum(stake => stake.litres_in(calendar, year, day))
+  stakes.sum(stake => stake_litres_in(stake, calendar, year, day))
 }
 
 // Adds up each floating year's litres over its whole area, for the years before `end`.
@@ -129,7 +85,7 @@ fn add_gains(edit gains: List<List<Gain>>, calendar: Calendar, years: Years, sta
   claim every i, listed in gains {
     every day: Date {
       litres_by(day, listed)
-        == litres_by(day, (old gains)[i]) + stake.litres_in(calendar, years.first + i, day)
+        == litres_by(day, (old gains)[i]) + stake_litres_in(stake, calendar, years.first + i, day)
     }
   }
 
@@ -139,7 +95,7 @@ fn add_gains(edit gains: List<List<Gain>>, calendar: Calendar, years: Years, sta
       every day: Date {
         litres_by(day, listed)
           == litres_by(day, (old gains)[i]) + stake.changes[..done].sum(
-            earlier => stake.litres_of(earlier, calendar, years.first + i, day)
+            earlier => litres_of(stake, earlier, calendar, years.first + i, day)
           )
       }
     }
@@ -224,12 +180,8 @@ fn add(edit year: Tally?, stake_id: Str, area_m2: Int, total: Change, ice_measur
   year = tally
 }
 
-pub spec fn all_changes(calendar: Calendar, stakes: [Series]) -> [Change] {
-  stakes.flat_map(stake => stake.counted(calendar))
-}
-
-spec fn Series.has_change_in(self, calendar: Calendar, system: System, year: Year) -> Bool {
-  any change in @counted(calendar) { calendar.holds(system, year, change.to) }
+spec fn has_change_in(stake: Series, calendar: Calendar, system: System, year: Year) -> Bool {
+  any change in stake.counted(calendar) { calendar.holds(system, year, change.to) }
 }
 
 // The date of the last of these changes that a year holds.
@@ -250,13 +202,13 @@ spec fn last_date(calendar: Calendar, system: System, year: Year, changes: [Chan
 }
 
 // The area that weighed a stake's last change in a year, or 0 if it has none there.
-spec fn Series.measured_area(self, calendar: Calendar, system: System, year: Year) -> Int {
-  last = last_date(calendar, system, year, @counted(calendar)) else return 0
-  @stands_for(calendar, calendar.year_of(:floating, last))
+spec fn stake_measured_area(stake: Series, calendar: Calendar, system: System, year: Year) -> Int {
+  last = last_date(calendar, system, year, stake.counted(calendar)) else return 0
+  stake.stands_for(calendar, calendar.year_of(:floating, last))
 }
 
 spec fn measured_area(calendar: Calendar, system: System, year: Year, stakes: [Series]) -> Int {
-  stakes.sum(stake => stake.measured_area(calendar, system, year))
+  stakes.sum(stake => stake_measured_area(stake, calendar, system, year))
 }
 
 // The part of that whose stakes have their ice measured in the year.
@@ -265,7 +217,7 @@ spec fn ice_area(calendar: Calendar, system: System, year: Year, stakes: [Series
     if stake.unmeasured_ice.has((system, year)) {
       0
     } else {
-      stake.measured_area(calendar, system, year)
+      stake_measured_area(stake, calendar, system, year)
     }
   })
 }
@@ -273,7 +225,7 @@ spec fn ice_area(calendar: Calendar, system: System, year: Year, stakes: [Series
 // The stakes' balances in a year, each over that area.
 spec fn measured_litres(calendar: Calendar, system: System, year: Year, stakes: [Series]) -> Int {
   stakes.sum(stake => {
-    stake.measured_area(calendar, system, year)
+    stake_measured_area(stake, calendar, system, year)
       * ledger.owed(calendar, system, year, stake.counted(calendar))
   })
 }
@@ -287,13 +239,13 @@ spec fn lists_stakes(
   stakes: [Series],
 ) -> Bool {
   (every stake in stakes {
-    if stake.has_change_in(calendar, system, year) { listed.has(stake.stake_id) }
+    if has_change_in(stake, calendar, system, year) { listed.has(stake.stake_id) }
   })
     and every id: Text {
       if listed.get(id) is some(mm) {
         any stake in stakes {
           stake.stake_id == id
-            and stake.has_change_in(calendar, system, year)
+            and has_change_in(stake, calendar, system, year)
             and mm == ledger.owed(calendar, system, year, stake.counted(calendar))
         }
       }

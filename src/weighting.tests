@@ -1,13 +1,13 @@
 import big { Integer }
-import ./areas { Entry }
-import ./helpers { alpine, day, series }
+import ./areas { Area, Areas, Entry }
+import ./helpers { alpine, day, changes_from }
 
 fn stake(id: Str, area_m2: Area, steps: [(Text, Int)]) -> Series {
   Series {
     stake_id: id,
     area_m2,
     areas: Areas(),
-    changes: series("2016-09-30", steps),
+    changes: changes_from("2016-09-30", steps),
     unmeasured_ice: Set(),
   }
 }

@@ -33,10 +33,10 @@ proof fn glacier_meets_history(
 ) {
   require seasons.are_years_of(estimated, network.calendar, winter_end, :glacier(network))
   require weighting.are_years_of(recorded, network.calendar, network.stakes)
-  claim meet(estimated, recorded, weighting.all_changes(network.calendar, network.stakes))
+  claim meet(estimated, recorded, series.all_changes(network.calendar, network.stakes))
 
   prove every row in estimated {
-    if every change in weighting.all_changes(network.calendar, network.stakes) {
+    if every change in series.all_changes(network.calendar, network.stakes) {
       not sharing.is_under_way(change, row.last_day)
     } {
       row.cumulative_mm

@@ -12,8 +12,8 @@ proof fn one_change_is_under_way(stake: Series, calendar: Calendar, day: Date, f
   }
 
   claim every year: Year {
-    stake.litres_under_way(calendar, year, day)
-      == if found is some(change) { stake.litres_given(change, calendar, year, day) } else { 0 }
+    stake_litres_under_way(stake, calendar, year, day)
+      == if found is some(change) { litres_given(stake, change, calendar, year, day) } else { 0 }
   }
 }
 
@@ -32,7 +32,7 @@ pub proof fn given_is_measured(calendar: Calendar, day: Date, stakes: [Series]) 
   claim given_by(calendar, day, stakes) == exact_by(calendar, day, stakes).nearest()
 
   prove every year: Year { litres_under_way(calendar, year, day, stakes) == 0 } by {
-    prove every stake in stakes { stake.litres_under_way(calendar, year, day) == 0 } by {
+    prove every stake in stakes { stake_litres_under_way(stake, calendar, year, day) == 0 } by {
       prove every change in stake.counted(calendar) { not sharing.is_under_way(change, day) }
     }
   }

@@ -42,7 +42,7 @@ pub proof fn a_new_stake_keeps_the_past(
   prove every earlier: Year {
     if earlier < year { weigh_alike(earlier, calendar, stakes.without(at), stakes) }
   } by {
-    prove every day: Date { stakes[at].litres_in(calendar, earlier, day) == 0 }
+    prove every day: Date { stake_litres_in(stakes[at], calendar, earlier, day) == 0 }
   }
 
   past_is_kept(year, calendar, stakes.without(at), stakes, was, now)
@@ -76,7 +76,8 @@ pub proof fn an_entry_keeps_the_past(
   } by {
     areas.later_entries_are_ignored(edited.areas, stakes[at].areas, earlier)
     prove every day: Date {
-      edited.litres_in(calendar, earlier, day) == stakes[at].litres_in(calendar, earlier, day)
+      stake_litres_in(edited, calendar, earlier, day)
+        == stake_litres_in(stakes[at], calendar, earlier, day)
     }
   }
 

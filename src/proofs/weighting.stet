@@ -44,7 +44,7 @@ spec fn is_tally(
     and if tally is some(found) {
       found.area_m2 > 0 and lists_stakes(found.stakes, calendar, system, year, stakes)
     } else {
-      every stake in stakes { not stake.has_change_in(calendar, system, year) }
+      every stake in stakes { not has_change_in(stake, calendar, system, year) }
     }
 }
 
@@ -127,18 +127,18 @@ proof fn same_years(
 }
 
 // Whether one of a floating year's counted changes was measured between two days.
-spec fn Series.differs_between(self, calendar: Calendar, year: Year, a: Date, b: Date) -> Bool {
-  @stands_for(calendar, year) > 0 and any change in @changes {
+spec fn differs_between(stake: Series, calendar: Calendar, year: Year, a: Date, b: Date) -> Bool {
+  stake.stands_for(calendar, year) > 0 and any change in stake.changes {
     calendar.holds(:floating, year, change.to) and (change.to <= a) != (change.to <= b)
   }
 }
 
 proof fn same_litres(calendar: Calendar, year: Year, a: Date, b: Date, stakes: [Series]) {
-  require every stake in stakes { not stake.differs_between(calendar, year, a, b) }
+  require every stake in stakes { not differs_between(stake, calendar, year, a, b) }
   claim litres_in(calendar, year, a, stakes) == litres_in(calendar, year, b, stakes)
 
   prove every stake in stakes {
-    stake.litres_in(calendar, year, a) == stake.litres_in(calendar, year, b)
+    stake_litres_in(stake, calendar, year, a) == stake_litres_in(stake, calendar, year, b)
   }
 }
 
@@ -146,7 +146,7 @@ proof fn no_litres_yet(calendar: Calendar, year: Year, day: Date, stakes: [Serie
   require day <= calendar.last_day(:floating, year - 1)
   claim litres_in(calendar, year, day, stakes) == 0
 
-  prove every stake in stakes { stake.litres_in(calendar, year, day) == 0 }
+  prove every stake in stakes { stake_litres_in(stake, calendar, year, day) == 0 }
 }
 
 // The floating years that haven't begun add nothing.

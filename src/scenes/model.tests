@@ -1,7 +1,7 @@
 // Makes generated edits on both the server and a model, and compares all of their reports.
 import json
 import server/scenarios { anonymous }
-import ../areas { Entry, EntryArea }
+import ../areas { Area, Entry, EntryArea }
 import ../calendar { Calendar, YearEnd }
 import ../estimate
 import ../helpers { bare, day }
@@ -9,7 +9,6 @@ import ../history
 import ../main { with_server }
 import ../state { Glacier, Measured, Stake, State }
 import ../water { Density }
-import ../weighting { Area }
 import ./client { distinct, expect_same_cells, lose_power, members, reading, team }
 
 with scenarios
