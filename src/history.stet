@@ -3,12 +3,13 @@ import format { Flat }
 import json { Json }
 import time { Date }
 import ./calendar { Calendar, System, Year }
+import ./coverage { Coverages }
 import ./ice { UnmeasuredYears }
 import ./ledger { Balance, BalanceYear }
 import ./series { Series, whole_area }
 import ./state { Stake, State }
 import ./water { Change, Density, Reading }
-import ./weighting { Coverages }
+import ./weighting
 
 part proofs/history
 

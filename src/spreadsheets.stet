@@ -1,10 +1,10 @@
 // Lays histories and estimates out as CSV. What wasn't measured is an empty cell, so it can't be
 // taken for a zero.
 import csv
+import ./coverage { Coverage }
 import ./history { GlacierHistory, StakeHistory }
 import ./ledger { Balance, BalanceYear }
 import ./seasons { EstimatedYear }
-import ./weighting { Coverage }
 
 fn sheet_with(header: [Text]) -> csv.Writer {
   var sheet = csv.Writer.for_people(',')

@@ -4,12 +4,12 @@
 //
 // A stake that wasn't read in some year isn't filled in from the others, because its next reading
 // measures that year's change, which would count it twice.
-import json { Json }
 import time { Date }
 import ./areas
 import ./calendar {
   Calendar, earliest_year, end_of_years, FieldDate, last_field_date, latest_year, System, Year,
 }
+import ./coverage { Coverages, Tally }
 import ./fraction { Fraction, Ratio }
 import ./ledger { amount, Balance, BalanceYear, YearTotal, Years }
 import ./series { all_changes, Series, whole_area }
@@ -149,177 +149,20 @@ fn floating_years(calendar: Calendar, years: Years, stakes: [Series]) -> List<Fl
   weighed
 }
 
-// What the stakes measured in one year, each over the area that weighed its last change in it.
-data Tally {
-  from: FieldDate,
-  to: FieldDate,
-  litres: i128,
-  area_m2: Int,
-  ice_area_m2: Int,
-  stakes: Map<Text, Int>,
-}
-
-fn add(edit year: Tally?, stake_id: Str, area_m2: Int, total: Change, ice_measured: Bool) {
-  claim is_added(year, old year, stake_id, area_m2, total, ice_measured)
-
-  var tally = year.take() else Tally {
-    from: total.from,
-    to: total.to,
-    litres: 0,
-    area_m2: 0,
-    ice_area_m2: 0,
-    stakes: Map(),
-  }
-
-  tally.from = min(tally.from, total.from)
-  tally.to = max(tally.to, total.to)
-  tally.litres += i128(area_m2) * total.mm
-  tally.area_m2 += area_m2
-  if ice_measured { tally.ice_area_m2 += area_m2 }
-  tally.stakes[stake_id] = total.mm
-  year = tally
-}
-
-spec fn has_change_in(stake: Series, calendar: Calendar, system: System, year: Year) -> Bool {
-  any change in stake.counted(calendar) { calendar.holds(system, year, change.to) }
-}
-
-// The date of the last of these changes that a year holds.
-spec fn last_date(calendar: Calendar, system: System, year: Year, changes: [Change]) -> FieldDate? {
-  claim every change in changes {
-    if calendar.holds(system, year, change.to) { result is some(date) and change.to <= date }
-  }
-
-  claim if result is some(date) {
-    any change in changes {
-      calendar.holds(system, year, change.to) and change.to == date
-    }
-  }
-
-  last = changes.last() else return none
-  earlier = last_date(calendar, system, year, changes[..changes.size - 1])
-  if calendar.holds(system, year, last.to) { max(earlier else last.to, last.to) } else { earlier }
-}
-
-// The area that weighed a stake's last change in a year, or 0 if it has none there.
-spec fn stake_measured_area(stake: Series, calendar: Calendar, system: System, year: Year) -> Int {
-  last = last_date(calendar, system, year, stake.counted(calendar)) else return 0
-  stake.stands_for(calendar, calendar.year_of(:floating, last))
-}
-
-spec fn measured_area(calendar: Calendar, system: System, year: Year, stakes: [Series]) -> Int {
-  stakes.sum(stake => stake_measured_area(stake, calendar, system, year))
-}
-
-// The part of that whose stakes have their ice measured in the year.
-spec fn ice_area(calendar: Calendar, system: System, year: Year, stakes: [Series]) -> Int {
-  stakes.sum(stake => {
-    if stake.unmeasured_ice.has((system, year)) {
-      0
-    } else {
-      stake_measured_area(stake, calendar, system, year)
-    }
-  })
-}
-
-// The stakes' balances in a year, each over that area.
-spec fn measured_litres(calendar: Calendar, system: System, year: Year, stakes: [Series]) -> Int {
-  stakes.sum(stake => {
-    stake_measured_area(stake, calendar, system, year)
-      * ledger.owed(calendar, system, year, stake.counted(calendar))
-  })
-}
-
-// Whether `listed` has just the stakes that were measured in the year, each with its balance.
-spec fn lists_stakes(
-  listed: Map<Text, Int>,
-  calendar: Calendar,
-  system: System,
-  year: Year,
-  stakes: [Series],
-) -> Bool {
-  (every stake in stakes {
-    if has_change_in(stake, calendar, system, year) { listed.has(stake.stake_id) }
-  })
-    and every id: Text {
-      if listed.get(id) is some(mm) {
-        any stake in stakes {
-          stake.stake_id == id
-            and has_change_in(stake, calendar, system, year)
-            and mm == ledger.owed(calendar, system, year, stake.counted(calendar))
-        }
-      }
-    }
-}
-
-fn tallies(
-  calendar: Calendar,
-  system: System,
-  years: Years,
-  stakes: [Series],
-  counted: [List<Change>],
-) -> List<Tally?> {
-  proved require counted == stakes.map(stake => stake.counted(calendar))
-  proved require every stake in stakes { years.covers(calendar, system, stake.counted(calendar)) }
-  claim result.size == years.size()
-  claim every i, tally in result { is_tally(tally, calendar, system, years.first + i, stakes) }
-
-  var tallies = List<Tally?>.filled(years.size(), none)
-  for done, stake in stakes {
-    invariant every i, tally in tallies {
-      is_tally(tally, calendar, system, years.first + i, stakes[..done])
-    }
-
-    totals = ledger.by_year(calendar, system, years, counted[done])
-    for i, total in totals {
-      invariant every at in 0..i {
-        is_tally(tallies[at], calendar, system, years.first + at, stakes[..done + 1])
-      }
-
-      invariant every at in i..tallies.size {
-        is_tally(tallies[at], calendar, system, years.first + at, stakes[..done])
-      }
-
-      spec was = tallies[i]
-      if total is some(change) {
-        area_m2 = stake.area_in(calendar, calendar.year_of(:floating, change.to))
-        ice_measured = not stake.unmeasured_ice.has((system, years.first + i))
-        add(edit tallies[i], stake.stake_id, area_m2, change, ice_measured)
-      }
-
-      proof one_more_stake(tallies[i], was, total, calendar, system, years.first + i, stakes, done)
-    }
-  }
-
-  tallies
-}
-
-// Whether `mm` is this many litres over this area, to the nearest millimetre.
-spec fn is_nearest(mm: Int, volume: Int, area_m2: Int) -> Bool {
-  -area_m2 < 2 * (mm * area_m2 - volume) <= area_m2
-}
-
-fn mean_mm(volume: i128, area_m2: Int) -> Int {
-  require area_m2 > 0
-  claim is_nearest(result, volume, area_m2)
-
-  Int((2 * volume + area_m2).floor_div(2 * i128(area_m2)))
-}
-
 // Returns the glacier's balance in each of one system's years. Rounding the running total, and not
 // each year, keeps the errors from adding up.
-fn spread(
+fn yearly_balances(
   calendar: Calendar,
   years: Years,
   weighed: [FloatingYear],
   tallies: [Tally?],
 ) -> List<YearTotal> {
-  claim are_spread(result, calendar, years, weighed, tallies)
+  claim follow_running_total(result, calendar, years, weighed, tallies)
 
   var totals = List<YearTotal>(), total_mm = 0
   for done, year in tallies {
     invariant total_mm == totals.sum(total => amount(total))
-    invariant are_spread(totals, calendar, years, weighed, tallies[..done])
+    invariant follow_running_total(totals, calendar, years, weighed, tallies[..done])
 
     if year is some(tally) {
       at = calendar.year_of(:floating, tally.to) - years.first
@@ -333,40 +176,6 @@ fn spread(
 
   totals
 }
-
-// The stakes that were measured in a year, each with its balance, and the mean over just their
-// area. `ice_area_m2` is the part of that area where the ice was measured too.
-pub data Coverage { area_m2: Int, ice_area_m2: Int, mean_mm: Int?, stakes: Map<Text, Int> }
-pub Coverage is Json { writes_null = true }
-
-spec fn Coverage.is_of(
-  self,
-  calendar: Calendar,
-  system: System,
-  year: Year,
-  stakes: [Series],
-) -> Bool {
-  @area_m2 == measured_area(calendar, system, year, stakes)
-    and @ice_area_m2 == ice_area(calendar, system, year, stakes)
-    and lists_stakes(@stakes, calendar, system, year, stakes)
-    and if @mean_mm is some(mm) {
-      is_nearest(mm, measured_litres(calendar, system, year, stakes), @area_m2)
-    } else {
-      @area_m2 == 0
-    }
-}
-
-fn coverage(year: Tally?) -> Coverage {
-  tally = year else return Coverage { area_m2: 0, ice_area_m2: 0, mean_mm: none, stakes: Map() }
-  Coverage {
-    area_m2: tally.area_m2,
-    ice_area_m2: tally.ice_area_m2,
-    mean_mm: mean_mm(tally.litres, tally.area_m2),
-    stakes: tally.stakes,
-  }
-}
-
-pub data Coverages { fixed: Coverage, floating: Coverage }
 
 // Each of these has an item for every year. A year's area is the whole area in that floating year.
 pub data GlacierYears {
@@ -408,11 +217,6 @@ pub spec fn are_years_of(rows: [BalanceYear], calendar: Calendar, stakes: [Serie
     }
 }
 
-pub spec fn Coverages.are_of(self, calendar: Calendar, year: Year, stakes: [Series]) -> Bool {
-  @fixed.is_of(calendar, :fixed, year, stakes)
-    and @floating.is_of(calendar, :floating, year, stakes)
-}
-
 // Whether this is the glacier's exact total to the nearest millimetre, once every change is in.
 pub spec fn is_total(mm: Int, calendar: Calendar, stakes: [Series]) -> Bool {
   exact_by(calendar, last_field_date, stakes).rounds_to(mm)
@@ -444,11 +248,11 @@ pub fn glacier_years(calendar: Calendar, stakes: [Series]) -> GlacierYears {
     years.include(calendar, changes)
   }
 
-  fixed = tallies(calendar, :fixed, years, stakes, counted)
-  floating = tallies(calendar, :floating, years, stakes, counted)
+  fixed = coverage.tallies(calendar, :fixed, years, stakes, counted)
+  floating = coverage.tallies(calendar, :floating, years, stakes, counted)
   weighed = floating_years(calendar, years, stakes)
-  fixed_mm = spread(calendar, years, weighed, fixed)
-  floating_mm = spread(calendar, years, weighed, floating)
+  fixed_mm = yearly_balances(calendar, years, weighed, fixed)
+  floating_mm = yearly_balances(calendar, years, weighed, floating)
   balances = ledger.reconcile(calendar, years, fixed_mm, floating_mm)
   proof totals_are_right(fixed_mm, calendar, :fixed, years, weighed, fixed, stakes)
   proof totals_are_right(floating_mm, calendar, :floating, years, weighed, floating, stakes)
@@ -471,8 +275,8 @@ pub fn glacier_years(calendar: Calendar, stakes: [Series]) -> GlacierYears {
     areas_m2: weighed.map(year => year.area_m2),
     balances,
     measured: List.filled_by(years.size(), i => Coverages {
-      fixed: coverage(fixed[i]),
-      floating: coverage(floating[i]),
+      fixed: coverage.of_year(fixed[i]),
+      floating: coverage.of_year(floating[i]),
     }),
   }
 }

@@ -1,5 +1,6 @@
 import big { Integer }
 import ./areas { Area, Areas, Entry }
+import ./coverage { Coverage }
 import ./helpers { alpine, day, changes_from }
 
 fn stake(id: Str, area_m2: Area, steps: [(Text, Int)]) -> Series {

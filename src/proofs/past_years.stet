@@ -182,7 +182,7 @@ pub proof fn one_area_is_a_plain_mean(
     litres_in(calendar, year, day, stakes) == 0 or whole_area(calendar, year, stakes) == area_m2
   }
 
-  claim is_nearest(mm, litres_before(calendar, end_of_years, day, stakes), area_m2)
+  claim coverage.is_nearest(mm, litres_before(calendar, end_of_years, day, stakes), area_m2)
 
   sums_over_one_area(calendar, area_m2, end_of_years, day, stakes)
   fraction.equal_ratios_round_alike(

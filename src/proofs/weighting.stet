@@ -1,96 +1,6 @@
 // The lemmas behind the claims in weighting.stet.
 part of weighting
 
-// Whether `now` is the tally `was` with one more stake in it.
-spec fn is_added(
-  now: Tally?,
-  was: Tally?,
-  stake_id: Str,
-  area_m2: Int,
-  total: Change,
-  ice_measured: Bool,
-) -> Bool {
-  now is some(tally)
-    and tally.litres == (was?.litres else 0) + area_m2 * total.mm
-    and tally.area_m2 == (was?.area_m2 else 0) + area_m2
-    and tally.ice_area_m2 == (was?.ice_area_m2 else 0) + (if ice_measured { area_m2 } else { 0 })
-    and tally.from == min(was?.from else total.from, total.from)
-    and tally.to == max(was?.to else total.to, total.to)
-    and every id: Text {
-      tally.stakes.get(id) == if id == stake_id { some(total.mm) } else { was?.stakes.get(id) }
-    }
-}
-
-// Whether this is the year's tally of just these stakes.
-spec fn is_tally(
-  tally: Tally?,
-  calendar: Calendar,
-  system: System,
-  year: Year,
-  stakes: [Series],
-) -> Bool {
-  opaque
-  (tally?.litres else 0) == measured_litres(calendar, system, year, stakes)
-    and ledger.is_span(
-      tally?.from,
-      tally?.to,
-      calendar,
-      system,
-      year,
-      all_changes(calendar, stakes),
-    )
-    and (tally?.area_m2 else 0) == measured_area(calendar, system, year, stakes)
-    and (tally?.ice_area_m2 else 0) == ice_area(calendar, system, year, stakes)
-    and if tally is some(found) {
-      found.area_m2 > 0 and lists_stakes(found.stakes, calendar, system, year, stakes)
-    } else {
-      every stake in stakes { not has_change_in(stake, calendar, system, year) }
-    }
-}
-
-proof fn one_more_stake(
-  now: Tally?,
-  was: Tally?,
-  total: YearTotal,
-  calendar: Calendar,
-  system: System,
-  year: Year,
-  stakes: [Series],
-  at: Int,
-) {
-  require 0 <= at < stakes.size, is_tally(was, calendar, system, year, stakes[..at])
-  require amount(total) == ledger.owed(calendar, system, year, stakes[at].counted(calendar))
-  require ledger.is_span(
-    total?.from,
-    total?.to,
-    calendar,
-    system,
-    year,
-    stakes[at].counted(calendar),
-  )
-  require if total is some(change) {
-    area_m2 = stakes[at].stands_for(calendar, calendar.year_of(:floating, change.to))
-    ice_measured = not stakes[at].unmeasured_ice.has((system, year))
-    is_added(now, was, stakes[at].stake_id, area_m2, change, ice_measured)
-  } else {
-    identical(now, was)
-  }
-
-  claim is_tally(now, calendar, system, year, stakes[..at + 1])
-
-  prove ledger.is_span(
-    now?.from,
-    now?.to,
-    calendar,
-    system,
-    year,
-    all_changes(calendar, stakes[..at]) + stakes[at].counted(calendar),
-  )
-  prove if now is some(found) {
-    lists_stakes(found.stakes, calendar, system, year, stakes[..at + 1])
-  }
-}
-
 // Years that have no litres add nothing.
 proof fn skip_years(calendar: Calendar, from: Int, end: Int, day: Date, stakes: [Series]) {
   require earliest_year <= from <= end <= end_of_years
@@ -244,7 +154,7 @@ proof fn nothing_is_before(calendar: Calendar, system: System, years: Years, sta
 }
 
 // Whether the totals add up, at each tally, to the running total on the day of its last change.
-spec fn are_spread(
+spec fn follow_running_total(
   totals: [YearTotal],
   calendar: Calendar,
   years: Years,
@@ -362,9 +272,12 @@ proof fn totals_are_right(
 ) {
   require every stake in stakes { years.covers(calendar, system, stake.counted(calendar)) }
   require tallies.size == years.size(), weighed.size == years.size()
-  require every i, tally in tallies { is_tally(tally, calendar, system, years.first + i, stakes) }
+  require every i, tally in tallies {
+    coverage.is_tally(tally, calendar, system, years.first + i, stakes)
+  }
+
   require every i, year in weighed { year.is_of(calendar, years.first + i, stakes) }
-  require are_spread(totals, calendar, years, weighed, tallies)
+  require follow_running_total(totals, calendar, years, weighed, tallies)
   claim are_totals_of(totals, calendar, system, years, stakes)
   claim is_total(totals.sum(total => amount(total)), calendar, stakes)
 
