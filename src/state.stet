@@ -181,101 +181,132 @@ pub fn State.amend_reading(edit self, key: ReadingKey, replacement: (FieldDate, 
   }
 }
 
+pub State is saved_state.Stored {
+  fn rules(before: State, after: State, edit tx: Tx) {
+    // A new table won't compile until it's listed here, so that its rules aren't forgotten.
+    State { glaciers: _, stakes: _, readings: _, first_dates: _, amendments: _ } = after
+
+    // These two are proved of every route. The rest are only checked, on every write.
+    kept_on_purpose = tx.keeps_rule(
+      "a reading is only replaced or removed on purpose",
+      changed_readings_were_amended(before, after),
+    )
+    proved require kept_on_purpose
+
+    kept_count = tx.keeps_rule(
+      "a stake keeps its count of readings when one with a reset leaves its date",
+      leaving_resets_keep_count(before, after),
+    )
+    proved require kept_count
+
+    guard_references(before, after, edit tx)
+    guard_quotas(before, after, edit tx)
+  }
+}
+
+fn changed_readings_were_amended(before: State, after: State) -> Bool {
+  after.readings.all_changes(before.readings, (key, was, _) => {
+    was is none or (after.amendments.get(key) else 0) > (before.amendments.get(key) else 0)
+  })
+}
+
+// This lets a reading with a reset move to another date, and stops it from simply being removed. It
+// only counts, so it's `amend_reading` that claims that the same reading arrives at the new date.
+fn leaving_resets_keep_count(before: State, after: State) -> Bool {
+  after.readings.all_changes(before.readings, ((glacier, stake, _), was, now) => {
+    now is not none
+      or was?.reset is none
+      or after.readings.count_under((glacier, stake))
+        == before.readings.count_under((glacier, stake))
+  })
+}
+
+// A reference can be broken from either end: by adding the row that refers, or by removing the row
+// that it refers to.
+fn guard_references(before: State, after: State, edit tx: Tx) {
+  tx.guard_rule("a first date is of a saved reading", first_dates_have_readings(before, after))
+  tx.guard_rule("a stake is on a glacier", stakes_have_glaciers(before, after))
+  tx.guard_rule(
+    "a glacier with stakes is never removed",
+    removed_glaciers_are_empty(before, after),
+    message: "This glacier still has stakes.",
+  )
+
+  tx.guard_rule("a reading is of a stake", readings_have_stakes(before, after))
+  tx.guard_rule(
+    "a stake with readings is never removed",
+    removed_stakes_are_empty(before, after),
+    message: "This stake still has readings.",
+  )
+}
+
+fn first_dates_have_readings(before: State, after: State) -> Bool {
+  after.first_dates.all_changes(before.first_dates, (key, _, now) => {
+    now is none or after.readings.has(key)
+  })
+    and after.readings.all_changes(before.readings, (key, _, now) => {
+      now is not none or not after.first_dates.has(key)
+    })
+}
+
+fn stakes_have_glaciers(before: State, after: State) -> Bool {
+  after.stakes.all_changes(before.stakes, ((glacier, _), _, stake) => {
+    stake is none or after.glaciers.has(glacier)
+  })
+}
+
+fn removed_glaciers_are_empty(before: State, after: State) -> Bool {
+  after.glaciers.all_changes(before.glaciers, (id, _, glacier) => {
+    glacier is not none or after.stakes.count_under(id) == 0
+  })
+}
+
+fn readings_have_stakes(before: State, after: State) -> Bool {
+  after.readings.all_changes(before.readings, ((glacier, stake, _), _, reading) => {
+    reading is none or after.stakes.has((glacier, stake))
+  })
+}
+
+fn removed_stakes_are_empty(before: State, after: State) -> Bool {
+  after.stakes.all_changes(before.stakes, (key, _, stake) => {
+    stake is not none or after.readings.count_under(key) == 0
+  })
+}
+
 const max_glaciers = 1_000
 const max_stakes_per_glacier = 500
 const max_readings_per_stake = 40_000  // over a century of daily readings
 const max_readings_per_glacier = 500_000
 
-pub State is saved_state.Stored {
-  fn rules(before: State, after: State, edit tx: Tx) {
-    // A new table won't compile until it's listed here.
-    State { glaciers, stakes, readings, first_dates, amendments } = after
+fn guard_quotas(before: State, after: State, edit tx: Tx) {
+  tx.guard_rule(
+    "the glaciers are within their quota",
+    after.glaciers.size() <= max_glaciers,
+    message: "The archive holds at most 1,000 glaciers.",
+  )
 
-    only_amended = readings.all_changes(before.readings, (key, was, _) => {
-      was is none or (amendments.get(key) else 0) > (before.amendments.get(key) else 0)
-    })
+  tx.guard_rule(
+    "the stakes are within their quota",
+    stakes_are_within_quota(before, after),
+    message: "A glacier has at most 500 stakes.",
+  )
 
-    kept_only_amended =
-      tx.keeps_rule("a reading is only replaced or removed on purpose", only_amended)
-    proved require kept_only_amended
+  tx.guard_rule(
+    "the readings are within their quota",
+    readings_are_within_quota(before, after),
+    message: "A stake has at most 40,000 readings, and a glacier 500,000.",
+  )
+}
 
-    // It may leave its date for another, and then its stake has as many readings as before.
-    resets_stay = readings.all_changes(before.readings, ((glacier, stake, _), was, now) => {
-      now is not none
-        or was?.reset is none
-        or readings.count_under((glacier, stake)) == before.readings.count_under((glacier, stake))
-    })
+fn stakes_are_within_quota(before: State, after: State) -> Bool {
+  after.stakes.all_changes(before.stakes, ((glacier, _), _, _) => {
+    after.stakes.count_under(glacier) <= max_stakes_per_glacier
+  })
+}
 
-    kept_resets_stay = tx.keeps_rule("a reading with a reset is never removed", resets_stay)
-    proved require kept_resets_stay
-
-    first_dates_have_readings = first_dates.all_changes(
-      before.first_dates,
-      (key, _, now) => now is none or readings.has(key),
-    )
-      and readings.all_changes(before.readings, (key, _, now) => {
-        now is not none or not first_dates.has(key)
-      })
-
-    tx.guard_rule("a first date is of a saved reading", first_dates_have_readings)
-
-    glacier_exists = stakes.all_changes(before.stakes, ((glacier, _), _, stake) => {
-      stake is none or glaciers.has(glacier)
-    })
-
-    tx.guard_rule("a stake is on a glacier", glacier_exists)
-
-    no_stakes_left = glaciers.all_changes(before.glaciers, (id, _, glacier) => {
-      glacier is not none or stakes.count_under(id) == 0
-    })
-
-    tx.guard_rule(
-      "a glacier with stakes is never removed",
-      no_stakes_left,
-      message: "This glacier still has stakes.",
-    )
-
-    stake_exists = readings.all_changes(before.readings, ((glacier, stake, _), _, reading) => {
-      reading is none or stakes.has((glacier, stake))
-    })
-
-    tx.guard_rule("a reading is of a stake", stake_exists)
-
-    no_readings_left = stakes.all_changes(before.stakes, (key, _, stake) => {
-      stake is not none or readings.count_under(key) == 0
-    })
-
-    tx.guard_rule(
-      "a stake with readings is never removed",
-      no_readings_left,
-      message: "This stake still has readings.",
-    )
-
-    tx.guard_rule(
-      "the glaciers are within their quota",
-      glaciers.size() <= max_glaciers,
-      message: "The archive holds at most 1,000 glaciers.",
-    )
-
-    few_stakes = stakes.all_changes(before.stakes, ((glacier, _), _, _) => {
-      stakes.count_under(glacier) <= max_stakes_per_glacier
-    })
-
-    tx.guard_rule(
-      "the stakes are within their quota",
-      few_stakes,
-      message: "A glacier has at most 500 stakes.",
-    )
-
-    few_readings = readings.all_changes(before.readings, ((glacier, stake, _), _, _) => {
-      readings.count_under((glacier, stake)) <= max_readings_per_stake
-        and readings.count_under(glacier) <= max_readings_per_glacier
-    })
-
-    tx.guard_rule(
-      "the readings are within their quota",
-      few_readings,
-      message: "A stake has at most 40,000 readings, and a glacier 500,000.",
-    )
-  }
+fn readings_are_within_quota(before: State, after: State) -> Bool {
+  after.readings.all_changes(before.readings, ((glacier, stake, _), _, _) => {
+    after.readings.count_under((glacier, stake)) <= max_readings_per_stake
+      and after.readings.count_under(glacier) <= max_readings_per_glacier
+  })
 }
