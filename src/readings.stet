@@ -206,17 +206,22 @@ fn correct(
   date: FieldDate,
   patch: http.Patch<Correction>,
 ) -> Response {
-  claim before State.amend_reading(_, key, replacement) {
-    key == (glacier_id, stake_id, date) and replacement is not none
+  claim before State.amend_reading(_, key, amendment) {
+    key == (glacier_id, stake_id, date) and amendment is not :remove
   }
 
   database.write(request, team, (state, tx) => {
     key = (glacier_id, stake_id, date)
     saved = saved_reading(state, key)
     correction = patch.applied_to(Correction { date, found: Flat(saved.found), reset: saved.reset })
-    if correction.date != date { glaciers.check_has_come(correction.date, tx.now, "date") }
     measured = Measured { found: correction.found.value, reset: correction.reset }
-    state.amend_reading(key, (correction.date, measured))
+    if correction.date == date {
+      state.amend_reading(key, :correct(measured))
+    } else {
+      glaciers.check_has_come(correction.date, tx.now, "date")
+      state.amend_reading(key, :move(correction.date, measured))
+    }
+
     http.json_of(200, view(correction.date, measured))
   })
 }
@@ -241,7 +246,7 @@ fn remove(
       )
     }
 
-    state.amend_reading(key, none)
+    state.amend_reading(key, :remove)
     http.empty(204)
   })
 }

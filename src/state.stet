@@ -120,18 +120,29 @@ pub fn State.remembers(self, key: ReadingKey) -> Bool {
   @first_dates.count_by(it => it.sent_as, key) > 0
 }
 
-// Replaces a reading on purpose, under its own date or another, or removes it if `replacement` is
-// none. The rules refuse any other way of doing either. This fails if another of the stake's
-// readings has the new date.
-pub fn State.amend_reading(edit self, key: ReadingKey, replacement: (FieldDate, Measured)?) {
+// What can be done to a saved reading on purpose. A move may correct what was measured too.
+pub type Amendment = correct(Measured) | move(FieldDate, Measured) | remove
+
+// Where the reading that's at `key` ends up, and as what.
+spec fn Amendment.outcome(self, key: ReadingKey) -> (ReadingKey, Measured)? {
+  match self {
+    :correct(measured) => (key, measured)
+    :move(date, measured) => ((key.0, key.1, date), measured)
+    :remove => none
+  }
+}
+
+// The rules refuse any other way of replacing, moving or removing a reading. A move fails if
+// another of the stake's readings has the new date.
+pub fn State.amend_reading(edit self, key: ReadingKey, amendment: Amendment) {
   claim fails
-    == (replacement is some((date, _))
+    == (amendment is :move(date, _)
       and date != key.2
       and old @readings.row((key.0, key.1, date)) is not none)
   claim if fails { identical(self, old self) }
   claim if succeeds {
     every other: ReadingKey {
-      if replacement is some((date, measured)) and other == (key.0, key.1, date) {
+      if amendment.outcome(key) is some((new_key, measured)) and other == new_key {
         @readings.row(other) == measured
       } else if other == key {
         @readings.row(other) is none
@@ -146,14 +157,14 @@ pub fn State.amend_reading(edit self, key: ReadingKey, replacement: (FieldDate, 
     if other != key and old @readings.row(other) is some(saved) { @readings.row(other) == saved }
   }
 
-  claim if replacement is not none and old @readings.row(key) is not none {
+  claim if amendment is not :remove and old @readings.row(key) is not none {
     @readings.sum_change(old @readings, _ => 1) == 0
   }
 
   // A reading takes its first date along, and one that's removed is forgotten.
   claim if succeeds {
     every other: ReadingKey {
-      if replacement is some((date, _)) and other == (key.0, key.1, date) {
+      if amendment.outcome(key) is some((new_key, _)) and other == new_key {
         @first_dates.row(other) == (old @first_dates.row(key) else key.2)
       } else if other == key {
         @first_dates.row(other) is none
@@ -164,7 +175,7 @@ pub fn State.amend_reading(edit self, key: ReadingKey, replacement: (FieldDate, 
   }
 
   (glacier_id, stake_id, old_date) = key
-  if replacement is some((date, _))
+  if amendment is :move(date, _)
       and date != old_date
       and @readings.has((glacier_id, stake_id, date)) {
     taken = error.conflict("This stake already has a reading for that date.", code: "date_taken")
@@ -175,10 +186,16 @@ pub fn State.amend_reading(edit self, key: ReadingKey, replacement: (FieldDate, 
   first_date = @first_dates.get(key) else old_date
   @first_dates.remove(key)
   @readings.remove(key)
-  if replacement is some((date, measured)) {
-    @readings.insert((glacier_id, stake_id, date), measured)
-    @first_dates.put((glacier_id, stake_id, date), first_date)
+  match amendment {
+    :correct(measured) => @save_amended(key, measured, first_date)
+    :move(date, measured) => @save_amended((glacier_id, stake_id, date), measured, first_date)
+    :remove => {}
   }
+}
+
+fn State.save_amended(edit self, key: ReadingKey, measured: Measured, first_date: FieldDate) {
+  @readings.insert(key, measured)
+  @first_dates.put(key, first_date)
 }
 
 pub State is saved_state.Stored {

@@ -76,13 +76,18 @@ fn with_two_readings() -> State {
 
 test "a reading is only replaced or removed by amending that very reading" {
   (saved, key) = (with_two_readings(), on("2020-09-15"))
-  replacement = each(none, some((key.2, measured(501))), some((day("2020-10-15"), measured(500))))
-  expect is_allowed_on(saved, state => state.amend_reading(key, replacement))
+  amendment = each(
+    Amendment.remove,
+    Amendment.correct(measured(501)),
+    Amendment.move(key.2, measured(501)),
+    Amendment.move(day("2020-10-15"), measured(500)),
+  )
+  expect is_allowed_on(saved, state => state.amend_reading(key, amendment))
   expect not is_allowed_on(saved, state => state.readings.put(key, measured(501)))
   expect not is_allowed_on(saved, state => state.readings.remove(key))
   expect not is_allowed_on(saved, state => state.readings.clear())
   expect not is_allowed_on(saved, state => {
-    state.amend_reading(on("2020-09-28"), (day("2020-09-28"), measured(601)))
+    state.amend_reading(on("2020-09-28"), :correct(measured(601)))
     state.readings.remove(key)
   })
 }
@@ -90,9 +95,9 @@ test "a reading is only replaced or removed by amending that very reading" {
 test "an earlier correction doesn't excuse a later accident" {
   var saved = with_two_readings()
   key = on("2020-09-15")
-  saved.amend_reading(key, (key.2, measured(501)))
+  saved.amend_reading(key, :correct(measured(501)))
   expect not is_allowed_on(saved, state => state.readings.put(key, measured(502)))
-  expect is_allowed_on(saved, state => state.amend_reading(key, (key.2, measured(502))))
+  expect is_allowed_on(saved, state => state.amend_reading(key, :correct(measured(502))))
 }
 
 test "removing a stake can't take its readings with it" {
@@ -106,8 +111,8 @@ test "a reading with a reset isn't removed, even on purpose" {
   var saved = archive()
   key = on("2020-09-15")
   saved.readings.insert(key, measured(4_000, reset: bare(100)))
-  expect not is_allowed_on(saved, state => state.amend_reading(key, none))
-  expect is_allowed_on(saved, state => state.amend_reading(key, (key.2, measured(4_000))))
+  expect not is_allowed_on(saved, state => state.amend_reading(key, :remove))
+  expect is_allowed_on(saved, state => state.amend_reading(key, :correct(measured(4_000))))
 }
 
 test "a reading with a reset may move to another date, but not to another stake" {
@@ -115,9 +120,12 @@ test "a reading with a reset may move to another date, but not to another stake"
   (key, redrilled) = (on("2020-09-15"), measured(4_000, reset: bare(100)))
   saved.readings.insert(key, redrilled)
   saved.stakes.insert(("aletsch", "P30"), stake)
-  expect is_allowed_on(saved, state => state.amend_reading(key, (day("2020-10-15"), redrilled)))
+  expect is_allowed_on(
+    saved,
+    state => state.amend_reading(key, :move(day("2020-10-15"), redrilled)),
+  )
   expect not is_allowed_on(saved, state => {
-    state.amend_reading(key, none)
+    state.amend_reading(key, :remove)
     state.readings.insert(("aletsch", "P30", key.2), redrilled)
   })
 }
@@ -126,8 +134,8 @@ test "moving one reading doesn't excuse removing another that has a reset" {
   var saved = with_two_readings()
   saved.readings.put(on("2020-09-15"), measured(4_000, reset: bare(100)))
   expect not is_allowed_on(saved, state => {
-    state.amend_reading(on("2020-09-15"), none)
-    state.amend_reading(on("2020-09-28"), (day("2020-10-15"), measured(600)))
+    state.amend_reading(on("2020-09-15"), :remove)
+    state.amend_reading(on("2020-09-28"), :move(day("2020-10-15"), measured(600)))
   })
 }
 
@@ -135,11 +143,11 @@ test "a reading never moves onto another" {
   var saved = with_two_readings()
   expect saved.amend_reading(
     on("2020-09-15"),
-    (day("2020-09-28"), measured(500)),
+    :move(day("2020-09-28"), measured(500)),
   ) fails error.Error { status: 409, .. }
 
   expect not is_allowed_on(saved, state => {
-    state.amend_reading(on("2020-09-15"), none)
+    state.amend_reading(on("2020-09-15"), :remove)
     state.readings.put(on("2020-09-28"), measured(500))
   })
 }
@@ -148,10 +156,10 @@ test "a first date is never left without its reading" {
   var saved = with_two_readings()
   key = on("2020-10-15")
   expect not is_allowed_on(saved, state => state.first_dates.put(key, day("2020-09-15")))
-  saved.amend_reading(on("2020-09-15"), (key.2, measured(500)))
-  expect is_allowed_on(saved, state => state.amend_reading(key, none))
+  saved.amend_reading(on("2020-09-15"), :move(key.2, measured(500)))
+  expect is_allowed_on(saved, state => state.amend_reading(key, :remove))
   expect not is_allowed_on(saved, state => {
-    state.amend_reading(key, none)
+    state.amend_reading(key, :remove)
     state.first_dates.put(key, day("2020-09-15"))
   })
 }
