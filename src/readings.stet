@@ -43,6 +43,45 @@ type SentReadings = List<SentReading> where it.size <= max_readings_per_batch
 data Batch is Json { readings: SentReadings }
 data Receipt is Json { added: Int, unchanged: Int }
 
+fn SentReading.measured(self) -> Measured { Measured { found: @found.value, reset: @reset } }
+
+type Accepted = new | already_saved
+
+// Fails with the first reason to refuse the reading at this index of a batch. Sending one again is
+// harmless, so a team that got no reply can retry. But a reading that differs from the saved one is
+// refused, and so is one whose date has since been corrected.
+fn check_reading(
+  state: State,
+  glacier_id: Str,
+  sent: SentReading,
+  index: Int,
+  now: Moment,
+) -> Accepted {
+  glaciers.check_has_come(sent.date, now, "readings[{index}].date")
+  if not state.stakes.has((glacier_id, sent.stake)) {
+    unknown = error.bad_request("There's no such stake.", code: "unknown_stake")
+    fail error.with_field(unknown, "readings[{index}].stake")
+  }
+
+  key = (glacier_id, sent.stake, sent.date)
+  if state.readings.get(key) is some(saved) {
+    if saved == sent.measured() { return :already_saved }
+    differs =
+      error.conflict("This stake has a different reading for that date.", code: "reading_differs")
+    fail error.with_field(differs, "readings[{index}]")
+  }
+
+  if not sent.distinct and state.remembers(key) {
+    moved = error.conflict(
+      "A reading that was sent with that date has been moved. If this is another, mark it distinct.",
+      code: "reading_moved",
+    )
+    fail error.with_field(moved, "readings[{index}]")
+  }
+
+  :new
+}
+
 spec fn SentReading.is_saved_as(self, measured: Measured) -> Bool {
   measured.found == @found.value and measured.reset == @reset
 }
@@ -79,8 +118,7 @@ spec fn SentReading.may_double(
     and every other in earlier { other.stake != @stake or other.date != @date }
 }
 
-// Sending a reading again is harmless, so a team that got no reply can retry. But a reading that
-// differs from the saved one is refused, and so is one whose date has since been corrected.
+// Takes the readings in order, so each is checked against those before it too.
 fn add_batch(edit state: State, glacier_id: Str, batch: [SentReading], now: Moment) -> Receipt {
   claim succeeds
     == (old state.glaciers.row(glacier_id) is not none and every i, sent in batch {
@@ -133,34 +171,11 @@ fn add_batch(edit state: State, glacier_id: Str, batch: [SentReading], now: Mome
       }
     }
 
-    glaciers.check_has_come(sent.date, now, "readings[{i}].date")
-    if not state.stakes.has((glacier_id, sent.stake)) {
-      unknown = error.bad_request("There's no such stake.", code: "unknown_stake")
-      fail error.with_field(unknown, "readings[{i}].stake")
-    }
-
-    key = (glacier_id, sent.stake, sent.date)
-    measured = Measured { found: sent.found.value, reset: sent.reset }
-    match state.readings.get(key) {
-      none if not sent.distinct and state.remembers(key) => {
-        moved = error.conflict(
-          "A reading that was sent with that date has been moved. If this is another, mark it distinct.",
-          code: "reading_moved",
-        )
-        fail error.with_field(moved, "readings[{i}]")
-      }
-      none => {
-        state.readings.insert(key, measured)
-        receipt.added += 1
-      }
-      some(saved) if saved == measured => receipt.unchanged += 1
-      some(_) => {
-        differs = error.conflict(
-          "This stake has a different reading for that date.",
-          code: "reading_differs",
-        )
-        fail error.with_field(differs, "readings[{i}]")
-      }
+    if check_reading(state, glacier_id, sent, i, now) is :new {
+      state.readings.insert((glacier_id, sent.stake, sent.date), sent.measured())
+      receipt.added += 1
+    } else {
+      receipt.unchanged += 1
     }
   }
 
@@ -176,6 +191,7 @@ fn submit(team: SignedIn<Text>, request: Request, glacier_id: Str, batch: Batch)
   })
 }
 
+// A saved reading as it's shown, which is also all that a correction may change.
 data ReadingView is Json { date: FieldDate, found: Flat<Measurement>, reset: Measurement? }
 
 fn view(date: FieldDate, measured: Measured) -> ReadingView {
@@ -196,15 +212,13 @@ fn saved_reading(state: State, key: ReadingKey) -> Measured {
   state.readings.get(key) else fail error.not_found("There's no such reading.")
 }
 
-data Correction is Json { date: FieldDate, found: Flat<Measurement>, reset: Measurement? }
-
 fn correct(
   team: SignedIn<Text>,
   request: Request,
   glacier_id: Str,
   stake_id: Str,
   date: FieldDate,
-  patch: http.Patch<Correction>,
+  patch: http.Patch<ReadingView>,
 ) -> Response {
   claim before State.amend_reading(_, key, amendment) {
     key == (glacier_id, stake_id, date) and amendment is not :remove
@@ -212,8 +226,7 @@ fn correct(
 
   database.write(request, team, (state, tx) => {
     key = (glacier_id, stake_id, date)
-    saved = saved_reading(state, key)
-    correction = patch.applied_to(Correction { date, found: Flat(saved.found), reset: saved.reset })
+    correction = patch.applied_to(view(date, saved_reading(state, key)))
     measured = Measured { found: correction.found.value, reset: correction.reset }
     if correction.date == date {
       state.amend_reading(key, :correct(measured))
@@ -222,7 +235,7 @@ fn correct(
       state.amend_reading(key, :move(correction.date, measured))
     }
 
-    http.json_of(200, view(correction.date, measured))
+    http.json_of(200, correction)
   })
 }
 
