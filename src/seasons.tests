@@ -1,25 +1,10 @@
 // These tests compare estimates with the histories, and with a plain model that goes day by day.
 import big { Integer }
-import ./areas { Area, Areas, Entry }
+import ./areas { Areas }
+import ./drawn_stakes { all_series, DrawnStake, DrawnStakes, nearest, Weighed, weighed_sum }
 import ./helpers { alpine, day, changes_from }
 import ./ledger { BalanceYear }
 import ./series { Series }
-
-// Days around the ends of alpine()'s years, and 45 and 46 days on each side of 30 April, in order.
-const field_days: List<Text> = [
-  "2018-09-29", "2018-09-30", "2019-04-30", "2019-10-01", "2020-03-15", "2020-03-16", "2020-05-01",
-  "2020-06-14", "2020-06-15", "2020-09-15", "2020-09-16", "2020-09-30", "2021-10-08", "2021-10-09",
-  "2022-04-29",
-]
-
-type FieldDay = Int where 0 <= it < field_days.size
-type Millimetres = Int where -5_000 <= it <= 5_000
-type NearYear = Int where 2018 <= it <= 2023
-
-// A generated stake, with the water at each reading. An entry that's none retires it.
-data Drawn { area_m2: Area, entries: Map<NearYear, Area?>, levels: Map<FieldDay, Millimetres> }
-
-type DrawnStakes = List<Drawn> where it.size <= 4
 
 table Winter | end: YearEnd? {
   unset      | none
@@ -28,66 +13,16 @@ table Winter | end: YearEnd? {
   longest    | YearEnd { month: 9, day: 29 }
 }
 
-fn Drawn.changes(self) -> List<Change> {
-  read = @levels.map((at, mm) => (day(field_days[at]), Int(mm))).sorted()
-  List.filled_by(max(read.size - 1, 0), i => {
-    Change { from: read[i].0, to: read[i + 1].0, mm: read[i + 1].1 - read[i].1 }
-  })
-}
-
-fn Drawn.series(self) -> Series {
-  var entered = Areas()
-  for year, area_m2 in @entries { entered.set(Entry { year, area_m2: area_m2 else 0 }) }
-  Series {
-    stake_id: "",
-    area_m2: @area_m2,
-    areas: entered,
-    changes: @changes(),
-    unmeasured_ice: Set(),
-  }
-}
-
-fn Drawn.area_in(self, year: Int) -> Int {
-  if @changes().all(change => alpine().year_of(:floating, change.to) > year) { return 0 }
-  for from in reverse 2018..=min(year, 2023) {
-    if @entries.get(from) is some(entry) { return entry else 0 }
-  }
-
-  @area_m2
-}
-
-// A change that weighs `part` over `whole`.
-data Weighed { change: Change, part: Int, whole: Int }
-
-fn Drawn.weighed(self, stakes: [Drawn]) -> List<Weighed> {
-  @changes()
-    .map(change => {
-      year = alpine().year_of(:floating, change.to)
-      Weighed { change, part: @area_in(year), whole: stakes.sum(stake => stake.area_in(year)) }
-    })
-    .filter(it => it.part > 0)
-}
-
 fn is_covered(date: Date, all: [Weighed]) -> Bool {
   all.any(it => it.change.from < date <= it.change.to)
 }
 
-fn nearest(top: Integer, bottom: Integer) -> Int {
-  halves = top.mul_int(2).div_rem_floor(bottom)?.quotient.to_int() else panic("that's small")
-  (halves + 1).floor_div(2)
-}
-
 fn model_total(last_day: Date, all: [Weighed]) -> Int {
-  var top = Integer.from_int(0), bottom = Integer.from_int(1)
-  for it in all {
-    length = time.days_between(it.change.from, it.change.to)
-    passed = time.days_between(it.change.from, last_day).clamp(0, length)
-    given = nearest(Integer.from_int(it.change.mm * passed), Integer.from_int(length))
-    top = top.mul_int(it.whole).add(bottom.mul_int(it.part * given))
-    bottom = bottom.mul_int(it.whole)
-  }
-
-  nearest(top, bottom)
+  weighed_sum(all, change => {
+    length = time.days_between(change.from, change.to)
+    passed = time.days_between(change.from, last_day).clamp(0, length)
+    nearest(Integer.from_int(change.mm * passed), Integer.from_int(length))
+  })
 }
 
 fn model_amount(days: [Date], all: [Weighed]) -> Int? {
@@ -131,7 +66,7 @@ fn model_years(
   missing_days: fn(Int, [Date]) -> Int,
 ) -> List<EstimatedYear> {
   rows =
-    List.filled_by(6, i => model_year(2018 + i, winter, all, days => missing_days(2018 + i, days)))
+    List.filled_by(7, i => model_year(2017 + i, winter, all, days => missing_days(2017 + i, days)))
   first = rows.find_where(row => row.estimate_mm is not none) else return []
   last = rows.find_last_where(row => row.estimate_mm is not none) else return []
   copy rows[first..last + 1]
@@ -155,7 +90,7 @@ fn expect_agreement(rows: [EstimatedYear], history: [BalanceYear], all: [Weighed
 }
 
 test "a stake's estimate is the model's, and agrees with its history" (
-  stake: Drawn,
+  stake: DrawnStake,
   winter: Winter,
 ) {
   all = stake.changes().map(change => Weighed { change, part: 1, whole: 1 })
@@ -169,10 +104,10 @@ test "a glacier's estimate is the model's, and agrees with its history" (
   winter: Winter,
 ) {
   all = stakes.flat_map(stake => stake.weighed(stakes))
-  network = stakes.map(stake => stake.series())
+  network = all_series(stakes)
   rows = estimate(alpine(), winter.end, :glacier(Network(alpine(), network)))
   expect rows == model_years(winter, all, (year, days) => {
-    with_area = stakes.filter(stake => stake.area_in(year) > 0)
+    with_area = stakes.filter(stake => stake.model_area(year) > 0)
     with_area.map(stake => uncovered(days, stake.weighed(stakes))).max() else days.size
   })
 

@@ -1,6 +1,6 @@
-import big { Integer }
 import ./areas { Area, Areas, Entry }
 import ./coverage { Coverage }
+import ./drawn_stakes { all_series, DrawnStake, DrawnStakes, NearYear, weighed_sum }
 import ./helpers { alpine, day, changes_from }
 
 fn stake(id: Str, area_m2: Area, steps: [(Text, Int)]) -> Series {
@@ -107,32 +107,6 @@ test "a fixed year that spans two areas is measured by that of the last change c
   }
 }
 
-// Days on each side of the ends of alpine()'s years, in order.
-const field_days: List<Text> = [
-  "2018-09-30", "2019-04-20", "2019-09-30", "2020-09-15", "2020-09-16", "2020-09-30", "2020-10-01",
-  "2021-09-30", "2021-10-08", "2021-10-09", "2023-04-20",
-]
-
-type Millimetres = Int where -5_000 <= it <= 5_000
-type FieldDay = Int where 0 <= it < field_days.size
-
-type NearYear = Int where 2017 <= it <= 2024
-
-// A generated stake. An entry that's none retires it, which a drawn area would seldom do.
-data Site { area_m2: Area, entries: Map<NearYear, Area?>, changes: Map<FieldDay, Millimetres> }
-
-type Sites = List<Site> where it.size <= 5
-
-fn Site.series(self, id: Str) -> Series {
-  var made = stake(id, @area_m2, @changes.map((at, mm) => (field_days[at], Int(mm))).sorted())
-  for year, area_m2 in @entries { made = made.with_entry(year, area_m2 else 0) }
-  made
-}
-
-fn network(sites: [Site]) -> List<Series> {
-  List.filled_by(sites.size, i => sites[i].series("{i}"))
-}
-
 // What was published for the years that ended before this floating year began.
 fn published_before(year: Year, stakes: [Series]) -> List<Balance> {
   glacier_years(alpine(), stakes).balances
@@ -140,8 +114,11 @@ fn published_before(year: Year, stakes: [Series]) -> List<Balance> {
     .filter(it => it.balance_mm is not none and it.last_day < alpine().first_day(:floating, year))
 }
 
-test "a new stake alters no year that ended before it began" (sites: Sites, site: Site) {
-  (stakes, added) = (network(sites), site.series("new"))
+test "a new stake alters no year that ended before it began" (
+  drawn: DrawnStakes,
+  one_more: DrawnStake,
+) {
+  (stakes, added) = (all_series(drawn), one_more.series("new"))
   began =
     added.changes.first().map(change => alpine().year_of(:floating, change.to)) else latest_year
   expect published_before(began, stakes + [added]) == published_before(began, stakes)
@@ -149,54 +126,31 @@ test "a new stake alters no year that ended before it began" (sites: Sites, site
 
 // Read from right to left, this also removes an entry.
 test "an entry alters no year that ended before its own" (
-  sites: Sites,
-  site: Site,
+  drawn: DrawnStakes,
+  one_more: DrawnStake,
   year: NearYear,
   area_m2: Area?,
 ) {
-  (others, was) = (network(sites), site.series("edited"))
+  (others, was) = (all_series(drawn), one_more.series("edited"))
   expect published_before(year, others + [was.with_entry(year, area_m2 else 0)])
     == published_before(year, others + [was])
 }
 
-// The rest is a plain model, which weighs one change at a time.
-fn floating_year(at: FieldDay) -> Year { alpine().year_of(:floating, day(field_days[at])) }
-
-fn Site.model_area(self, year: Int) -> Int {
-  if not @changes.any((at, _) => floating_year(at) <= year) { return 0 }
-  for from in reverse 2017..=min(year, 2024) {
-    if @entries.get(from) is some(entry) { return entry else 0 }
-  }
-
-  @area_m2
+fn model_total_by(last_day: Date, stakes: [DrawnStake]) -> Int {
+  all = stakes.flat_map(stake => stake.weighed(stakes))
+  weighed_sum(all, change => if change.to <= last_day { change.mm } else { 0 })
 }
 
-fn model_total_by(last_day: Date, sites: [Site]) -> Int {
-  var top = Integer.from_int(0), bottom = Integer.from_int(1)
-  for site in sites {
-    for at, mm in site.changes {
-      area_m2 = site.model_area(floating_year(at))
-      if day(field_days[at]) > last_day or area_m2 == 0 { continue }
-      whole = sites.sum(other => other.model_area(floating_year(at)))
-      top = top.mul_int(whole).add(bottom.mul_int(area_m2 * mm))
-      bottom = bottom.mul_int(whole)
-    }
-  }
-
-  halves = top.mul_int(2).div_rem_floor(bottom)?.quotient.to_int() else panic("that's small")
-  (halves + 1).floor_div(2)
-}
-
-test "however the areas change, the running totals are a plain model's" (sites: Sites) {
-  years = glacier_years(alpine(), network(sites))
+test "however the areas change, the running totals are a plain model's" (drawn: DrawnStakes) {
+  years = glacier_years(alpine(), all_series(drawn))
   for i, row in years.balances {
-    expect years.areas_m2[i] == sites.sum(site => site.model_area(row.year))
+    expect years.areas_m2[i] == drawn.sum(it => it.model_area(row.year))
     for balance in [row.fixed, row.floating] {
-      expect balance.cumulative_mm == model_total_by(balance.last_day, sites)
+      expect balance.cumulative_mm == model_total_by(balance.last_day, drawn)
     }
   }
 
-  total_mm = model_total_by(last_field_date, sites)
+  total_mm = model_total_by(last_field_date, drawn)
   expect years.balances.sum(row => row.fixed.balance_mm else 0) == total_mm
   expect years.balances.sum(row => row.floating.balance_mm else 0) == total_mm
 }
