@@ -25,10 +25,10 @@ pub data EstimatedYear {
 pub EstimatedYear is Json { writes_null = true }
 
 // What an estimate is of.
-pub type Site = stake(List<Change>) | glacier(Network)
+pub type Subject = stake(List<Change>) | glacier(Network)
 
 // The changes that count.
-pub spec fn Site.changes(self) -> [Change] {
+pub spec fn Subject.changes(self) -> [Change] {
   match self {
     :stake(changes) => changes
     :glacier(network) => series.all_changes(network.calendar, network.stakes)
@@ -36,12 +36,12 @@ pub spec fn Site.changes(self) -> [Change] {
 }
 
 // A network's type says this of each of its stakes.
-pub spec fn Site.is_in_order(self) -> Bool {
+pub spec fn Subject.is_in_order(self) -> Bool {
   if self is :stake(changes) { sharing.are_in_order(changes) }
 }
 
 // The running total at the end of a day.
-pub spec fn Site.given_by(self, day: Date) -> Int {
+pub spec fn Subject.given_by(self, day: Date) -> Int {
   opaque
 
   match self {
@@ -51,12 +51,12 @@ pub spec fn Site.given_by(self, day: Date) -> Int {
 }
 
 // The amount for the days after `eve`, up to and including `last_day`.
-spec fn Site.given_between(self, eve: Date, last_day: Date) -> Int? {
+spec fn Subject.given_between(self, eve: Date, last_day: Date) -> Int? {
   is_covered = any change in @changes() { sharing.covers_any(change, eve, last_day) }
   if is_covered { @given_by(last_day) - @given_by(eve) } else { none }
 }
 
-spec fn Site.is_read_far_from(self, day: Date) -> Bool {
+spec fn Subject.is_read_far_from(self, day: Date) -> Bool {
   any change in @changes() {
     time.epoch_day(change.from) < time.epoch_day(day) - 45
       and time.epoch_day(change.to) > time.epoch_day(day) + 45
@@ -64,18 +64,23 @@ spec fn Site.is_read_far_from(self, day: Date) -> Bool {
 }
 
 // Whether every field of a year is right, apart from `missing_days`.
-spec fn EstimatedYear.is_of(self, calendar: Calendar, winter_end: YearEnd?, site: Site) -> Bool {
+spec fn EstimatedYear.is_of(
+  self,
+  calendar: Calendar,
+  winter_end: YearEnd?,
+  subject: Subject,
+) -> Bool {
   eve = calendar.last_day(:fixed, @year - 1)
   @last_day == calendar.last_day(:fixed, @year)
     and (every date: Date { (@first_day <= date) == (eve < date) })
-    and @cumulative_mm == site.given_by(@last_day)
-    and @estimate_mm == site.given_between(eve, @last_day)
+    and @cumulative_mm == subject.given_by(@last_day)
+    and @estimate_mm == subject.given_between(eve, @last_day)
     and @winter_last_day?.month == winter_end?.month
     and @winter_last_day?.day == winter_end?.day
     and (if @winter_last_day is some(day) { eve < day <= @last_day })
-    and if @winter_last_day is some(day) and not site.is_read_far_from(day) {
-      @winter_mm == site.given_between(eve, day)
-        and @summer_mm == site.given_between(day, @last_day)
+    and if @winter_last_day is some(day) and not subject.is_read_far_from(day) {
+      @winter_mm == subject.given_between(eve, day)
+        and @summer_mm == subject.given_between(day, @last_day)
     } else {
       @winter_mm is none and @summer_mm is none
     }
@@ -86,12 +91,12 @@ pub spec fn are_years_of(
   rows: [EstimatedYear],
   calendar: Calendar,
   winter_end: YearEnd?,
-  site: Site,
+  subject: Subject,
 ) -> Bool {
   (every i, row in rows {
-    row.year == rows[0].year + i and row.is_of(calendar, winter_end, site)
+    row.year == rows[0].year + i and row.is_of(calendar, winter_end, subject)
   })
-    and every change in site.changes() {
+    and every change in subject.changes() {
       not rows.is_empty()
         and calendar.last_day(:fixed, rows[0].year - 1) <= change.from
         and change.to <= rows[rows.size - 1].last_day
@@ -110,7 +115,7 @@ spec fn EstimatedYear.seasons_add_up(self) -> Bool {
 }
 
 // The changes that count, stake by stake.
-fn Site.counted(self) -> List<[Change]> {
+fn Subject.counted(self) -> List<[Change]> {
   claim if @is_in_order() {
     every changes in result { sharing.are_in_order(changes) }
   }
@@ -132,7 +137,7 @@ fn Site.counted(self) -> List<[Change]> {
 // A running total, at the end of a day.
 data Total { day: Date, mm: Int }
 
-fn Site.total_by(self, day: Date) -> Total {
+fn Subject.total_by(self, day: Date) -> Total {
   claim result.day == day and result.mm == @given_by(day)
 
   mm = match self {
@@ -144,7 +149,7 @@ fn Site.total_by(self, day: Date) -> Total {
 }
 
 // The amount for the days between two running totals, or none if no change covers any of them.
-fn Site.amount(self, opening: Total, closing: Total) -> Int? {
+fn Subject.amount(self, opening: Total, closing: Total) -> Int? {
   proved require @is_in_order()
   proved require opening.mm == @given_by(opening.day) and closing.mm == @given_by(closing.day)
   claim result == @given_between(opening.day, closing.day)
@@ -157,7 +162,7 @@ fn Site.amount(self, opening: Total, closing: Total) -> Int? {
 const max_days_to_spring_reading = 45
 
 // Whether a change runs through the winter's end with neither of its readings near it.
-fn Site.lacks_spring_reading(self, day: Date) -> Bool {
+fn Subject.lacks_spring_reading(self, day: Date) -> Bool {
   proved require @is_in_order()
   claim result == @is_read_far_from(day)
 
@@ -174,7 +179,7 @@ spec fn has_days_of(years: Years, calendar: Calendar, change: Change) -> Bool {
 }
 
 // The fixed years from the first that has a covered day to the last.
-fn Site.covered_years(self, calendar: Calendar) -> Years {
+fn Subject.covered_years(self, calendar: Calendar) -> Years {
   proved require @is_in_order()
   claim every change in @changes() { has_days_of(result, calendar, change) }
 
@@ -199,22 +204,22 @@ fn Site.covered_years(self, calendar: Calendar) -> Years {
 fn estimate_year(
   calendar: Calendar,
   winter_end: YearEnd?,
-  site: Site,
+  subject: Subject,
   year: Year,
   opening_mm: Int,
 ) -> EstimatedYear {
-  proved require site.is_in_order()
-  proved require opening_mm == site.given_by(calendar.last_day(:fixed, year - 1))
-  claim result.year == year and result.is_of(calendar, winter_end, site)
+  proved require subject.is_in_order()
+  proved require opening_mm == subject.given_by(calendar.last_day(:fixed, year - 1))
+  claim result.year == year and result.is_of(calendar, winter_end, subject)
 
   opening = Total { day: calendar.last_day(:fixed, year - 1), mm: opening_mm }
-  closing = site.total_by(calendar.last_day(:fixed, year))
+  closing = subject.total_by(calendar.last_day(:fixed, year))
   winter_last_day = winter_end.map(end => calendar.day_in(year, end))
   var winter_mm: Int? = none, summer_mm: Int? = none
-  if winter_last_day is some(day) and not site.lacks_spring_reading(day) {
-    spring = site.total_by(day)
-    winter_mm = site.amount(opening, spring)
-    summer_mm = site.amount(spring, closing)
+  if winter_last_day is some(day) and not subject.lacks_spring_reading(day) {
+    spring = subject.total_by(day)
+    winter_mm = subject.amount(opening, spring)
+    summer_mm = subject.amount(spring, closing)
   }
 
   EstimatedYear {
@@ -224,41 +229,41 @@ fn estimate_year(
     last_day: closing.day,
     winter_mm,
     summer_mm,
-    estimate_mm: site.amount(opening, closing),
+    estimate_mm: subject.amount(opening, closing),
     cumulative_mm: closing.mm,
-    missing_days: match site {
+    missing_days: match subject {
       :stake(changes) => sharing.missing_days(changes, opening.day, closing.day)
       :glacier(network) => network.missing_days(year)
     },
   }
 }
 
-pub fn estimate(calendar: Calendar, winter_end: YearEnd?, site: Site) -> List<EstimatedYear> {
-  proved require site.is_in_order()
-  claim are_years_of(result, calendar, winter_end, site)
+pub fn estimate(calendar: Calendar, winter_end: YearEnd?, subject: Subject) -> List<EstimatedYear> {
+  proved require subject.is_in_order()
+  claim are_years_of(result, calendar, winter_end, subject)
   claim add_up(result, result.last()?.cumulative_mm else 0)
-  claim site.is_total(result.last()?.cumulative_mm else 0)
+  claim subject.is_total(result.last()?.cumulative_mm else 0)
 
-  years = site.covered_years(calendar)
-  proof nothing_is_given_yet(site, calendar.last_day(:fixed, years.first - 1))
+  years = subject.covered_years(calendar)
+  proof nothing_is_given_yet(subject, calendar.last_day(:fixed, years.first - 1))
   var rows = List<EstimatedYear>()
   for i in 0..years.size() {
     invariant rows.size == i
     invariant every at, row in rows {
-      row.year == years.first + at and row.is_of(calendar, winter_end, site)
+      row.year == years.first + at and row.is_of(calendar, winter_end, subject)
     }
 
     invariant add_up(rows, rows.last()?.cumulative_mm else 0)
     invariant (rows.last()?.cumulative_mm else 0)
-      == site.given_by(calendar.last_day(:fixed, years.first + i - 1))
+      == subject.given_by(calendar.last_day(:fixed, years.first + i - 1))
 
     opening_mm = rows.last()?.cumulative_mm else 0
-    row = estimate_year(calendar, winter_end, site, years.first + i, opening_mm)
-    proof year_adds_up(row, calendar, winter_end, site)
+    row = estimate_year(calendar, winter_end, subject, years.first + i, opening_mm)
+    proof year_adds_up(row, calendar, winter_end, subject)
     rows.push(row)
   }
 
-  proof all_is_given(site, calendar.last_day(:fixed, years.first + years.size() - 1))
+  proof all_is_given(subject, calendar.last_day(:fixed, years.first + years.size() - 1))
 
   rows
 }

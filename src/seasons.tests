@@ -127,8 +127,8 @@ test "a large change from the first date to the last is shared out, whenever the
   }
 
   winter_end = YearEnd { month, day: each(27, 29) }
-  for site in [Site.stake(changes), Site.glacier(Network(ends, [stake]))] {
-    rows = estimate(ends, winter_end, site)
+  for subject in [Subject.stake(changes), Subject.glacier(Network(ends, [stake]))] {
+    rows = estimate(ends, winter_end, subject)
     expect rows.map(row => Int(row.year)) == List.filled_by(1_201, i => 1800 + i)
     expect rows.sum(row => row.estimate_mm else 0) == -20_000_000_000
   }
