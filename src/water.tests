@@ -203,7 +203,8 @@ test "with no layers, each total is that of the stretches between settings of th
 // What's left of a layer is from `bottom` to `top`.
 data Remains { bottom: Int, top: Int, thickness: Int, micrometres: Int }
 
-// This follows the rules of NOTES.md word for word, and rounds nothing until it compares.
+// This follows "Buried snow" in README.md, and the lines on pits and lost stakes in NOTES.md. It
+// rounds nothing until it compares.
 test "with any readings, each total is the exact one of a model that keeps every layer" (
   visits: List<(Measurement, Measurement?)>,
 ) {
