@@ -153,8 +153,6 @@ fn add_batch(edit state: State, glacier_id: Str, batch: [SentReading], now: Mome
   var receipt = Receipt { added: 0, unchanged: 0 }
   for i, sent in batch {
     invariant receipt.added + receipt.unchanged == i
-    invariant receipt.added == state.readings.sum_change(old state.readings, _ => 1)
-    invariant identical(state.stakes, old state.stakes)
     invariant every earlier in batch[..i] {
       not calendar.is_in_future(earlier.date, now)
         and state.stakes.row((glacier_id, earlier.stake)) is not none

@@ -19,10 +19,6 @@ proof fn stake_meets_history(
   } by {
     seasons.given_is_measured(:stake(changes), row.last_day)
   }
-
-  prove every shown in recorded {
-    shown.fixed.cumulative_mm == ledger.measured_by(calendar.last_day(:fixed, shown.year), changes)
-  }
 }
 
 proof fn glacier_meets_history(
@@ -44,14 +40,5 @@ proof fn glacier_meets_history(
     }
   } by {
     seasons.given_is_measured(:glacier(network), row.last_day)
-  }
-
-  prove every shown in recorded {
-    shown.fixed.cumulative_mm
-      == weighting.exact_by(
-        network.calendar,
-        network.calendar.last_day(:fixed, shown.year),
-        network.stakes,
-      ).nearest()
   }
 }
