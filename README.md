@@ -50,8 +50,8 @@ The reply is `{"added":3,"unchanged":0}`. Now download the glacier's spreadsheet
 That prints:
 
     year,fixed_balance_mm,floating_balance_mm,carried_forward_mm
-    2020,-1720,-1800,80
-    2021,,80,0
+    "2020","-1720","-1800","80"
+    "2021","","80","0"
 
 The ice held 1,800 mm of water, and the snow 80 mm. The fixed year 2020 has both. The floating year ended at the
 visit, so the snow is carried forward to 2021. A blank cell means that nothing was measured.
