@@ -67,8 +67,8 @@ change over its days, in place of giving it all to one year.
 
 - **Every date is in exactly one year of each kind.** A date after a visit is in a later floating year than that
   visit's.
-- **Every saved stake and glacier has a history and an estimate,** which are worked out from all of its own saved data
-  and no other's.
+- **Every saved stake and glacier has a history and an estimate,** which are worked out from all of its saved readings
+  and no others, with the saved visits, areas and densities.
 - **A stake's change is counted once.** It's just what its later reading adds to those before it, and it's in just the
   year of each kind that holds that reading. Each year's dates and running total are right, and both kinds of year add
   up to the same total.
